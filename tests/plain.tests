@@ -1,0 +1,47 @@
+// Slow and obvious versions of the package's rules, which share no code with it.
+
+import random
+
+// The noise test, as README.md words it.
+pub fn fails_noise_test(counts: [u16], estimate: [F32]) -> Bool {
+  var width = 1
+  while width < 2 * counts.size {
+    for start in 0..counts.size by max(width / 2, 1) {
+      var n = 0.0, m = 0.0
+      for channel in start..min(start + width, counts.size) {
+        n += F64(counts[channel])
+        m += F64(estimate[channel])
+      }
+
+      if (n - m).abs() > 6.0 * max(m, 0.0).sqrt() + 6.0 { return true }
+    }
+
+    width *= 2
+  }
+
+  var scatter = 0.0, variance = 0.0
+  for channel, count in counts {
+    n = F64(count)
+    m = max(F64(estimate[channel]), 0.0)
+    scatter += ((n - F64(estimate[channel])).powi(2) - n) / (m + 1.0)
+    variance += 2.0 * (m / (m + 1.0)).powi(2)
+  }
+
+  scatter > 6.0 * variance.sqrt() + 36.0
+}
+
+// Draws a count with counting noise. A large one is drawn from the nearest normal distribution.
+pub fn noisy_count(edit rng: random.Rng, mean: F64) -> u16 {
+  if mean > 50.0 {
+    return u16((mean + mean.sqrt() * rng.normal()).round().to_int_clamped(0, 65_535))
+  }
+
+  floor = (-mean).exp()
+  var count = u16(0), product = rng.float()
+  while product > floor {
+    count += 1
+    product *= rng.float()
+  }
+
+  count
+}
