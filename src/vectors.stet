@@ -33,8 +33,8 @@ pub fn orthonormalize(edit vectors: [Vector]) {
     }
 
     remaining = length(vector)
-    scale = if remaining > negligible * original { 1.0 / remaining } else { 0.0 }
-    vectors[i] = vector.map(x => x * scale)
+    is_new = remaining > negligible * original
+    vectors[i] = vector.map(x => if is_new { x / remaining } else { 0.0 })
   }
 }
 

@@ -1,6 +1,8 @@
 // Small scans for the tests, held in memory.
 
+import random
 import ../src/shape { Shape }
+import ./plain
 
 pub data Cube { shape: Shape, counts: List<u16> }
 
@@ -26,4 +28,24 @@ pub fn Cube.totals(self) -> List<Int> {
   var totals = List.filled(@shape.channels, 0)
   for at, count in @counts { totals[at % @shape.channels] += count }
   totals
+}
+
+// The mean count of a made-up material, which has a flat background and a peak of its own.
+pub fn material(kind: Int, channel: Int) -> F64 {
+  distance = F64(channel - (4 + 8 * kind))
+  0.02 + (-distance * distance / 3.0).exp()
+}
+
+// A scan of 48 channels, with each material in a stripe of its own. The tallest peak's mean count
+// is `brightness`. There's room for five materials, and channels from 42 up have only background.
+pub fn striped(side: Int, materials: Int, brightness: F64, seed: Int = 1) -> Cube {
+  var rng = random.new(seed)
+  Cube.of(Shape { width: side, height: side, channels: 48 }, (pixel, channel) => {
+    plain.noisy_count(edit rng, brightness * material(pixel % side * materials / side, channel))
+  })
+}
+
+// Adds a peak that's three channels wide to one pixel.
+pub fn Cube.add_speck(edit self, pixel: Int, channel: Int, height: u16) {
+  for c in channel - 1..=channel + 1 { @counts[pixel * @shape.channels + c] += height }
 }

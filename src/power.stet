@@ -1,0 +1,136 @@
+// Finds the directions along which a scan's spectra mostly lie, by power iteration on 16 vectors
+// at once. Each pass multiplies them by the scan's second-moment matrix, which is never built.
+//
+// Three things suit that matrix to counts:
+// - Each channel is measured in units of its own noise, so a small peak isn't lost beside a tall
+//   one.
+// - A pixel's pull is capped, so one brilliant speck can't outrank a material that fills a region,
+//   or leave its ghost in every other pixel.
+// - The diagonal that counting noise adds is taken off. That centers the noise's eigenvalues on 0,
+//   so they die away in a few passes.
+
+import math
+import random
+import ./passes { Scan }
+import ./products { Group, Row, group_pixels, lanes }
+import ./vectors { Vector }
+
+const iterations = 5
+
+// This keeps a channel that's almost always empty from getting an enormous weight.
+const variance_floor = 0.01
+
+// No pixel pulls harder than this many average ones.
+const max_pull = 4.0
+
+pub data Directions {
+  // Each channel's standard deviation in an average pixel, which is the unit of the axes.
+  noise: Vector,
+
+  // 16 vectors at right angles, most important first. Each has a length of 1, or is zero.
+  axes: List<Vector>,
+}
+
+// Returns the vectors whose dot products with raw counts are a pixel's place along the axes.
+pub fn Directions.probes(self) -> List<Vector> {
+  @axes.map(axis => List.filled_by(axis.size, channel => axis[channel] / @noise[channel]))
+}
+
+pub fn find<E>(edit scan: Scan, read: fn(Size, edit [u16]) fails E, totals: [Int]) -> Directions {
+  channels = scan.shape.channels
+  mean = totals.map(total => F64(total) / F64(scan.shape.pixels()))
+  var directions = first_guess(mean)
+
+  // In units of noise, an average pixel's squared length is its count, plus 1 for each channel.
+  cap = Cap {
+    squared_length: F32(max_pull * (math.sum(mean) + F64(channels))),
+    channel_weights: directions.noise.map(noise => F32(1.0 / (noise * noise))),
+  }
+
+  for _ in 0..iterations {
+    probes = products.to_rows(directions.probes(), channels)
+    var sums = List.filled(channels, [0.0; lanes])
+    scan.pass(
+      read,
+      counts => multiply_tile(counts, probes, cap),
+      (take rows) => { add_rows(edit sums, rows) },
+    )
+
+    images = List.filled_by(lanes, lane => {
+      List.filled_by(channels, channel => sums[channel][lane] / directions.noise[channel])
+    })
+
+    directions.axes = next_axes(directions.axes, images)
+  }
+
+  directions
+}
+
+// Starts from the mean spectrum and 15 random ones. The seed is fixed, so that a scan always packs
+// to the same bytes.
+fn first_guess(mean: [F64]) -> Directions {
+  noise = mean.map(count => (count + variance_floor).sqrt())
+  var axes: List<Vector> = [List.filled_by(mean.size, channel => mean[channel] / noise[channel])]
+  var rng = random.new(1)
+  for _ in 1..lanes { axes.push(mean.map(_ => rng.float() - 0.5)) }
+  vectors.orthonormalize(edit axes)
+  Directions { noise, axes }
+}
+
+data Cap { squared_length: F32, channel_weights: List<F32> }
+
+// Returns how much a pixel counts, which is 1 for all but the brightest and oddest.
+inline fn Cap.weight(self, spectrum: [F32]) -> F32 {
+  squared_length = math.sum_of_pairs(spectrum, @channel_weights, (n, weight) => n * n * weight)
+  if squared_length > @squared_length { @squared_length / squared_length } else { 1.0 }
+}
+
+// Returns one tile's share of the matrix times the axes, before it's divided by the noise.
+simd fn multiply_tile(counts: [u16], probes: [Row], cap: Cap) -> List<Row> {
+  channels = probes.size
+  var rows = List.filled(channels, [F32(0); lanes]), diagonal = List.filled(channels, F32(0))
+  var group = Group.new(channels)
+  for spectra in counts.chunks(group_pixels * channels) {
+    group.load(spectra)
+    var scores = group.scores(probes)
+    for pixel in 0..group_pixels {
+      spectrum = group.spectrum(pixel)
+      weight = cap.weight(spectrum)
+      for k in 0..lanes { scores[pixel][k] *= weight }
+      for channel in 0..channels { diagonal[channel] += weight * spectrum[channel] }
+    }
+
+    group.add_to(edit rows, scores)
+  }
+
+  for channel in 0..channels {
+    for k in 0..lanes { rows[channel][k] -= diagonal[channel] * probes[channel][k] }
+  }
+
+  rows
+}
+
+simd fn add_rows(edit sums: [[F64; lanes]], rows: [Row]) {
+  require sums.size == rows.size
+
+  for channel, row in rows {
+    for k in 0..lanes { sums[channel][k] += F64(row[k]) }
+  }
+}
+
+// Takes the axes' images as the next axes, after mixing them so that each holds one eigenvector
+// (the Rayleigh-Ritz step). Without that, two of similar strength would take many passes to part.
+fn next_axes(axes: [Vector], images: [Vector]) -> List<Vector> {
+  overlaps = List.filled_by(lanes, i => {
+    List.filled_by(lanes, j => (math.dot(axes[i], images[j]) + math.dot(axes[j], images[i])) / 2.0)
+  })
+
+  var next = vectors.eigenvectors(overlaps).map(shares => {
+    var mixed = List.filled(images[0].size, 0.0)
+    for i, image in images { vectors.add_multiple(edit mixed, shares[i], image) }
+    mixed
+  })
+
+  vectors.orthonormalize(edit next)
+  next
+}
