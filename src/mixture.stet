@@ -1,0 +1,103 @@
+// Describes a pixel as a mixture of basis spectra, with a whole number as the weight of each.
+//
+// Each basis spectrum is scaled so that its largest band holds one count. Rounding a weight then
+// moves no band by more than half a count, which is within the noise even of an empty pixel.
+
+import math
+import ./power { Directions }
+import ./products { Group, Row, group_pixels, lanes }
+import ./vectors { Vector }
+
+// A basis spectrum's values are multiples of 1 / basis_scale, from -1 to 1. An F32 holds those
+// exactly, so the spectra that pixels are tested against are the ones that the file stores.
+const basis_scale = 16_777_216.0
+
+pub type BasisSpectrum = List<F32>
+
+pub fn to_fixed_point(spectrum: [F32]) -> List<Int> {
+  spectrum.map(x => (F64(x) * basis_scale).to_int() else panic("a basis spectrum is finite"))
+}
+
+pub fn from_fixed_point(values: [Int]) -> BasisSpectrum {
+  values.map(value => F32(F64(value) / basis_scale))
+}
+
+// Writes a mixture's estimate for each channel. Packing and reading both call this, so the estimate
+// that comes back is bit for bit the one that passed the noise test.
+pub simd fn mix(basis: [BasisSpectrum], weights: [F32], edit estimate: [F32]) {
+  estimate.fill(0.0)
+  for i, spectrum in basis {
+    weight = weights[i]
+    if weight == 0.0 { continue }
+
+    values = spectrum[..estimate.size]
+    for channel in 0..estimate.size {
+      estimate[channel] = weight.mul_add(values[channel], estimate[channel])
+    }
+  }
+}
+
+// Basis spectra, and the probes that find a pixel's weights for them. The spectra are at right
+// angles, so each one's weight is the same whichever others are kept.
+pub type Model { pub readonly basis: List<BasisSpectrum>, probes: List<Row> }
+
+pub fn Model.new(directions: Directions) -> Model {
+  var basis = List<BasisSpectrum>(), probes = directions.probes()
+  for i, axis in directions.axes {
+    counts = List.filled_by(axis.size, channel => axis[channel] * directions.noise[channel])
+
+    // An axis may point either way, but a spectrum looks right with a positive total.
+    unit = largest_band(counts).copysign(math.sum(counts))
+    basis.push(counts.map(count => if unit == 0.0 { F32(0) } else { rounded(count / unit) }))
+    for edit x in probes[i] { x *= unit }
+  }
+
+  Model { basis, probes: products.to_rows(probes, directions.noise.size) }
+}
+
+fn rounded(x: F64) -> F32 { F32((x * basis_scale).round() / basis_scale) }
+
+// Returns the largest sum, of either sign, that any run of channels has.
+fn largest_band(spectrum: Vector) -> F64 {
+  var sum = 0.0, lowest = 0.0, highest = 0.0
+  for x in spectrum {
+    sum += x
+    (lowest, highest) = (min(lowest, sum), max(highest, sum))
+  }
+
+  highest - lowest
+}
+
+pub fn Model.channels(self) -> Size { @probes.size }
+
+// Returns a model with only the basis spectra at these positions.
+pub fn Model.keeping(self, kept: [Int]) -> Model {
+  probes = @probes.map(row => {
+    var narrowed = [F32(0); lanes]
+    for lane, i in kept { narrowed[lane] = row[i] }
+    narrowed
+  })
+
+  Model { basis: kept.map(i => @basis[i]), probes }
+}
+
+// Returns the rounded weights of each pixel in a tile.
+pub simd fn Model.weights(self, counts: [u16]) -> List<Row> {
+  var weights = List<Row>(), group = Group.new(@channels())
+  for spectra in counts.chunks(group_pixels * @channels()) {
+    group.load(spectra)
+    var scores = group.scores(@probes)
+    for pixel in 0..group_pixels {
+      for k in 0..lanes { scores[pixel][k] = scores[pixel][k].round_half_even() }
+    }
+
+    weights.extend(scores[..spectra.size / @channels()])
+  }
+
+  weights
+}
+
+// Returns each pixel's weight for one basis spectrum.
+pub fn column(weights: [Row], lane: Size) -> List<Int> {
+  weights.map(row => row[lane].to_int() else panic("a weight is below 2^44"))
+}
