@@ -1,0 +1,210 @@
+// The packed file. Numbers are little-endian, and a series is stored as blocks.stet describes.
+//
+//   5 bytes   "SMAP", and the version, 1
+//   3 × u32   width, height and channels
+//   2 × F64   the first channel's energy, and the step between channels, in eV
+//   u8        the number of basis spectra, from 1 to 16
+//   series    each channel's total over the scan
+//   series    for each basis spectrum: its values in units of 2^-24, as differences
+//   then for each tile of 256 pixels:
+//     series  for each basis spectrum: the pixels' weights, as differences
+//     u16     the number of exceptions
+//     for each exception, in order: a u8 for its place in the tile, and a series of its counts
+//   u32       the CRC-32 of all that came before
+//
+// An exception has weights like any other pixel. That wastes a few bytes, but it makes the room
+// that one basis spectrum takes independent of the rest, so the size of a file can be added up
+// unwritten.
+
+import crc
+import ./blocks
+import ./mixture { BasisSpectrum }
+import ./products { Row, lanes }
+import ./shape { Channels, Shape, Side, tile_pixels }
+
+const magic = "SMAP"
+const version = 1
+const header_size = 34
+const checksum_size = 4
+
+// The widest that each kind of series can be. Reading refuses more, so no later sum can overflow.
+const count_width = 16
+const basis_width = 27
+const weight_width = 46
+
+// Returns the room taken by the parts that don't depend on which basis spectra are kept.
+pub fn fixed_size(shape: Shape, totals: [Int]) -> Size {
+  header_size + blocks.size_of(totals.map(total => u64(total))) + 2 * shape.tiles() + checksum_size
+}
+
+pub fn basis_size(spectrum: [F32]) -> Size { blocks.size_of(basis_codes(spectrum)) }
+
+pub fn weights_size(weights: [Row], lane: Size) -> Size {
+  blocks.size_of(weight_codes(weights, lane))
+}
+
+pub fn exception_size(spectrum: [u16]) -> Size { 1 + blocks.size_of_counts(spectrum) }
+
+fn basis_codes(spectrum: [F32]) -> List<u64> {
+  blocks.to_differences(mixture.to_fixed_point(spectrum))
+}
+
+fn weight_codes(weights: [Row], lane: Size) -> List<u64> {
+  blocks.to_differences(mixture.column(weights, lane))
+}
+
+// Returns all that comes before the first tile.
+pub fn encode_head(shape: Shape, totals: [Int], basis: [BasisSpectrum]) -> List<u8> {
+  var out = copy magic.bytes
+  out.push(version)
+  for size in [shape.width, shape.height, shape.channels] { out.put_le32(u32(size)) }
+  for energy in [shape.first_ev, shape.ev_per_channel] { out.put_le64(energy.bits()) }
+  out.push(u8(basis.size))
+  blocks.put(edit out, totals.map(total => u64(total)))
+  for spectrum in basis { blocks.put(edit out, basis_codes(spectrum)) }
+  out
+}
+
+// `exceptions` has the places in the tile of the pixels to keep exactly, in order.
+pub fn encode_tile(counts: [u16], weights: [Row], basis_count: Size, exceptions: [u8]) -> List<u8> {
+  var out = List<u8>()
+  for lane in 0..basis_count { blocks.put(edit out, weight_codes(weights, lane)) }
+
+  channels = counts.size / weights.size
+  out.put_le16(u16(exceptions.size))
+  for place in exceptions {
+    out.push(place)
+    blocks.put(edit out, counts[Int(place) * channels..][..channels].map(count => u64(count)))
+  }
+
+  out
+}
+
+pub type Damaged = not_a_packed_scan | unknown_version(u8) | wrong_checksum | malformed
+
+pub Damaged is Shown {
+  fn text(self) -> Text {
+    match self {
+      :not_a_packed_scan => "this isn't a packed scan"
+      :unknown_version(found) => "this packed scan has version {found}, and only 1 can be read"
+      :wrong_checksum => "this packed scan is damaged or cut short: its checksum is wrong"
+      :malformed => "this packed scan's checksum is right, but its parts don't fit together"
+    }
+  }
+}
+
+// Where a file's parts start. Only `check` makes one, so each of them can be read.
+pub type Layout {
+  pub readonly shape: Shape,
+  basis_starts: List<Size>,
+  tile_starts: List<Size>,
+  pub readonly exceptions: List<Exception>,
+}
+
+pub data Exception { pixel: Int, start: Size }
+
+// Checks the whole file, without unpacking any of it.
+pub fn check(file: [u8]) -> Layout fails Damaged {
+  if not file.starts_with(magic) { fail :not_a_packed_scan }
+  if file.get(magic.size) is some(found) and found != version { fail :unknown_version(found) }
+  if file.size < header_size + checksum_size { fail :wrong_checksum }
+
+  body = file[..file.size - checksum_size]
+  if crc.crc32(0, body) != file.load_le32(body.size) { fail :wrong_checksum }
+  find_parts(body) else fail :malformed
+}
+
+fn read_shape(header: [u8]) -> Shape? {
+  require header.size >= header_size
+
+  width = try Side.of(header.load_le32(5))
+  height = try Side.of(header.load_le32(9))
+  channels = try Channels.of(header.load_le32(13))
+  first_ev = F64.from_bits(header.load_le64(17))
+  ev_per_channel = F64.from_bits(header.load_le64(25))
+  if not (ev_per_channel > 0.0 and ev_per_channel.is_finite() and first_ev.is_finite()) {
+    return none
+  }
+
+  Shape { width, height, channels, ev_per_channel, first_ev }
+}
+
+fn find_parts(body: [u8]) -> Layout? {
+  require body.size >= header_size
+
+  shape = try read_shape(body)
+  basis_count = Int(body[header_size - 1])
+  if not (1 <= basis_count <= lanes) { return none }
+
+  var layout = Layout { shape, basis_starts: [], tile_starts: [], exceptions: [] }
+  var at = try blocks.end_of(body, header_size, shape.channels, blocks.max_width)
+  for _ in 0..basis_count {
+    layout.basis_starts.push(at)
+    at = try blocks.end_of(body, at, shape.channels, basis_width)
+  }
+
+  for tile in 0..shape.tiles() {
+    layout.tile_starts.push(at)
+    for _ in 0..basis_count {
+      at = try blocks.end_of(body, at, shape.pixels_in(tile), weight_width)
+    }
+
+    at = try find_exceptions(body, at, shape, tile, edit layout.exceptions)
+  }
+
+  if at == body.size { layout } else { none }
+}
+
+// Adds one tile's exceptions to the list, and returns where the tile ends.
+fn find_exceptions(
+  body: [u8],
+  start: Size,
+  shape: Shape,
+  tile: Size,
+  edit exceptions: List<Exception>,
+) -> Size? {
+  require tile < shape.tiles()
+
+  count = try body.le16(start)
+  var at: Size = start + 2, previous = -1
+  for _ in 0..count {
+    place = Int(try body.get(at))
+    if not (previous < place < shape.pixels_in(tile)) { return none }
+    exceptions.push(Exception { pixel: tile * tile_pixels + place, start: at + 1 })
+    at = try blocks.end_of(body, at + 1, shape.channels, count_width)
+    previous = place
+  }
+
+  at
+}
+
+// Each of these has to be given the file that the layout came from.
+
+pub fn Layout.totals(self, file: [u8]) -> List<Int> {
+  @spectrum_at(file, header_size).map(total => Int(total))
+}
+
+pub fn Layout.basis(self, file: [u8]) -> List<BasisSpectrum> {
+  @basis_starts.map(start => {
+    mixture.from_fixed_point(blocks.from_differences(@spectrum_at(file, start)))
+  })
+}
+
+// Returns a list for each basis spectrum, with the weight of each pixel in the tile.
+pub fn Layout.weights(self, file: [u8], tile: Size) -> List<List<Int>> {
+  var at = @tile_starts[tile], columns = List<List<Int>>()
+  for _ in @basis_starts {
+    columns.push(blocks.from_differences(blocks.read(file, edit at, @shape.pixels_in(tile))))
+  }
+
+  columns
+}
+
+pub fn Layout.counts(self, file: [u8], exception: Exception) -> List<u16> {
+  @spectrum_at(file, exception.start).map(count => u16(count))
+}
+
+fn Layout.spectrum_at(self, file: [u8], start: Size) -> List<u64> {
+  var at = start
+  blocks.read(file, edit at, @shape.channels)
+}

@@ -1,0 +1,78 @@
+const small = Shape { width: 3, height: 1, channels: 2, ev_per_channel: 5.0, first_ev: -20.0 }
+const small_counts: List<u16> = [4, 2, 0, 9, 2, 1]
+const small_basis: List<BasisSpectrum> = [[0.75, 0.25]]
+
+fn small_weights() -> List<Row> { products.to_rows([[6.0, 9.0, 3.0]], 3) }
+
+fn small_body(exceptions: [u8] = [1]) -> List<u8> {
+  head = encode_head(small, [6, 12], small_basis)
+  head + encode_tile(small_counts, small_weights(), 1, exceptions)
+}
+
+fn sealed(body: [u8]) -> List<u8> { concat([body, crc.crc32(0, body).le_bytes()]) }
+
+test "a small file, worked by hand" {
+  body = small_body()
+  expect body[..17] == concat(["SMAP", [1, 3, 0, 0, 0, 1, 0, 0, 0, 2, 0, 0, 0]])
+  expect body[33..43] == [1, 4, 0xc6, 0, 0, 0, 0, 0, 0, 0]
+
+  // The weights' differences are 6, 3 and -6, so their codes are 12, 6 and 11.
+  weights: List<u8> = [4, 0x6c, 0x0b, 0, 0, 0, 0, 0, 0]
+  exceptions: List<u8> = [1, 0, 1, 4, 0x90, 0, 0, 0, 0, 0, 0, 0]
+  expect body.ends_with(weights + exceptions)
+}
+
+test "every part reads back" {
+  file = sealed(small_body())
+  layout = check(file)
+
+  expect layout.shape == small
+  expect layout.totals(file) == [6, 12]
+  expect layout.basis(file) == small_basis
+  expect layout.weights(file, 0) == [[6, 9, 3]]
+  expect layout.exceptions.map(exception => exception.pixel) == [1]
+  expect layout.counts(file, layout.exceptions[0]) == [0, 9]
+}
+
+test "the parts' sizes add up to the file's" {
+  parts = [
+    fixed_size(small, [6, 12]),
+    basis_size(small_basis[0]),
+    weights_size(small_weights(), 0),
+    exception_size([0, 9]),
+  ]
+
+  expect parts.sum() == sealed(small_body()).size
+}
+
+test "a file that's cut short, or has any bit flipped, is refused" {
+  file = sealed(small_body())
+  for at in 0..file.size {
+    expect check(file[..at]) fails
+    for bit in 0..8 {
+      var damaged = copy file
+      damaged[at] ^= u8(1) << bit
+      expect check(damaged) fails
+    }
+  }
+}
+
+test "a refusal says what's wrong" {
+  expect check("P5 3 1") fails :not_a_packed_scan
+  expect check(concat(["SMAP", [2]])) fails :unknown_version(2)
+  expect check(small_body()) fails :wrong_checksum
+}
+
+test "a right checksum doesn't excuse impossible contents" {
+  body = small_body()
+  for size in header_size..body.size { expect check(sealed(body[..size])) fails :malformed }
+  expect check(sealed(body + [0])) fails :malformed
+  expect check(sealed(small_body([1, 1]))) fails :malformed
+
+  // No width, too many channels, a negative step, no basis, and an exception outside the scan.
+  for (at, byte) in [(5, 0), (15, 2), (32, 0xc0), (33, 0), (body.size - 10, 3)] {
+    var damaged = copy body
+    damaged[at] = u8(byte)
+    expect check(sealed(damaged)) fails :malformed
+  }
+}
