@@ -1,13 +1,5 @@
-import ./passes { Scan }
 import ../tests/plain
 import ../tests/scans { Cube }
-
-fn model_of(cube: Cube) -> Model {
-  var scan = Scan.new(cube.shape)
-  Model.new(
-    power.find(edit scan, (first, edit counts) => cube.read(first, edit counts), cube.totals())
-  )
-}
 
 fn failing_pixels(cube: Cube, model: Model) -> List<Int> {
   var failing = List<Int>(), estimate = List.filled(cube.shape.channels, F32(0))
@@ -22,7 +14,7 @@ fn failing_pixels(cube: Cube, model: Model) -> List<Int> {
 test "three basis spectra describe three materials, but not a speck" {
   var cube = scans.striped(21, 3, each(20.0, 3000.0))
   cube.add_speck(50, 45, 80)
-  model = model_of(cube)
+  model = cube.model()
 
   expect failing_pixels(cube, model.keeping([0, 1, 2])) == [50]
   expect failing_pixels(cube, model.keeping([0])).size > 200
@@ -30,13 +22,13 @@ test "three basis spectra describe three materials, but not a speck" {
 
 test "a weight doesn't depend on which other spectra are kept" {
   cube = scans.striped(9, 3, 50.0)
-  model = model_of(cube)
+  model = cube.model()
   expect column(model.keeping([0, 2]).weights(cube.counts), 1)
     == column(model.weights(cube.counts), 2)
 }
 
 test "a basis spectrum's largest band is one count, and storing it loses nothing" {
-  for spectrum in model_of(scans.striped(9, 2, 50.0)).basis {
+  for spectrum in scans.striped(9, 2, 50.0).model().basis {
     expect (largest_band(spectrum.map(x => F64(x))) - 1.0).abs() < 1e-5
     expect from_fixed_point(to_fixed_point(spectrum)) == spectrum
   }

@@ -1,6 +1,10 @@
 // Small scans for the tests, held in memory.
 
 import random
+import ../src/mixture { Model }
+import ../src/passes { Scan }
+import ../src/power
+import ../src/writing
 import ../src/shape { Shape }
 import ./plain
 
@@ -28,6 +32,26 @@ pub fn Cube.totals(self) -> List<Int> {
   var totals = List.filled(@shape.channels, 0)
   for at, count in @counts { totals[at % @shape.channels] += count }
   totals
+}
+
+// Returns all 16 basis spectra that power iteration finds.
+pub fn Cube.model(self) -> Model {
+  var scan = Scan.new(@shape)
+  Model.new(power.find(edit scan, (first, edit counts) => @read(first, edit counts), @totals()))
+}
+
+// Returns the file that's written for a given basis.
+pub fn Cube.file_with(self, model: Model) -> List<u8> {
+  var scan = Scan.new(@shape), file = List<u8>()
+  _ = writing.write_file(
+    edit scan,
+    (first, edit counts) => @read(first, edit counts),
+    bytes => file.extend(bytes),
+    @totals(),
+    model,
+  )
+
+  file
 }
 
 // The mean count of a made-up material, which has a flat background and a peak of its own.
