@@ -12,12 +12,11 @@
 //     for each exception, in order: a u8 for its place in the tile, and a series of its counts
 //   u32       the CRC-32 of all that came before
 //
-// An exception has weights like any other pixel. That wastes a few bytes, but it makes the room
-// that one basis spectrum takes independent of the rest, so the size of a file can be added up
-// unwritten.
+// An exception has weights too, which mean nothing. They keep the other pixels' in their places.
 
 import crc
 import ./blocks
+import ./fitting { TileFit }
 import ./mixture { BasisSpectrum }
 import ./products { Row, lanes }
 import ./shape { Channels, Shape, Side, tile_pixels }
@@ -32,12 +31,18 @@ const count_width = 16
 const basis_width = 27
 const weight_width = 46
 
-// Returns the room taken by the parts that don't depend on which basis spectra are kept.
-pub fn fixed_size(shape: Shape, totals: [Int]) -> Size {
-  header_size + blocks.size_of(totals.map(total => u64(total))) + 2 * shape.tiles() + checksum_size
+// Returns the room that's taken by all but the tiles.
+pub fn frame_size(shape: Shape, totals: [Int], basis: [BasisSpectrum]) -> Size {
+  encode_head(shape, totals, basis).size + checksum_size
 }
 
-pub fn basis_size(spectrum: [F32]) -> Size { blocks.size_of(basis_codes(spectrum)) }
+// Returns the size of what `encode_tile` would, much faster.
+pub fn tile_size(counts: [u16], fit: TileFit, kept: [Int]) -> Size {
+  channels = counts.size / fit.weights.size
+  exceptions =
+    fit.exceptions.sum(place => exception_size(counts[Int(place) * channels..][..channels]))
+  kept.sum(lane => weights_size(fit.weights, lane)) + 2 + exceptions
+}
 
 pub fn weights_size(weights: [Row], lane: Size) -> Size {
   blocks.size_of(weight_codes(weights, lane))
@@ -65,14 +70,13 @@ pub fn encode_head(shape: Shape, totals: [Int], basis: [BasisSpectrum]) -> List<
   out
 }
 
-// `exceptions` has the places in the tile of the pixels to keep exactly, in order.
-pub fn encode_tile(counts: [u16], weights: [Row], basis_count: Size, exceptions: [u8]) -> List<u8> {
+pub fn encode_tile(counts: [u16], fit: TileFit, kept: [Int]) -> List<u8> {
   var out = List<u8>()
-  for lane in 0..basis_count { blocks.put(edit out, weight_codes(weights, lane)) }
+  for lane in kept { blocks.put(edit out, weight_codes(fit.weights, lane)) }
 
-  channels = counts.size / weights.size
-  out.put_le16(u16(exceptions.size))
-  for place in exceptions {
+  channels = counts.size / fit.weights.size
+  out.put_le16(u16(fit.exceptions.size))
+  for place in fit.exceptions {
     out.push(place)
     blocks.put(edit out, counts[Int(place) * channels..][..channels].map(count => u64(count)))
   }

@@ -2,11 +2,12 @@ const small = Shape { width: 3, height: 1, channels: 2, ev_per_channel: 5.0, fir
 const small_counts: List<u16> = [4, 2, 0, 9, 2, 1]
 const small_basis: List<BasisSpectrum> = [[0.75, 0.25]]
 
-fn small_weights() -> List<Row> { products.to_rows([[6.0, 9.0, 3.0]], 3) }
+fn small_fit(exceptions: [u8] = [1]) -> TileFit {
+  TileFit { weights: products.to_rows([[6.0, 9.0, 3.0]], 3), exceptions }
+}
 
 fn small_body(exceptions: [u8] = [1]) -> List<u8> {
-  head = encode_head(small, [6, 12], small_basis)
-  head + encode_tile(small_counts, small_weights(), 1, exceptions)
+  encode_head(small, [6, 12], small_basis) + encode_tile(small_counts, small_fit(exceptions), [0])
 }
 
 fn sealed(body: [u8]) -> List<u8> { concat([body, crc.crc32(0, body).le_bytes()]) }
@@ -35,14 +36,8 @@ test "every part reads back" {
 }
 
 test "the parts' sizes add up to the file's" {
-  parts = [
-    fixed_size(small, [6, 12]),
-    basis_size(small_basis[0]),
-    weights_size(small_weights(), 0),
-    exception_size([0, 9]),
-  ]
-
-  expect parts.sum() == sealed(small_body()).size
+  size = frame_size(small, [6, 12], small_basis) + tile_size(small_counts, small_fit(), [0])
+  expect size == sealed(small_body()).size
 }
 
 test "a file that's cut short, or has any bit flipped, is refused" {

@@ -37,9 +37,16 @@ pub simd fn mix(basis: [BasisSpectrum], weights: [F32], edit estimate: [F32]) {
   }
 }
 
-// Basis spectra, and the probes that find a pixel's weights for them. The spectra are at right
-// angles, so each one's weight is the same whichever others are kept.
-pub type Model { pub readonly basis: List<BasisSpectrum>, probes: List<Row> }
+pub type Model {
+  pub readonly basis: List<BasisSpectrum>,
+
+  // Each channel's variance in an average pixel.
+  pub readonly variances: List<F32>,
+
+  // A pixel's dot products with these are its rough weights. The basis spectra are at right angles,
+  // so each one's is the same whichever others are kept.
+  probes: List<Row>,
+}
 
 pub fn Model.new(directions: Directions) -> Model {
   var basis = List<BasisSpectrum>(), probes = directions.probes()
@@ -52,7 +59,8 @@ pub fn Model.new(directions: Directions) -> Model {
     for edit x in probes[i] { x *= unit }
   }
 
-  Model { basis, probes: products.to_rows(probes, directions.noise.size) }
+  variances = directions.noise.map(noise => F32(noise * noise))
+  Model { basis, variances, probes: products.to_rows(probes, variances.size) }
 }
 
 fn rounded(x: F64) -> F32 { F32((x * basis_scale).round() / basis_scale) }
@@ -78,20 +86,15 @@ pub fn Model.keeping(self, kept: [Int]) -> Model {
     narrowed
   })
 
-  Model { basis: kept.map(i => @basis[i]), probes }
+  Model { basis: kept.map(i => @basis[i]), variances: @variances, probes }
 }
 
-// Returns the rounded weights of each pixel in a tile.
-pub simd fn Model.weights(self, counts: [u16]) -> List<Row> {
+// Returns the weights that would be best for each pixel in a tile, if it had average noise.
+pub fn Model.rough_weights(self, counts: [u16]) -> List<Row> {
   var weights = List<Row>(), group = Group.new(@channels())
   for spectra in counts.chunks(group_pixels * @channels()) {
     group.load(spectra)
-    var scores = group.scores(@probes)
-    for pixel in 0..group_pixels {
-      for k in 0..lanes { scores[pixel][k] = scores[pixel][k].round_half_even() }
-    }
-
-    weights.extend(scores[..spectra.size / @channels()])
+    weights.extend(group.scores(@probes)[..spectra.size / @channels()])
   }
 
   weights
@@ -99,5 +102,5 @@ pub simd fn Model.weights(self, counts: [u16]) -> List<Row> {
 
 // Returns each pixel's weight for one basis spectrum.
 pub fn column(weights: [Row], lane: Size) -> List<Int> {
-  weights.map(row => row[lane].to_int() else panic("a weight is below 2^44"))
+  weights.map(row => row[lane].round().to_int() else panic("a weight is below 2^44"))
 }

@@ -4,48 +4,45 @@
 // any pixel passes the noise test. So one pass estimates how many are worth having. Further passes
 // measure the file exactly, with and without each of those, and drop any that doesn't pay its way.
 
+import ./fitting { Fitter }
 import ./format
 import ./mixture { Model }
-import ./noise { NoiseTest }
 import ./passes { Scan }
-import ./products { Row, lanes }
 
-// Some of the model's basis spectra, by position, and the exact size of the file that keeps them.
+// Some of a model's basis spectra, by position, and the exact size of the file that keeps them.
 pub data Choice { kept: List<Int>, file_size: Int }
 
-pub fn choose<E>(
+// Returns the model with as many of its first spectra as seem to give the smallest file.
+pub fn shortlist<E>(
+  edit scan: Scan,
+  read: fn(Size, edit [u16]) fails E,
+  totals: [Int],
+  model: Model,
+) -> Model {
+  sets = List.filled_by(model.basis.size, i => first(i + 1))
+  var sizes = frame_sizes(scan, totals, model, sets)
+  scan.pass(
+    read,
+    counts => estimate_tile(counts, model, sets),
+    (take part) => { add_sizes(edit sizes, part) },
+  )
+
+  model.keeping(sets[sizes.find_min_by(size => size) else panic("a model has basis spectra")])
+}
+
+// Starts with all of the model's spectra, and drops them until the file needs each one that's left.
+pub fn prune<E>(
   edit scan: Scan,
   read: fn(Size, edit [u16]) fails E,
   totals: [Int],
   model: Model,
 ) -> Choice {
-  var survey = Survey {}
-  scan.pass(
-    read,
-    counts => survey_tile(counts, model),
-    (take part) => {
-      add_sizes(edit survey.weights, part.weights)
-      add_sizes(edit survey.exceptions, part.exceptions)
-    },
-  )
-
-  costs = Costs {
-    fixed: format.fixed_size(scan.shape, totals),
-    of_spectrum: List.filled_by(lanes, i => format.basis_size(model.basis[i]) + survey.weights[i]),
+  var kept = first(model.basis.size)
+  loop {
+    measured = measure(edit scan, read, totals, model, [kept] + smaller_sets(kept))
+    better = better_rival(measured[0], measured[1..]) else return measured[0]
+    kept = better.kept
   }
-
-  estimates = List.filled_by(lanes, i => costs.with_exceptions(first(i + 1), survey.exceptions[i]))
-  var choice = estimates.min_by(each => each.file_size) else panic("there are 16 estimates")
-
-  // The estimate for one basis spectrum is exact, and that one is never dropped.
-  while choice.kept.size > 1 {
-    decreases choice.kept.size
-
-    measured = measure(edit scan, read, model, costs, [choice.kept] + smaller_sets(choice.kept))
-    choice = better_rival(measured[0], measured[1..]) else return measured[0]
-  }
-
-  choice
 }
 
 // Returns the smallest rival, unless the current file is smaller than them all. A tie goes to the
@@ -63,85 +60,59 @@ fn first(count: Size) -> List<Int> { List.filled_by(count, i => i) }
 // Returns each set that lacks one spectrum other than the first, and the first spectrum alone.
 fn smaller_sets(kept: [Int]) -> List<List<Int>> {
   var sets = kept[1..].map(dropped => kept.filter(i => i != dropped))
-  sets.push_unique(first(1))
+  if kept.size > 2 { sets.push(first(1)) }
   sets
 }
 
-// The bytes that a file takes for everything but its exceptions. A basis spectrum's cost includes
-// every pixel's weight for it.
-data Costs { fixed: Int, of_spectrum: List<Int> }
-
-fn Costs.with_exceptions(self, take kept: List<Int>, exception_bytes: Int) -> Choice {
-  file_size = @fixed + kept.sum(i => @of_spectrum[i]) + exception_bytes
-  Choice { kept, file_size }
+fn frame_sizes(scan: Scan, totals: [Int], model: Model, sets: [List<Int>]) -> List<Int> {
+  sets.map(kept => format.frame_size(scan.shape, totals, kept.map(i => model.basis[i])))
 }
 
-// At position i, the bytes of the weights for spectrum i, and of the exceptions if the spectra up
-// to i are kept. The latter assumes that a pixel which passes would also pass with more of them.
-data Survey { weights: [Int; lanes] = [0; lanes], exceptions: [Int; lanes] = [0; lanes] }
+// Estimates a tile's size with the first spectrum, the first two, and so on. It saves time by
+// assuming that a pixel which passes would also pass with more of them.
+fn estimate_tile(counts: [u16], model: Model, sets: [List<Int>]) -> List<Int> {
+  weights = model.rough_weights(counts)
+  var sizes = List<Int>(), weight_bytes = 0
+  for lane in 0..sets.size {
+    weight_bytes += format.weights_size(weights, lane)
+    sizes.push(weight_bytes)
+  }
 
-fn survey_tile(counts: [u16], model: Model) -> Survey {
-  channels = model.channels()
-  weights = model.weights(counts)
-  var survey = Survey {}, noise = NoiseTest.new(channels)
-  for lane in 0..lanes { survey.weights[lane] = format.weights_size(weights, lane) }
-
-  for place, row in weights {
-    spectrum = counts[place * channels..][..channels]
-    noise.set_counts(spectrum)
+  var fitter = Fitter.new(model)
+  for place, rough in weights {
+    spectrum = counts[place * model.channels()..][..model.channels()]
+    fitter.load(spectrum, rough)
     size = format.exception_size(spectrum)
-    for i in 0..lanes {
-      if noise.passes((edit estimate) => mixture.mix(model.basis[..=i], row, edit estimate)) {
-        break
-      }
-
-      survey.exceptions[i] += size
+    for i, kept in sets {
+      if fitter.fit(kept) is not none { break }
+      sizes[i] += size
     }
   }
 
-  survey
+  sizes
 }
 
 // Finds the exact size of the file for each set of basis spectra, in one pass.
 fn measure<E>(
   edit scan: Scan,
   read: fn(Size, edit [u16]) fails E,
+  totals: [Int],
   model: Model,
-  costs: Costs,
   sets: [List<Int>],
 ) -> List<Choice> {
-  var exception_bytes = List.filled(sets.size, 0)
+  var sizes = frame_sizes(scan, totals, model, sets)
   scan.pass(
     read,
     counts => measure_tile(counts, model, sets),
-    (take part) => { add_sizes(edit exception_bytes, part) },
+    (take part) => { add_sizes(edit sizes, part) },
   )
 
-  List.filled_by(sets.size, i => costs.with_exceptions(sets[i], exception_bytes[i]))
+  List.filled_by(sets.size, i => Choice { kept: sets[i], file_size: sizes[i] })
 }
 
 fn measure_tile(counts: [u16], model: Model, sets: [List<Int>]) -> List<Int> {
-  channels = model.channels()
-  var exception_bytes = List.filled(sets.size, 0), noise = NoiseTest.new(channels)
-  for place, row in model.weights(counts) {
-    spectrum = counts[place * channels..][..channels]
-    noise.set_counts(spectrum)
-    size = format.exception_size(spectrum)
-    for i, kept in sets {
-      weights = only(row, kept)
-      if not noise.passes((edit estimate) => mixture.mix(model.basis, weights, edit estimate)) {
-        exception_bytes[i] += size
-      }
-    }
-  }
-
-  exception_bytes
-}
-
-fn only(weights: Row, kept: [Int]) -> Row {
-  var chosen = [F32(0); lanes]
-  for i in kept { chosen[i] = weights[i] }
-  chosen
+  fits = fitting.fit_tile(counts, model, sets)
+  List.filled_by(sets.size, i => format.tile_size(counts, fits[i], sets[i]))
 }
 
 fn add_sizes(edit totals: [Int], part: [Int]) {

@@ -3,26 +3,31 @@ import ../tests/plain
 import ../tests/scans { Cube }
 import ./shape { Shape }
 
-fn choice_for(cube: Cube, model: Model) -> Choice {
+fn shortlist_for(cube: Cube) -> Model {
   var scan = Scan.new(cube.shape)
-  choose(edit scan, (first, edit counts) => cube.read(first, edit counts), cube.totals(), model)
+  totals = cube.totals()
+  shortlist(edit scan, (first, edit counts) => cube.read(first, edit counts), totals, cube.model())
+}
+
+fn pruned(cube: Cube, model: Model) -> Choice {
+  var scan = Scan.new(cube.shape)
+  prune(edit scan, (first, edit counts) => cube.read(first, edit counts), cube.totals(), model)
 }
 
 // Compares files that are really written, and not the sizes that were worked out for them.
 fn expect_each_spectrum_to_pay(cube: Cube, model: Model, choice: Choice) {
-  expect cube.file_with(model.keeping(choice.kept)).size == choice.file_size
-  expect cube.file_with(model.keeping([0])).size >= choice.file_size
+  expect cube.file_with(model, choice.kept).size == choice.file_size
+  expect cube.file_with(model, [0]).size >= choice.file_size
   for dropped in choice.kept[1..] {
-    others = choice.kept.filter(i => i != dropped)
-    expect cube.file_with(model.keeping(others)).size > choice.file_size
+    expect cube.file_with(model, choice.kept.filter(i => i != dropped)).size > choice.file_size
   }
 }
 
 test "each material gets one basis spectrum, and noise gets none" {
   materials = each(1, 2, 3, 5)
   cube = scans.striped(20, materials, each(40.0, 2000.0))
-  model = cube.model()
-  choice = choice_for(cube, model)
+  model = shortlist_for(cube)
+  choice = pruned(cube, model)
 
   expect choice.kept == first(materials)
   expect_each_spectrum_to_pay(cube, model, choice)
@@ -31,21 +36,20 @@ test "each material gets one basis spectrum, and noise gets none" {
 test "the search goes on past a spectrum that doesn't help until the next is added" {
   cube = scans.striped(20, 5, 2000.0)
   model = cube.model()
-  expect cube.file_with(model.keeping([0, 1])).size > cube.file_with(model.keeping([0])).size
-  expect choice_for(cube, model).kept.size == 5
+  expect cube.file_with(model, [0, 1]).size > cube.file_with(model, [0]).size
+  expect pruned(cube, shortlist_for(cube)).kept.size == 5
 }
 
 test "a contaminant gets a basis spectrum only once it's common enough to pay for one" {
   (specks, spectra) = each((1, 1), (3, 1), (40, 2))
   var cube = scans.striped(20, 1, 40.0)
   for i in 0..specks { cube.add_speck(i * 9, 45, 60) }
-  expect choice_for(cube, cube.model()).kept.size == spectra
+  expect pruned(cube, shortlist_for(cube)).kept.size == spectra
 }
 
 test "a useless spectrum is dropped, even from ahead of a useful one" {
   cube = scans.striped(20, 2, 200.0)
-  model = cube.model().keeping([0, 5, 6, 1, 2, 3, 4, 7, 8, 9, 10, 11, 12, 13, 14, 15])
-  expect choice_for(cube, model).kept == [0, 3]
+  expect pruned(cube, cube.model().keeping([0, 5, 6, 1, 2, 3])).kept == [0, 3]
 }
 
 test "a tie goes to the file with fewer basis spectra" {
@@ -64,6 +68,6 @@ test "every spectrum pays its way, in any scan" (seed: u32) {
     plain.noisy_count(edit rng, brightness * scans.material(kinds[pixel], channel))
   })
 
-  model = cube.model()
-  expect_each_spectrum_to_pay(cube, model, choice_for(cube, model))
+  model = shortlist_for(cube)
+  expect_each_spectrum_to_pay(cube, model, pruned(cube, model))
 }

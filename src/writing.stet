@@ -1,9 +1,9 @@
 // The last pass, which writes the file.
 
 import crc
+import ./fitting
 import ./format
 import ./mixture { Model }
-import ./noise { NoiseTest }
 import ./passes { Scan }
 
 // What was written.
@@ -15,14 +15,15 @@ pub fn write_file<E>(
   write: fn([u8]) fails E,
   totals: [Int],
   model: Model,
+  kept: [Int],
 ) -> Summary {
-  head = format.encode_head(scan.shape, totals, model.basis)
+  head = format.encode_head(scan.shape, totals, kept.map(i => model.basis[i]))
   write(head)
 
   var checksum = crc.crc32(0, head), size = head.size, exceptions = 0
   scan.pass(
     read,
-    counts => pack_tile(counts, model),
+    counts => pack_tile(counts, model, kept),
     (take tile) => {
       write(tile.bytes)
       checksum = crc.crc32(checksum, tile.bytes)
@@ -34,22 +35,12 @@ pub fn write_file<E>(
   // This has to follow the pass, so that what's written for a scan that changed can't be opened.
   tail = checksum.le_bytes()
   write(tail)
-  Summary { bytes: size + tail.size, basis_spectra: model.basis.size, exceptions }
+  Summary { bytes: size + tail.size, basis_spectra: kept.size, exceptions }
 }
 
 data PackedTile { bytes: List<u8>, exceptions: Size }
 
-fn pack_tile(counts: [u16], model: Model) -> PackedTile {
-  channels = model.channels()
-  weights = model.weights(counts)
-  var noise = NoiseTest.new(channels), exceptions = List<u8>()
-  for place, row in weights {
-    noise.set_counts(counts[place * channels..][..channels])
-    if not noise.passes((edit estimate) => mixture.mix(model.basis, row, edit estimate)) {
-      exceptions.push(u8(place))
-    }
-  }
-
-  bytes = format.encode_tile(counts, weights, model.basis.size, exceptions)
-  PackedTile { bytes, exceptions: exceptions.size }
+fn pack_tile(counts: [u16], model: Model, kept: [Int]) -> PackedTile {
+  fit = fitting.fit_tile(counts, model, [copy kept])[0]
+  PackedTile { bytes: format.encode_tile(counts, fit, kept), exceptions: fit.exceptions.size }
 }

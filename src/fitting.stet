@@ -1,0 +1,125 @@
+// Finds each pixel's weights, and whether it passes the noise test with them.
+//
+// A model's rough weights treat every pixel as having an average pixel's noise. That lets the noise
+// of a pixel's busy channels leak into its quiet ones, where it would fail about one ordinary pixel
+// in a hundred. So they only serve to say how noisy each of this pixel's channels is, and the
+// weights that are kept come from a least-squares fit that allows for that.
+
+import math
+import ./mixture { Model }
+import ./noise { NoiseTest }
+import ./products { Row, lanes }
+
+// Holds one pixel at a time, which can then be fitted with any of the model's basis spectra.
+pub type Fitter {
+  model: read Model,
+  noise: NoiseTest,
+
+  // The least variance that each channel is given, since a rough estimate may be zero or less.
+  floors: List<F32>,
+
+  // The pixel's normal equations, for the whole basis. Only the lower triangle is filled in.
+  overlaps: [[F64; lanes]; lanes] = [[0.0; lanes]; lanes],
+  targets: [F64; lanes] = [0.0; lanes],
+
+  // Scratch space, with a value for each channel.
+  precisions: List<F32>,
+  residuals: List<F32>,
+  scaled: List<F32>,
+}
+
+pub fn Fitter.new(model: Model) -> Fitter {
+  // A floor is a twentieth of the average variance in a quiet channel, and one count in a busy one.
+  floors = model.variances.map(variance => variance / (20.0 + variance))
+  zeros = List.filled(model.channels(), F32(0))
+  noise = NoiseTest.new(model.channels())
+  Fitter { model, noise, floors, precisions: zeros, residuals: zeros, scaled: zeros }
+}
+
+pub simd fn Fitter.load(edit self, counts: [u16], rough: Row) {
+  @noise.set_counts(counts)
+
+  channels = counts.size
+  floors = @floors[..channels]
+  edit precisions = @precisions[..channels]
+  edit residuals = @residuals[..channels]
+  edit scaled = @scaled[..channels]
+
+  mixture.mix(@model.basis, rough, edit scaled)
+  for c, count in counts {
+    precisions[c] = 1.0 / (floors[c] + if scaled[c] > 0.0 { scaled[c] } else { 0.0 })
+    residuals[c] = F32(count) - scaled[c]
+  }
+
+  // Only the residuals are summed as F32s, so a bright pixel loses no accuracy.
+  for i, spectrum in @model.basis {
+    values = spectrum[..channels]
+    for c in 0..channels { scaled[c] = precisions[c] * values[c] }
+    @targets[i] = F64(math.dot(scaled, residuals))
+    for j in 0..=i {
+      overlap = F64(math.dot(scaled, @model.basis[j]))
+      @overlaps[i][j] = overlap
+      @targets[i] += overlap * F64(rough[j])
+      if j < i { @targets[j] += overlap * F64(rough[i]) }
+    }
+  }
+}
+
+// Returns the pixel's rounded weights, using only the basis spectra at the positions in `kept`,
+// which are in order. Returns none if it fails the noise test with them.
+pub fn Fitter.fit(edit self, kept: [Int]) -> Row? {
+  weights = @solve(kept)
+  basis = @model.basis
+  if @noise.passes((edit estimate) => mixture.mix(basis, weights, edit estimate)) {
+    weights
+  } else {
+    none
+  }
+}
+
+// Gaussian elimination on the lower triangle. A spectrum that's all zeros gets a weight of 0.
+fn Fitter.solve(self, kept: [Int]) -> Row {
+  var matrix = [[0.0; lanes]; lanes], solution = [0.0; lanes]
+  for i, lane in kept {
+    for j in 0..=i { matrix[i][j] = @overlaps[lane][kept[j]] }
+    solution[i] = @targets[lane]
+  }
+
+  for pivot in reverse 0..kept.size {
+    if matrix[pivot][pivot] <= 0.0 { continue }
+    for i in 0..pivot {
+      factor = matrix[pivot][i] / matrix[pivot][pivot]
+      for j in 0..=i { matrix[i][j] -= factor * matrix[pivot][j] }
+      solution[i] -= factor * solution[pivot]
+    }
+  }
+
+  var weights = [F32(0); lanes]
+  for i, lane in kept {
+    for j in 0..i { solution[i] -= matrix[i][j] * solution[j] }
+    solution[i] = if matrix[i][i] <= 0.0 { 0.0 } else { solution[i] / matrix[i][i] }
+    weights[lane] = F32(solution[i].round())
+  }
+
+  weights
+}
+
+// Every pixel has weights. An exception repeats those of the pixel before, which is cheapest to
+// store. `exceptions` has their places in the tile, in order.
+pub data TileFit { weights: List<Row> = [], exceptions: List<u8> = [] }
+
+// Fits a tile's pixels once for each set of basis spectra.
+pub fn fit_tile(counts: [u16], model: Model, sets: [List<Int>]) -> List<TileFit> {
+  var fits = List.filled(sets.size, TileFit {}), fitter = Fitter.new(model)
+  for place, rough in model.rough_weights(counts) {
+    fitter.load(counts[place * model.channels()..][..model.channels()], rough)
+    for i, kept in sets {
+      edit tile = fits[i]
+      fitted = fitter.fit(kept)
+      if fitted is none { tile.exceptions.push(u8(place)) }
+      tile.weights.push(fitted else tile.weights.last() else [F32(0); lanes])
+    }
+  }
+
+  fits
+}

@@ -1,0 +1,41 @@
+import random
+import ../tests/plain
+import ../tests/scans { Cube }
+import ./shape { Shape }
+
+test "three basis spectra describe three materials, but not a speck" {
+  var cube = scans.striped(16, 3, each(20.0, 3000.0))
+  cube.add_speck(50, 45, 80)
+  fits = fit_tile(cube.counts, cube.model().keeping([0, 1, 2]), [[0, 1, 2], [0]])
+
+  expect fits[0].exceptions == [50]
+  expect fits[0].weights[50] == fits[0].weights[49]
+  expect fits[1].exceptions.size > 128
+}
+
+fn exceptions_with_two_spectra(cube: Cube) -> Int {
+  model = cube.model().keeping([0, 1])
+  tiles = cube.counts.chunks(256 * cube.shape.channels).list()
+  tiles.sum(tile => fit_tile(tile, model, [[0, 1]])[0].exceptions.size)
+}
+
+// With rough weights alone, 8 of these pixels failed at a brightness of 50.
+test "noise doesn't leak from a pixel's peak into its background" {
+  expect exceptions_with_two_spectra(scans.striped(30, 2, each(5.0, 50.0, 5000.0))) == 0
+}
+
+test "nor from a line that two materials share into channels that are empty in one" {
+  var rng = random.new(1)
+  cube = Cube.of(Shape { width: 20, height: 20, channels: 24 }, (pixel, channel) => {
+    is_lit = if pixel < 200 { channel < 16 } else { channel >= 8 }
+    if is_lit { plain.noisy_count(edit rng, 20_000.0) } else { 0 }
+  })
+
+  expect exceptions_with_two_spectra(cube) == 0
+}
+
+test "basis spectra that are all zeros get no weight" {
+  cube = Cube.of(Shape { width: 2, height: 1, channels: 1 }, (_, _) => 100)
+  fit = fit_tile(cube.counts, cube.model(), [[0, 1, 2]])[0]
+  expect fit.exceptions == [] and fit.weights[1][..3] == [100.0, 0.0, 0.0]
+}
