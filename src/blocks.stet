@@ -77,8 +77,10 @@ pub fn end_of(bytes: [u8], start: Size, count: Size, widest: Width) -> Size? {
   at
 }
 
-// Reads a series that `end_of` has accepted, and moves `at` past it.
+// Reads a series, and moves `at` past it.
 pub fn read(bytes: [u8], edit at: Size, count: Size) -> List<u64> {
+  require end_of(bytes, at, count, max_width) is not none
+
   var numbers = List.filled(count.round_up(block_size), u64(0))
   var padded = [u8(0); 2 * max_width + 8]
   for first in 0..count by block_size {

@@ -71,6 +71,8 @@ pub fn encode_head(shape: Shape, totals: [Int], basis: [BasisSpectrum]) -> List<
 }
 
 pub fn encode_tile(counts: [u16], fit: TileFit, kept: [Int]) -> List<u8> {
+  require fit.exceptions.all(place => place < fit.weights.size)
+
   var out = List<u8>()
   for lane in kept { blocks.put(edit out, weight_codes(fit.weights, lane)) }
 
@@ -97,25 +99,28 @@ pub Damaged is Shown {
   }
 }
 
-// Where a file's parts start. Only `check` makes one, so each of them can be read.
-pub type Layout {
-  pub readonly shape: Shape,
+// A file, and where its parts start. Only `check` makes one, so each of them can be read.
+pub type Checked { file: List<u8>, pub readonly layout: Layout }
+
+pub data Layout {
+  shape: Shape,
   basis_starts: List<Size>,
   tile_starts: List<Size>,
-  pub readonly exceptions: List<Exception>,
+  exceptions: List<Exception>,
 }
 
 pub data Exception { pixel: Int, start: Size }
 
 // Checks the whole file, without unpacking any of it.
-pub fn check(file: [u8]) -> Layout fails Damaged {
+pub fn check(take file: List<u8>) -> Checked fails Damaged {
   if not file.starts_with(magic) { fail :not_a_packed_scan }
   if file.get(magic.size) is some(found) and found != version { fail :unknown_version(found) }
   if file.size < header_size + checksum_size { fail :wrong_checksum }
 
   body = file[..file.size - checksum_size]
   if crc.crc32(0, body) != file.load_le32(body.size) { fail :wrong_checksum }
-  find_parts(body) else fail :malformed
+  layout = find_parts(body) else fail :malformed
+  Checked { file, layout }
 }
 
 fn read_shape(header: [u8]) -> Shape? {
@@ -182,33 +187,35 @@ fn find_exceptions(
   at
 }
 
-// Each of these has to be given the file that the layout came from.
-
-pub fn Layout.totals(self, file: [u8]) -> List<Int> {
-  @spectrum_at(file, header_size).map(total => Int(total))
+pub fn Layout.exception_at(self, pixel: Int) -> Exception? {
+  next = try @exceptions.get(@exceptions.partition_point(exception => exception.pixel < pixel))
+  if next.pixel == pixel { next } else { none }
 }
 
-pub fn Layout.basis(self, file: [u8]) -> List<BasisSpectrum> {
-  @basis_starts.map(start => {
-    mixture.from_fixed_point(blocks.from_differences(@spectrum_at(file, start)))
-  })
+pub fn Checked.totals(self) -> List<Int> { @spectrum_at(header_size).map(total => Int(total)) }
+
+pub fn Checked.basis(self) -> List<BasisSpectrum> {
+  @layout.basis_starts.map(
+    start => mixture.from_fixed_point(blocks.from_differences(@spectrum_at(start)))
+  )
 }
 
 // Returns a list for each basis spectrum, with the weight of each pixel in the tile.
-pub fn Layout.weights(self, file: [u8], tile: Size) -> List<List<Int>> {
-  var at = @tile_starts[tile], columns = List<List<Int>>()
-  for _ in @basis_starts {
-    columns.push(blocks.from_differences(blocks.read(file, edit at, @shape.pixels_in(tile))))
+pub fn Checked.weights(self, tile: Size) -> List<List<Int>> {
+  pixels = @layout.shape.pixels_in(tile)
+  var at = @layout.tile_starts[tile], columns = List<List<Int>>()
+  for _ in @layout.basis_starts {
+    columns.push(blocks.from_differences(blocks.read(@file, edit at, pixels)))
   }
 
   columns
 }
 
-pub fn Layout.counts(self, file: [u8], exception: Exception) -> List<u16> {
-  @spectrum_at(file, exception.start).map(count => u16(count))
+pub fn Checked.counts(self, exception: Exception) -> List<u16> {
+  @spectrum_at(exception.start).map(count => u16(count))
 }
 
-fn Layout.spectrum_at(self, file: [u8], start: Size) -> List<u64> {
+fn Checked.spectrum_at(self, start: Size) -> List<u64> {
   var at = start
-  blocks.read(file, edit at, @shape.channels)
+  blocks.read(@file, edit at, @layout.shape.channels)
 }

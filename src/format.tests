@@ -24,15 +24,15 @@ test "a small file, worked by hand" {
 }
 
 test "every part reads back" {
-  file = sealed(small_body())
-  layout = check(file)
+  file = check(sealed(small_body()))
+  layout = file.layout
 
   expect layout.shape == small
-  expect layout.totals(file) == [6, 12]
-  expect layout.basis(file) == small_basis
-  expect layout.weights(file, 0) == [[6, 9, 3]]
+  expect file.totals() == [6, 12]
+  expect file.basis() == small_basis
+  expect file.weights(0) == [[6, 9, 3]]
   expect layout.exceptions.map(exception => exception.pixel) == [1]
-  expect layout.counts(file, layout.exceptions[0]) == [0, 9]
+  expect file.counts(layout.exceptions[0]) == [0, 9]
 }
 
 test "the parts' sizes add up to the file's" {
@@ -53,7 +53,7 @@ test "a file that's cut short, or has any bit flipped, is refused" {
 }
 
 test "a refusal says what's wrong" {
-  expect check("P5 3 1") fails :not_a_packed_scan
+  expect check(concat(["P5 3 1"])) fails :not_a_packed_scan
   expect check(concat(["SMAP", [2]])) fails :unknown_version(2)
   expect check(small_body()) fails :wrong_checksum
 }

@@ -6,11 +6,11 @@ test "only the specks are written as exceptions, in whichever tile they are" {
   specks = [0, 255, 256, 399]
   for pixel in specks { cube.add_speck(pixel, 45, 20) }
 
-  file = cube.file_with(cube.model().keeping([0, 1]), [0, 1])
-  layout = format.check(file)
+  file = format.check(cube.file_with(cube.model().keeping([0, 1]), [0, 1]))
+  layout = file.layout
   expect layout.exceptions.map(exception => exception.pixel) == specks
   for exception in layout.exceptions {
-    expect layout.counts(file, exception) == cube.spectrum(exception.pixel)
+    expect file.counts(exception) == cube.spectrum(exception.pixel)
   }
 }
 

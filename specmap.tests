@@ -1,0 +1,137 @@
+import crc
+import random
+import ./tests/plain
+import ./tests/scans { Cube }
+
+fn packed(cube: Cube) -> Packed { open(pack_counts(cube.shape, cube.counts)) }
+
+fn expect_faithful(cube: Cube) {
+  scan = packed(cube)
+  expect scan.shape == cube.shape
+  expect scan.sum_spectrum == cube.totals()
+
+  var exact = List<Point>()
+  for pixel in 0..cube.shape.pixels() {
+    (x, y) = (pixel % cube.shape.width, pixel / cube.shape.width)
+    match scan.spectrum(x, y) {
+      :exact(counts) => {
+        expect counts == cube.spectrum(pixel)
+        exact.push(Point { x, y })
+      }
+      :estimated(estimate) => expect not plain.fails_noise_test(cube.spectrum(pixel), estimate)
+    }
+  }
+
+  expect scan.exceptions() == exact
+}
+
+test "every pixel comes back exactly or within noise, and the sum exactly" (seed: u32) {
+  var rng = random.new(seed)
+  var cube =
+    scans.striped(1 + rng.below(19), 1 + rng.below(5), 10.0.pow(rng.float() * 5.0 - 1.0), seed)
+  for _ in 0..rng.below(4) {
+    cube.add_speck(rng.below(cube.shape.pixels()), 1 + rng.below(46), u16(1 << rng.below(13)))
+  }
+
+  expect_faithful(cube)
+}
+
+test "that holds for counts that are nothing like a scan" (counts: List<u16>, channels: u8) {
+  shape = Shape { width: 1 + counts.size / 4, height: 2, channels: 1 + Int(channels) % 20 }
+  expect_faithful(Cube.of(shape, (pixel, channel) => counts.get(pixel * 3 + channel) else 0))
+}
+
+test "that holds for a blank scan, a saturated one and one that's half of each" {
+  shape = Shape { width: each(1, 17), height: each(1, 16), channels: each(1, 33) }
+  (even, odd) = each((0, 0), (65_535, 65_535), (0, 65_535))
+  expect_faithful(Cube.of(shape, (pixel, channel) => u16([even, odd][(pixel + channel) % 2])))
+}
+
+test "a lone speck is the only exception, whether it's faint or blinding" {
+  var cube = scans.striped(20, 3, 20.0)
+  cube.add_speck(13 * 20 + 7, 45, each(u16(8), 300, 60_000))
+  scan = packed(cube)
+
+  expect scan.exceptions() == [Point { x: 7, y: 13 }]
+  expect scan.spectrum(7, 13) == :exact(copy cube.spectrum(13 * 20 + 7))
+  expect scan.basis.size == 3
+}
+
+test "a lone pixel that lacks a peak is kept too" {
+  var cube = scans.striped(20, 1, 100.0)
+  cube.counts[5 * 48..][2..7].fill(0)
+  expect packed(cube).exceptions() == [Point { x: 5, y: 0 }]
+}
+
+test "the scan is read in order, a tile at a time, and the summary describes the file" {
+  var cube = scans.striped(30, 2, 50.0), next = 0, passes_made = 0, file = List<u8>()
+  cube.add_speck(3, 45, 40)
+  summary = pack(
+    cube.shape,
+    (first, edit counts) => {
+      expect first == next and counts.size <= 256 * 48
+      next = (first + counts.size / 48) % 900
+      if next == 0 { passes_made += 1 }
+      cube.read(first, edit counts)
+    },
+    bytes => file.extend(bytes),
+  )
+
+  expect passes_made == 9
+  expect summary == Summary { bytes: file.size, basis_spectra: 2, exceptions: 1 }
+  expect file == pack_counts(cube.shape, cube.counts)
+  expect file.size * 20 < cube.counts.size * 2
+}
+
+test "a scan that changes in any pass is refused" {
+  cube = scans.striped(8, 2, 50.0)
+  changed_pass = each(1..=9)
+  var passes_made = 0
+  expect pack(
+    cube.shape,
+    (first, edit counts) => {
+      cube.read(first, edit counts)
+      passes_made += 1
+      if passes_made == changed_pass { counts[9] += 1 }
+    },
+    _ => {},
+  ) fails ScanChanged {}
+}
+
+type Fault = cant_read | cant_write
+
+test "the caller's own failure is passed back" {
+  cube = scans.striped(8, 2, 50.0)
+  expect pack(cube.shape, (_, edit _) => { fail Fault.cant_read }, _ => {}) fails :cant_read
+  expect pack(
+    cube.shape,
+    (first, edit counts) => cube.read(first, edit counts),
+    _ => { fail Fault.cant_write },
+  ) fails :cant_write
+}
+
+fn speckled_file() -> List<u8> {
+  var cube = scans.striped(17, 2, 50.0)
+  cube.add_speck(270, 45, 40)
+  pack_counts(cube.shape, cube.counts)
+}
+
+// A forger would mend the checksum, so this does too.
+test "a forged file is refused or can be read, and never crashes its reader" {
+  file = speckled_file()
+  var rng = random.new(1), opened = 0
+  for _ in 0..1500 {
+    var body = copy file[..file.size - 4]
+    for _ in 0..=rng.below(3) {
+      body[rng.below(body.size)] = u8(rng.below(1 << rng.below(9)))
+    }
+
+    scan = open(concat([body, crc.crc32(0, body).le_bytes()])) catch _ { continue }
+
+    opened += 1
+    _ = scan.spectrum(scan.shape.width - 1, scan.shape.height - 1)
+    for point in scan.exceptions() { expect scan.spectrum(point.x, point.y) is :exact(_) }
+  }
+
+  expect 0 < opened < 1500
+}
