@@ -4,6 +4,7 @@
 pub module
 
 import ./src/format { Checked }
+import ./src/maps
 import ./src/mixture { Model }
 import ./src/passes { Scan }
 import ./src/power
@@ -18,6 +19,7 @@ pub type Side = shapes.Side
 pub type Shape = shapes.Shape
 pub type Summary = writing.Summary
 pub type ScanChanged = passes.ScanChanged
+pub type BandMap = maps.BandMap
 pub type Damaged = format.Damaged
 
 // Packs a scan of any size, in memory that depends only on its number of channels.
@@ -101,4 +103,31 @@ pub fn Packed.spectrum(self, x: Int, y: Int) -> Spectrum {
   var estimate = List.filled(@shape.channels, F32(0))
   mixture.mix(@basis, columns.map(column => F32(column[pixel % tile_pixels])), edit estimate)
   :estimated(estimate)
+}
+
+// No channel of the scan is centered in the band that was asked for.
+pub data EmptyBand { low_ev: F64, high_ev: F64 }
+
+pub EmptyBand is Shown {
+  fn text(self) -> Text {
+    "the scan has no channel from {@low_ev} eV up to {@high_ev} eV"
+  }
+}
+
+// Maps the channels that are centered from `low_ev` up to, but not including, `high_ev`.
+pub fn Packed.band_map(self, low_ev: F64, high_ev: F64) -> BandMap fails EmptyBand {
+  energies = List.filled_by(@shape.channels, channel => @shape.energy_of(channel))
+  first = energies.count(energy => energy < low_ev)
+  end = energies.count(energy => energy < high_ev)
+
+  // A blank map would say that the element is absent, when the scan never looked for it.
+  if first >= end or low_ev.is_nan() { fail EmptyBand { low_ev, high_ev } }
+  @channel_map(first, end)
+}
+
+// Maps the channels from `first` up to, but not including, `end`.
+pub fn Packed.channel_map(self, first: Int, end: Int) -> BandMap {
+  require 0 <= first < end <= @shape.channels
+
+  maps.draw(@file, @basis, first, end)
 }

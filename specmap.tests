@@ -110,6 +110,56 @@ test "the caller's own failure is passed back" {
   ) fails :cant_write
 }
 
+test "a map shows what each pixel's spectrum holds in the band" (seed: u32) {
+  var rng = random.new(seed), cube = scans.striped(17, 3, 100.0, seed)
+  for _ in 0..3 { cube.add_speck(rng.below(17 * 17), 1 + rng.below(46), 500) }
+  scan = packed(cube)
+  first = rng.below(48)
+  end = rng.between(first + 1, 48)
+  map = scan.channel_map(first, end)
+
+  for pixel in 0..17 * 17 {
+    (x, y) = (pixel % 17, pixel / 17)
+    match scan.spectrum(x, y) {
+      :exact(_) => expect map.at(x, y) == cube.spectrum(pixel)[first..end].sum(count => F64(count))
+      :estimated(estimate) => {
+        expect (map.at(x, y) - estimate[first..end].sum(count => F64(count))).abs() < 0.01
+      }
+    }
+  }
+}
+
+test "a map is closer to the truth than the raw counts are, and a speck leaves no ghost on it" {
+  var cube = scans.striped(20, 2, 50.0)
+  cube.add_speck(399, 45, 60_000)
+  scan = packed(cube)
+  channel = each(4, 12, 45)
+  map = scan.channel_map(channel, channel + 1)
+
+  var map_error = 0.0, raw_error = 0.0
+  for pixel in 0..399 {
+    truth = 50.0 * scans.material(pixel % 20 / 10, channel)
+    map_error += (map.counts[pixel] - truth).powi(2)
+    raw_error += (F64(cube.spectrum(pixel)[channel]) - truth).powi(2)
+  }
+
+  expect map_error < 0.5 * raw_error
+}
+
+test "a band has the channels that are centered in it, and is refused if there are none" {
+  shape = Shape { width: 1, height: 1, channels: 4, first_ev: 100.0, ev_per_channel: 20.0 }
+  scan = packed(Cube { shape, counts: [1000, 2000, 4000, 8000] })
+
+  expect scan.band_map(120.0, 160.0).counts == scan.channel_map(1, 3).counts
+  expect scan.band_map(121.0, 161.0).counts == scan.channel_map(2, 4).counts
+  expect scan.band_map(-1e9, F64.infinity()).counts == scan.channel_map(0, 4).counts
+
+  nan = F64.nan()
+  (low, high) =
+    each((0.0, 100.0), (161.0, 900.0), (121.0, 139.0), (160.0, 120.0), (nan, 150.0), (0.0, nan))
+  expect scan.band_map(low, high) fails EmptyBand { .. }
+}
+
 fn speckled_file() -> List<u8> {
   var cube = scans.striped(17, 2, 50.0)
   cube.add_speck(270, 45, 40)
@@ -129,6 +179,7 @@ test "a forged file is refused or can be read, and never crashes its reader" {
     scan = open(concat([body, crc.crc32(0, body).le_bytes()])) catch _ { continue }
 
     opened += 1
+    _ = scan.channel_map(0, scan.shape.channels).to_pgm()
     _ = scan.spectrum(scan.shape.width - 1, scan.shape.height - 1)
     for point in scan.exceptions() { expect scan.spectrum(point.x, point.y) is :exact(_) }
   }

@@ -4,8 +4,7 @@
 pub type Side = Int where 1 <= it <= 1 << 20
 pub type Channels = Int where 1 <= it <= 1 << 16
 
-// Pixels are numbered row by row, from the top left. Channel c is centered on the energy
-// `first_ev + c * ev_per_channel`.
+// Pixels are numbered row by row, from the top left. Channel 0 is centered on `first_ev`.
 pub data Shape {
   width: Side,
   height: Side,
@@ -18,6 +17,8 @@ pub data Shape {
 pub const tile_pixels = 256
 
 pub fn Shape.pixels(self) -> Size { @width * @height }
+
+pub fn Shape.energy_of(self, channel: Int) -> F64 { @first_ev + F64(channel) * @ev_per_channel }
 
 internal fn Shape.tiles(self) -> Size { @pixels().ceil_div(tile_pixels) }
 
