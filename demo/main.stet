@@ -1,0 +1,108 @@
+// A program that uses the package on files. A raw scan is little-endian 16-bit counts, with one
+// pixel's spectrum after another's, row by row.
+
+import cli
+import error
+import io
+import parallel
+import ../specmap { Channels, Shape, Side }
+import ./specimen { Specimen }
+
+// Packs X-ray spectrum maps, and draws them.
+type Command =
+  | simulate(raw: cli.File, Simulation)  // write a raw scan of a cracked part
+  | pack(raw: cli.File, packed: cli.File, Dimensions)  // pack a raw scan
+  | draw(packed: cli.File, low_ev: F64, high_ev: F64, pgm: cli.File)  // draw a band's map
+
+data Simulation {
+  side: Side = 256,     // pixels across and down
+  counts: Dose = 2000,  // counts in an average pixel
+}
+
+// More than this could overflow a channel.
+type Dose = Int where 1 <= it <= 300_000
+
+data Dimensions {
+  width: Side = 256,
+  height: Side = 256,
+  channels: Channels = 2048,  // each 10 eV wide, from 0 eV
+}
+
+Command is cli.Cli
+
+fn main() -> u8 {
+  command = cli.read<Command>("demo") catch e { return cli.report(e) }
+  match command {
+    :simulate(raw, options) => simulate(raw.path(), options)
+    :pack(raw, packed, size) => {
+      shape = Shape { width: size.width, height: size.height, channels: size.channels }
+      pack(raw.path(), packed.path(), shape)
+    }
+    :draw(packed, low_ev, high_ev, pgm) => draw(packed.path(), low_ev, high_ev, pgm.path())
+  }
+
+  0
+}
+
+fn simulate(raw: Path, options: Simulation) {
+  shape = Shape { width: options.side, height: options.side, channels: 2048 }
+  part = Specimen.new(shape, F64(options.counts))
+  io.save_with(raw, durable: false, add => {
+    for y in 0..shape.height {
+      add(parallel.filled_by(shape.width, x => part.record(y * shape.width + x)).flatten())
+    }
+  })
+
+  Console.print("hid a speck of chlorine at ({part.speck().x}, {part.speck().y})")
+}
+
+fn pack(raw: Path, packed: Path, shape: Shape) {
+  source = io.open(raw)
+  size = source.size()
+  if size != 2 * shape.pixels() * shape.channels {
+    fail error.other("the raw scan's size doesn't match its width, height and channels")
+  }
+
+  var bytes = List<u8>()
+  io.save_with(packed, add => {
+    summary = specmap.pack(
+      shape,
+      (first_pixel, edit counts) => read_counts(
+        source,
+        first_pixel * shape.channels,
+        edit bytes,
+        edit counts,
+      ),
+      piece => add(piece),
+    )
+
+    Console.print("packed {size} bytes into {summary.bytes}")
+    Console.print("basis spectra: {summary.basis_spectra}, exceptions: {summary.exceptions}")
+  })
+}
+
+// Fills `counts` from the file, starting at count number `first`. `bytes` is scratch space.
+fn read_counts(source: io.File, first: Int, edit bytes: List<u8>, edit counts: [u16]) {
+  size = 2 * counts.size
+  bytes.grow_to(size, 0)
+  if source.read_at(2 * first, edit bytes[..size]) < size { fail source.error(:changed) }
+  to_counts(bytes[..size], edit counts)
+}
+
+simd fn to_counts(bytes: [u8], edit counts: [u16]) {
+  require bytes.size == 2 * counts.size
+
+  for i in 0..counts.size { counts[i] = bytes.load_le16(2 * i) }
+}
+
+fn draw(packed: Path, low_ev: F64, high_ev: F64, pgm: Path) {
+  scan = specmap.open(io.read(packed))
+  map = scan.band_map(low_ev, high_ev)
+  io.save(pgm, map.to_pgm())
+
+  for point in scan.exceptions() {
+    Console.print(
+      "({point.x}, {point.y}) was kept exactly: {map.at(point.x, point.y)} counts in this band"
+    )
+  }
+}

@@ -1,0 +1,55 @@
+#!/usr/bin/env python3
+# Runs the built demo at a real size, for what only it can show: threads, vector code and memory.
+import os
+import subprocess
+import tempfile
+
+
+def run(*args, cores=None):
+    """Returns the demo's output, and its peak memory in MiB."""
+    env = dict(os.environ, STET_CORES=cores) if cores else None
+    child = subprocess.Popen([demo, *map(str, args)], cwd=folder, env=env, stdout=subprocess.PIPE, text=True)
+    output = child.stdout.read()
+    _, status, usage = os.wait4(child.pid, 0)
+    assert status == 0, args
+    return output, usage.ru_maxrss / 1024
+
+
+def read(name):
+    with open(os.path.join(folder, name), "rb") as file:
+        return file.read()
+
+
+def pack_blank(side, channels):
+    """Packs a scan of zeros, which takes no room on disk, and returns the peak memory."""
+    with open(os.path.join(folder, "blank.raw"), "wb") as file:
+        file.truncate(side * side * channels * 2)
+    return run("pack", "blank.raw", "blank.smap", "--width", side, "--height", side, "--channels", channels)[1]
+
+
+with tempfile.TemporaryDirectory() as folder:
+    demo = os.path.join(folder, "demo")
+    subprocess.run(["stet", "build", "demo/main.stet", "-o", demo], check=True)
+
+    # Four materials need four basis spectra, and the speck is the only exception.
+    assert "(204, 128)" in run("simulate", "part.raw")[0]
+    assert "basis spectra: 4, exceptions: 1\n" in run("pack", "part.raw", "part.smap")[0]
+    assert len(read("part.smap")) * 1000 < 256 * 256 * 2048 * 2
+
+    # The speck is the one white pixel on the chlorine map, with the counts that the raw file has.
+    output = run("draw", "part.smap", 2520, 2720, "chlorine.pgm")[0]
+    speck = 128 * 256 + 204
+    with open(os.path.join(folder, "part.raw"), "rb") as file:
+        file.seek((speck * 2048 + 252) * 2)
+        counts = sum(int.from_bytes(file.read(2), "little") for _ in range(20))
+    assert output == f"(204, 128) was kept exactly: {counts} counts in this band\n", output
+    shades = read("chlorine.pgm")[-256 * 256 :]
+    assert [pixel for pixel, shade in enumerate(shades) if shade > 128] == [speck]
+
+    run("pack", "part.raw", "one-core.smap", cores="1")
+    assert read("one-core.smap") == read("part.smap")
+
+    # A scan of 1 GiB takes no more memory than one of 64 MiB, and the most channels still fit.
+    small, large, deep = pack_blank(128, 2048), pack_blank(512, 2048), pack_blank(32, 65536)
+    print(f"peak memory: {small:.0f}, {large:.0f} and {deep:.0f} MiB")
+    assert large < small + 16 and large < 64 and deep < 256
