@@ -63,7 +63,7 @@ fn pack(raw: Path, packed: Path, shape: Shape) {
     fail error.other("the raw scan's size doesn't match its width, height and channels")
   }
 
-  var bytes = List<u8>()
+  var bytes = List.filled(256 << 10, u8(0))
   io.save_with(packed, add => {
     summary = specmap.pack(
       shape,
@@ -82,11 +82,16 @@ fn pack(raw: Path, packed: Path, shape: Shape) {
 }
 
 // Fills `counts` from the file, starting at count number `first`. `bytes` is scratch space.
-fn read_counts(source: io.File, first: Int, edit bytes: List<u8>, edit counts: [u16]) {
-  size = 2 * counts.size
-  bytes.grow_to(size, 0)
-  if source.read_at(2 * first, edit bytes[..size]) < size { fail source.error(:changed) }
-  to_counts(bytes[..size], edit counts)
+fn read_counts(source: io.File, first: Int, edit bytes: [u8], edit counts: [u16]) {
+  // A piece at a time, so that the bytes are still in the cache when they're converted.
+  for at in 0..counts.size by bytes.size / 2 {
+    piece = min(bytes.size / 2, counts.size - at)
+    if source.read_at(2 * (first + at), edit bytes[..2 * piece]) < 2 * piece {
+      fail source.error(:changed)
+    }
+
+    to_counts(bytes[..2 * piece], edit counts[at..at + piece])
+  }
 }
 
 simd fn to_counts(bytes: [u8], edit counts: [u16]) {

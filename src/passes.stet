@@ -24,12 +24,12 @@ pub fn Scan.new(shape: Shape) -> Scan {
   Scan { shape, batch: List.filled(tiles, List<u16>()), fingerprint: none }
 }
 
-// Runs `work` on each tile's counts, on all cores, and gives the results to `gather` in order. So
-// the outcome doesn't depend on how many cores there are.
+// Runs `work` on each tile's first pixel number and counts, on all cores, and gives the results to
+// `gather` in order. So the outcome doesn't depend on how many cores there are.
 pub fn Scan.pass<R: Owned, E>(
   edit self,
   read: fn(Size, edit [u16]) fails E,
-  work: pure fn([u16]) -> R,
+  work: pure fn(Size, [u16]) -> R,
   gather: fn(take R) fails E,
 ) fails E | ScanChanged {
   var fingerprint = u64(0)
@@ -43,7 +43,10 @@ pub fn Scan.pass<R: Owned, E>(
       read((first + slot) * tile_pixels, edit counts)
     }
 
-    results = parallel.map(@batch[..tiles], counts => (hash(counts), work(counts)))
+    results = parallel.filled_by(tiles, slot => {
+      (hash(@batch[slot]), work((first + slot) * tile_pixels, @batch[slot]))
+    })
+
     for (tile_hash, outcome) in take results {
       fingerprint = stir(fingerprint, tile_hash)
       gather(outcome)
@@ -82,7 +85,7 @@ pub fn Scan.sum_spectrum<E>(edit self, read: fn(Size, edit [u16]) fails E) -> Li
   var totals = List.filled(channels, 0)
   @pass(
     read,
-    counts => sum_tile(counts, channels),
+    (_, counts) => sum_tile(counts, channels),
     (take sums) => {
       for channel, sum in sums { totals[channel] += sum }
     },

@@ -12,8 +12,11 @@ test "each pass sees every count once, in order" {
     var seen = List<u16>()
     scan.pass(
       (first, edit counts) => cube.read(first, edit counts),
-      counts => copy counts,
-      (take counts) => seen.append(counts),
+      (first, counts) => (first, copy counts),
+      (take tile) => {
+        expect tile.0 * 3 == seen.size
+        seen.extend(tile.1)
+      },
     )
 
     expect seen == cube.counts

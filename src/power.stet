@@ -52,7 +52,7 @@ pub fn find<E>(edit scan: Scan, read: fn(Size, edit [u16]) fails E, totals: [Int
     var sums = List.filled(channels, [0.0; lanes])
     scan.pass(
       read,
-      counts => multiply_tile(counts, probes, cap),
+      (_, counts) => multiply_tile(counts, probes, cap),
       (take rows) => { add_rows(edit sums, rows) },
     )
 

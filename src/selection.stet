@@ -9,6 +9,11 @@ import ./format
 import ./mixture { Model }
 import ./passes { Scan }
 
+// The estimate fits a sample of a large scan's pixels. A material has to fill about one pixel in a
+// thousand to pay for a basis spectrum, so a sample of this size has enough of any that might.
+const sample_pixels = 16_384
+const sparsest_sample = 16
+
 // Some of a model's basis spectra, by position, and the exact size of the file that keeps them.
 pub data Choice { kept: List<Int>, file_size: Int }
 
@@ -19,11 +24,12 @@ pub fn shortlist<E>(
   totals: [Int],
   model: Model,
 ) -> Model {
+  one_in = (scan.shape.pixels() / sample_pixels).clamp(1, sparsest_sample)
   sets = List.filled_by(model.basis.size, i => first(i + 1))
   var sizes = frame_sizes(scan, totals, model, sets)
   scan.pass(
     read,
-    counts => estimate_tile(counts, model, sets),
+    (start, counts) => estimate_tile(start, counts, model, sets, one_in),
     (take part) => { add_sizes(edit sizes, part) },
   )
 
@@ -39,7 +45,7 @@ pub fn prune<E>(
 ) -> Choice {
   var kept = first(model.basis.size)
   loop {
-    measured = measure(edit scan, read, totals, model, [kept] + smaller_sets(kept))
+    measured = measure(edit scan, read, totals, model, with_rivals(kept))
     better = better_rival(measured[0], measured[1..]) else return measured[0]
     kept = better.kept
   }
@@ -57,9 +63,11 @@ fn better_rival(current: Choice, rivals: [Choice]) -> Choice? {
 
 fn first(count: Size) -> List<Int> { List.filled_by(count, i => i) }
 
-// Returns each set that lacks one spectrum other than the first, and the first spectrum alone.
-fn smaller_sets(kept: [Int]) -> List<List<Int>> {
-  var sets = kept[1..].map(dropped => kept.filter(i => i != dropped))
+// Returns the set itself, each set that lacks one spectrum other than the first, and the first
+// alone.
+fn with_rivals(kept: [Int]) -> List<List<Int>> {
+  var sets: List<List<Int>> = [copy kept]
+  for dropped in kept[1..] { sets.push(kept.filter(i => i != dropped)) }
   if kept.size > 2 { sets.push(first(1)) }
   sets
 }
@@ -70,7 +78,13 @@ fn frame_sizes(scan: Scan, totals: [Int], model: Model, sets: [List<Int>]) -> Li
 
 // Estimates a tile's size with the first spectrum, the first two, and so on. It saves time by
 // assuming that a pixel which passes would also pass with more of them.
-fn estimate_tile(counts: [u16], model: Model, sets: [List<Int>]) -> List<Int> {
+fn estimate_tile(
+  start: Size,
+  counts: [u16],
+  model: Model,
+  sets: [List<Int>],
+  one_in: Int,
+) -> List<Int> {
   weights = model.rough_weights(counts)
   var sizes = List<Int>(), weight_bytes = 0
   for lane in 0..sets.size {
@@ -80,16 +94,24 @@ fn estimate_tile(counts: [u16], model: Model, sets: [List<Int>]) -> List<Int> {
 
   var fitter = Fitter.new(model)
   for place, rough in weights {
+    if not is_sampled(start + place, one_in) { continue }
+
     spectrum = counts[place * model.channels()..][..model.channels()]
     fitter.load(spectrum, rough)
     size = format.exception_size(spectrum)
     for i, kept in sets {
       if fitter.fit(kept) is not none { break }
-      sizes[i] += size
+      sizes[i] += size * one_in
     }
   }
 
   sizes
+}
+
+// Steps of the golden ratio never repeat, so the sample can't line up with a column and miss a
+// layer.
+fn is_sampled(pixel: Int, one_in: Int) -> Bool {
+  Int(u32.wrap(pixel) *% 0x9e37_79b9) * one_in < 1 << 32
 }
 
 // Finds the exact size of the file for each set of basis spectra, in one pass.
@@ -103,7 +125,7 @@ fn measure<E>(
   var sizes = frame_sizes(scan, totals, model, sets)
   scan.pass(
     read,
-    counts => measure_tile(counts, model, sets),
+    (_, counts) => measure_tile(counts, model, sets),
     (take part) => { add_sizes(edit sizes, part) },
   )
 

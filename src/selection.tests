@@ -71,3 +71,19 @@ test "every spectrum pays its way, in any scan" (seed: u32) {
   model = shortlist_for(cube)
   expect_each_spectrum_to_pay(cube, model, pruned(cube, model))
 }
+
+test "a sample has its share of every column" {
+  width = each(256, 500, 1024)
+  for x in 0..width by 37 {
+    sampled = first(512).count(y => is_sampled(y * width + x, 16))
+    expect 16 <= sampled <= 48
+  }
+}
+
+test "a layer in a scan that's only sampled gets its basis spectrum" {
+  cube = Cube.of(Shape { width: 256, height: 128, channels: 2 }, (pixel, channel) => {
+    if (pixel % 256 < 64) == (channel == 0) { 50 } else { 0 }
+  })
+
+  expect shortlist_for(cube).basis.size == 2
+}

@@ -23,7 +23,7 @@ pub fn write_file<E>(
   var checksum = crc.crc32(0, head), size = head.size, exceptions = 0
   scan.pass(
     read,
-    counts => pack_tile(counts, model, kept),
+    (_, counts) => pack_tile(counts, model, kept),
     (take tile) => {
       write(tile.bytes)
       checksum = crc.crc32(checksum, tile.bytes)
