@@ -25,7 +25,7 @@ fn expect_faithful(cube: Cube) {
   expect scan.exceptions() == exact
 }
 
-test "every pixel comes back exactly or within noise, and the sum exactly" (seed: u32) {
+fn random_scan(seed: Int) -> Cube {
   var rng = random.new(seed)
   var cube =
     scans.striped(1 + rng.below(19), 1 + rng.below(5), 10.0.pow(rng.float() * 5.0 - 1.0), seed)
@@ -33,7 +33,15 @@ test "every pixel comes back exactly or within noise, and the sum exactly" (seed
     cube.add_speck(rng.below(cube.shape.pixels()), 1 + rng.below(46), u16(1 << rng.below(13)))
   }
 
-  expect_faithful(cube)
+  cube
+}
+
+test "every pixel comes back exactly or within noise, and the sum exactly" (seed: u32) {
+  expect_faithful(random_scan(seed))
+}
+
+test "that holds for a nearly empty scan that once got negative estimates" {
+  expect_faithful(random_scan(65_536))
 }
 
 test "that holds for counts that are nothing like a scan" (counts: List<u16>, channels: u8) {
@@ -144,6 +152,19 @@ test "a map is closer to the truth than the raw counts are, and a speck leaves n
   }
 
   expect map_error < 0.5 * raw_error
+}
+
+// A fit that trusts a dim pixel's empty channels too much loses a large share of its counts.
+test "a dim scan's map adds up to nearly what the scan holds" {
+  cube = scans.striped(40, each(1, 3), each(0.5, 1.0, 3.0))
+  total = F64(cube.totals().sum())
+  expect (packed(cube).channel_map(0, 48).counts.sum() - total).abs() < 0.03 * total
+}
+
+test "a nearly empty scan's first basis spectrum is still a spectrum" {
+  cube = scans.striped(each(3, 7, 12), 5, 0.1, each(1..=4))
+  expect packed(cube).basis[0].all(value => value >= 0.0)
+  expect_faithful(cube)
 }
 
 test "a band has the channels that are centered in it, and is refused if there are none" {

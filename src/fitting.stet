@@ -15,7 +15,9 @@ pub type Fitter {
   model: read Model,
   noise: NoiseTest,
 
-  // The least variance that each channel is given, since a rough estimate may be zero or less.
+  // Added to each channel's variance, since a rough estimate can't be trusted below its own error.
+  // With less, a dim pixel's empty channels would outvote its counts and drag its weights down.
+  // These are for a pixel of average brightness.
   floors: List<F32>,
 
   // The pixel's normal equations, for the whole basis. Only the lower triangle is filled in.
@@ -29,8 +31,8 @@ pub type Fitter {
 }
 
 pub fn Fitter.new(model: Model) -> Fitter {
-  // A floor is a twentieth of the average variance in a quiet channel, and one count in a busy one.
-  floors = model.variances.map(variance => variance / (20.0 + variance))
+  // The small constant is for a channel that's empty throughout the scan.
+  floors = model.rough_errors().map(error => error + 1e-9)
   zeros = List.filled(model.channels(), F32(0))
   noise = NoiseTest.new(model.channels())
   Fitter { model, noise, floors, precisions: zeros, residuals: zeros, scaled: zeros }
@@ -45,9 +47,14 @@ pub simd fn Fitter.load(edit self, counts: [u16], rough: Row) {
   edit residuals = @residuals[..channels]
   edit scaled = @scaled[..channels]
 
+  // This can't wrap, since it adds at most 65,536 counts of 16 bits.
+  var total = u32(0)
+  for count in counts { total = total +% u32(count) }
+  floor_scale = ((F32(total) + 1.0) / (@model.mean_count + 1.0)).sqrt()
+
   mixture.mix(@model.basis, rough, edit scaled)
   for c, count in counts {
-    precisions[c] = 1.0 / (floors[c] + if scaled[c] > 0.0 { scaled[c] } else { 0.0 })
+    precisions[c] = 1.0 / (floor_scale * floors[c] + if scaled[c] > 0.0 { scaled[c] } else { 0.0 })
     residuals[c] = F32(count) - scaled[c]
   }
 

@@ -34,6 +34,17 @@ test "nor from a line that two materials share into channels that are empty in o
   expect exceptions_with_two_spectra(cube) == 0
 }
 
+test "nor in the deep shadows of a bright scan" {
+  var rng = random.new(1)
+  cube = Cube.of(Shape { width: 30, height: 30, channels: 24 }, (pixel, channel) => {
+    is_lit = if pixel < 450 { channel < 16 } else { channel >= 8 }
+    mean = if not is_lit { 0.0 } else if pixel % 3 == 0 { 40.0 } else { 20_000.0 }
+    plain.noisy_count(edit rng, mean)
+  })
+
+  expect exceptions_with_two_spectra(cube) == 0
+}
+
 test "basis spectra that are all zeros get no weight" {
   cube = Cube.of(Shape { width: 2, height: 1, channels: 1 }, (_, _) => 100)
   fit = fit_tile(cube.counts, cube.model(), [[0, 1, 2]])[0]

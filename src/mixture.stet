@@ -40,8 +40,11 @@ pub simd fn mix(basis: [BasisSpectrum], weights: [F32], edit estimate: [F32]) {
 pub type Model {
   pub readonly basis: List<BasisSpectrum>,
 
-  // Each channel's variance in an average pixel.
-  pub readonly variances: List<F32>,
+  // An average pixel's total count.
+  pub readonly mean_count: F32,
+
+  // How far counting noise moves each rough weight in an average pixel, as a standard deviation.
+  spreads: List<F64>,
 
   // A pixel's dot products with these are its rough weights. The basis spectra are at right angles,
   // so each one's is the same whichever others are kept.
@@ -49,18 +52,19 @@ pub type Model {
 }
 
 pub fn Model.new(directions: Directions) -> Model {
-  var basis = List<BasisSpectrum>(), probes = directions.probes()
+  var basis = List<BasisSpectrum>(), spreads = List<F64>(), probes = directions.probes()
   for i, axis in directions.axes {
     counts = List.filled_by(axis.size, channel => axis[channel] * directions.noise[channel])
 
     // An axis may point either way, but a spectrum looks right with a positive total.
     unit = largest_band(counts).copysign(math.sum(counts))
     basis.push(counts.map(count => if unit == 0.0 { F32(0) } else { rounded(count / unit) }))
+    spreads.push(unit.abs())
     for edit x in probes[i] { x *= unit }
   }
 
-  variances = directions.noise.map(noise => F32(noise * noise))
-  Model { basis, variances, probes: products.to_rows(probes, variances.size) }
+  rows = products.to_rows(probes, directions.noise.size)
+  Model { basis, mean_count: F32(directions.mean_count), spreads, probes: rows }
 }
 
 fn rounded(x: F64) -> F32 { F32((x * basis_scale).round() / basis_scale) }
@@ -78,6 +82,16 @@ fn largest_band(spectrum: Vector) -> F64 {
 
 pub fn Model.channels(self) -> Size { @probes.size }
 
+// Returns how far counting noise moves each channel of an average pixel's rough estimate.
+pub fn Model.rough_errors(self) -> List<F32> {
+  var variances = List.filled(@channels(), 0.0)
+  for i, spectrum in @basis {
+    for channel, x in spectrum { variances[channel] += (F64(x) * @spreads[i]).powi(2) }
+  }
+
+  variances.map(variance => F32(variance.sqrt()))
+}
+
 // Returns a model with only the basis spectra at these positions.
 pub fn Model.keeping(self, kept: [Int]) -> Model {
   probes = @probes.map(row => {
@@ -86,7 +100,8 @@ pub fn Model.keeping(self, kept: [Int]) -> Model {
     narrowed
   })
 
-  Model { basis: kept.map(i => @basis[i]), variances: @variances, probes }
+  (basis, spreads) = (kept.map(i => @basis[i]), kept.map(i => @spreads[i]))
+  Model { basis, mean_count: @mean_count, spreads, probes }
 }
 
 // Returns the weights that would be best for each pixel in a tile, if it had average noise.

@@ -13,6 +13,7 @@ import math
 import random
 import ./passes { Scan }
 import ./products { Group, Row, group_pixels, lanes }
+import ./shape { Shape }
 import ./vectors { Vector }
 
 const iterations = 5
@@ -24,6 +25,9 @@ const variance_floor = 0.01
 const max_pull = 4.0
 
 pub data Directions {
+  // An average pixel's total count.
+  mean_count: F64,
+
   // Each channel's standard deviation in an average pixel, which is the unit of the axes.
   noise: Vector,
 
@@ -40,10 +44,11 @@ pub fn find<E>(edit scan: Scan, read: fn(Size, edit [u16]) fails E, totals: [Int
   channels = scan.shape.channels
   mean = totals.map(total => F64(total) / F64(scan.shape.pixels()))
   var directions = first_guess(mean)
+  mean_axis = directions.axes[0]
 
   // In units of noise, an average pixel's squared length is its count, plus 1 for each channel.
   cap = Cap {
-    squared_length: F32(max_pull * (math.sum(mean) + F64(channels))),
+    squared_length: F32(max_pull * (directions.mean_count + F64(channels))),
     channel_weights: directions.noise.map(noise => F32(1.0 / (noise * noise))),
   }
 
@@ -63,7 +68,20 @@ pub fn find<E>(edit scan: Scan, read: fn(Size, edit [u16]) fails E, totals: [Int
     directions.axes = next_axes(directions.axes, images)
   }
 
+  if is_nearly_empty(scan.shape, directions.mean_count) {
+    directions.axes.insert(0, mean_axis)
+    directions.axes.truncate(lanes)
+    vectors.orthonormalize(edit directions.axes)
+  }
+
   directions
+}
+
+// The strongest true eigenvalue is about the scan's total count, and those of noise reach about
+// 2√(pixels × channels). Where they come close, the first axis may look like no spectrum at all.
+fn is_nearly_empty(shape: Shape, mean_count: F64) -> Bool {
+  pixels = F64(shape.pixels())
+  pixels * mean_count < 8.0 * (pixels * F64(shape.channels)).sqrt()
 }
 
 // Starts from the mean spectrum and 15 random ones. The seed is fixed, so that a scan always packs
@@ -74,7 +92,7 @@ fn first_guess(mean: [F64]) -> Directions {
   var rng = random.new(1)
   for _ in 1..lanes { axes.push(mean.map(_ => rng.float() - 0.5)) }
   vectors.orthonormalize(edit axes)
-  Directions { noise, axes }
+  Directions { mean_count: math.sum(mean), noise, axes }
 }
 
 data Cap { squared_length: F32, channel_weights: List<F32> }

@@ -1,4 +1,3 @@
-import ./shape { Shape }
 import ../tests/scans { Cube }
 
 fn directions_of(cube: Cube) -> Directions {

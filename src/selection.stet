@@ -15,7 +15,7 @@ const sample_pixels = 16_384
 const sparsest_sample = 16
 
 // Some of a model's basis spectra, by position, and the exact size of the file that keeps them.
-pub data Choice { kept: List<Int>, file_size: Int }
+data Choice { kept: List<Int>, file_size: Int }
 
 // Returns the model with as many of its first spectra as seem to give the smallest file.
 pub fn shortlist<E>(
@@ -36,18 +36,17 @@ pub fn shortlist<E>(
   model.keeping(sets[sizes.find_min_by(size => size) else panic("a model has basis spectra")])
 }
 
-// Starts with all of the model's spectra, and drops them until the file needs each one that's left.
+// Drops the model's spectra until the file needs each one that's left, and returns the file's size.
 pub fn prune<E>(
   edit scan: Scan,
   read: fn(Size, edit [u16]) fails E,
   totals: [Int],
-  model: Model,
-) -> Choice {
-  var kept = first(model.basis.size)
+  edit model: Model,
+) -> Int {
   loop {
-    measured = measure(edit scan, read, totals, model, with_rivals(kept))
-    better = better_rival(measured[0], measured[1..]) else return measured[0]
-    kept = better.kept
+    measured = measure(edit scan, read, totals, model, with_rivals(first(model.basis.size)))
+    better = better_rival(measured[0], measured[1..]) else return measured[0].file_size
+    model = model.keeping(better.kept)
   }
 }
 

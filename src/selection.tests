@@ -9,47 +9,59 @@ fn shortlist_for(cube: Cube) -> Model {
   shortlist(edit scan, (first, edit counts) => cube.read(first, edit counts), totals, cube.model())
 }
 
-fn pruned(cube: Cube, model: Model) -> Choice {
-  var scan = Scan.new(cube.shape)
-  prune(edit scan, (first, edit counts) => cube.read(first, edit counts), cube.totals(), model)
+// Encodes the parts of a file that has only some of the model's spectra, and adds up their sizes.
+fn encoded_size(cube: Cube, model: Model, kept: [Int]) -> Int {
+  var size = format.encode_head(cube.shape, cube.totals(), kept.map(i => model.basis[i])).size + 4
+  for tile in cube.counts.chunks(256 * cube.shape.channels) {
+    size += format.encode_tile(tile, fitting.fit_tile(tile, model, [copy kept])[0], kept).size
+  }
+
+  size
 }
 
-// Compares files that are really written, and not the sizes that were worked out for them.
-fn expect_each_spectrum_to_pay(cube: Cube, model: Model, choice: Choice) {
-  expect cube.file_with(model, choice.kept).size == choice.file_size
-  expect cube.file_with(model, [0]).size >= choice.file_size
-  for dropped in choice.kept[1..] {
-    expect cube.file_with(model, choice.kept.filter(i => i != dropped)).size > choice.file_size
+// Prunes a model, and expects the file to be larger without any one of the spectra that are left.
+fn pruned(cube: Cube, take model: Model) -> Model {
+  var scan = Scan.new(cube.shape), left = model
+  size = prune(
+    edit scan,
+    (first, edit counts) => cube.read(first, edit counts),
+    cube.totals(),
+    edit left,
+  )
+
+  expect cube.file_with(left).size == size
+  expect encoded_size(cube, left, [0]) >= size
+  for dropped in 1..left.basis.size {
+    expect encoded_size(cube, left, first(left.basis.size).filter(i => i != dropped)) > size
   }
+
+  left
 }
 
 test "each material gets one basis spectrum, and noise gets none" {
   materials = each(1, 2, 3, 5)
   cube = scans.striped(20, materials, each(40.0, 2000.0))
-  model = shortlist_for(cube)
-  choice = pruned(cube, model)
-
-  expect choice.kept == first(materials)
-  expect_each_spectrum_to_pay(cube, model, choice)
+  expect pruned(cube, shortlist_for(cube)).basis == cube.model().basis[..materials]
 }
 
 test "the search goes on past a spectrum that doesn't help until the next is added" {
   cube = scans.striped(20, 5, 2000.0)
   model = cube.model()
-  expect cube.file_with(model, [0, 1]).size > cube.file_with(model, [0]).size
-  expect pruned(cube, shortlist_for(cube)).kept.size == 5
+  expect cube.file_with(model.keeping([0, 1])).size > cube.file_with(model.keeping([0])).size
+  expect pruned(cube, shortlist_for(cube)).basis.size == 5
 }
 
 test "a contaminant gets a basis spectrum only once it's common enough to pay for one" {
   (specks, spectra) = each((1, 1), (3, 1), (40, 2))
   var cube = scans.striped(20, 1, 40.0)
   for i in 0..specks { cube.add_speck(i * 9, 45, 60) }
-  expect pruned(cube, shortlist_for(cube)).kept.size == spectra
+  expect pruned(cube, shortlist_for(cube)).basis.size == spectra
 }
 
 test "a useless spectrum is dropped, even from ahead of a useful one" {
   cube = scans.striped(20, 2, 200.0)
-  expect pruned(cube, cube.model().keeping([0, 5, 6, 1, 2, 3])).kept == [0, 3]
+  model = cube.model()
+  expect pruned(cube, model.keeping([0, 5, 6, 1, 2, 3])).basis == model.basis[..2]
 }
 
 test "a tie goes to the file with fewer basis spectra" {
@@ -68,8 +80,7 @@ test "every spectrum pays its way, in any scan" (seed: u32) {
     plain.noisy_count(edit rng, brightness * scans.material(kinds[pixel], channel))
   })
 
-  model = shortlist_for(cube)
-  expect_each_spectrum_to_pay(cube, model, pruned(cube, model))
+  _ = pruned(cube, shortlist_for(cube))
 }
 
 test "a sample has its share of every column" {

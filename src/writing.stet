@@ -15,15 +15,14 @@ pub fn write_file<E>(
   write: fn([u8]) fails E,
   totals: [Int],
   model: Model,
-  kept: [Int],
 ) -> Summary {
-  head = format.encode_head(scan.shape, totals, kept.map(i => model.basis[i]))
+  head = format.encode_head(scan.shape, totals, model.basis)
   write(head)
 
   var checksum = crc.crc32(0, head), size = head.size, exceptions = 0
   scan.pass(
     read,
-    (_, counts) => pack_tile(counts, model, kept),
+    (_, counts) => pack_tile(counts, model),
     (take tile) => {
       write(tile.bytes)
       checksum = crc.crc32(checksum, tile.bytes)
@@ -35,12 +34,13 @@ pub fn write_file<E>(
   // This has to follow the pass, so that what's written for a scan that changed can't be opened.
   tail = checksum.le_bytes()
   write(tail)
-  Summary { bytes: size + tail.size, basis_spectra: kept.size, exceptions }
+  Summary { bytes: size + tail.size, basis_spectra: model.basis.size, exceptions }
 }
 
 data PackedTile { bytes: List<u8>, exceptions: Size }
 
-fn pack_tile(counts: [u16], model: Model, kept: [Int]) -> PackedTile {
-  fit = fitting.fit_tile(counts, model, [copy kept])[0]
+fn pack_tile(counts: [u16], model: Model) -> PackedTile {
+  kept = List.filled_by(model.basis.size, i => i)
+  fit = fitting.fit_tile(counts, model, [kept])[0]
   PackedTile { bytes: format.encode_tile(counts, fit, kept), exceptions: fit.exceptions.size }
 }

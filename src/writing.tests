@@ -6,7 +6,7 @@ test "only the specks are written as exceptions, in whichever tile they are" {
   specks = [0, 255, 256, 399]
   for pixel in specks { cube.add_speck(pixel, 45, 20) }
 
-  file = format.check(cube.file_with(cube.model().keeping([0, 1]), [0, 1]))
+  file = format.check(cube.file_with(cube.model().keeping([0, 1])))
   layout = file.layout
   expect layout.exceptions.map(exception => exception.pixel) == specks
   for exception in layout.exceptions {
@@ -26,7 +26,6 @@ test "what's written for a scan that changes in the last pass can't be opened" {
     bytes => file.extend(bytes),
     totals,
     model,
-    [0, 1],
   ) fails passes.ScanChanged {}
 
   expect format.check(file) fails :wrong_checksum

@@ -41,7 +41,7 @@ pub fn Cube.model(self) -> Model {
 }
 
 // Returns the file that's written for a given basis.
-pub fn Cube.file_with(self, model: Model, kept: [Int]) -> List<u8> {
+pub fn Cube.file_with(self, model: Model) -> List<u8> {
   var scan = Scan.new(@shape), file = List<u8>()
   _ = writing.write_file(
     edit scan,
@@ -49,7 +49,6 @@ pub fn Cube.file_with(self, model: Model, kept: [Int]) -> List<u8> {
     bytes => file.extend(bytes),
     @totals(),
     model,
-    kept,
   )
 
   file
