@@ -113,6 +113,9 @@ pub data Exception { pixel: Int, start: Size }
 
 // Checks the whole file, without unpacking any of it.
 pub fn check(take file: List<u8>) -> Checked fails Damaged {
+  claim never panics
+  claim if succeeds { result.file == old file and has_right_checksum(result.file) }
+
   if not file.starts_with(magic) { fail :not_a_packed_scan }
   if file.get(magic.size) is some(found) and found != version { fail :unknown_version(found) }
   if file.size < header_size + checksum_size { fail :wrong_checksum }
@@ -121,6 +124,10 @@ pub fn check(take file: List<u8>) -> Checked fails Damaged {
   if crc.crc32(0, body) != file.load_le32(body.size) { fail :wrong_checksum }
   layout = find_parts(body) else fail :malformed
   Checked { file, layout }
+}
+
+spec fn has_right_checksum(file: [u8]) -> Bool {
+  file.size >= 4 and file.le32(file.size - 4) == crc.crc32(0, file[..file.size - 4])
 }
 
 fn read_shape(header: [u8]) -> Shape? {

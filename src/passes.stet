@@ -95,15 +95,36 @@ pub fn Scan.sum_spectrum<E>(edit self, read: fn(Size, edit [u16]) fails E) -> Li
 }
 
 simd fn sum_tile(counts: [u16], channels: Size) -> List<u32> {
-  require channels > 0, counts.size <= tile_pixels * channels
+  require channels > 0, counts.size % channels == 0, counts.size <= tile_pixels * channels
+  claim result.size == channels
+  claim every c in 0..channels {
+    result[c] == channel_total(counts, channels, c, counts.size / channels)
+  }
 
   var sums = List.filled(channels, u32(0))
-  for spectrum in counts.chunks(channels) {
-    edit part = sums[..spectrum.size]
+  for pixel in 0..counts.size / channels {
+    invariant sums.size == channels
+    invariant every c in 0..channels { sums[c] == channel_total(counts, channels, c, pixel) }
 
-    // This can't wrap, since it adds at most 256 counts of 16 bits.
-    for channel, count in spectrum { part[channel] = part[channel] +% u32(count) }
+    add_counts(edit sums, counts[pixel * channels..][..channels])
   }
 
   sums
+}
+
+inline fn add_counts(edit sums: [u32], spectrum: [u16]) {
+  require sums.size == spectrum.size
+  proved require every sum in sums { sum <= 255 * 65_535 }
+  claim every c in 0..sums.size { sums[c] == (old sums)[c] + spectrum[c] }
+
+  for channel, count in spectrum { sums[channel] = sums[channel] +% u32(count) }
+}
+
+// One channel's total over the first few pixels.
+spec fn channel_total(counts: [u16], channels: Int, channel: Int, pixels: Int) -> Int {
+  claim 0 <= result <= max(pixels, 0) * 65_535
+
+  if pixels <= 0 { return 0 }
+  last = counts.get((pixels - 1) * channels + channel) else 0
+  channel_total(counts, channels, channel, pixels - 1) + last
 }
