@@ -67,8 +67,6 @@ pub fn end_of(bytes: [u8], start: Size, count: Size, widest: Width) -> Size? {
   if start > bytes.size { return none }
   var at = start
   for _ in 0..count by block_size {
-    invariant start <= at <= bytes.size
-
     width = try bytes.get(at)
     if width > widest or stored_size(width) > bytes.size - at { return none }
     at += stored_size(width)

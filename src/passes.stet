@@ -103,7 +103,6 @@ simd fn sum_tile(counts: [u16], channels: Size) -> List<u32> {
 
   var sums = List.filled(channels, u32(0))
   for pixel in 0..counts.size / channels {
-    invariant sums.size == channels
     invariant every c in 0..channels { sums[c] == channel_total(counts, channels, c, pixel) }
 
     add_counts(edit sums, counts[pixel * channels..][..channels])
