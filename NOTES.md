@@ -21,3 +21,15 @@
 5. Packing a scan with more pixels takes no more memory.
 6. A band's map shows what the pixels' own spectra hold in that band.
 7. A damaged file, or a scan that changes while it's being packed, is refused and never gives a wrong map.
+
+## Other rules that a user would notice
+- A file has at most 16 basis spectra. In a scan with more materials than that, the pixels that they can't
+  explain become exceptions, so the file grows and nothing is lost.
+- If a basis spectrum makes no difference to the file's size, it's dropped.
+- A contaminant that's common enough to pay for a basis spectrum gets one. Its pixels then pass the noise
+  test, so they show on maps but aren't listed as exceptions. In a tiny scan, one very bright pixel can do that.
+- An estimate can be slightly negative, and isn't raised to zero, which would bias an area's average.
+- A band has the channels whose centers lie in it. One with no channel is refused, and isn't drawn blank.
+- A picture's white is the map's highest count, or one count if that's more. Its brightness follows the
+  square root of the count.
+- If packing fails, what was written so far can't be opened.
