@@ -71,6 +71,42 @@ test "a lone pixel that lacks a peak is kept too" {
   expect packed(cube).exceptions() == [Point { x: 5, y: 0 }]
 }
 
+// A scan with no noise, whose left columns hold (0, count), and the rest (count, 0).
+fn two_layers(left_columns: Int, count: u16) -> Cube {
+  Cube.of(Shape { width: 64, height: 64, channels: 2 }, (pixel, channel) => {
+    if (pixel % 64 < left_columns) == (channel == 1) { count } else { 0 }
+  })
+}
+
+test "two dim layers share a basis spectrum, since their average passes the noise test" {
+  cube = two_layers(32, 20)
+  file = pack_counts(cube.shape, cube.counts)
+  scan = open(file)
+
+  expect scan.basis.size == 1 and scan.exceptions() == []
+  expect file.size <= 602
+  expect scan.sum_spectrum == [40_960, 40_960]
+}
+
+test "two bright layers get a basis spectrum each" {
+  cube = two_layers(32, 200)
+  file = pack_counts(cube.shape, cube.counts)
+  scan = open(file)
+
+  expect scan.basis.size == 2 and scan.exceptions() == []
+  expect file.size <= 3285
+}
+
+test "a layer that's one pixel wide is kept as exceptions" {
+  cube = two_layers(1, 200)
+  file = pack_counts(cube.shape, cube.counts)
+  scan = open(file)
+
+  expect scan.basis.size == 1 and file.size <= 1860
+  expect scan.exceptions() == List.filled_by(64, y => Point { x: 0, y })
+  for y in 0..64 { expect scan.spectrum(0, y) == :exact([0, 200]) }
+}
+
 test "the scan is read in order, a tile at a time, and the summary describes the file" {
   var cube = scans.striped(30, 2, 50.0), next = 0, passes_made = 0, file = List<u8>()
   cube.add_speck(3, 45, 40)

@@ -34,7 +34,7 @@ with tempfile.TemporaryDirectory() as folder:
     # Four materials need four basis spectra, and the speck is the only exception.
     assert "(204, 128)" in run("simulate", "part.raw")[0]
     assert "basis spectra: 4, exceptions: 1\n" in run("pack", "part.raw", "part.smap")[0]
-    assert len(read("part.smap")) * 1000 < 256 * 256 * 2048 * 2
+    assert len(read("part.smap")) <= 237_879
 
     # The speck is the one white pixel on the chlorine map, with the counts that the raw file has.
     output = run("draw", "part.smap", 2520, 2720, "chlorine.pgm")[0]
@@ -42,12 +42,19 @@ with tempfile.TemporaryDirectory() as folder:
     with open(os.path.join(folder, "part.raw"), "rb") as file:
         file.seek((speck * 2048 + 252) * 2)
         counts = sum(int.from_bytes(file.read(2), "little") for _ in range(20))
+    assert counts == 250
     assert output == f"(204, 128) was kept exactly: {counts} counts in this band\n", output
     shades = read("chlorine.pgm")[-256 * 256 :]
     assert [pixel for pixel, shade in enumerate(shades) if shade > 128] == [speck]
 
     run("pack", "part.raw", "one-core.smap", cores="1")
     assert read("one-core.smap") == read("part.smap")
+
+    # A dim scan is no larger than the file that has only its first three spectra, two or one.
+    for dose, limit in [(100, 133_611), (20, 85_305), (10, 65_894)]:
+        run("simulate", "part.raw", "--counts", dose)
+        output = run("pack", "part.raw", "dim.smap")[0]
+        assert len(read("dim.smap")) <= limit, (dose, output)
 
     # A scan of 1 GiB takes no more memory than one of 64 MiB, and the most channels still fit.
     small, large, deep = pack_blank(128, 2048), pack_blank(512, 2048), pack_blank(32, 65536)
