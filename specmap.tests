@@ -71,6 +71,19 @@ test "a lone pixel that lacks a peak is kept too" {
   expect packed(cube).exceptions() == [Point { x: 5, y: 0 }]
 }
 
+// Materials that only just fail the noise test without their own spectrum make for close decisions.
+test "every later basis spectrum makes the written file smaller, in a dim scan" (seed: u32) {
+  var rng = random.new(seed)
+  cube = scans.striped(8 + rng.below(17), 2 + rng.below(4), 10.0.pow(0.3 + 1.2 * rng.float()), seed)
+  file = pack_counts(cube.shape, cube.counts)
+
+  found = cube.model()
+  kept = open(file).basis.map(spectrum => found.basis.find(spectrum) else panic("it was found"))
+  model = found.keeping(kept)
+  expect cube.file_with(model) == file
+  cube.expect_each_spectrum_pays(model, file.size)
+}
+
 // A scan with no noise, whose left columns hold (0, count), and the rest (count, 0).
 fn two_layers(left_columns: Int, count: u16) -> Cube {
   Cube.of(Shape { width: 64, height: 64, channels: 2 }, (pixel, channel) => {

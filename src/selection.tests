@@ -9,16 +9,6 @@ fn shortlist_for(cube: Cube) -> Model {
   shortlist(edit scan, (first, edit counts) => cube.read(first, edit counts), totals, cube.model())
 }
 
-// Encodes the parts of a file that has only some of the model's spectra, and adds up their sizes.
-fn encoded_size(cube: Cube, model: Model, kept: [Int]) -> Int {
-  var size = format.encode_head(cube.shape, cube.totals(), kept.map(i => model.basis[i])).size + 4
-  for tile in cube.counts.chunks(256 * cube.shape.channels) {
-    size += format.encode_tile(tile, fitting.fit_tile(tile, model, [copy kept])[0], kept).size
-  }
-
-  size
-}
-
 // Prunes a model, and expects the file to be larger without any one of the spectra that are left.
 fn pruned(cube: Cube, take model: Model) -> Model {
   var scan = Scan.new(cube.shape), left = model
@@ -30,11 +20,7 @@ fn pruned(cube: Cube, take model: Model) -> Model {
   )
 
   expect cube.file_with(left).size == size
-  expect encoded_size(cube, left, [0]) >= size
-  for dropped in 1..left.basis.size {
-    expect encoded_size(cube, left, first(left.basis.size).filter(i => i != dropped)) > size
-  }
-
+  cube.expect_each_spectrum_pays(left, size)
   left
 }
 
