@@ -56,13 +56,24 @@ test "that holds for a blank scan, a saturated one and one that's half of each" 
 }
 
 test "a lone speck is the only exception, whether it's faint or blinding" {
-  var cube = scans.striped(20, 3, 20.0)
+  var cube = scans.striped(20, 3, 25.0)
   cube.add_speck(13 * 20 + 7, 45, each(u16(8), 300, 60_000))
   scan = packed(cube)
 
   expect scan.exceptions() == [Point { x: 7, y: 13 }]
   expect scan.spectrum(7, 13) == :exact(copy cube.spectrum(13 * 20 + 7))
   expect scan.basis.size == 3
+}
+
+test "a lone speck is still kept where ordinary exceptions cost less than a third spectrum" {
+  var cube = scans.striped(20, 3, 20.0)
+  (height, exceptions) = each((u16(8), 19), (300, 19), (60_000, 22))
+  cube.add_speck(13 * 20 + 7, 45, height)
+  scan = packed(cube)
+
+  expect scan.exceptions().size == exceptions
+  expect scan.spectrum(7, 13) == :exact(copy cube.spectrum(13 * 20 + 7))
+  expect scan.basis.size == 2
 }
 
 test "a lone pixel that lacks a peak is kept too" {
@@ -99,6 +110,9 @@ test "two dim layers share a basis spectrum, since their average passes the nois
   expect scan.basis.size == 1 and scan.exceptions() == []
   expect file.size <= 602
   expect scan.sum_spectrum == [40_960, 40_960]
+
+  // The second spectrum loses on its merits, and not because its file has grown.
+  expect cube.file_with(cube.model().keeping([0, 1])).size <= 2415
 }
 
 test "two bright layers get a basis spectrum each" {

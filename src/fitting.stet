@@ -4,13 +4,16 @@
 // of a pixel's busy channels leak into its quiet ones, where it would fail about one ordinary pixel
 // in a hundred. So they only serve to say how noisy each of this pixel's channels is, and the
 // weights that are kept come from a least-squares fit that allows for that.
+//
+// So every spectrum in a model has a say in every weight. A fit with fewer spectra can't be had
+// from this one's equations: it needs a model of its own, from `Model.keeping`.
 
 import math
 import ./mixture { Model }
 import ./noise { NoiseTest }
 import ./products { Row, lanes }
 
-// Holds one pixel at a time, which can then be fitted with any of the model's basis spectra.
+// Fits one pixel at a time with all of a model's basis spectra.
 pub type Fitter {
   model: read Model,
   noise: NoiseTest,
@@ -20,7 +23,7 @@ pub type Fitter {
   // These are for a pixel of average brightness.
   floors: List<F32>,
 
-  // The pixel's normal equations, for the whole basis. Only the lower triangle is filled in.
+  // The pixel's normal equations. Only the lower triangle is filled in.
   overlaps: [[F64; lanes]; lanes] = [[0.0; lanes]; lanes],
   targets: [F64; lanes] = [0.0; lanes],
 
@@ -38,7 +41,7 @@ pub fn Fitter.new(model: Model) -> Fitter {
   Fitter { model, noise, floors, precisions: zeros, residuals: zeros, scaled: zeros }
 }
 
-pub simd fn Fitter.load(edit self, counts: [u16], rough: Row) {
+simd fn Fitter.load(edit self, counts: [u16], rough: Row) {
   @noise.set_counts(counts)
 
   channels = counts.size
@@ -72,10 +75,10 @@ pub simd fn Fitter.load(edit self, counts: [u16], rough: Row) {
   }
 }
 
-// Returns the pixel's rounded weights, using only the basis spectra at the positions in `kept`,
-// which are in order. Returns none if it fails the noise test with them.
-pub fn Fitter.fit(edit self, kept: [Int]) -> Row? {
-  weights = @solve(kept)
+// Returns the pixel's rounded weights, or none if it fails the noise test with them.
+pub fn Fitter.fit(edit self, counts: [u16], rough: Row) -> Row? {
+  @load(counts, rough)
+  weights = @solve()
   basis = @model.basis
   if @noise.passes((edit estimate) => mixture.mix(basis, weights, edit estimate)) {
     weights
@@ -85,14 +88,9 @@ pub fn Fitter.fit(edit self, kept: [Int]) -> Row? {
 }
 
 // Gaussian elimination on the lower triangle. A spectrum that's all zeros gets a weight of 0.
-fn Fitter.solve(self, kept: [Int]) -> Row {
-  var matrix = [[0.0; lanes]; lanes], solution = [0.0; lanes]
-  for i, lane in kept {
-    for j in 0..=i { matrix[i][j] = @overlaps[lane][kept[j]] }
-    solution[i] = @targets[lane]
-  }
-
-  for pivot in reverse 0..kept.size {
+fn Fitter.solve(self) -> Row {
+  var matrix = @overlaps, solution = @targets
+  for pivot in reverse 0..@model.basis.size {
     if matrix[pivot][pivot] <= 0.0 { continue }
     for i in 0..pivot {
       factor = matrix[pivot][i] / matrix[pivot][pivot]
@@ -102,10 +100,10 @@ fn Fitter.solve(self, kept: [Int]) -> Row {
   }
 
   var weights = [F32(0); lanes]
-  for i, lane in kept {
+  for i in 0..@model.basis.size {
     for j in 0..i { solution[i] -= matrix[i][j] * solution[j] }
     solution[i] = if matrix[i][i] <= 0.0 { 0.0 } else { solution[i] / matrix[i][i] }
-    weights[lane] = F32(solution[i].round())
+    weights[i] = F32(solution[i].round())
   }
 
   weights
@@ -115,18 +113,13 @@ fn Fitter.solve(self, kept: [Int]) -> Row {
 // store. `exceptions` has their places in the tile, in order.
 pub data TileFit { weights: List<Row> = [], exceptions: List<u8> = [] }
 
-// Fits a tile's pixels once for each set of basis spectra.
-pub fn fit_tile(counts: [u16], model: Model, sets: [List<Int>]) -> List<TileFit> {
-  var fits = List.filled(sets.size, TileFit {}), fitter = Fitter.new(model)
+pub fn fit_tile(counts: [u16], model: Model) -> TileFit {
+  var tile = TileFit {}, fitter = Fitter.new(model)
   for place, rough in model.rough_weights(counts) {
-    fitter.load(counts[place * model.channels()..][..model.channels()], rough)
-    for i, kept in sets {
-      edit tile = fits[i]
-      fitted = fitter.fit(kept)
-      if fitted is none { tile.exceptions.push(u8(place)) }
-      tile.weights.push(fitted else tile.weights.last() else [F32(0); lanes])
-    }
+    fitted = fitter.fit(counts[place * model.channels()..][..model.channels()], rough)
+    if fitted is none { tile.exceptions.push(u8(place)) }
+    tile.weights.push(fitted else tile.weights.last() else [F32(0); lanes])
   }
 
-  fits
+  tile
 }

@@ -6,17 +6,18 @@ import ./shape { Shape }
 test "three basis spectra describe three materials, but not a speck" {
   var cube = scans.striped(16, 3, each(20.0, 3000.0))
   cube.add_speck(50, 45, 80)
-  fits = fit_tile(cube.counts, cube.model().keeping([0, 1, 2]), [[0, 1, 2], [0]])
+  model = cube.model()
+  fit = fit_tile(cube.counts, model.keeping([0, 1, 2]))
 
-  expect fits[0].exceptions == [50]
-  expect fits[0].weights[50] == fits[0].weights[49]
-  expect fits[1].exceptions.size > 128
+  expect fit.exceptions == [50]
+  expect fit.weights[50] == fit.weights[49]
+  expect fit_tile(cube.counts, model.keeping([0])).exceptions.size > 128
 }
 
 fn exceptions_with_two_spectra(cube: Cube) -> Int {
   model = cube.model().keeping([0, 1])
   tiles = cube.counts.chunks(256 * cube.shape.channels).list()
-  tiles.sum(tile => fit_tile(tile, model, [[0, 1]])[0].exceptions.size)
+  tiles.sum(tile => fit_tile(tile, model).exceptions.size)
 }
 
 // With rough weights alone, 8 of these pixels failed at a brightness of 50.
@@ -47,6 +48,6 @@ test "nor in the deep shadows of a bright scan" {
 
 test "basis spectra that are all zeros get no weight" {
   cube = Cube.of(Shape { width: 2, height: 1, channels: 1 }, (_, _) => 100)
-  fit = fit_tile(cube.counts, cube.model(), [[0, 1, 2]])[0]
+  fit = fit_tile(cube.counts, cube.model().keeping([0, 1, 2]))
   expect fit.exceptions == [] and fit.weights[1][..3] == [100.0, 0.0, 0.0]
 }

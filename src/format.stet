@@ -37,11 +37,11 @@ pub fn frame_size(shape: Shape, totals: [Int], basis: [BasisSpectrum]) -> Size {
 }
 
 // Returns the size of what `encode_tile` would, much faster.
-pub fn tile_size(counts: [u16], fit: TileFit, kept: [Int]) -> Size {
+pub fn tile_size(counts: [u16], fit: TileFit, basis_count: Size) -> Size {
   channels = counts.size / fit.weights.size
   exceptions =
     fit.exceptions.sum(place => exception_size(counts[Int(place) * channels..][..channels]))
-  kept.sum(lane => weights_size(fit.weights, lane)) + 2 + exceptions
+  List.filled_by(basis_count, lane => weights_size(fit.weights, lane)).sum() + 2 + exceptions
 }
 
 pub fn weights_size(weights: [Row], lane: Size) -> Size {
@@ -70,11 +70,11 @@ pub fn encode_head(shape: Shape, totals: [Int], basis: [BasisSpectrum]) -> List<
   out
 }
 
-pub fn encode_tile(counts: [u16], fit: TileFit, kept: [Int]) -> List<u8> {
+pub fn encode_tile(counts: [u16], fit: TileFit, basis_count: Size) -> List<u8> {
   require fit.exceptions.all(place => place < fit.weights.size)
 
   var out = List<u8>()
-  for lane in kept { blocks.put(edit out, weight_codes(fit.weights, lane)) }
+  for lane in 0..basis_count { blocks.put(edit out, weight_codes(fit.weights, lane)) }
 
   channels = counts.size / fit.weights.size
   out.put_le16(u16(fit.exceptions.size))

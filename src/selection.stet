@@ -91,17 +91,15 @@ fn estimate_tile(
     sizes.push(weight_bytes)
   }
 
-  var fitter = Fitter.new(model)
-  for place, rough in weights {
-    if not is_sampled(start + place, one_in) { continue }
+  spectra = counts.chunks(model.channels()).list()
+  var failing = first(weights.size).filter(place => is_sampled(start + place, one_in))
+  for i, kept in sets {
+    if failing.is_empty() { break }
 
-    spectrum = counts[place * model.channels()..][..model.channels()]
-    fitter.load(spectrum, rough)
-    size = format.exception_size(spectrum)
-    for i, kept in sets {
-      if fitter.fit(kept) is not none { break }
-      sizes[i] += size * one_in
-    }
+    narrowed = model.keeping(kept)
+    var fitter = Fitter.new(narrowed)
+    failing.retain(place => fitter.fit(spectra[place], weights[place]) is none)
+    sizes[i] += failing.sum(place => format.exception_size(spectra[place])) * one_in
   }
 
   sizes
@@ -131,9 +129,11 @@ fn measure<E>(
   List.filled_by(sets.size, i => Choice { kept: sets[i], file_size: sizes[i] })
 }
 
+// Each set is fitted from the start, just as the writer would fit it.
 fn measure_tile(counts: [u16], model: Model, sets: [List<Int>]) -> List<Int> {
-  fits = fitting.fit_tile(counts, model, sets)
-  List.filled_by(sets.size, i => format.tile_size(counts, fits[i], sets[i]))
+  sets.map(
+    kept => format.tile_size(counts, fitting.fit_tile(counts, model.keeping(kept)), kept.size)
+  )
 }
 
 fn add_sizes(edit totals: [Int], part: [Int]) {

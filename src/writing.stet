@@ -40,7 +40,7 @@ pub fn write_file<E>(
 data PackedTile { bytes: List<u8>, exceptions: Size }
 
 fn pack_tile(counts: [u16], model: Model) -> PackedTile {
-  kept = List.filled_by(model.basis.size, i => i)
-  fit = fitting.fit_tile(counts, model, [kept])[0]
-  PackedTile { bytes: format.encode_tile(counts, fit, kept), exceptions: fit.exceptions.size }
+  fit = fitting.fit_tile(counts, model)
+  bytes = format.encode_tile(counts, fit, model.basis.size)
+  PackedTile { bytes, exceptions: fit.exceptions.size }
 }
