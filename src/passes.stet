@@ -32,6 +32,23 @@ pub fn Scan.pass<R: Owned, E>(
   work: pure fn(Size, [u16]) -> R,
   gather: fn(take R) fails E,
 ) fails E | ScanChanged {
+  var nothing = ()
+  @pass_with(
+    read,
+    edit nothing,
+    (_, first, counts) => work(first, counts),
+    (edit _, take outcome) => gather(outcome),
+  )
+}
+
+// The same, with a state that `gather` changes. `work` sees it as the earlier batches left it.
+pub fn Scan.pass_with<S, R: Owned, E>(
+  edit self,
+  read: fn(Size, edit [u16]) fails E,
+  edit state: S,
+  work: pure fn(S, Size, [u16]) -> R,
+  gather: fn(edit S, take R) fails E,
+) fails E | ScanChanged {
   var fingerprint = u64(0)
   for first in 0..@shape.tiles() by @batch.size {
     tiles = min(@batch.size, @shape.tiles() - first)
@@ -44,12 +61,12 @@ pub fn Scan.pass<R: Owned, E>(
     }
 
     results = parallel.filled_by(tiles, slot => {
-      (hash(@batch[slot]), work((first + slot) * tile_pixels, @batch[slot]))
+      (hash(@batch[slot]), work(state, (first + slot) * tile_pixels, @batch[slot]))
     })
 
     for (tile_hash, outcome) in take results {
       fingerprint = stir(fingerprint, tile_hash)
-      gather(outcome)
+      gather(edit state, outcome)
     }
   }
 

@@ -14,16 +14,18 @@ import ./passes { Scan }
 const sample_pixels = 16_384
 const sparsest_sample = 16
 
-// Some of a model's basis spectra, by position, and the exact size of the file that keeps them.
+// Some of a model's basis spectra, by position, and the size of the file that keeps them. For a
+// rival that was given up on, that's only the part that was measured.
 data Choice { kept: List<Int>, file_size: Int }
 
-// Returns the model with as many of its first spectra as seem to give the smallest file.
+// Returns the model with as many of its first spectra as seem to give the smallest file, and a size
+// that the file is unlikely to exceed.
 pub fn shortlist<E>(
   edit scan: Scan,
   read: fn(Size, edit [u16]) fails E,
   totals: [Int],
   model: Model,
-) -> Model {
+) -> (Model, Int) {
   one_in = (scan.shape.pixels() / sample_pixels).clamp(1, sparsest_sample)
   sets = List.filled_by(model.basis.size, i => first(i + 1))
   var sizes = frame_sizes(scan, totals, model, sets)
@@ -33,20 +35,27 @@ pub fn shortlist<E>(
     (take part) => { add_sizes(edit sizes, part) },
   )
 
-  model.keeping(sets[sizes.find_min_by(size => size) else panic("a model has basis spectra")])
+  best = sizes.find_min_by(size => size) else panic("a model has basis spectra")
+  (model.keeping(sets[best]), sizes[best] + sizes[best] / 4)
 }
 
 // Drops the model's spectra until the file needs each one that's left, and returns the file's size.
+// `likely_limit` only saves time. If the file exceeds it, that can cost one more pass.
 pub fn prune<E>(
   edit scan: Scan,
   read: fn(Size, edit [u16]) fails E,
   totals: [Int],
   edit model: Model,
+  likely_limit: Int,
 ) -> Int {
+  var limit = likely_limit
   loop {
-    measured = measure(edit scan, read, totals, model, with_rivals(first(model.basis.size)))
+    measured = measure(edit scan, read, totals, model, with_rivals(first(model.basis.size)), limit)
     better = better_rival(measured[0], measured[1..]) else return measured[0].file_size
-    model = model.keeping(better.kept)
+
+    // A rival that's over the limit may only look smaller, so the next pass measures more of it.
+    if better.file_size <= limit { model = model.keeping(better.kept) }
+    limit = measured[0].file_size
   }
 }
 
@@ -111,29 +120,31 @@ fn is_sampled(pixel: Int, one_in: Int) -> Bool {
   Int(u32.wrap(pixel) *% 0x9e37_79b9) * one_in < 1 << 32
 }
 
-// Finds the exact size of the file for each set of basis spectra, in one pass.
+// Finds the exact size of the file for each set of basis spectra, in one pass. Each takes as long
+// as writing that file would, so any but the first is given up on once it's over the limit.
 fn measure<E>(
   edit scan: Scan,
   read: fn(Size, edit [u16]) fails E,
   totals: [Int],
   model: Model,
   sets: [List<Int>],
+  limit: Int,
 ) -> List<Choice> {
   var sizes = frame_sizes(scan, totals, model, sets)
-  scan.pass(
+  scan.pass_with(
     read,
-    (_, counts) => measure_tile(counts, model, sets),
-    (take part) => { add_sizes(edit sizes, part) },
+    edit sizes,
+    (so_far, _, counts) => List.filled_by(sets.size, i => {
+      if i > 0 and so_far[i] > limit { 0 } else { measure_tile(counts, model.keeping(sets[i])) }
+    }),
+    (edit so_far, take part) => { add_sizes(edit so_far, part) },
   )
 
   List.filled_by(sets.size, i => Choice { kept: sets[i], file_size: sizes[i] })
 }
 
-// Each set is fitted from the start, just as the writer would fit it.
-fn measure_tile(counts: [u16], model: Model, sets: [List<Int>]) -> List<Int> {
-  sets.map(
-    kept => format.tile_size(counts, fitting.fit_tile(counts, model.keeping(kept)), kept.size)
-  )
+fn measure_tile(counts: [u16], model: Model) -> Size {
+  format.tile_size(counts, fitting.fit_tile(counts, model), model.basis.size)
 }
 
 fn add_sizes(edit totals: [Int], part: [Int]) {

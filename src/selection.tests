@@ -6,17 +6,23 @@ import ./shape { Shape }
 fn shortlist_for(cube: Cube) -> Model {
   var scan = Scan.new(cube.shape)
   totals = cube.totals()
-  shortlist(edit scan, (first, edit counts) => cube.read(first, edit counts), totals, cube.model())
+  shortlist(
+    edit scan,
+    (first, edit counts) => cube.read(first, edit counts),
+    totals,
+    cube.model(),
+  ).0
 }
 
 // Prunes a model, and expects the file to be larger without any one of the spectra that are left.
-fn pruned(cube: Cube, take model: Model) -> Model {
+fn pruned(cube: Cube, take model: Model, likely_limit: Int = Int.max_value()) -> Model {
   var scan = Scan.new(cube.shape), left = model
   size = prune(
     edit scan,
     (first, edit counts) => cube.read(first, edit counts),
     cube.totals(),
     edit left,
+    likely_limit,
   )
 
   expect cube.file_with(left).size == size
@@ -67,6 +73,22 @@ test "every spectrum pays its way, in any scan" (seed: u32) {
   })
 
   _ = pruned(cube, shortlist_for(cube))
+}
+
+// The scan has two batches, so a rival can be given up on at the start or part of the way through.
+test "a wrong guess at the file's size doesn't change which spectra are kept" {
+  var rng = random.new(1)
+  brightness = each(6.0, 12.0, 40.0)
+  cube = Cube.of(Shape { width: 64, height: 80, channels: 3 }, (pixel, channel) => {
+    plain.noisy_count(edit rng, if pixel / 64 % 3 == channel { 3.0 * brightness } else { 0.5 })
+  })
+
+  model = cube.model().keeping([0, 1, 2, 3])
+  best = pruned(cube, model)
+  size = cube.file_with(best).size
+  for limit in [0, size / 2, size - 1, size] {
+    expect pruned(cube, model, limit).basis == best.basis
+  }
 }
 
 test "a sample has its share of every column" {
