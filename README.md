@@ -50,6 +50,22 @@ one pixel of chlorine, pack its 268 MB into 238 KB, and draw the crack's oxide a
 On four cores, the same part at 1,024 × 1,024 × 2,048 (4 GiB) packs into 3.5 MB in 25 s and 24 MiB of
 memory, and a map takes 0.05 s. Two ordinary pixels of its million were kept along with the speck.
 
+## Dim scans
+A basis spectrum after the first is kept only if it makes the file smaller. In a dim scan, a material can
+pass the noise test without a spectrum of its own, so the scan gets fewer, and its maps are coarser. **The
+demo's four materials stop being told apart below about 200 counts a pixel.** That comes from packing the
+256 × 256 part at doses from 5 to 2,000 (`simulate --counts`), and comparing each material's average on
+the oxygen, aluminum and sulfur maps with its raw counts.
+
+| Counts a pixel | Basis spectra | What the maps show |
+|-|-|-|
+| 200 and up | 4 | Steel, oxide, sulfide and alumina each have their own peaks, to within about 1%. |
+| 35 to 180 | 3 | The oxide looks like thin alumina. At 100, it shows 40% of its oxygen, and 15 counts of aluminum where it has 1. |
+| 11 to 33 | 2 | The sulfide looks like alumina too. All three still stand out from the steel. |
+| 10 and under | 1 | Every estimate has the same shape. Only the exceptions show another material. |
+
+So a dim scan's map can show an element where there's none. Bin neighboring pixels before you pack one.
+
 ## The noise test
 A pixel fails if either of these is true. Below, m is an estimate, taken as 0 for the noise if it's negative.
 - In some window, its count is more than 6√m + 6 from the estimate. Windows are 1, 2, 4, 8… channels wide,
@@ -59,7 +75,7 @@ A pixel fails if either of these is true. Below, m is an estimate, taken as 0 fo
   is more than 36 above six of its standard deviations.
 
 Whatever is fainter than that in every pixel is treated as noise. It stays in the sum spectrum, but may be
-missing from the maps or spread across them, so bin a very dim scan before you pack it.
+missing from the maps or spread across them.
 
 ## What's proved, and what isn't
 Proved:
@@ -75,7 +91,8 @@ the same scan, going by a hash.
 
 Only tested:
 - Every pixel comes back exactly, or as an estimate that passes a separate, plain version of the noise test.
-- Lone specks are kept, from faint to blinding, and ordinary pixels aren't.
+- Lone specks are kept, from faint to blinding. Ordinary pixels aren't, if each material has a basis spectrum.
+- The file that's really written without any one later basis spectrum, or with the first alone, is larger.
 - Power iteration finds the materials, and a map agrees with the pixels' spectra.
 - A sound file is accepted, and reading a forged one that passes the check doesn't crash.
 - The bytes are the same on one core as on several.
