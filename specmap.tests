@@ -55,6 +55,19 @@ test "that holds for a blank scan, a saturated one and one that's half of each" 
   expect_faithful(Cube.of(shape, (pixel, channel) => u16([even, odd][(pixel + channel) % 2])))
 }
 
+// test/large_scans.py has both at once.
+test "that holds across batches, and for thousands of channels" {
+  (width, channels) = each((4100, 5), (9, 2051))
+  var rng = random.new(1)
+  var cube = Cube.of(Shape { width, height: 2, channels }, (pixel, channel) => {
+    plain.noisy_count(edit rng, if channel % 5 == pixel % 2 { 60.0 } else { 0.2 })
+  })
+
+  for pixel in [0, width - 5, width - 4, 2 * width - 1] { cube.add_speck(pixel, channels - 2, 90) }
+  expect packed(cube).exceptions().size >= 4
+  expect_faithful(cube)
+}
+
 test "a lone speck is the only exception, whether it's faint or blinding" {
   var cube = scans.striped(20, 3, 25.0)
   cube.add_speck(13 * 20 + 7, 45, each(u16(8), 300, 60_000))
