@@ -4,7 +4,10 @@
 // first. That's always a whole number of bytes. A series is padded with zeros to fill its last
 // block, and doesn't record its own length.
 
+part proofs/blocks
+
 import leb128
+import cursor/low_bits { bit_at, number_at, word_matches }
 
 pub const block_size = 16
 
@@ -13,47 +16,110 @@ pub const max_width = 56
 
 pub type Width = Int where 0 <= it <= max_width
 
+// The bytes that stand for a series.
+pub spec fn series_bytes(numbers: [u64]) -> [u8] {
+  decreases numbers.size
+
+  if numbers.size == 0 { return [] }
+  count = min(block_size, numbers.size)
+  block_bytes(numbers[..count]) + series_bytes(numbers[count..])
+}
+
+pub spec fn widened(counts: [u16]) -> [u64] { counts.map(count => u64(count)) }
+
 fn width_of(block: [u64]) -> Width {
+  claim result == width_needed(block)
+
   var bits = u64(0)
-  for number in block { bits |= number }
+  for i, number in block {
+    invariant bits == union_of(block[..i])
+
+    bits |= number
+  }
+
   bits.bit_width()
 }
 
 fn stored_size(width: Width) -> Size { 1 + 2 * width }
 
-pub fn put(edit out: List<u8>, numbers: [u64]) {
-  for block in numbers.chunks(block_size) {
-    width = width_of(block)
-    var bytes = [u8(0); 2 * max_width + 8]
-    for i, number in block {
-      bit = i * width
-      bytes.store_le64(bit / 8, bytes.load_le64(bit / 8) | (number << (bit % 8)))
-    }
+fn block_at(numbers: [u64], first: Size) -> [u64] {
+  numbers[first..min(first + block_size, numbers.size)]
+}
 
-    out.push(u8(width))
-    out.extend(bytes[..2 * width])
+pub fn put(edit out: List<u8>, numbers: [u64]) {
+  claim out == old out + series_bytes(numbers)
+
+  var first: Size = 0
+  while first < numbers.size {
+    invariant first <= numbers.size
+    invariant out + series_bytes(numbers[first..]) == old out + series_bytes(numbers)
+
+    block = block_at(numbers, first)
+    put_block(edit out, block)
+    first += block.size
   }
+}
+
+inline fn put_block(edit out: List<u8>, block: [u64]) {
+  proved require block.size <= block_size
+  claim out == old out + block_bytes(block)
+
+  width = width_of(block)
+  var bytes = [u8(0); 2 * max_width + 8]
+  for i, number in block {
+    invariant holds_first(bytes, block, width, i)
+
+    bit = i * width
+    spec before = bytes
+    bytes.store_le64(bit / 8, bytes.load_le64(bit / 8) | (number << (bit % 8)))
+    proof one_more_is_held(before, bytes, block, width, i)
+  }
+
+  proof all_are_held(bytes, block, width)
+  out.push(u8(width))
+  out.extend(bytes[..2 * width])
 }
 
 // Returns how many bytes `put` would write.
 pub fn size_of(numbers: [u64]) -> Size {
-  var size = 0
-  for block in numbers.chunks(block_size) { size += stored_size(width_of(block)) }
+  claim result == series_bytes(numbers).size
+
+  var size = 0, first: Size = 0
+  while first < numbers.size {
+    invariant first <= numbers.size
+    invariant size + series_bytes(numbers[first..]).size == series_bytes(numbers).size
+
+    block = block_at(numbers, first)
+    size += stored_size(width_of(block))
+    first += block.size
+  }
+
   size
 }
 
 // The same for a spectrum's counts. Choosing the basis asks this of nearly every pixel.
 pub simd fn size_of_counts(counts: [u16]) -> Size {
-  tested claim result == size_of(counts.map(count => u64(count)))
+  spec numbers = widened(counts)
+
+  claim result == series_bytes(numbers).size
 
   var size = 0, at: Size = 0
   while at + block_size <= counts.size {
+    invariant at <= counts.size
+    invariant size + series_bytes(numbers[at..]).size == series_bytes(numbers).size
+
     var bits = u16(0)
-    for k in 0..block_size { bits |= counts[at + k] }
+    for k in 0..block_size {
+      invariant u64(bits) == union_of(numbers[at..at + k])
+
+      bits |= counts[at + k]
+    }
+
     size += stored_size(u64(bits).bit_width())
     at += block_size
   }
 
+  prove counts[at..].map(count => u64(count)) == numbers[at..]
   if at < counts.size { size += size_of(counts[at..].map(count => u64(count))) }
   size
 }
