@@ -25,6 +25,15 @@ pub spec fn series_bytes(numbers: [u64]) -> [u8] {
   block_bytes(numbers[..count]) + series_bytes(numbers[count..])
 }
 
+pub spec fn fit_in(numbers: [u64], width: Int) -> Bool {
+  0 <= width <= max_width and every number in numbers { number < 1 << width }
+}
+
+// Whether the bytes have this series at `at`, and none of its numbers is wider than `widest`.
+pub spec fn has_series(bytes: [u8], at: Int, numbers: [u64], widest: Int) -> Bool {
+  fit_in(numbers, widest) and appears_at(bytes, series_bytes(numbers), at)
+}
+
 pub spec fn widened(counts: [u16]) -> [u64] { counts.map(count => u64(count)) }
 
 fn width_of(block: [u64]) -> Width {
@@ -129,13 +138,42 @@ pub simd fn size_of_counts(counts: [u16]) -> Size {
 pub fn end_of(bytes: [u8], start: Size, count: Size, widest: Width) -> Size? {
   claim never panics
   claim if result is some(end) { start <= end <= bytes.size }
+  claim every numbers: List<u64> {
+    if numbers.size == count and has_series(bytes, start, numbers, widest) {
+      result is some(end) and end == start + series_bytes(numbers).size
+    }
+  }
 
   if start > bytes.size { return none }
-  var at = start
-  for _ in 0..count by block_size {
+  var at = start, first = 0
+  while first < count {
+    invariant 0 <= first <= count
+    invariant every numbers: List<u64> {
+      if numbers.size == count and has_series(bytes, start, numbers, widest) {
+        has_rest(bytes, start, at, numbers, first)
+      }
+    }
+
+    prove every numbers: List<u64> {
+      if numbers.size == count and has_series(bytes, start, numbers, widest) {
+        at < bytes.size
+          and bytes[at] <= widest
+          and has_rest(
+            bytes,
+            start,
+            at + 1 + 2 * bytes[at],
+            numbers,
+            min(first + block_size, count),
+          )
+      }
+    } by {
+      next_block(bytes, start, at, numbers, first, widest)
+    }
+
     width = try bytes.get(at)
     if width > widest or stored_size(width) > bytes.size - at { return none }
     at += stored_size(width)
+    first = min(first + block_size, count)
   }
 
   at
@@ -144,23 +182,59 @@ pub fn end_of(bytes: [u8], start: Size, count: Size, widest: Width) -> Size? {
 // Reads a series, and moves `at` past it.
 pub fn read(bytes: [u8], edit at: Size, count: Size) -> List<u64> {
   require end_of(bytes, at, count, max_width) is not none
-
-  var numbers = List.filled(count.round_up(block_size), u64(0))
-  var padded = [u8(0); 2 * max_width + 8]
-  for first in 0..count by block_size {
-    width: Width = bytes[at]
-    padded[..2 * width].copy_from(bytes[at + 1..at + stored_size(width)])
-    at += stored_size(width)
-
-    mask = (u64(1) << width) - 1
-    for i in 0..block_size {
-      bit = i * width
-      numbers[first + i] = (padded.load_le64(bit / 8) >> (bit % 8)) & mask
+  claim result.size == count
+  claim every written: List<u64> {
+    if written.size == count and has_series(bytes, old at, written, max_width) {
+      result == written and at == old at + series_bytes(written).size
     }
+  }
+
+  var numbers = List.filled(count.round_up(block_size), u64(0)), first = 0
+  while first < count {
+    invariant 0 <= first <= count
+    invariant every written: List<u64> {
+      if written.size == count and has_series(bytes, old at, written, max_width) {
+        has_rest(bytes, old at, at, written, first) and numbers[..first] == written[..first]
+      }
+    }
+
+    spec start = at
+    read_block(bytes, edit at, edit numbers[first..first + block_size])
+    prove every written: List<u64> {
+      if written.size == count and has_series(bytes, old at, written, max_width) {
+        has_rest(bytes, old at, at, written, min(first + block_size, count))
+          and every i in first..min(first + block_size, count) { numbers[i] == written[i] }
+      }
+    } by {
+      next_block(bytes, old at, start, written, first, max_width)
+    }
+
+    first = min(first + block_size, count)
   }
 
   numbers.truncate(count)
   numbers
+}
+
+inline fn read_block(bytes: [u8], edit at: Size, edit numbers: [u64]) {
+  require numbers.size == block_size
+  claim old at < bytes.size and at == old at + 1 + 2 * bytes[old at]
+  claim every i in 0..block_size { numbers[i] == number_in(bytes, old at, i) }
+
+  width: Width = bytes[at]
+  var padded = [u8(0); 2 * max_width + 8]
+  padded[..2 * width].copy_from(bytes[at + 1..at + stored_size(width)])
+
+  mask = (u64(1) << width) - 1
+  for i in 0..block_size {
+    invariant every j in 0..i { numbers[j] == number_in(bytes, at, j) }
+
+    bit = i * width
+    numbers[i] = (padded.load_le64(bit / 8) >> (bit % 8)) & mask
+    proof load_has_number(bytes, at, padded, width, i)
+  }
+
+  at += stored_size(width)
 }
 
 // Codes each value by its difference from the one before, so that a smooth series is narrow.

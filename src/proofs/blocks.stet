@@ -166,3 +166,117 @@ proof fn all_are_held(bytes: [u8], block: [u64], width: Int) {
 
   unfold block_bytes(block)
 }
+
+// ## Reading
+
+// One of the numbers in the block that starts at `at`.
+spec fn number_in(bytes: [u8], at: Int, i: Int) -> Int {
+  opaque
+
+  width = Int(bytes.get(at) else 0)
+  number_at(bytes, 8 * (at + 1) + i * width, width)
+}
+
+proof fn load_has_number(bytes: [u8], at: Int, padded: [u8], width: Int, i: Int) {
+  require 0 <= at, 0 <= width <= max_width, at + 1 + 2 * width <= bytes.size, width == bytes[at]
+  require padded.size == 2 * max_width + 8, padded[..2 * width] == bytes[at + 1..at + 1 + 2 * width]
+  require 0 <= i < block_size
+  claim (padded.load_le64(i * width / 8) >> (i * width % 8)) & ((u64(1) << width) - 1)
+    == number_in(bytes, at, i)
+
+  bit = i * width
+  prove 0 <= bit and bit + width <= 16 * width
+  low_bits.shifted_load_matches(padded, bit)
+  low_bits.field_is_number(padded.load_le64(bit / 8) >> (bit % 8), padded, bit, 0, width)
+  low_bits.slice_has_same_number(padded, 0, 2 * width, bit, width)
+  low_bits.slice_has_same_number(bytes, at + 1, at + 1 + 2 * width, bit, width)
+  unfold number_in(bytes, at, i)
+}
+
+proof fn byte_has_bit(bytes: [u8], at: Int, block: [u64], width: Int, j: Int, k: Int) {
+  require 0 <= at < bytes.size, 0 <= k < 8, bytes[at] == byte_in(block, width, j)
+  claim bit_at(bytes, 8 * at + k) == bit_of(block, width, 8 * j + k) by { cases k }
+
+  byte_is_its_bits(bytes, at)
+  unfold byte_in(block, width, j)
+}
+
+proof fn mask_keeps_number(number: u64, union: u64) {
+  require number & ~union == 0, union.bit_width() <= max_width
+  claim number & ((u64(1) <<% union.bit_width()) -% 1) == number by bits
+}
+
+proof fn number_reads_back(bytes: [u8], at: Int, block: [u64], i: Int) {
+  require appears_at(bytes, block_bytes(block), at), width_needed(block) <= max_width
+  require 0 <= i < block.size <= block_size
+  claim number_in(bytes, at, i) == block[i]
+
+  width = width_needed(block)
+  prove bytes[at] == block_bytes(block)[0]
+  prove 0 <= i * width and i * width + width <= 16 * width
+  prove every k in 0..width {
+    Int(has_bit(block[i], k)) == bit_at(bytes, 8 * (at + 1) + i * width + k)
+  } by {
+    position = i * width + k
+    prove block_bytes(block)[1 + position / 8] == byte_in(block, width, position / 8) by {
+      unfold block_bytes(block)
+    }
+
+    byte_has_bit(bytes, at + 1 + position / 8, block, width, position / 8, position % 8)
+    bit_of_number(block, width, i, k)
+  }
+
+  low_bits.field_is_number(block[i], bytes, 8 * (at + 1) + i * width, 0, width)
+  union_has(block, i)
+  mask_keeps_number(block[i], union_of(block))
+  unfold number_in(bytes, at, i)
+}
+
+proof fn union_of_two_fits(a: u64, b: u64, width: Int) {
+  require 0 <= width <= max_width, a < 1 << width, b < 1 << width
+  claim (a | b) < 1 << width and (a | b).bit_width() <= width by bits
+}
+
+proof fn union_fits(numbers: [u64], width: Int) {
+  require fit_in(numbers, width)
+  claim union_of(numbers) < 1 << width and width_needed(numbers) <= width
+  decreases numbers.size
+
+  if numbers.last() is some(last) {
+    union_fits(numbers[..numbers.size - 1], width)
+    union_of_two_fits(union_of(numbers[..numbers.size - 1]), last, width)
+  }
+}
+
+// Whether a reader that began at `start`, and is now at `at`, has the numbers from `first` on left.
+spec fn has_rest(bytes: [u8], start: Int, at: Int, numbers: [u64], first: Int) -> Bool {
+  0 <= first <= numbers.size
+    and appears_at(bytes, series_bytes(numbers[first..]), at)
+    and at + series_bytes(numbers[first..]).size == start + series_bytes(numbers).size
+}
+
+pub proof fn both_appear(bytes: [u8], a: [u8], b: [u8], at: Int) {
+  require appears_at(bytes, a + b, at)
+  claim appears_at(bytes, a, at) and appears_at(bytes, b, at + a.size)
+
+  prove every k in 0..a.size { bytes[at + k] == (a + b)[k] }
+  prove every k in 0..b.size { bytes[at + a.size + k] == (a + b)[a.size + k] }
+}
+
+proof fn next_block(bytes: [u8], start: Int, at: Int, numbers: [u64], first: Int, widest: Int) {
+  spec end = min(first + block_size, numbers.size)
+
+  require fit_in(numbers, widest), has_rest(bytes, start, at, numbers, first), first < numbers.size
+
+  claim 0 <= at < bytes.size and bytes[at] <= widest
+  claim has_rest(bytes, start, at + 1 + 2 * bytes[at], numbers, end)
+  claim every i in first..end { numbers[i] == number_in(bytes, at, i - first) } by {
+    number_reads_back(bytes, at, numbers[first..end], i - first)
+  }
+
+  block = numbers[first..end]
+  prove series_bytes(numbers[first..]) == block_bytes(block) + series_bytes(numbers[end..])
+  both_appear(bytes, block_bytes(block), series_bytes(numbers[end..]), at)
+  union_fits(block, widest)
+  prove bytes[at] == block_bytes(block)[0]
+}
