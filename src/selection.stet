@@ -131,14 +131,14 @@ fn measure<E>(
   limit: Int,
 ) -> List<Choice> {
   var sizes = frame_sizes(scan, totals, model, sets)
-  scan.pass_with(
-    read,
-    edit sizes,
-    (so_far, _, counts) => List.filled_by(sets.size, i => {
-      if i > 0 and so_far[i] > limit { 0 } else { measure_tile(counts, model.keeping(sets[i])) }
-    }),
-    (edit so_far, take part) => { add_sizes(edit so_far, part) },
-  )
+  scan.rewind()
+  while scan.has_more() {
+    parts = scan.next_batch(read, (_, counts) => List.filled_by(sets.size, i => {
+      if i > 0 and sizes[i] > limit { 0 } else { measure_tile(counts, model.keeping(sets[i])) }
+    }))
+
+    for part in parts { add_sizes(edit sizes, part) }
+  }
 
   List.filled_by(sets.size, i => Choice { kept: sets[i], file_size: sizes[i] })
 }

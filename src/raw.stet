@@ -1,0 +1,72 @@
+// A scan's raw counts, for claims to speak of. The code never holds them all.
+
+import ./shape { Shape, tile_pixels }
+
+// One pixel's spectrum comes after another's.
+pub spec data Raw { shape: Shape, counts: List<u16> }
+
+pub spec fn Raw.is_whole(self) -> Bool { @counts.size == @shape.pixels() * @shape.channels }
+
+// The spectra of some consecutive pixels.
+pub spec fn Raw.run(self, first_pixel: Int, pixels: Int) -> [u16] {
+  run_in(@counts, @shape.channels, first_pixel, pixels)
+}
+
+pub spec fn Raw.spectrum(self, pixel: Int) -> [u16] { @run(pixel, 1) }
+
+pub spec fn Raw.tile(self, tile: Int) -> [u16] {
+  claim result.size <= tile_pixels * @shape.channels
+  claim if @is_whole() and 0 <= tile < @shape.tiles() {
+    result.size == @shape.pixels_in(tile) * @shape.channels
+  }
+
+  @run(tile * tile_pixels, min(tile_pixels, @shape.pixels() - tile * tile_pixels))
+}
+
+// Each channel's total over the whole scan.
+pub spec fn Raw.has_totals(self, totals: [Int]) -> Bool {
+  totals.size == @shape.channels and every channel, total in totals {
+    total == channel_total(@counts, @shape.channels, channel, @shape.pixels())
+  }
+}
+
+// This is empty if the run isn't all there.
+pub spec fn run_in(counts: [u16], channels: Int, first_pixel: Int, pixels: Int) -> [u16] {
+  start = first_pixel * channels
+  end = start + pixels * channels
+  if 0 <= start <= end <= counts.size { counts[start..end] } else { [] }
+}
+
+// One channel's total over the first few pixels.
+pub spec fn channel_total(counts: [u16], channels: Int, channel: Int, pixels: Int) -> Int {
+  claim 0 <= result <= max(pixels, 0) * 65_535
+
+  if pixels <= 0 { return 0 }
+  last = counts.get((pixels - 1) * channels + channel) else 0
+  channel_total(counts, channels, channel, pixels - 1) + last
+}
+
+// A run's total carries on from that of the pixels before it.
+pub proof fn run_adds_to_total(
+  counts: [u16],
+  channels: Int,
+  channel: Int,
+  first: Int,
+  pixels: Int,
+  done: Int,
+) {
+  spec run = run_in(counts, channels, first, pixels)
+
+  require 0 <= channel < channels, 0 <= first, 0 <= done <= pixels, run.size > 0
+
+  claim channel_total(counts, channels, channel, first + done)
+    == channel_total(counts, channels, channel, first) + channel_total(run, channels, channel, done)
+
+  decreases done
+
+  if done > 0 {
+    run_adds_to_total(counts, channels, channel, first, pixels, done - 1)
+    prove 0 <= (done - 1) * channels + channel < pixels * channels
+    prove run[(done - 1) * channels + channel] == counts[(first + done - 1) * channels + channel]
+  }
+}
