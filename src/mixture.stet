@@ -94,6 +94,11 @@ pub fn Model.rough_errors(self) -> List<F32> {
 
 // Returns a model with only the basis spectra at these positions.
 pub fn Model.keeping(self, kept: [Int]) -> Model {
+  claim result.basis.size == kept.size
+  claim every lane, i in kept {
+    0 <= i < @basis.size and identical(result.basis[lane], @basis[i])
+  }
+
   probes = @probes.map(row => {
     var narrowed = [F32(0); lanes]
     for lane, i in kept { narrowed[lane] = row[i] }

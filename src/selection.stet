@@ -4,10 +4,14 @@
 // any pixel passes the noise test. So one pass estimates how many are worth having. Further passes
 // measure the file exactly, with and without each of those, and drop any that doesn't pay its way.
 
+part proofs/selection
+
 import ./fitting { Fitter }
 import ./format
 import ./mixture { Model }
 import ./passes { Scan }
+import ./raw { Raw }
+import ./writing { file_size, measure_tile, size_up_to }
 
 // The estimate fits a sample of a large scan's pixels. A material has to fill about one pixel in a
 // thousand to pay for a basis spectrum, so a sample of this size has enough of any that might.
@@ -26,6 +30,8 @@ pub fn shortlist<E>(
   totals: [Int],
   model: Model,
 ) -> (Model, Int) {
+  claim scan.follows(old scan)
+
   one_in = (scan.shape.pixels() / sample_pixels).clamp(1, sparsest_sample)
   sets = List.filled_by(model.basis.size, i => first(i + 1))
   var sizes = frame_sizes(scan, totals, model, sets)
@@ -39,6 +45,22 @@ pub fn shortlist<E>(
   (model.keeping(sets[best]), sizes[best] + sizes[best] / 4)
 }
 
+// The size of the file that keeps only some of a model's spectra.
+spec fn size_keeping(scan: Raw, totals: [Int], model: Model, kept: [Int]) -> Int {
+  if model.keeping(kept) returns rival { return file_size(scan, totals, rival) }
+  0
+}
+
+// The size rule. The file is smaller than the one without any later spectrum, and than the one with
+// the first alone.
+pub spec fn each_spectrum_pays(scan: Raw, totals: [Int], model: Model) -> Bool {
+  size = file_size(scan, totals, model)
+  all = range_list(0, model.basis.size)
+  (every dropped in 1..all.size {
+    size < size_keeping(scan, totals, model, all.without(dropped))
+  }) and (all.size <= 1 or size < size_keeping(scan, totals, model, [0]))
+}
+
 // Drops the model's spectra until the file needs each one that's left, and returns the file's size.
 // `likely_limit` only saves time. If the file exceeds it, that can cost one more pass.
 pub fn prune<E>(
@@ -48,40 +70,125 @@ pub fn prune<E>(
   edit model: Model,
   likely_limit: Int,
 ) -> Int {
+  claim scan.follows(old scan)
+  claim if succeeds and scan.is_steady {
+    result == file_size(scan.raw(), totals, model) and each_spectrum_pays(scan.raw(), totals, model)
+  }
+
+  // Dropping spectra never makes the file larger.
+  claim if succeeds and scan.is_steady { result <= file_size(scan.raw(), totals, old model) }
+
   var limit = likely_limit
   loop {
-    measured = measure(edit scan, read, totals, model, with_rivals(first(model.basis.size)), limit)
-    better = better_rival(measured[0], measured[1..]) else return measured[0].file_size
+    invariant scan.follows(old scan)
+    invariant if scan.is_steady {
+      file_size(scan.raw(), totals, model) <= file_size(scan.raw(), totals, old model)
+    }
+
+    (size, better) = judge(edit scan, read, totals, model, limit)
+    rival = better else return size
+    model = model.keeping(rival.kept)
+    limit = size
+  }
+}
+
+// Returns the size of the model's file, and the smallest rival if that's no larger. The claims are
+// about complete files, so the limit has no say in the answer.
+fn judge<E>(
+  edit scan: Scan,
+  read: fn(Size, edit [u16]) fails E,
+  totals: [Int],
+  model: Model,
+  likely_limit: Int,
+) -> (Int, Choice?) {
+  claim scan.follows(old scan)
+  claim if succeeds and scan.is_steady {
+    result.0 == file_size(scan.raw(), totals, model)
+      and (result.1 is none) == each_spectrum_pays(scan.raw(), totals, model)
+  }
+
+  claim if succeeds and scan.is_steady and result.1 is some(better) {
+    better.file_size <= result.0
+      and is_best_rival(scan.raw(), totals, model, rivals_of(model.basis.size), better)
+  }
+
+  sets = rivals_of(model.basis.size)
+  var limit = likely_limit
+  loop {
+    invariant scan.follows(old scan)
+
+    (size, rivals) = measure(edit scan, read, totals, model, sets, limit)
+    proof if scan.is_steady { rivals_decide(scan.raw(), totals, model, sets) }
+    better = better_rival(size, rivals) else return (size, none)
 
     // A rival that's over the limit may only look smaller, so the next pass measures more of it.
-    if better.file_size <= limit { model = model.keeping(better.kept) }
-    limit = measured[0].file_size
+    if better.file_size <= limit { return (size, better) }
+    limit = size
   }
+}
+
+// Whether this is the smallest rival, with its whole size. Of several that tie, it's the first.
+spec fn is_best_rival(
+  scan: Raw,
+  totals: [Int],
+  model: Model,
+  sets: [List<Int>],
+  best: Choice,
+) -> Bool {
+  best.file_size == size_keeping(scan, totals, model, best.kept)
+    and (every kept in sets { best.file_size <= size_keeping(scan, totals, model, kept) })
+    and any i in 0..sets.size {
+      sets[i] == best.kept
+        and every j in 0..i { best.file_size < size_keeping(scan, totals, model, sets[j]) }
+    }
 }
 
 // Returns the smallest rival, unless the current file is smaller than them all. A tie goes to the
 // rival, which has fewer basis spectra.
-fn better_rival(current: Choice, rivals: [Choice]) -> Choice? {
-  claim (result is none) == every rival in rivals { current.file_size < rival.file_size }
-  claim if result is some(better) { better.file_size <= current.file_size and rivals.has(better) }
+fn better_rival(current_size: Int, rivals: [Choice]) -> Choice? {
+  claim (result is none) == every rival in rivals { current_size < rival.file_size }
+  claim if result is some(better) {
+    better.file_size <= current_size
+      and every rival in rivals { better.file_size <= rival.file_size }
+  }
+
+  claim if result is some(better) {
+    any i in 0..rivals.size {
+      rivals[i] == better and every j in 0..i { better.file_size < rivals[j].file_size }
+    }
+  }
 
   smallest = try rivals.min_by(rival => rival.file_size)
-  if smallest.file_size <= current.file_size { smallest } else { none }
+  if smallest.file_size <= current_size { smallest } else { none }
 }
 
 fn first(count: Size) -> List<Int> { List.filled_by(count, i => i) }
 
-// Returns the set itself, each set that lacks one spectrum other than the first, and the first
-// alone.
-fn with_rivals(kept: [Int]) -> List<List<Int>> {
-  var sets: List<List<Int>> = [copy kept]
-  for dropped in kept[1..] { sets.push(kept.filter(i => i != dropped)) }
-  if kept.size > 2 { sets.push(first(1)) }
+// Returns each set that lacks one spectrum other than the first, and then the first alone.
+fn rivals_of(count: Size) -> List<List<Int>> {
+  claim result == rival_sets(count)
+
+  var sets = List<List<Int>>()
+  for dropped in 1..count {
+    invariant sets.size == dropped - 1
+    invariant every i in 0..sets.size { sets[i] == range_list(0, count).without(i + 1) }
+
+    var kept = first(count)
+    kept.remove(dropped)
+    sets.push(kept)
+  }
+
+  if count > 2 { sets.push([0]) }
   sets
 }
 
+spec fn rival_sets(count: Int) -> List<List<Int>> {
+  range_list(1, count).map(dropped => range_list(0, count).without(dropped))
+    + if count > 2 { [[0]] } else { [] }
+}
+
 fn frame_sizes(scan: Scan, totals: [Int], model: Model, sets: [List<Int>]) -> List<Int> {
-  sets.map(kept => format.frame_size(scan.shape, totals, kept.map(i => model.basis[i])))
+  sets.map(kept => format.frame_size(scan.shape, totals, model.keeping(kept).basis))
 }
 
 // Estimates a tile's size with the first spectrum, the first two, and so on. It saves time by
@@ -120,8 +227,8 @@ fn is_sampled(pixel: Int, one_in: Int) -> Bool {
   Int(u32.wrap(pixel) *% 0x9e37_79b9) * one_in < 1 << 32
 }
 
-// Finds the exact size of the file for each set of basis spectra, in one pass. Each takes as long
-// as writing that file would, so any but the first is given up on once it's over the limit.
+// Finds the exact size of the model's file and of each rival's, in one pass. Each takes as long as
+// writing that file would, so a rival is given up on once it's over the limit.
 fn measure<E>(
   edit scan: Scan,
   read: fn(Size, edit [u16]) fails E,
@@ -129,24 +236,69 @@ fn measure<E>(
   model: Model,
   sets: [List<Int>],
   limit: Int,
-) -> List<Choice> {
+) -> (Int, List<Choice>) {
+  claim scan.follows(old scan)
+  claim if succeeds and scan.is_steady { result.0 == file_size(scan.raw(), totals, model) }
+  claim if succeeds { result.1.size == sets.size }
+  claim if succeeds and scan.is_steady {
+    every i, rival in result.1 {
+      rival.kept == sets[i]
+        and is_enough_of(rival.file_size, size_keeping(scan.raw(), totals, model, sets[i]), limit)
+    }
+  }
+
+  var size: Int = format.frame_size(scan.shape, totals, model.basis)
   var sizes = frame_sizes(scan, totals, model, sets)
   scan.rewind()
   while scan.has_more() {
-    parts = scan.next_batch(read, (_, counts) => List.filled_by(sets.size, i => {
-      if i > 0 and sizes[i] > limit { 0 } else { measure_tile(counts, model.keeping(sets[i])) }
-    }))
+    invariant scan.follows(old scan) and sizes.size == sets.size
+    invariant if scan.is_steady {
+      size == size_up_to(scan.raw(), totals, model, scan.tiles_done)
+        and has_sizes(scan.raw(), totals, model, sets, limit, sizes, scan.tiles_done)
+    }
 
-    for part in parts { add_sizes(edit sizes, part) }
+    spec first_tile = scan.tiles_done
+    is_over = sizes.map(so_far => so_far > limit)
+    parts = scan.next_batch(read, (_, counts) => {
+      (measure_tile(counts, model), measure_rivals(counts, model, sets, is_over))
+    })
+
+    for i, (own, rivals) in parts {
+      invariant sizes.size == sets.size
+        and every k in 0..sets.size { not is_over[k] or sizes[k] > limit }
+      invariant if scan.is_steady {
+        size == size_up_to(scan.raw(), totals, model, first_tile + i)
+          and has_sizes(scan.raw(), totals, model, sets, limit, sizes, first_tile + i)
+      }
+
+      size += own
+      add_sizes(edit sizes, rivals)
+    }
   }
 
-  List.filled_by(sets.size, i => Choice { kept: sets[i], file_size: sizes[i] })
+  (size, List.filled_by(sets.size, i => Choice { kept: sets[i], file_size: sizes[i] }))
 }
 
-fn measure_tile(counts: [u16], model: Model) -> Size {
-  format.tile_size(counts, fitting.fit_tile(counts, model), model.basis.size)
+// Whether a measurement is the whole size, or a part of it that's already over the limit.
+spec fn is_enough_of(measured: Int, whole: Int, limit: Int) -> Bool {
+  measured == whole or limit < measured <= whole
+}
+
+fn measure_rivals(counts: [u16], model: Model, sets: [List<Int>], is_over: [Bool]) -> List<Int> {
+  require is_over.size == sets.size
+  claim result.size == sets.size
+  claim every i, kept in sets {
+    result[i] == if is_over[i] { 0 } else { tile_keeping(counts, model, kept) }
+  }
+
+  List.filled_by(sets.size, i => {
+    if is_over[i] { 0 } else { measure_tile(counts, model.keeping(sets[i])) }
+  })
 }
 
 fn add_sizes(edit totals: [Int], part: [Int]) {
+  require part.size == totals.size
+  claim every i in 0..totals.size { totals[i] == (old totals)[i] + part[i] }
+
   for i, size in part { totals[i] += size }
 }

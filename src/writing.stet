@@ -5,6 +5,7 @@ import ./fitting
 import ./format
 import ./mixture { Model }
 import ./passes { Scan }
+import ./raw { Raw }
 
 // What was written.
 pub data Summary { bytes: Int, basis_spectra: Int, exceptions: Int }
@@ -43,4 +44,40 @@ fn pack_tile(counts: [u16], model: Model) -> PackedTile {
   fit = fitting.fit_tile(counts, model)
   bytes = format.encode_tile(counts, fit, model.basis.size)
   PackedTile { bytes, exceptions: fit.exceptions.size }
+}
+
+// Returns the size of what `pack_tile` would write, much faster.
+pub fn measure_tile(counts: [u16], model: Model) -> Size {
+  claim result == tile_size(counts, model)
+
+  format.tile_size(counts, fitting.fit_tile(counts, model), model.basis.size)
+}
+
+// The size of the file that's written for a scan with a given model. Here and below, a part that
+// would panic counts as empty.
+pub spec fn file_size(scan: Raw, totals: [Int], model: Model) -> Int {
+  size_up_to(scan, totals, model, scan.shape.tiles())
+}
+
+// The same, counting only the first few tiles.
+pub spec fn size_up_to(scan: Raw, totals: [Int], model: Model, tiles: Int) -> Int {
+  if tiles <= 0 { return frame_size(scan, totals, model) }
+  size_up_to(scan, totals, model, tiles - 1) + tile_size(scan.tile(tiles - 1), model)
+}
+
+spec fn frame_size(scan: Raw, totals: [Int], model: Model) -> Int {
+  if format.frame_size(scan.shape, totals, model.basis) returns size { return size }
+  0
+}
+
+pub spec fn tile_size(counts: [u16], model: Model) -> Int {
+  opaque
+
+  claim result >= 0
+
+  if fitting.fit_tile(counts, model) returns fit {
+    if format.tile_size(counts, fit, model.basis.size) returns size { return size }
+  }
+
+  0
 }

@@ -1,0 +1,40 @@
+// What the sizes that are measured in a pass have to do with those of complete files.
+
+part of selection
+
+proof fn rivals_decide(scan: Raw, totals: [Int], model: Model, sets: [List<Int>]) {
+  spec count = model.basis.size
+
+  require sets == rival_sets(count)
+
+  claim each_spectrum_pays(scan, totals, model) == every kept in sets {
+    file_size(scan, totals, model) < size_keeping(scan, totals, model, kept)
+  }
+
+  prove every dropped in 1..count { sets[dropped - 1] == range_list(0, count).without(dropped) }
+  if count > 1 { prove sets[sets.size - 1] == [0] }
+}
+
+spec fn has_sizes(
+  scan: Raw,
+  totals: [Int],
+  model: Model,
+  sets: [List<Int>],
+  limit: Int,
+  sizes: [Int],
+  tiles: Int,
+) -> Bool {
+  sizes.size == sets.size and every i, kept in sets {
+    is_enough_of(sizes[i], part_keeping(scan, totals, model, kept, tiles), limit)
+  }
+}
+
+spec fn part_keeping(scan: Raw, totals: [Int], model: Model, kept: [Int], tiles: Int) -> Int {
+  if model.keeping(kept) returns rival { return size_up_to(scan, totals, rival, tiles) }
+  0
+}
+
+spec fn tile_keeping(counts: [u16], model: Model, kept: [Int]) -> Int {
+  if model.keeping(kept) returns rival { return writing.tile_size(counts, rival) }
+  0
+}
