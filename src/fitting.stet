@@ -9,9 +9,10 @@
 // from this one's equations: it needs a model of its own, from `Model.keeping`.
 
 import math
-import ./mixture { Model }
+import ./mixture { BasisSpectrum, Model }
 import ./noise { NoiseTest }
 import ./products { Row, lanes }
+import ./raw { run_in }
 
 // Fits one pixel at a time with all of a model's basis spectra.
 pub type Fitter {
@@ -42,6 +43,8 @@ pub fn Fitter.new(model: Model) -> Fitter {
 }
 
 simd fn Fitter.load(edit self, counts: [u16], rough: Row) {
+  claim identical(@model, old @model) and identical(@noise.pixel(), noise.as_floats(counts))
+
   @noise.set_counts(counts)
 
   channels = counts.size
@@ -75,12 +78,30 @@ simd fn Fitter.load(edit self, counts: [u16], rough: Row) {
   }
 }
 
+// Whether a pixel passes the noise test with these weights, as a reader will get them.
+pub spec fn explains(basis: [BasisSpectrum], weights: Row, counts: [u16]) -> Bool {
+  opaque
+
+  stored = range_list(0, basis.size).map(lane => F32(mixture.whole(weights.get(lane) else 0.0)))
+  noise.is_noise(noise.as_floats(counts), mixture.mixed(basis, stored, counts.size))
+}
+
 // Returns the pixel's rounded weights, or none if it fails the noise test with them.
 pub fn Fitter.fit(edit self, counts: [u16], rough: Row) -> Row? {
+  claim identical(@model, old @model)
+  claim if result is some(weights) { explains(@model.basis, weights, counts) } by {
+    if result is some(weights) { unfold explains(@model.basis, weights, counts) }
+  }
+
   @load(counts, rough)
   weights = @solve()
   basis = @model.basis
-  if @noise.passes((edit estimate) => mixture.mix(basis, weights, edit estimate)) {
+  stored = mixture.as_stored(weights)[..basis.size]
+  prove identical(
+    stored,
+    range_list(0, basis.size).map(lane => F32(mixture.whole(weights.get(lane) else 0.0))),
+  )
+  if @noise.passes((edit estimate) => mixture.mix(basis, stored, edit estimate)) {
     weights
   } else {
     none
@@ -113,10 +134,34 @@ fn Fitter.solve(self) -> Row {
 // store. `exceptions` has their places in the tile, in order.
 pub data TileFit { weights: List<Row> = [], exceptions: List<u8> = [] }
 
+// Whether the exceptions are in order, and include every pixel that fails the noise test.
+pub spec fn TileFit.is_right_for(
+  self,
+  counts: [u16],
+  basis: [BasisSpectrum],
+  channels: Int,
+) -> Bool {
+  (every i, place in @exceptions {
+    place < @weights.size and (i == 0 or @exceptions[i - 1] < place)
+  })
+    and every place, weights in @weights {
+      (any listed in @exceptions { listed == place })
+        or explains(basis, weights, run_in(counts, channels, place, 1))
+    }
+}
+
 pub fn fit_tile(counts: [u16], model: Model) -> TileFit {
+  claim result.weights.size * model.channels() == counts.size and model.channels() > 0
+  claim result.is_right_for(counts, model.basis, model.channels())
+
   var tile = TileFit {}, fitter = Fitter.new(model)
   for place, rough in model.rough_weights(counts) {
-    fitted = fitter.fit(counts[place * model.channels()..][..model.channels()], rough)
+    invariant identical(fitter.model, model) and tile.weights.size == place
+    invariant tile.is_right_for(counts, model.basis, model.channels())
+
+    spectrum = counts[place * model.channels()..][..model.channels()]
+    prove spectrum == run_in(counts, model.channels(), place, 1)
+    fitted = fitter.fit(spectrum, rough)
     if fitted is none { tile.exceptions.push(u8(place)) }
     tile.weights.push(fitted else tile.weights.last() else [F32(0); lanes])
   }

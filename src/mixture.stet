@@ -3,6 +3,7 @@
 // Each basis spectrum is scaled so that its largest band holds one count. Rounding a weight then
 // moves no band by more than half a count, which is within the noise even of an empty pixel.
 
+import arrays
 import math
 import ./power { Directions }
 import ./products { Group, Row, group_pixels, lanes }
@@ -22,16 +23,58 @@ pub fn from_fixed_point(values: [Int]) -> BasisSpectrum {
   values.map(value => F32(F64(value) / basis_scale))
 }
 
-// Writes a mixture's estimate for each channel. Packing and reading both call this, so the estimate
-// that comes back is bit for bit the one that passed the noise test.
+// The file has room for no larger weight.
+pub const max_weight = (1 << 44) - 1
+
+// Returns the number that's stored for a weight. The noise test is given that number too, so a
+// pixel whose weights don't fit is kept exactly.
+pub fn whole(weight: F32) -> Int {
+  claim -max_weight <= result <= max_weight
+
+  weight.round().to_int_clamped(-max_weight, max_weight)
+}
+
+// Returns the weights that a reader will get.
+pub fn as_stored(weights: Row) -> Row {
+  claim every lane in 0..lanes { identical(result[lane], F32(whole(weights[lane]))) }
+
+  arrays.map(weights, weight => F32(whole(weight)))
+}
+
+// A mixture's estimate for each channel.
+pub spec fn mixed(basis: [BasisSpectrum], weights: [F32], channels: Int) -> [F32] {
+  range_list(0, channels).map(channel => mixed_in(basis, weights, channel, basis.size))
+}
+
+// What the first few basis spectra add to one channel.
+spec fn mixed_in(basis: [BasisSpectrum], weights: [F32], channel: Int, count: Int) -> F32 {
+  decreases count
+
+  if count <= 0 { return 0.0 }
+  earlier = mixed_in(basis, weights, channel, count - 1)
+  weight = weights.get(count - 1) else 0.0
+  spectrum = basis.get(count - 1) else return earlier
+  if weight == 0.0 { earlier } else { weight.mul_add(spectrum.get(channel) else 0.0, earlier) }
+}
+
+// Packing and reading both call this, so the estimate that comes back is bit for bit the one that
+// passed the noise test.
 pub simd fn mix(basis: [BasisSpectrum], weights: [F32], edit estimate: [F32]) {
+  claim identical(estimate, mixed(basis, weights, estimate.size))
+
   estimate.fill(0.0)
   for i, spectrum in basis {
+    invariant every c in 0..estimate.size { identical(estimate[c], mixed_in(basis, weights, c, i)) }
+
     weight = weights[i]
     if weight == 0.0 { continue }
 
     values = spectrum[..estimate.size]
     for channel in 0..estimate.size {
+      invariant every c in 0..estimate.size {
+        identical(estimate[c], mixed_in(basis, weights, c, if c < channel { i + 1 } else { i }))
+      }
+
       estimate[channel] = weight.mul_add(values[channel], estimate[channel])
     }
   }
@@ -111,16 +154,21 @@ pub fn Model.keeping(self, kept: [Int]) -> Model {
 
 // Returns the weights that would be best for each pixel in a tile, if it had average noise.
 pub fn Model.rough_weights(self, counts: [u16]) -> List<Row> {
+  require @channels() > 0, counts.size % @channels() == 0
+  claim result.size == counts.size / @channels()
+
   var weights = List<Row>(), group = Group.new(@channels())
-  for spectra in counts.chunks(group_pixels * @channels()) {
-    group.load(spectra)
-    weights.extend(group.scores(@probes)[..spectra.size / @channels()])
+  pixels = counts.size / @channels()
+  while weights.size < pixels {
+    invariant weights.size <= pixels
+
+    count = min(group_pixels, pixels - weights.size)
+    group.load(counts[weights.size * @channels()..][..count * @channels()])
+    weights.extend(group.scores(@probes)[..count])
   }
 
   weights
 }
 
 // Returns each pixel's weight for one basis spectrum.
-pub fn column(weights: [Row], lane: Size) -> List<Int> {
-  weights.map(row => row[lane].round().to_int() else panic("a weight is below 2^44"))
-}
+pub fn column(weights: [Row], lane: Size) -> List<Int> { weights.map(row => whole(row[lane])) }
