@@ -238,7 +238,21 @@ inline fn read_block(bytes: [u8], edit at: Size, edit numbers: [u64]) {
 }
 
 // Codes each value by its difference from the one before, so that a smooth series is narrow.
+pub spec fn differences(values: [Int]) -> [u64] {
+  range_list(0, values.size).map(i => code_of(values[i] - (values.get(i - 1) else 0)))
+}
+
+spec fn code_of(difference: Int) -> u64 {
+  u64.of(if difference < 0 { -2 * difference - 1 } else { 2 * difference }) else 0
+}
+
+pub spec fn are_within(values: [Int], limit: Int) -> Bool {
+  every value in values { -limit <= value <= limit }
+}
+
 pub fn to_differences(values: [Int]) -> List<u64> {
+  claim result == differences(values)
+
   List.filled_by(
     values.size,
     i => leb128.zigzag(values[i] - if i == 0 { 0 } else { values[i - 1] }),
@@ -246,8 +260,26 @@ pub fn to_differences(values: [Int]) -> List<u64> {
 }
 
 pub fn from_differences(codes: [u64]) -> List<Int> {
+  claim every coded: List<Int> {
+    if are_within(coded, 1 << 53) and codes == differences(coded) { result == coded }
+  }
+
   var values = List.filled(codes.size, 0), value = 0
   for i, code in codes {
+    invariant every coded: List<Int> {
+      if are_within(coded, 1 << 53) and codes == differences(coded) {
+        value == (coded.get(i - 1) else 0) and every j in 0..i { values[j] == coded[j] }
+      }
+    }
+
+    prove every coded: List<Int> {
+      if are_within(coded, 1 << 53) and codes == differences(coded) {
+        leb128.from_zigzag(code) == coded[i] - (coded.get(i - 1) else 0)
+      }
+    } by {
+      code_reads_back(code, coded[i] - (coded.get(i - 1) else 0))
+    }
+
     value += leb128.from_zigzag(code)
     values[i] = value
   }

@@ -51,7 +51,7 @@ pub fn weights_size(weights: [Row], lane: Size) -> Size {
 pub fn exception_size(spectrum: [u16]) -> Size { 1 + blocks.size_of_counts(spectrum) }
 
 fn basis_codes(spectrum: [F32]) -> List<u64> {
-  blocks.to_differences(mixture.to_fixed_point(spectrum))
+  blocks.to_differences(spectrum.map(mixture.to_fixed_point))
 }
 
 fn weight_codes(weights: [Row], lane: Size) -> List<u64> {
@@ -203,7 +203,7 @@ pub fn Checked.totals(self) -> List<Int> { @spectrum_at(header_size).map(total =
 
 pub fn Checked.basis(self) -> List<BasisSpectrum> {
   @layout.basis_starts.map(
-    start => mixture.from_fixed_point(blocks.from_differences(@spectrum_at(start)))
+    start => blocks.from_differences(@spectrum_at(start)).map(mixture.from_fixed_point)
   )
 }
 

@@ -11,16 +11,20 @@ import ./vectors { Vector }
 
 // A basis spectrum's values are multiples of 1 / basis_scale, from -1 to 1. An F32 holds those
 // exactly, so the spectra that pixels are tested against are the ones that the file stores.
-const basis_scale = 16_777_216.0
+pub const basis_scale = 1 << 24
 
 pub type BasisSpectrum = List<F32>
 
-pub fn to_fixed_point(spectrum: [F32]) -> List<Int> {
-  spectrum.map(x => (F64(x) * basis_scale).to_int() else panic("a basis spectrum is finite"))
+pub fn to_fixed_point(value: F32) -> Int {
+  claim -basis_scale <= result <= basis_scale
+
+  (F64(value) * F64(basis_scale)).to_int_clamped(-basis_scale, basis_scale)
 }
 
-pub fn from_fixed_point(values: [Int]) -> BasisSpectrum {
-  values.map(value => F32(F64(value) / basis_scale))
+pub fn from_fixed_point(value: Int) -> F32 { F32(F64(value) / F64(basis_scale)) }
+
+pub spec fn is_stored_exactly(value: F32) -> Bool {
+  identical(from_fixed_point(to_fixed_point(value)), value)
 }
 
 // The file has room for no larger weight.
@@ -92,25 +96,42 @@ pub type Model {
   // A pixel's dot products with these are its rough weights. The basis spectra are at right angles,
   // so each one's is the same whichever others are kept.
   probes: List<Row>,
-}
+} where 1 <= basis.size <= lanes
+  claim every spectrum in @basis {
+    spectrum.size == @probes.size and every value in spectrum { is_stored_exactly(value) }
+  }
 
 pub fn Model.new(directions: Directions) -> Model {
   var basis = List<BasisSpectrum>(), spreads = List<F64>(), probes = directions.probes()
+  channels = directions.noise.size
   for i, axis in directions.axes {
-    counts = List.filled_by(axis.size, channel => axis[channel] * directions.noise[channel])
+    invariant every spectrum in basis {
+      spectrum.size == channels and every value in spectrum { is_stored_exactly(value) }
+    }
+
+    counts = List.filled_by(channels, channel => axis[channel] * directions.noise[channel])
 
     // An axis may point either way, but a spectrum looks right with a positive total.
     unit = largest_band(counts).copysign(math.sum(counts))
-    basis.push(counts.map(count => if unit == 0.0 { F32(0) } else { rounded(count / unit) }))
+    basis.push(counts.map(count => rounded(if unit == 0.0 { 0.0 } else { count / unit })))
     spreads.push(unit.abs())
     for edit x in probes[i] { x *= unit }
   }
 
-  rows = products.to_rows(probes, directions.noise.size)
+  rows = products.to_rows(probes, channels)
   Model { basis, mean_count: F32(directions.mean_count), spreads, probes: rows }
 }
 
-fn rounded(x: F64) -> F32 { F32((x * basis_scale).round() / basis_scale) }
+fn rounded(x: F64) -> F32 {
+  claim is_stored_exactly(result)
+
+  multiple = (x * F64(basis_scale)).round().to_int(-basis_scale, basis_scale)
+  value = from_fixed_point(multiple else panic("a basis spectrum's values are from -1 to 1"))
+
+  // The prover can't show that a float is exact, so this is checked.
+  if to_fixed_point(value) != multiple { panic("an F32 holds a basis spectrum's value exactly") }
+  value
+}
 
 // Returns the largest sum, of either sign, that any run of channels has.
 fn largest_band(spectrum: Vector) -> F64 {

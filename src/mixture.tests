@@ -11,7 +11,7 @@ test "a rough weight doesn't depend on which other spectra are kept" {
 test "a basis spectrum's largest band is one count, and storing it loses nothing" {
   for spectrum in scans.striped(9, 2, 50.0).model().basis {
     expect (largest_band(spectrum.map(x => F64(x))) - 1.0).abs() < 1e-5
-    expect from_fixed_point(to_fixed_point(spectrum)) == spectrum
+    expect spectrum.map(to_fixed_point).map(from_fixed_point) == spectrum
   }
 }
 
@@ -21,4 +21,12 @@ test "a weight that the file can't hold is tested as the one that it will hold" 
   expect whole(-7.0) == -7 and whole(1e30) == max_weight and whole(-1e30) == -max_weight
   expect as_stored([F32(1e30); lanes])[0] == F32(max_weight)
   expect as_stored([F32.nan(); lanes])[0] == F32(whole(F32.nan()))
+}
+
+test "the check that a value is stored exactly passes at the ends of its range, and near zero" {
+  for multiple in [0, 1, 3, basis_scale / 2 + 1, basis_scale - 1, basis_scale] {
+    for signed in [multiple, -multiple] {
+      expect to_fixed_point(rounded(F64(signed) / F64(basis_scale))) == signed
+    }
+  }
 }

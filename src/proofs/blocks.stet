@@ -280,3 +280,10 @@ proof fn next_block(bytes: [u8], start: Int, at: Int, numbers: [u64], first: Int
   union_fits(block, widest)
   prove bytes[at] == block_bytes(block)[0]
 }
+
+proof fn code_reads_back(code: u64, difference: Int) {
+  require -(1 << 54) <= difference <= 1 << 54, code == code_of(difference)
+  claim leb128.from_zigzag(code) == difference
+
+  prove leb128.zigzag(difference) == code
+}
