@@ -159,9 +159,7 @@ pub fn fit_tile(counts: [u16], model: Model) -> TileFit {
     invariant identical(fitter.model, model) and tile.weights.size == place
     invariant tile.is_right_for(counts, model.basis, model.channels())
 
-    spectrum = counts[place * model.channels()..][..model.channels()]
-    prove spectrum == run_in(counts, model.channels(), place, 1)
-    fitted = fitter.fit(spectrum, rough)
+    fitted = fitter.fit(raw.spectrum_in(counts, model.channels(), place), rough)
     if fitted is none { tile.exceptions.push(u8(place)) }
     tile.weights.push(fitted else tile.weights.last() else [F32(0); lanes])
   }

@@ -15,10 +15,15 @@
 // An exception has weights too, which mean nothing. They keep the other pixels' in their places.
 
 import crc
-import ./blocks
+import ./blocks { differences, series_bytes, widened }
+import ./contents {
+  basis_columns, columns_bytes, exceptions_bytes, head_bytes, header_bytes, tile_bytes, unsigned,
+  weight_columns,
+}
 import ./fitting { TileFit }
 import ./mixture { BasisSpectrum }
 import ./products { Row, lanes }
+import ./raw { run_in }
 import ./shape { Channels, Shape, Side, tile_pixels }
 
 const magic = "SMAP"
@@ -33,15 +38,34 @@ const weight_width = 46
 
 // Returns the room that's taken by all but the tiles.
 pub fn frame_size(shape: Shape, totals: [Int], basis: [BasisSpectrum]) -> Size {
+  claim result == head_bytes(shape, totals, basis).size + 4
+
   encode_head(shape, totals, basis).size + checksum_size
 }
 
 // Returns the size of what `encode_tile` would, much faster.
-pub fn tile_size(counts: [u16], fit: TileFit, basis_count: Size) -> Size {
-  channels = counts.size / fit.weights.size
-  exceptions =
-    fit.exceptions.sum(place => exception_size(counts[Int(place) * channels..][..channels]))
-  List.filled_by(basis_count, lane => weights_size(fit.weights, lane)).sum() + 2 + exceptions
+pub fn tile_size(counts: [u16], channels: Size, fit: TileFit, basis_count: Size) -> Size {
+  spec columns = weight_columns(fit, basis_count)
+
+  claim result == tile_bytes(counts, channels, fit, basis_count).size
+
+  var size = 2
+  for lane in 0..basis_count {
+    invariant size == 2 + columns_bytes(columns[..lane]).size
+
+    size += weights_size(fit.weights, lane)
+  }
+
+  for i, place in fit.exceptions {
+    invariant size
+      == 2
+        + columns_bytes(columns).size
+        + exceptions_bytes(counts, channels, fit.exceptions, i).size
+
+    size += exception_size(raw.spectrum_in(counts, channels, place))
+  }
+
+  size
 }
 
 pub fn weights_size(weights: [Row], lane: Size) -> Size {
@@ -50,37 +74,61 @@ pub fn weights_size(weights: [Row], lane: Size) -> Size {
 
 pub fn exception_size(spectrum: [u16]) -> Size { 1 + blocks.size_of_counts(spectrum) }
 
-fn basis_codes(spectrum: [F32]) -> List<u64> {
-  blocks.to_differences(spectrum.map(mixture.to_fixed_point))
-}
-
 fn weight_codes(weights: [Row], lane: Size) -> List<u64> {
   blocks.to_differences(mixture.column(weights, lane))
 }
 
 // Returns all that comes before the first tile.
 pub fn encode_head(shape: Shape, totals: [Int], basis: [BasisSpectrum]) -> List<u8> {
+  spec columns = basis_columns(basis)
+
+  claim result == head_bytes(shape, totals, basis)
+
+  var out = encode_header(shape, basis.size)
+  blocks.put(edit out, totals.map(total => u64(total)))
+  spec before = out
+  for i, spectrum in basis {
+    invariant out == before + columns_bytes(columns[..i])
+
+    values = spectrum.map(mixture.to_fixed_point)
+    prove values == columns[i]
+    blocks.put(edit out, blocks.to_differences(values))
+  }
+
+  out
+}
+
+fn encode_header(shape: Shape, basis_count: Size) -> List<u8> {
+  claim result == header_bytes(shape, basis_count)
+
   var out = copy magic.bytes
   out.push(version)
   for size in [shape.width, shape.height, shape.channels] { out.put_le32(u32(size)) }
   for energy in [shape.first_ev, shape.ev_per_channel] { out.put_le64(energy.bits()) }
-  out.push(u8(basis.size))
-  blocks.put(edit out, totals.map(total => u64(total)))
-  for spectrum in basis { blocks.put(edit out, basis_codes(spectrum)) }
+  out.push(u8(basis_count))
   out
 }
 
-pub fn encode_tile(counts: [u16], fit: TileFit, basis_count: Size) -> List<u8> {
+pub fn encode_tile(counts: [u16], channels: Size, fit: TileFit, basis_count: Size) -> List<u8> {
+  spec columns = weight_columns(fit, basis_count)
+
   require fit.exceptions.all(place => place < fit.weights.size)
+  claim result == tile_bytes(counts, channels, fit, basis_count)
 
   var out = List<u8>()
-  for lane in 0..basis_count { blocks.put(edit out, weight_codes(fit.weights, lane)) }
+  for lane in 0..basis_count {
+    invariant out == columns_bytes(columns[..lane])
 
-  channels = counts.size / fit.weights.size
+    blocks.put(edit out, weight_codes(fit.weights, lane))
+  }
+
   out.put_le16(u16(fit.exceptions.size))
-  for place in fit.exceptions {
+  spec before = out
+  for i, place in fit.exceptions {
+    invariant out == before + exceptions_bytes(counts, channels, fit.exceptions, i)
+
     out.push(place)
-    blocks.put(edit out, counts[Int(place) * channels..][..channels].map(count => u64(count)))
+    blocks.put(edit out, raw.spectrum_in(counts, channels, place).map(count => u64(count)))
   }
 
   out

@@ -7,7 +7,7 @@ fn small_fit(exceptions: [u8] = [1]) -> TileFit {
 }
 
 fn small_body(exceptions: [u8] = [1]) -> List<u8> {
-  encode_head(small, [6, 12], small_basis) + encode_tile(small_counts, small_fit(exceptions), 1)
+  encode_head(small, [6, 12], small_basis) + encode_tile(small_counts, 2, small_fit(exceptions), 1)
 }
 
 fn sealed(body: [u8]) -> List<u8> { concat([body, crc.crc32(0, body).le_bytes()]) }
@@ -36,7 +36,7 @@ test "every part reads back" {
 }
 
 test "the parts' sizes add up to the file's" {
-  size = frame_size(small, [6, 12], small_basis) + tile_size(small_counts, small_fit(), 1)
+  size = frame_size(small, [6, 12], small_basis) + tile_size(small_counts, 2, small_fit(), 1)
   expect size == sealed(small_body()).size
 }
 

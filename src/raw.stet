@@ -1,4 +1,4 @@
-// A scan's raw counts, for claims to speak of. The code never holds them all.
+// A scan's raw counts. Claims speak of them all, though the code only ever holds a few tiles.
 
 import ./shape { Shape, tile_pixels }
 
@@ -28,6 +28,13 @@ pub spec fn Raw.has_totals(self, totals: [Int]) -> Bool {
   totals.size == @shape.channels and every channel, total in totals {
     total == channel_total(@counts, @shape.channels, channel, @shape.pixels())
   }
+}
+
+// Returns one pixel's spectrum from a tile.
+pub inline fn spectrum_in(counts: [u16], channels: Size, place: Size) -> [u16] {
+  claim result == run_in(counts, channels, place, 1)
+
+  counts[place * channels..][..channels]
 }
 
 // This is empty if the run isn't all there.

@@ -1,6 +1,7 @@
 // The last pass, which writes the file.
 
 import crc
+import ./contents { head_bytes, tile_bytes }
 import ./fitting
 import ./format
 import ./mixture { Model }
@@ -42,7 +43,7 @@ data PackedTile { bytes: List<u8>, exceptions: Size }
 
 fn pack_tile(counts: [u16], model: Model) -> PackedTile {
   fit = fitting.fit_tile(counts, model)
-  bytes = format.encode_tile(counts, fit, model.basis.size)
+  bytes = format.encode_tile(counts, model.channels(), fit, model.basis.size)
   PackedTile { bytes, exceptions: fit.exceptions.size }
 }
 
@@ -50,24 +51,19 @@ fn pack_tile(counts: [u16], model: Model) -> PackedTile {
 pub fn measure_tile(counts: [u16], model: Model) -> Size {
   claim result == tile_size(counts, model)
 
-  format.tile_size(counts, fitting.fit_tile(counts, model), model.basis.size)
+  format.tile_size(counts, model.channels(), fitting.fit_tile(counts, model), model.basis.size)
 }
 
-// The size of the file that's written for a scan with a given model. Here and below, a part that
-// would panic counts as empty.
+// The size of the file that's written for a scan with a given model. A tile that can't be fitted
+// without a panic counts as empty.
 pub spec fn file_size(scan: Raw, totals: [Int], model: Model) -> Int {
   size_up_to(scan, totals, model, scan.shape.tiles())
 }
 
 // The same, counting only the first few tiles.
 pub spec fn size_up_to(scan: Raw, totals: [Int], model: Model, tiles: Int) -> Int {
-  if tiles <= 0 { return frame_size(scan, totals, model) }
+  if tiles <= 0 { return head_bytes(scan.shape, totals, model.basis).size + 4 }
   size_up_to(scan, totals, model, tiles - 1) + tile_size(scan.tile(tiles - 1), model)
-}
-
-spec fn frame_size(scan: Raw, totals: [Int], model: Model) -> Int {
-  if format.frame_size(scan.shape, totals, model.basis) returns size { return size }
-  0
 }
 
 pub spec fn tile_size(counts: [u16], model: Model) -> Int {
@@ -76,7 +72,7 @@ pub spec fn tile_size(counts: [u16], model: Model) -> Int {
   claim result >= 0
 
   if fitting.fit_tile(counts, model) returns fit {
-    if format.tile_size(counts, fit, model.basis.size) returns size { return size }
+    return tile_bytes(counts, model.channels(), fit, model.basis.size).size
   }
 
   0

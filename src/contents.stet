@@ -1,0 +1,90 @@
+// What a packed file holds, and the bytes that stand for it. This is only for claims: format.stet's
+// writers are proved to give these bytes, and its readers to get these contents back from them.
+
+import crc
+import ./blocks { differences, series_bytes, widened }
+import ./fitting { TileFit }
+import ./mixture { BasisSpectrum }
+import ./raw { Raw, run_in }
+import ./shape { Shape }
+
+// Of the scan's counts, the file has only those of the pixels that the fits list as exceptions.
+pub spec data Contents {
+  scan: Raw,
+  totals: List<Int>,
+  basis: List<BasisSpectrum>,
+  fits: List<TileFit>,
+}
+
+pub spec fn Contents.file(self) -> [u8] { @body() + le32_bytes(crc.crc32_of(0, @body())) }
+
+pub spec fn Contents.body(self) -> [u8] { @up_to(@fits.size) }
+
+// All that comes before a given tile.
+pub spec fn Contents.up_to(self, tile: Int) -> [u8] {
+  fit = @fits.get(tile - 1) else return head_bytes(@scan.shape, @totals, @basis)
+  @up_to(tile - 1) + tile_bytes(@scan.tile(tile - 1), @scan.shape.channels, fit, @basis.size)
+}
+
+pub spec fn head_bytes(shape: Shape, totals: [Int], basis: [BasisSpectrum]) -> [u8] {
+  opaque
+
+  header_bytes(shape, basis.size)
+    + series_bytes(unsigned(totals))
+    + columns_bytes(basis_columns(basis))
+}
+
+pub spec fn header_bytes(shape: Shape, basis_count: Int) -> [u8] {
+  claim result.size == 34
+
+  ['S', 'M', 'A', 'P', 1]
+    + le32_bytes(u32(shape.width))
+    + le32_bytes(u32(shape.height))
+    + le32_bytes(u32(shape.channels))
+    + le64_bytes(shape.first_ev.bits())
+    + le64_bytes(shape.ev_per_channel.bits())
+    + [u8.of(basis_count) else 0]
+}
+
+pub spec fn tile_bytes(counts: [u16], channels: Int, fit: TileFit, basis_count: Int) -> [u8] {
+  opaque
+
+  columns_bytes(weight_columns(fit, basis_count))
+    + le16_bytes(u16.of(fit.exceptions.size) else 0)
+    + exceptions_bytes(counts, channels, fit.exceptions, fit.exceptions.size)
+}
+
+// The first few of a tile's exceptions.
+pub spec fn exceptions_bytes(counts: [u16], channels: Int, places: [u8], count: Int) -> [u8] {
+  place = places.get(count - 1) else return []
+  exceptions_bytes(counts, channels, places, count - 1)
+    + [place]
+    + series_bytes(widened(run_in(counts, channels, place, 1)))
+}
+
+pub spec fn columns_bytes(columns: [List<Int>]) -> [u8] {
+  last = columns.last() else return []
+  columns_bytes(columns[..columns.size - 1]) + series_bytes(differences(last))
+}
+
+pub spec fn basis_columns(basis: [BasisSpectrum]) -> [List<Int>] {
+  basis.map(spectrum => spectrum.map(value => mixture.to_fixed_point(value)))
+}
+
+pub spec fn weight_columns(fit: TileFit, basis_count: Int) -> [List<Int>] {
+  range_list(0, basis_count)
+    .map(lane => fit.weights.map(row => mixture.whole(row.get(lane) else 0.0)))
+}
+
+pub spec fn unsigned(totals: [Int]) -> [u64] { totals.map(total => u64.of(total) else 0) }
+
+pub spec fn le16_bytes(n: u16) -> [u8] { [u8.wrap(n), u8.wrap(n >> 8)] }
+
+pub spec fn le32_bytes(n: u32) -> [u8] {
+  [u8.wrap(n), u8.wrap(n >> 8), u8.wrap(n >> 16), u8.wrap(n >> 24)]
+}
+
+pub spec fn le64_bytes(n: u64) -> [u8] {
+  [u8.wrap(n), u8.wrap(n >> 8), u8.wrap(n >> 16), u8.wrap(n >> 24)]
+    + [u8.wrap(n >> 32), u8.wrap(n >> 40), u8.wrap(n >> 48), u8.wrap(n >> 56)]
+}
