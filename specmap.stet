@@ -35,7 +35,7 @@ pub fn pack<E>(shape: Shape, read: fn(Size, edit [u16]) fails E, write: fn([u8])
   (shortlisted, likely_limit) = selection.shortlist(edit scan, read, totals, candidates)
   var model = shortlisted
   file_size = selection.prune(edit scan, read, totals, edit model, likely_limit)
-  summary = writing.write_file(edit scan, read, write, totals, model)
+  summary = writing.write_file(edit scan, read, write, totals, model).summary
   if summary.bytes != file_size { panic("the file has the size that it was chosen for") }
   summary
 }

@@ -5,6 +5,7 @@ import crc
 import ./blocks { differences, series_bytes, widened }
 import ./fitting { TileFit }
 import ./mixture { BasisSpectrum }
+import ./products { lanes }
 import ./raw { Raw, run_in }
 import ./shape { Shape }
 
@@ -16,6 +17,32 @@ pub spec data Contents {
   fits: List<TileFit>,
 }
 
+// Whether the parts have the sizes and ranges that the format has room for.
+pub spec fn Contents.is_valid(self) -> Bool {
+  shape = @scan.shape
+  @scan.is_whole()
+    and @totals.size == shape.channels
+    and (every total in @totals { 0 <= total < 1 << 56 })
+    and 1 <= @basis.size <= lanes
+    and (every spectrum in @basis { spectrum.size == shape.channels })
+    and @fits.size == shape.tiles()
+    and every tile, fit in @fits {
+      fit.weights.size == shape.pixels_in(tile) and fit.is_in_order()
+    }
+}
+
+// Whether the totals are the scan's, and each pixel is an exception or passes the noise test.
+pub spec fn Contents.is_faithful(self) -> Bool {
+  @is_valid()
+    and @scan.has_totals(@totals)
+    and (every spectrum in @basis {
+      every value in spectrum { mixture.is_stored_exactly(value) }
+    })
+    and every tile, fit in @fits {
+      fit.accounts_for(@scan.tile(tile), @basis, @scan.shape.channels)
+    }
+}
+
 pub spec fn Contents.file(self) -> [u8] { @body() + le32_bytes(crc.crc32_of(0, @body())) }
 
 pub spec fn Contents.body(self) -> [u8] { @up_to(@fits.size) }
@@ -24,6 +51,15 @@ pub spec fn Contents.body(self) -> [u8] { @up_to(@fits.size) }
 pub spec fn Contents.up_to(self, tile: Int) -> [u8] {
   fit = @fits.get(tile - 1) else return head_bytes(@scan.shape, @totals, @basis)
   @up_to(tile - 1) + tile_bytes(@scan.tile(tile - 1), @scan.shape.channels, fit, @basis.size)
+}
+
+pub proof fn later_fits_come_later(a: Contents, b: Contents, tile: Int) {
+  require identical(b, Contents { ..a, fits: b.fits }), tile <= a.fits.size <= b.fits.size
+  require every i in 0..tile { identical(a.fits[i], b.fits[i]) }
+  claim a.up_to(tile) == b.up_to(tile)
+  decreases tile
+
+  if tile > 0 { later_fits_come_later(a, b, tile - 1) }
 }
 
 pub spec fn head_bytes(shape: Shape, totals: [Int], basis: [BasisSpectrum]) -> [u8] {

@@ -134,30 +134,33 @@ fn Fitter.solve(self) -> Row {
 // store. `exceptions` has their places in the tile, in order.
 pub data TileFit { weights: List<Row> = [], exceptions: List<u8> = [] }
 
-// Whether the exceptions are in order, and include every pixel that fails the noise test.
-pub spec fn TileFit.is_right_for(
+pub spec fn TileFit.is_in_order(self) -> Bool {
+  @exceptions.size <= @weights.size and every i, place in @exceptions {
+    place < @weights.size and (i == 0 or @exceptions[i - 1] < place)
+  }
+}
+
+// Whether every pixel that fails the noise test is an exception.
+pub spec fn TileFit.accounts_for(
   self,
   counts: [u16],
   basis: [BasisSpectrum],
   channels: Int,
 ) -> Bool {
-  (every i, place in @exceptions {
-    place < @weights.size and (i == 0 or @exceptions[i - 1] < place)
-  })
-    and every place, weights in @weights {
-      (any listed in @exceptions { listed == place })
-        or explains(basis, weights, run_in(counts, channels, place, 1))
-    }
+  every place, weights in @weights {
+    (any listed in @exceptions { listed == place })
+      or explains(basis, weights, run_in(counts, channels, place, 1))
+  }
 }
 
 pub fn fit_tile(counts: [u16], model: Model) -> TileFit {
   claim result.weights.size * model.channels() == counts.size and model.channels() > 0
-  claim result.is_right_for(counts, model.basis, model.channels())
+  claim result.is_in_order() and result.accounts_for(counts, model.basis, model.channels())
 
   var tile = TileFit {}, fitter = Fitter.new(model)
   for place, rough in model.rough_weights(counts) {
     invariant identical(fitter.model, model) and tile.weights.size == place
-    invariant tile.is_right_for(counts, model.basis, model.channels())
+    invariant tile.is_in_order() and tile.accounts_for(counts, model.basis, model.channels())
 
     fitted = fitter.fit(raw.spectrum_in(counts, model.channels(), place), rough)
     if fitted is none { tile.exceptions.push(u8(place)) }

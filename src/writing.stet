@@ -1,8 +1,10 @@
 // The last pass, which writes the file.
 
+part proofs/writing
+
 import crc
-import ./contents { head_bytes, tile_bytes }
-import ./fitting
+import ./contents { Contents, head_bytes, tile_bytes }
+import ./fitting { TileFit }
 import ./format
 import ./mixture { Model }
 import ./passes { Scan }
@@ -11,40 +13,96 @@ import ./raw { Raw }
 // What was written.
 pub data Summary { bytes: Int, basis_spectra: Int, exceptions: Int }
 
+// `file` is all that `write` was given, and `contents` is what that stands for.
+pub data Written { summary: Summary, file: ProofOnly<List<u8>>, contents: ProofOnly<Contents> }
+
 pub fn write_file<E>(
   edit scan: Scan,
   read: fn(Size, edit [u16]) fails E,
   write: fn([u8]) fails E,
   totals: [Int],
   model: Model,
-) -> Summary {
-  head = format.encode_head(scan.shape, totals, model.basis)
-  write(head)
+) -> Written {
+  require model.channels() == scan.shape.channels
+  claim scan.follows(old scan)
+  claim if succeeds { result.summary.bytes == result.file.size }
+  claim if succeeds and scan.is_steady {
+    result.file == result.contents.file()
+      and result.file.size == file_size(scan.raw(), totals, model)
+  }
 
-  var checksum = crc.crc32(0, head), size = head.size, exceptions = 0
-  scan.pass(
-    read,
-    (_, counts) => pack_tile(counts, model),
-    (take tile) => {
-      write(tile.bytes)
-      checksum = crc.crc32(checksum, tile.bytes)
-      size += tile.bytes.size
+  claim if succeeds and scan.is_steady and scan.raw().has_totals(totals) {
+    result.contents.is_faithful()
+      and identical(result.contents.scan, scan.raw())
+      and identical(result.contents.basis, model.basis)
+  }
+
+  var out = Output {}, exceptions = 0
+  out.add(write, format.encode_head(scan.shape, totals, model.basis))
+
+  spec var held = Contents { scan: scan.raw(), totals, basis: model.basis, fits: [] }
+  scan.rewind()
+  while scan.has_more() {
+    invariant scan.follows(old scan)
+    invariant if scan.is_steady {
+      is_written(out.bytes, held, scan.raw(), totals, model, scan.tiles_done)
+    }
+
+    spec first = scan.tiles_done
+    for i, tile in scan.next_batch(read, (_, counts) => pack_tile(counts, model)) {
+      invariant if scan.is_steady {
+        is_written(out.bytes, held, scan.raw(), totals, model, first + i)
+      }
+
+      proof if scan.is_steady {
+        one_more_is_written(out.bytes, held, scan.raw(), totals, model, first + i, tile)
+      }
+
+      out.add(write, tile.bytes)
       exceptions += tile.exceptions
-    },
-  )
+      spec held.fits += [tile.fit]
+    }
+  }
 
   // This has to follow the pass, so that what's written for a scan that changed can't be opened.
-  tail = checksum.le_bytes()
-  write(tail)
-  Summary { bytes: size + tail.size, basis_spectra: model.basis.size, exceptions }
+  tail = out.checksum.le_bytes()
+  out.add(write, tail)
+  summary = Summary { bytes: out.size, basis_spectra: model.basis.size, exceptions }
+  Written { summary, file: out.bytes, contents: proof_only(held) }
 }
 
-data PackedTile { bytes: List<u8>, exceptions: Size }
+// What `write` has been given so far. The proofs only see what goes through `add`.
+type Output { size: Int = 0, checksum: u32 = 0, bytes: ProofOnly<List<u8>> = proof_only([]) }
+  claim @size == @bytes.size and @checksum == crc.crc32_of(0, @bytes)
+
+fn Output.add<E>(edit self, write: fn([u8]) fails E, piece: [u8]) fails E {
+  claim if succeeds { @bytes == old @bytes + piece }
+
+  write(piece)
+  proof crc.crc32_of_concatenation(0, @bytes, piece)
+  @checksum = crc.crc32(@checksum, piece)
+  @size += piece.size
+  @bytes = proof_only(@bytes + piece)
+}
+
+data PackedTile { bytes: List<u8>, exceptions: Size, fit: ProofOnly<TileFit> }
+
+spec fn PackedTile.is_for(self, counts: [u16], model: Model) -> Bool {
+  opaque
+
+  @bytes == tile_bytes(counts, model.channels(), @fit, model.basis.size)
+    and @bytes.size == tile_size(counts, model)
+    and @fit.weights.size * model.channels() == counts.size
+    and @fit.is_in_order()
+    and @fit.accounts_for(counts, model.basis, model.channels())
+}
 
 fn pack_tile(counts: [u16], model: Model) -> PackedTile {
+  claim result.is_for(counts, model)
+
   fit = fitting.fit_tile(counts, model)
   bytes = format.encode_tile(counts, model.channels(), fit, model.basis.size)
-  PackedTile { bytes, exceptions: fit.exceptions.size }
+  PackedTile { bytes, exceptions: fit.exceptions.size, fit: proof_only(fit) }
 }
 
 // Returns the size of what `pack_tile` would write, much faster.
