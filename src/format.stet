@@ -14,11 +14,13 @@
 //
 // An exception has weights too, which mean nothing. They keep the other pixels' in their places.
 
+part proofs/format
+
 import crc
-import ./blocks { differences, series_bytes, widened }
+import ./blocks { both_appear, differences, has_series, series_bytes, widened }
 import ./contents {
-  basis_columns, columns_bytes, exceptions_bytes, head_bytes, header_bytes, tile_bytes, unsigned,
-  weight_columns,
+  Contents, basis_columns, columns_bytes, exceptions_bytes, head_bytes, header_bytes, tile_bytes,
+  unsigned, weight_columns,
 }
 import ./fitting { TileFit }
 import ./mixture { BasisSpectrum }
@@ -149,6 +151,16 @@ pub Damaged is Shown {
 
 // A file, and where its parts start. Only `check` makes one, so each of them can be read.
 pub type Checked { file: List<u8>, pub readonly layout: Layout }
+  claim @file.size >= checksum_size and are_in_order(@layout.exceptions, @layout.shape.pixels())
+
+// Whether this is the file that stands for these contents.
+pub spec fn Checked.holds(self, held: Contents) -> Bool {
+  opaque
+
+  is_body_of(@body(), held) and @layout.describes(@body(), held)
+}
+
+fn Checked.body(self) -> [u8] { @file[..@file.size - checksum_size] }
 
 pub data Layout {
   shape: Shape,
@@ -163,6 +175,19 @@ pub data Exception { pixel: Int, start: Size }
 pub fn check(take file: List<u8>) -> Checked fails Damaged {
   claim never panics
   claim if succeeds { result.file == old file and has_right_checksum(result.file) }
+
+  // Every file that's written is accepted.
+  claim every held: Contents {
+    if held.is_valid() and file == held.file() { succeeds and result.holds(held) }
+  }
+
+  prove every held: Contents {
+    if held.is_valid() and file == held.file() {
+      is_sealed(file) and is_body_of(file[..file.size - 4], held)
+    }
+  } by {
+    file_is_sealed(held)
+  }
 
   if not file.starts_with(magic) { fail :not_a_packed_scan }
   if file.get(magic.size) is some(found) and found != version { fail :unknown_version(found) }
@@ -180,6 +205,9 @@ spec fn has_right_checksum(file: [u8]) -> Bool {
 
 fn read_shape(header: [u8]) -> Shape? {
   require header.size >= header_size
+  claim every shape: Shape {
+    if has_shape(header, shape) { result is some(found) and identical(found, shape) }
+  }
 
   width = try Side.of(header.load_le32(5))
   height = try Side.of(header.load_le32(9))
@@ -195,43 +223,170 @@ fn read_shape(header: [u8]) -> Shape? {
 
 fn find_parts(body: [u8]) -> Layout? {
   require body.size >= header_size
+  claim never panics
+  claim if result is some(layout) { are_in_order(layout.exceptions, layout.shape.pixels()) }
+  claim every held: Contents {
+    if is_body_of(body, held) { result is some(layout) and layout.describes(body, held) }
+  }
+
+  prove every held: Contents {
+    if is_body_of(body, held) { has_head(body, held) }
+  } by {
+    head_is_there(body, held)
+  }
 
   shape = try read_shape(body)
   basis_count = Int(body[header_size - 1])
   if not (1 <= basis_count <= lanes) { return none }
 
-  var layout = Layout { shape, basis_starts: [], tile_starts: [], exceptions: [] }
-  var at = try blocks.end_of(body, header_size, shape.channels, blocks.max_width)
-  for _ in 0..basis_count {
-    layout.basis_starts.push(at)
-    at = try blocks.end_of(body, at, shape.channels, basis_width)
+  totals_end = try blocks.end_of(body, header_size, shape.channels, blocks.max_width)
+  basis = try find_columns(body, totals_end, basis_count, shape.channels, basis_width)
+  prove every held: Contents {
+    if is_body_of(body, held) {
+      are_found(body, basis, totals_end, basis_columns(held.basis), basis_width)
+    }
   }
 
+  var at = basis.end, tile_starts = List<Size>(), exceptions = List<Exception>()
   for tile in 0..shape.tiles() {
-    layout.tile_starts.push(at)
-    for _ in 0..basis_count {
-      at = try blocks.end_of(body, at, shape.pixels_in(tile), weight_width)
+    invariant at <= body.size and tile_starts.size == tile and exceptions.size <= tile * tile_pixels
+    invariant are_in_order(exceptions, min(tile * tile_pixels, shape.pixels()))
+    invariant every held: Contents {
+      if is_body_of(body, held) {
+        at == held.up_to(tile).size and has_tiles(body, held, tile_starts, exceptions)
+      }
     }
 
-    at = try find_exceptions(body, at, shape, tile, edit layout.exceptions)
+    spec (starts_before, before) = (tile_starts, exceptions)
+    tile_starts.push(at)
+    next = find_tile(body, at, shape, basis_count, tile, edit exceptions)
+    prove every held: Contents {
+      if is_body_of(body, held) {
+        next is some(end)
+          and end == held.up_to(tile + 1).size
+          and has_tiles(body, held, tile_starts, exceptions)
+      }
+    } by {
+      one_more_tile(body, held, starts_before, at, before, exceptions)
+    }
+
+    at = try next
   }
 
-  if at == body.size { layout } else { none }
+  if at != body.size { return none }
+  Layout { shape, basis_starts: basis.starts, tile_starts, exceptions }
+}
+
+data Columns { starts: List<Size>, end: Size }
+
+// Finds several series of the same length, one after another.
+fn find_columns(
+  body: [u8],
+  start: Size,
+  count: Size,
+  length: Size,
+  widest: blocks.Width,
+) -> Columns? {
+  require start <= body.size, count <= lanes
+  claim never panics
+  claim if result is some(found) { found.end <= body.size and found.starts.size == count }
+  claim every columns: List<List<Int>> {
+    if has_columns(body, start, columns, count, length, widest) {
+      result is some(found) and are_found(body, found, start, columns, widest)
+    }
+  }
+
+  var found = Columns { starts: [], end: start }
+  for i in 0..count {
+    invariant found.end <= body.size and found.starts.size == i
+    invariant every columns: List<List<Int>> {
+      if has_columns(body, start, columns, count, length, widest) {
+        are_found(body, found, start, columns[..i], widest)
+      }
+    }
+
+    prove every columns: List<List<Int>> {
+      if has_columns(body, start, columns, count, length, widest) {
+        has_series(body, found.end, differences(columns[i]), widest)
+          and differences(columns[i]).size == length
+          and columns_bytes(columns[..i + 1]).size
+            == columns_bytes(columns[..i]).size + series_bytes(differences(columns[i])).size
+      }
+    } by {
+      column_is_there(body, start, columns, i, widest)
+    }
+
+    found.starts.push(found.end)
+    found.end = try blocks.end_of(body, found.end, length, widest)
+  }
+
+  found
 }
 
 // Adds one tile's exceptions to the list, and returns where the tile ends.
-fn find_exceptions(
+fn find_tile(
   body: [u8],
   start: Size,
   shape: Shape,
+  basis_count: Size,
   tile: Size,
   edit exceptions: List<Exception>,
 ) -> Size? {
-  require tile < shape.tiles()
+  require tile < shape.tiles(), start <= body.size, basis_count <= lanes
+  proved require exceptions.size <= tile * tile_pixels
+    and are_in_order(exceptions, tile * tile_pixels)
+  claim never panics
+  claim if result is some(end) {
+    end <= body.size
+      and exceptions.size <= (tile + 1) * tile_pixels
+      and are_in_order(exceptions, tile * tile_pixels + shape.pixels_in(tile))
+  }
 
-  count = try body.le16(start)
-  var at: Size = start + 2, previous = -1
-  for _ in 0..count {
+  claim every held: Contents {
+    if is_tile_at(body, start, held, shape, basis_count, tile) {
+      result is some(end)
+        and end == held.up_to(tile + 1).size
+        and adds_exceptions(
+          body,
+          held,
+          tile,
+          old exceptions,
+          exceptions,
+          held.fits[tile].exceptions.size,
+        )
+    }
+  }
+
+  prove every held: Contents {
+    if is_tile_at(body, start, held, shape, basis_count, tile) { has_tile(body, held, tile) }
+  } by {
+    tile_is_there(body, held, tile)
+  }
+
+  weights = try find_columns(body, start, basis_count, shape.pixels_in(tile), weight_width)
+  count = try body.le16(weights.end)
+  var at: Size = weights.end + 2, previous = -1
+  for i in 0..Int(count) {
+    invariant at <= body.size and -1 <= previous < shape.pixels_in(tile)
+    invariant exceptions.size <= tile * tile_pixels + previous + 1
+    invariant are_in_order(exceptions, tile * tile_pixels + previous + 1)
+    invariant every held: Contents {
+      if is_tile_at(body, start, held, shape, basis_count, tile) {
+        count == held.fits[tile].exceptions.size
+          and at == exception_start(held, tile, i)
+          and previous == (if i == 0 { -1 } else { Int(held.fits[tile].exceptions[i - 1]) })
+          and adds_exceptions(body, held, tile, old exceptions, exceptions, i)
+      }
+    }
+
+    prove every held: Contents {
+      if is_tile_at(body, start, held, shape, basis_count, tile) {
+        has_exception(body, held, tile, i)
+      }
+    } by {
+      exception_is_there(body, held, tile, i)
+    }
+
     place = Int(try body.get(at))
     if not (previous < place < shape.pixels_in(tile)) { return none }
     exceptions.push(Exception { pixel: tile * tile_pixels + place, start: at + 1 })

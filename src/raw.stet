@@ -77,3 +77,17 @@ pub proof fn run_adds_to_total(
     prove run[(done - 1) * channels + channel] == counts[(first + done - 1) * channels + channel]
   }
 }
+
+pub proof fn tile_has_spectrum(scan: Raw, tile: Size, place: Int) {
+  spec spectrum = scan.spectrum(tile * tile_pixels + place)
+
+  require scan.is_whole(), tile < scan.shape.tiles(), 0 <= place < scan.shape.pixels_in(tile)
+
+  claim spectrum.size == scan.shape.channels
+  claim spectrum == run_in(scan.tile(tile), scan.shape.channels, place, 1)
+
+  channels = scan.shape.channels
+  prove (place + 1) * channels <= scan.shape.pixels_in(tile) * channels
+  prove (tile * tile_pixels + scan.shape.pixels_in(tile)) * channels
+    <= scan.shape.pixels() * channels
+}

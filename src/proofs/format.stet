@@ -1,0 +1,378 @@
+// Where each part of a written file lies, and so why a reader finds it.
+
+part of format
+
+spec fn is_body_of(body: [u8], held: Contents) -> Bool { held.is_valid() and body == held.body() }
+
+// Whether each exception comes after the one before, and all come before a given pixel.
+pub spec fn are_in_order(exceptions: [Exception], end: Int) -> Bool {
+  (every kept in exceptions { 0 <= kept.pixel < end }) and every j in 0..exceptions.size {
+    every i in 0..j { exceptions[i].pixel < exceptions[j].pixel }
+  }
+}
+
+spec fn Layout.describes(self, body: [u8], held: Contents) -> Bool {
+  identical(@shape, held.scan.shape)
+    and has_series(body, header_size, unsigned(held.totals), blocks.max_width)
+    and has_each(body, @basis_starts, basis_columns(held.basis), basis_width)
+    and @tile_starts.size == held.fits.size
+    and has_tiles(body, held, @tile_starts, @exceptions)
+}
+
+// Whether the first few tiles start here, and these are their exceptions.
+spec fn has_tiles(body: [u8], held: Contents, starts: [Size], exceptions: [Exception]) -> Bool {
+  starts.size <= held.fits.size
+    and (every tile, start in starts { start == held.up_to(tile).size })
+    and (every kept in exceptions { has_counts(body, kept, held) })
+    and every tile in 0..starts.size {
+      every place in held.fits[tile].exceptions {
+        is_listed(exceptions, tile * tile_pixels + place)
+      }
+    }
+}
+
+pub spec fn is_listed(exceptions: [Exception], pixel: Int) -> Bool {
+  any kept in exceptions { kept.pixel == pixel }
+}
+
+spec fn has_counts(body: [u8], kept: Exception, held: Contents) -> Bool {
+  held.scan.spectrum(kept.pixel).size == held.scan.shape.channels
+    and has_series(body, kept.start, widened(held.scan.spectrum(kept.pixel)), count_width)
+}
+
+// ## The checksum and the head
+
+spec fn is_sealed(file: [u8]) -> Bool {
+  file.size >= header_size + checksum_size
+    and file[..5] == ['S', 'M', 'A', 'P', 1]
+    and file.load_le32(file.size - 4) == crc.crc32_of(0, file[..file.size - 4])
+}
+
+proof fn start_appears(body: [u8], held: Contents, tile: Int) {
+  require 0 <= tile <= held.fits.size, body == held.body()
+  claim appears_at(body, held.up_to(tile), 0)
+  decreases held.fits.size - tile
+
+  if tile < held.fits.size {
+    start_appears(body, held, tile + 1)
+    both_appear(
+      body,
+      held.up_to(tile),
+      tile_bytes(held.scan.tile(tile), held.scan.shape.channels, held.fits[tile], held.basis.size),
+      0,
+    )
+  }
+}
+
+proof fn le32_reads_back(bytes: [u8], at: Int, n: u32) {
+  require appears_at(bytes, contents.le32_bytes(n), at)
+  claim bytes.load_le32(at) == n
+
+  prove every k in 0..4 { bytes[at + k] == contents.le32_bytes(n)[k] }
+  prove bytes[at] == u8.wrap(n)
+    and bytes[at + 1] == u8.wrap(n >> 8)
+    and bytes[at + 2] == u8.wrap(n >> 16)
+    and bytes[at + 3] == u8.wrap(n >> 24)
+}
+
+proof fn le64_reads_back(bytes: [u8], at: Int, n: u64) {
+  require appears_at(bytes, contents.le64_bytes(n), at)
+  claim bytes.load_le64(at) == n
+
+  prove every k in 0..8 { bytes[at + k] == contents.le64_bytes(n)[k] }
+  prove has_le64(bytes, at, n)
+}
+
+spec fn has_shape(header: [u8], shape: Shape) -> Bool {
+  header.size >= header_size
+    and header.load_le32(5) == shape.width
+    and header.load_le32(9) == shape.height
+    and header.load_le32(13) == shape.channels
+    and header.load_le64(17) == shape.first_ev.bits()
+    and header.load_le64(25) == shape.ev_per_channel.bits()
+}
+
+proof fn header_reads_back(body: [u8], shape: Shape, basis_count: Int) {
+  require appears_at(body, header_bytes(shape, basis_count), 0), 1 <= basis_count <= lanes
+  claim has_shape(body, shape) and body[..5] == ['S', 'M', 'A', 'P', 1] and body[33] == basis_count
+
+  prove body[..34] == header_bytes(shape, basis_count)
+
+  le32_reads_back(body, 5, u32(shape.width))
+  le32_reads_back(body, 9, u32(shape.height))
+  le32_reads_back(body, 13, u32(shape.channels))
+  le64_reads_back(body, 17, shape.first_ev.bits())
+  le64_reads_back(body, 25, shape.ev_per_channel.bits())
+}
+
+spec fn has_head(body: [u8], held: Contents) -> Bool {
+  basis_start = header_size + series_bytes(unsigned(held.totals)).size
+  has_shape(body, held.scan.shape)
+    and body[..5] == ['S', 'M', 'A', 'P', 1]
+    and body[header_size - 1] == held.basis.size
+    and has_series(body, header_size, unsigned(held.totals), blocks.max_width)
+    and has_columns(
+      body,
+      basis_start,
+      basis_columns(held.basis),
+      held.basis.size,
+      held.scan.shape.channels,
+      basis_width,
+    )
+    and held.up_to(0).size == basis_start + columns_bytes(basis_columns(held.basis)).size
+}
+
+proof fn head_is_there(body: [u8], held: Contents) {
+  require is_body_of(body, held)
+  claim has_head(body, held)
+
+  header = header_bytes(held.scan.shape, held.basis.size)
+  totals = series_bytes(unsigned(held.totals))
+  start_appears(body, held, 0)
+  unfold head_bytes(held.scan.shape, held.totals, held.basis)
+  both_appear(body, header + totals, columns_bytes(basis_columns(held.basis)), 0)
+  both_appear(body, header, totals, 0)
+  header_reads_back(body, held.scan.shape, held.basis.size)
+  prove every column in basis_columns(held.basis) {
+    column.size == held.scan.shape.channels and is_narrow(column, basis_width)
+  }
+}
+
+proof fn file_is_sealed(held: Contents) {
+  require held.is_valid()
+  claim is_sealed(held.file()) and held.file()[..held.file().size - 4] == held.body()
+
+  head_is_there(held.body(), held)
+  le32_reads_back(held.file(), held.body().size, crc.crc32_of(0, held.body()))
+}
+
+// ## Several series, one after another
+
+// Whether the values are small enough for their differences to fit.
+spec fn is_narrow(column: [Int], width: Int) -> Bool {
+  (width == basis_width and blocks.are_within(column, mixture.basis_scale))
+    or (width == weight_width and blocks.are_within(column, mixture.max_weight))
+}
+
+spec fn has_columns(
+  body: [u8],
+  start: Int,
+  columns: [List<Int>],
+  count: Int,
+  length: Int,
+  widest: Int,
+) -> Bool {
+  columns.size == count
+    and (every column in columns { column.size == length and is_narrow(column, widest) })
+    and appears_at(body, columns_bytes(columns), start)
+}
+
+spec fn has_each(body: [u8], starts: [Size], columns: [List<Int>], widest: Int) -> Bool {
+  starts.size == columns.size
+    and every i, start in starts { has_series(body, start, differences(columns[i]), widest) }
+}
+
+spec fn are_found(
+  body: [u8],
+  found: Columns,
+  start: Int,
+  columns: [List<Int>],
+  widest: Int,
+) -> Bool {
+  found.end == start + columns_bytes(columns).size and has_each(body, found.starts, columns, widest)
+}
+
+proof fn column_is_there(body: [u8], start: Int, columns: [List<Int>], i: Int, widest: Int) {
+  spec at = start + columns_bytes(columns[..i]).size
+
+  require 0 <= i < columns.size,
+    appears_at(body, columns_bytes(columns), start),
+    is_narrow(columns[i], widest)
+
+  claim has_series(body, at, differences(columns[i]), widest)
+  claim start + columns_bytes(columns[..i + 1]).size
+    == at + series_bytes(differences(columns[i])).size
+
+  decreases columns.size
+
+  earlier = columns[..columns.size - 1]
+  both_appear(
+    body,
+    columns_bytes(earlier),
+    series_bytes(differences(columns[columns.size - 1])),
+    start,
+  )
+  if i < earlier.size {
+    column_is_there(body, start, earlier, i, widest)
+    prove earlier[..i] == columns[..i] and earlier[..i + 1] == columns[..i + 1]
+  } else {
+    prove columns[..i + 1] == columns
+    prove blocks.fit_in(differences(columns[i]), widest)
+  }
+}
+
+// ## A tile
+
+spec fn is_tile_at(
+  body: [u8],
+  start: Int,
+  held: Contents,
+  shape: Shape,
+  basis_count: Int,
+  tile: Int,
+) -> Bool {
+  is_body_of(body, held)
+    and identical(shape, held.scan.shape)
+    and basis_count == held.basis.size
+    and 0 <= tile < held.fits.size
+    and start == held.up_to(tile).size
+}
+
+spec fn weights_of(held: Contents, tile: Int) -> [List<Int>] {
+  fit = held.fits.get(tile) else return []
+  weight_columns(fit, held.basis.size)
+}
+
+spec fn exceptions_of(held: Contents, tile: Int, count: Int) -> [u8] {
+  fit = held.fits.get(tile) else return []
+  exceptions_bytes(held.scan.tile(tile), held.scan.shape.channels, fit.exceptions, count)
+}
+
+spec fn exception_start(held: Contents, tile: Int, i: Int) -> Int {
+  held.up_to(tile).size
+    + columns_bytes(weights_of(held, tile)).size
+    + 2
+    + exceptions_of(held, tile, i).size
+}
+
+spec fn has_tile(body: [u8], held: Contents, tile: Int) -> Bool {
+  fit = held.fits.get(tile) else return false
+  first = exception_start(held, tile, 0)
+  has_columns(
+    body,
+    held.up_to(tile).size,
+    weights_of(held, tile),
+    held.basis.size,
+    fit.weights.size,
+    weight_width,
+  )
+    and appears_at(body, exceptions_of(held, tile, fit.exceptions.size), first)
+    and first >= 2
+    and body.load_le16(first - 2) == fit.exceptions.size
+    and held.up_to(tile + 1).size == exception_start(held, tile, fit.exceptions.size)
+}
+
+proof fn tile_is_there(body: [u8], held: Contents, tile: Int) {
+  require is_body_of(body, held), 0 <= tile < held.fits.size
+  claim has_tile(body, held, tile)
+
+  fit = held.fits[tile]
+  start = held.up_to(tile).size
+  weights = columns_bytes(weights_of(held, tile))
+  prove fit.is_in_order() and fit.weights.size <= tile_pixels
+  count = contents.le16_bytes(u16(fit.exceptions.size))
+  start_appears(body, held, tile + 1)
+  both_appear(
+    body,
+    held.up_to(tile),
+    tile_bytes(held.scan.tile(tile), held.scan.shape.channels, fit, held.basis.size),
+    0,
+  )
+  unfold tile_bytes(held.scan.tile(tile), held.scan.shape.channels, fit, held.basis.size)
+  both_appear(body, weights + count, exceptions_of(held, tile, fit.exceptions.size), start)
+  both_appear(body, weights, count, start)
+  prove body[start + weights.size] == count[0] and body[start + weights.size + 1] == count[1]
+  prove every column in weights_of(held, tile) {
+    column.size == fit.weights.size and is_narrow(column, weight_width)
+  }
+}
+
+proof fn first_exceptions_appear(body: [u8], held: Contents, tile: Int, count: Int) {
+  require has_tile(body, held, tile), 0 <= count <= held.fits[tile].exceptions.size
+  claim appears_at(body, exceptions_of(held, tile, count), exception_start(held, tile, 0))
+  decreases held.fits[tile].exceptions.size - count
+
+  if held.fits[tile].exceptions.get(count) is some(place) {
+    first_exceptions_appear(body, held, tile, count + 1)
+    counts = series_bytes(widened(run_in(held.scan.tile(tile), held.scan.shape.channels, place, 1)))
+    both_appear(
+      body,
+      exceptions_of(held, tile, count) + [place],
+      counts,
+      exception_start(held, tile, 0),
+    )
+    both_appear(body, exceptions_of(held, tile, count), [place], exception_start(held, tile, 0))
+  }
+}
+
+spec fn has_exception(body: [u8], held: Contents, tile: Int, i: Int) -> Bool {
+  fit = held.fits.get(tile) else return false
+  place = fit.exceptions.get(i) else return false
+  at = exception_start(held, tile, i)
+  counts = widened(held.scan.spectrum(tile * tile_pixels + place))
+  body.get(at) == place
+    and counts.size == held.scan.shape.channels
+    and has_series(body, at + 1, counts, count_width)
+    and exception_start(held, tile, i + 1) == at + 1 + series_bytes(counts).size
+}
+
+proof fn exception_is_there(body: [u8], held: Contents, tile: Int, i: Int) {
+  require held.is_valid(), has_tile(body, held, tile), 0 <= i < held.fits[tile].exceptions.size
+  claim has_exception(body, held, tile, i)
+
+  place = held.fits[tile].exceptions[i]
+  prove held.fits[tile].is_in_order()
+  raw.tile_has_spectrum(held.scan, tile, place)
+  first_exceptions_appear(body, held, tile, i + 1)
+  counts = series_bytes(widened(held.scan.spectrum(tile * tile_pixels + place)))
+  both_appear(body, exceptions_of(held, tile, i) + [place], counts, exception_start(held, tile, 0))
+  both_appear(body, exceptions_of(held, tile, i), [place], exception_start(held, tile, 0))
+  prove body[exception_start(held, tile, i)] == [place][0]
+}
+
+// Whether the list has gained the first few of a tile's exceptions.
+spec fn adds_exceptions(
+  body: [u8],
+  held: Contents,
+  tile: Int,
+  before: [Exception],
+  after: [Exception],
+  count: Int,
+) -> Bool {
+  fit = held.fits.get(tile) else return false
+  0 <= count <= fit.exceptions.size
+    and after.size == before.size + count
+    and (every i, kept in before { after[i] == kept })
+    and every i in before.size..after.size {
+      after[i].pixel == tile * tile_pixels + fit.exceptions[i - before.size]
+        and has_counts(body, after[i], held)
+    }
+}
+
+proof fn one_more_tile(
+  body: [u8],
+  held: Contents,
+  starts: [Size],
+  start: Size,
+  before: [Exception],
+  after: [Exception],
+) {
+  require has_tiles(body, held, starts, before),
+    starts.size < held.fits.size,
+    start == held.up_to(starts.size).size
+  require adds_exceptions(
+    body,
+    held,
+    starts.size,
+    before,
+    after,
+    held.fits[starts.size].exceptions.size,
+  )
+  claim has_tiles(body, held, starts + [start], after)
+
+  prove every kept in before { is_listed(after, kept.pixel) }
+  prove every i, place in held.fits[starts.size].exceptions {
+    after[before.size + i].pixel == starts.size * tile_pixels + place
+      and is_listed(after, starts.size * tile_pixels + place)
+  }
+}
