@@ -3,9 +3,12 @@
 
 pub module
 
+import ./src/contents { Contents }
+import ./src/fitting
 import ./src/format { Checked }
 import ./src/maps
 import ./src/mixture { Model }
+import ./src/noise
 import ./src/passes { Scan }
 import ./src/power
 import ./src/selection
@@ -69,9 +72,24 @@ pub type Packed {
 
   file: Checked,
 }
+  claim identical(@shape, @file.layout.shape)
+
+// Whether this was opened from the file that stands for these contents.
+internal spec fn Packed.holds(self, held: Contents) -> Bool {
+  held.is_faithful() and @file.holds(held) and identical(@basis, held.basis)
+}
 
 // Checks all of a packed file, so that nothing that's asked of it later can find it damaged.
 pub fn open(take file: List<u8>) -> Packed fails Damaged {
+  claim every held: Contents {
+    if held.is_faithful() and file == held.file() {
+      succeeds
+        and result.holds(held)
+        and identical(result.shape, held.scan.shape)
+        and result.sum_spectrum == held.totals
+    }
+  }
+
   checked = format.check(file)
   Packed {
     shape: checked.layout.shape,
@@ -94,15 +112,40 @@ pub fn Packed.exceptions(self) -> List<Point> {
 // An estimate has no counting noise, and can be slightly negative where there's no signal.
 pub type Spectrum = exact(List<u16>) | estimated(List<F32>)
 
+// Whether this has a pixel's exact counts, or is an estimate that they pass the noise test against.
+internal spec fn Spectrum.is_faithful_to(self, raw_counts: [u16]) -> Bool {
+  match self {
+    :exact(counts) => counts == raw_counts
+    :estimated(estimate) => noise.is_noise(noise.as_floats(raw_counts), estimate)
+  }
+}
+
 pub fn Packed.spectrum(self, x: Int, y: Int) -> Spectrum {
   require 0 <= x < @shape.width, 0 <= y < @shape.height
+  claim every held: Contents {
+    if @holds(held) {
+      result.is_faithful_to(held.scan.spectrum(y * @shape.width + x))
+    }
+  }
 
   pixel = y * @shape.width + x
-  if @file.layout.exception_at(pixel) is some(kept) { return :exact(@file.counts(kept)) }
+  if @file.exception_at(pixel) is some(kept) { return :exact(@file.counts(kept)) }
 
   columns = @file.weights(pixel / tile_pixels)
   var estimate = List.filled(@shape.channels, F32(0))
-  mixture.mix(@basis, columns.map(column => F32(column[pixel % tile_pixels])), edit estimate)
+  weights = columns.map(column => F32(column[pixel % tile_pixels]))
+  mixture.mix(@basis, weights, edit estimate)
+  prove every held: Contents {
+    if @holds(held) {
+      noise.is_noise(noise.as_floats(held.scan.spectrum(pixel)), estimate)
+    }
+  } by {
+    format.pixel_is_accounted_for(@file, held, pixel)
+    row = held.fits[pixel / tile_pixels].weights[pixel % tile_pixels]
+    unfold fitting.explains(held.basis, row, held.scan.spectrum(pixel))
+    prove identical(weights, fitting.stored_weights(row, held.basis.size))
+  }
+
   :estimated(estimate)
 }
 

@@ -82,8 +82,12 @@ simd fn Fitter.load(edit self, counts: [u16], rough: Row) {
 pub spec fn explains(basis: [BasisSpectrum], weights: Row, counts: [u16]) -> Bool {
   opaque
 
-  stored = range_list(0, basis.size).map(lane => F32(mixture.whole(weights.get(lane) else 0.0)))
+  stored = stored_weights(weights, basis.size)
   noise.is_noise(noise.as_floats(counts), mixture.mixed(basis, stored, counts.size))
+}
+
+pub spec fn stored_weights(weights: Row, count: Int) -> [F32] {
+  range_list(0, count).map(lane => F32(mixture.whole(weights.get(lane) else 0.0)))
 }
 
 // Returns the pixel's rounded weights, or none if it fails the noise test with them.
@@ -97,10 +101,7 @@ pub fn Fitter.fit(edit self, counts: [u16], rough: Row) -> Row? {
   weights = @solve()
   basis = @model.basis
   stored = mixture.as_stored(weights)[..basis.size]
-  prove identical(
-    stored,
-    range_list(0, basis.size).map(lane => F32(mixture.whole(weights.get(lane) else 0.0))),
-  )
+  prove identical(stored, stored_weights(weights, basis.size))
   if @noise.passes((edit estimate) => mixture.mix(basis, stored, edit estimate)) {
     weights
   } else {

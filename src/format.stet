@@ -157,6 +157,8 @@ pub type Checked { file: List<u8>, pub readonly layout: Layout }
 pub spec fn Checked.holds(self, held: Contents) -> Bool {
   opaque
 
+  claim if result { identical(@layout.shape, held.scan.shape) }
+
   is_body_of(@body(), held) and @layout.describes(@body(), held)
 }
 
@@ -397,35 +399,112 @@ fn find_tile(
   at
 }
 
-pub fn Layout.exception_at(self, pixel: Int) -> Exception? {
-  next = try @exceptions.get(@exceptions.partition_point(exception => exception.pixel < pixel))
+pub fn Checked.exception_at(self, pixel: Int) -> Exception? {
+  claim (result is not none) == is_listed(@layout.exceptions, pixel)
+  claim if result is some(kept) { kept.pixel == pixel and @layout.exceptions.has(kept) }
+
+  exceptions = @layout.exceptions
+  next = try exceptions.get(exceptions.partition_point(exception => exception.pixel < pixel))
   if next.pixel == pixel { next } else { none }
 }
 
-pub fn Checked.totals(self) -> List<Int> { @spectrum_at(header_size).map(total => Int(total)) }
+pub fn Checked.totals(self) -> List<Int> {
+  claim every held: Contents {
+    if @holds(held) { result == held.totals }
+  }
+
+  @spectrum_at(header_size).map(total => Int(total))
+}
 
 pub fn Checked.basis(self) -> List<BasisSpectrum> {
-  @layout.basis_starts.map(
-    start => blocks.from_differences(@spectrum_at(start)).map(mixture.from_fixed_point)
-  )
+  claim every held: Contents {
+    if @holds(held) and held.is_faithful() { identical(result, held.basis) }
+  }
+
+  @layout.basis_starts.map(start => @basis_spectrum_at(start))
+}
+
+fn Checked.basis_spectrum_at(self, start: Size) -> BasisSpectrum {
+  claim every spectrum: BasisSpectrum {
+    if has_spectrum(@body(), start, spectrum, @layout.shape.channels) {
+      identical(result, spectrum)
+    }
+  }
+
+  blocks.from_differences(@spectrum_at(start)).map(mixture.from_fixed_point)
 }
 
 // Returns a list for each basis spectrum, with the weight of each pixel in the tile.
 pub fn Checked.weights(self, tile: Size) -> List<List<Int>> {
+  claim every held: Contents {
+    if @holds(held) {
+      tile < held.fits.size and result == weight_columns(held.fits[tile], held.basis.size)
+    }
+  }
+
   pixels = @layout.shape.pixels_in(tile)
-  var at = @layout.tile_starts[tile], columns = List<List<Int>>()
-  for _ in @layout.basis_starts {
-    columns.push(blocks.from_differences(blocks.read(@file, edit at, pixels)))
+  start = @layout.tile_starts[tile]
+  prove every held: Contents {
+    if @holds(held) {
+      has_tile(@body(), held, tile) and start == held.up_to(tile).size
+    }
+  } by {
+    tile_is_there(@body(), held, tile)
+  }
+
+  read_columns(@body(), start, @layout.basis_starts.size, pixels)
+}
+
+fn read_columns(body: [u8], start: Size, count: Size, length: Size) -> List<List<Int>> {
+  claim every written: List<List<Int>> {
+    if has_columns(body, start, written, count, length, weight_width) { result == written }
+  }
+
+  var at = start, columns = List<List<Int>>()
+  for i in 0..count {
+    invariant columns.size == i
+    invariant every written: List<List<Int>> {
+      if has_columns(body, start, written, count, length, weight_width) {
+        columns == written[..i] and at == start + columns_bytes(written[..i]).size
+      }
+    }
+
+    prove every written: List<List<Int>> {
+      if has_columns(body, start, written, count, length, weight_width) {
+        has_series(body, at, differences(written[i]), blocks.max_width)
+          and differences(written[i]).size == length
+          and blocks.are_within(written[i], 1 << 53)
+          and start + columns_bytes(written[..i + 1]).size
+            == at + series_bytes(differences(written[i])).size
+      }
+    } by {
+      column_is_there(body, start, written, i, weight_width)
+    }
+
+    columns.push(blocks.from_differences(blocks.read(body, edit at, length)))
   }
 
   columns
 }
 
 pub fn Checked.counts(self, exception: Exception) -> List<u16> {
+  claim every held: Contents {
+    if @holds(held) and @layout.exceptions.has(exception) {
+      result == held.scan.spectrum(exception.pixel)
+    }
+  }
+
   @spectrum_at(exception.start).map(count => u16(count))
 }
 
 fn Checked.spectrum_at(self, start: Size) -> List<u64> {
+  claim every written: List<u64> {
+    if written.size == @layout.shape.channels
+        and has_series(@body(), start, written, blocks.max_width) {
+      result == written
+    }
+  }
+
   var at = start
-  blocks.read(@file, edit at, @layout.shape.channels)
+  blocks.read(@body(), edit at, @layout.shape.channels)
 }

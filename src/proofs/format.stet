@@ -211,6 +211,17 @@ proof fn column_is_there(body: [u8], start: Int, columns: [List<Int>], i: Int, w
   }
 }
 
+spec fn has_spectrum(body: [u8], start: Int, spectrum: BasisSpectrum, channels: Int) -> Bool {
+  spectrum.size == channels
+    and (every value in spectrum { mixture.is_stored_exactly(value) })
+    and has_series(
+      body,
+      start,
+      differences(spectrum.map(value => mixture.to_fixed_point(value))),
+      basis_width,
+    )
+}
+
 // ## A tile
 
 spec fn is_tile_at(
@@ -375,4 +386,26 @@ proof fn one_more_tile(
     after[before.size + i].pixel == starts.size * tile_pixels + place
       and is_listed(after, starts.size * tile_pixels + place)
   }
+}
+
+// What a pixel was tested against is what its stored weights give.
+pub proof fn pixel_is_accounted_for(file: Checked, held: Contents, pixel: Size) {
+  require file.holds(held), held.is_faithful(), pixel < held.scan.shape.pixels()
+  claim pixel / tile_pixels < held.fits.size
+    and pixel % tile_pixels < held.fits[pixel / tile_pixels].weights.size
+  claim held.scan.spectrum(pixel).size == held.scan.shape.channels
+  claim is_listed(file.layout.exceptions, pixel)
+    or fitting.explains(
+      held.basis,
+      held.fits[pixel / tile_pixels].weights[pixel % tile_pixels],
+      held.scan.spectrum(pixel),
+    )
+
+  unfold file.holds(held)
+  raw.tile_has_spectrum(held.scan, pixel / tile_pixels, pixel % tile_pixels)
+  prove held.fits[pixel / tile_pixels].accounts_for(
+    held.scan.tile(pixel / tile_pixels),
+    held.basis,
+    held.scan.shape.channels,
+  )
 }
