@@ -13,7 +13,7 @@ import ./src/passes { Scan }
 import ./src/power
 import ./src/selection
 import ./src/shape as shapes { tile_pixels }
-import ./src/writing
+import ./src/writing { Written }
 
 pub type Channels = shapes.Channels
 
@@ -33,14 +33,38 @@ pub type Damaged = format.Damaged
 pub fn pack<E>(shape: Shape, read: fn(Size, edit [u16]) fails E, write: fn([u8]) fails E) -> Summary
     fails E | ScanChanged {
   var scan = Scan.new(shape)
+  pack_scan(edit scan, read, write).summary
+}
+
+// The claims hold whichever counts the scan is supposed to have. proved.stet reads the file back.
+internal fn pack_scan<E>(
+  edit scan: Scan,
+  read: fn(Size, edit [u16]) fails E,
+  write: fn([u8]) fails E,
+) -> Written fails E | ScanChanged {
+  claim scan.follows(old scan)
+  claim if succeeds { result.summary.bytes == result.file.size }
+  claim if succeeds and scan.is_steady {
+    result.file == result.contents.file()
+      and result.contents.is_faithful()
+      and identical(result.contents.scan, scan.raw())
+  }
+
+  // The size rule is about the very model that the file was written with.
+  claim if succeeds and scan.is_steady {
+    identical(result.contents.basis, result.model.basis)
+      and result.file.size == writing.file_size(scan.raw(), result.contents.totals, result.model)
+      and selection.each_spectrum_pays(scan.raw(), result.contents.totals, result.model)
+  }
+
   totals = scan.sum_spectrum(read)
   candidates = Model.new(power.find(edit scan, read, totals))
   (shortlisted, likely_limit) = selection.shortlist(edit scan, read, totals, candidates)
   var model = shortlisted
   file_size = selection.prune(edit scan, read, totals, edit model, likely_limit)
-  summary = writing.write_file(edit scan, read, write, totals, model).summary
-  if summary.bytes != file_size { panic("the file has the size that it was chosen for") }
-  summary
+  written = writing.write_file(edit scan, read, write, totals, model)
+  if written.summary.bytes != file_size { panic("the file has the size that it was chosen for") }
+  written
 }
 
 // Packs a scan that's already in memory, with one pixel's spectrum after another's.
@@ -103,6 +127,12 @@ pub data Point { x: Int, y: Int }
 
 // Returns the pixels that failed the noise test, row by row. These are the ones to look at first.
 pub fn Packed.exceptions(self) -> List<Point> {
+  claim every x in 0..@shape.width {
+    every y in 0..@shape.height {
+      result.has(Point { x, y }) == format.is_listed(@file.layout.exceptions, y * @shape.width + x)
+    }
+  }
+
   @file.layout.exceptions.map(kept => Point {
     x: kept.pixel % @shape.width,
     y: kept.pixel / @shape.width,
@@ -172,6 +202,10 @@ pub fn Packed.band_map(self, low_ev: F64, high_ev: F64) -> BandMap fails EmptyBa
 // Maps the channels from `first` up to, but not including, `end`.
 pub fn Packed.channel_map(self, first: Int, end: Int) -> BandMap {
   require 0 <= first < end <= @shape.channels
+  claim result.width == @shape.width and result.height == @shape.height
+  claim every held: Contents {
+    if @holds(held) { maps.shows_exceptions(result, @file, held, first, end) }
+  }
 
   maps.draw(@file, @basis, first, end)
 }

@@ -2,6 +2,7 @@
 // basis spectra's bands, so a pixel costs a few multiplications however wide the band is.
 
 import parallel
+import ./contents { Contents }
 import ./format { Checked }
 import ./mixture { BasisSpectrum }
 import ./shape { Side, tile_pixels }
@@ -14,8 +15,33 @@ pub type BandMap {
   pub readonly counts: List<F64>,
 } where counts.size == width * height
 
+// Whether each exception shows the sum of its raw counts in the band.
+pub spec fn shows_exceptions(
+  map: BandMap,
+  file: Checked,
+  held: Contents,
+  first: Int,
+  end: Int,
+) -> Bool {
+  every kept in file.layout.exceptions {
+    0 <= kept.pixel < map.counts.size
+      and shows_band(map.counts[kept.pixel], held.scan.spectrum(kept.pixel), first, end)
+  }
+}
+
+pub spec fn shows_band(value: F64, spectrum: [u16], first: Int, end: Int) -> Bool {
+  if not (0 <= first <= end <= spectrum.size) { return false }
+  total = spectrum[first..end].sum(count => Int(count))
+  0 <= total <= Int.max_value() and identical(value, F64(total))
+}
+
 // The band is from channel `first` up to, but not including, `end`.
 pub fn draw(file: Checked, basis: [BasisSpectrum], first: Size, end: Size) -> BandMap {
+  claim result.width == file.layout.shape.width and result.height == file.layout.shape.height
+  claim every held: Contents {
+    if file.holds(held) { shows_exceptions(result, file, held, first, end) }
+  }
+
   shape = file.layout.shape
   bands = basis.map(spectrum => spectrum[first..end].sum(value => F64(value)))
   var counts = List.filled(shape.pixels(), 0.0)
@@ -26,10 +52,24 @@ pub fn draw(file: Checked, basis: [BasisSpectrum], first: Size, end: Size) -> Ba
   })
 
   exceptions = file.layout.exceptions
-  exact = parallel.map(exceptions, kept => file.counts(kept)[first..end].sum(count => Int(count)))
-  for i, kept in exceptions { counts[kept.pixel] = F64(exact[i]) }
+  exact = parallel.map(exceptions, kept => exact_band(file, kept, first, end))
+  for i, kept in exceptions {
+    invariant every j in 0..i { identical(counts[exceptions[j].pixel], exact[j]) }
+
+    counts[kept.pixel] = exact[i]
+  }
 
   BandMap { width: shape.width, height: shape.height, counts }
+}
+
+fn exact_band(file: Checked, kept: format.Exception, first: Size, end: Size) -> F64 {
+  claim every held: Contents {
+    if file.holds(held) and file.layout.exceptions.has(kept) {
+      shows_band(result, held.scan.spectrum(kept.pixel), first, end)
+    }
+  }
+
+  F64(file.counts(kept)[first..end].sum(count => Int(count)))
 }
 
 pub fn BandMap.at(self, x: Int, y: Int) -> F64 {

@@ -129,7 +129,9 @@ fn Scan.read_tile<E>(edit self, read: fn(Size, edit [u16]) fails E, tile: Size, 
   require tile < @shape.tiles(), slot < @batch.size
   claim @follows(old self) and @batch.size == (old @batch).size and @tiles_done == old @tiles_done
   claim every i in 0..@batch.size { i == slot or @batch[i] == (old @batch)[i] }
-  claim if succeeds and @is_steady { @batch[slot] == @raw().tile(tile) }
+  claim if succeeds {
+    @is_steady == (old @is_steady and @batch[slot] == @raw().tile(tile))
+  }
 
   (first_pixel, pixels) = (tile * tile_pixels, @shape.pixels_in(tile))
   @batch[slot].truncate(pixels * @shape.channels)

@@ -41,6 +41,8 @@ pub fn Directions.probes(self) -> List<Vector> {
 }
 
 pub fn find<E>(edit scan: Scan, read: fn(Size, edit [u16]) fails E, totals: [Int]) -> Directions {
+  claim scan.follows(old scan)
+
   channels = scan.shape.channels
   mean = totals.map(total => F64(total) / F64(scan.shape.pixels()))
   var directions = first_guess(mean)
@@ -53,6 +55,8 @@ pub fn find<E>(edit scan: Scan, read: fn(Size, edit [u16]) fails E, totals: [Int
   }
 
   for _ in 0..iterations {
+    invariant scan.follows(old scan)
+
     probes = products.to_rows(directions.probes(), channels)
     var sums = List.filled(channels, [0.0; lanes])
     scan.pass(

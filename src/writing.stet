@@ -13,8 +13,14 @@ import ./raw { Raw }
 // What was written.
 pub data Summary { bytes: Int, basis_spectra: Int, exceptions: Int }
 
-// `file` is all that `write` was given, and `contents` is what that stands for.
-pub data Written { summary: Summary, file: ProofOnly<List<u8>>, contents: ProofOnly<Contents> }
+pub data Written {
+  summary: Summary,
+
+  // All that `write` was given, what that stands for, and the model that it was fitted with.
+  file: ProofOnly<List<u8>>,
+  contents: ProofOnly<Contents>,
+  model: ProofOnly<Model>,
+}
 
 pub fn write_file<E>(
   edit scan: Scan,
@@ -25,7 +31,10 @@ pub fn write_file<E>(
 ) -> Written {
   require model.channels() == scan.shape.channels
   claim scan.follows(old scan)
-  claim if succeeds { result.summary.bytes == result.file.size }
+  claim if succeeds {
+    result.summary.bytes == result.file.size and identical(result.model, model)
+  }
+
   claim if succeeds and scan.is_steady {
     result.file == result.contents.file()
       and result.file.size == file_size(scan.raw(), totals, model)
@@ -35,6 +44,7 @@ pub fn write_file<E>(
     result.contents.is_faithful()
       and identical(result.contents.scan, scan.raw())
       and identical(result.contents.basis, model.basis)
+      and result.contents.totals == totals
   }
 
   var out = Output {}, exceptions = 0
@@ -68,7 +78,7 @@ pub fn write_file<E>(
   tail = out.checksum.le_bytes()
   out.add(write, tail)
   summary = Summary { bytes: out.size, basis_spectra: model.basis.size, exceptions }
-  Written { summary, file: out.bytes, contents: proof_only(held) }
+  Written { summary, file: out.bytes, contents: proof_only(held), model: proof_only(model) }
 }
 
 // What `write` has been given so far. The proofs only see what goes through `add`.
