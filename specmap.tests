@@ -182,6 +182,23 @@ test "a scan that changes in any pass is refused" {
   ) fails ScanChanged {}
 }
 
+test "so is a dark scan that turns blinding, and what was written for it can't be opened" {
+  shape = Shape { width: 4100, height: 1, channels: 3 }
+  changed_pass = each(1..=9)
+  var passes_made = 0, file = List<u8>()
+  expect pack(
+    shape,
+    (first, edit counts) => {
+      if first == 0 { passes_made += 1 }
+      counts.fill(if passes_made == changed_pass and first == 0 { 65_535 } else { 0 })
+      counts[0] = 1
+    },
+    bytes => file.extend(bytes),
+  ) fails ScanChanged {}
+
+  expect open(file) fails
+}
+
 type Fault = cant_read | cant_write
 
 test "the caller's own failure is passed back" {

@@ -39,6 +39,12 @@ test "an error that cancels in every window fails for its scatter" {
   expect not passes(counts, List.filled(256, F32(100)))
 }
 
+test "an estimate that isn't a number explains nothing" {
+  var estimate = List.filled(40, F32(5))
+  estimate[each(0, 39)] = each(F32.nan(), F32.infinity(), -F32.infinity())
+  expect not passes(List.filled(40, u16(5)), estimate)
+}
+
 test "pure counting noise passes, however dim or bright" {
   level = each(0.002, 0.1, 1.0, 20.0, 5000.0)
   estimate = List.filled_by(300, channel => F32(level * F64(1 + channel % 7)))

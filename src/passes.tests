@@ -44,3 +44,15 @@ test "one changed count is noticed, wherever it is" (place: u16, change: u16) {
     (first, edit counts) => cube.read(first, edit counts)
   ) fails ScanChanged {}
 }
+
+test "a change is noticed in any batch, even if it only swaps two pixels or two tiles" {
+  var cube = numbered(9000, 3), scan = Scan.new(cube.shape)
+  _ = scan.sum_spectrum((first, edit counts) => cube.read(first, edit counts))
+
+  start = 3 * each(0, 4096, 8192)
+  size = 3 * each(1, 256)
+  for at in start..start + size { cube.counts.swap(at, at + size) }
+  expect scan.sum_spectrum(
+    (first, edit counts) => cube.read(first, edit counts)
+  ) fails ScanChanged {}
+}
