@@ -100,7 +100,7 @@ pub fn Fitter.fit(edit self, counts: [u16], rough: Row) -> Row? {
   @load(counts, rough)
   weights = @solve()
   basis = @model.basis
-  stored = mixture.as_stored(weights)[..basis.size]
+  stored = mixture.as_stored(weights, basis.size)[..basis.size]
   prove identical(stored, stored_weights(weights, basis.size))
   if @noise.passes((edit estimate) => mixture.mix(basis, stored, edit estimate)) {
     weights

@@ -3,7 +3,6 @@
 // Each basis spectrum is scaled so that its largest band holds one count. Rounding a weight then
 // moves no band by more than half a count, which is within the noise even of an empty pixel.
 
-import arrays
 import math
 import ./power { Directions }
 import ./products { Group, Row, group_pixels, lanes }
@@ -38,11 +37,15 @@ pub fn whole(weight: F32) -> Int {
   weight.round().to_int_clamped(-max_weight, max_weight)
 }
 
-// Returns the weights that a reader will get.
-pub fn as_stored(weights: Row) -> Row {
-  claim every lane in 0..lanes { identical(result[lane], F32(whole(weights[lane]))) }
+// Returns the first few weights as a reader will get them.
+pub simd fn as_stored(weights: Row, count: Size) -> Row {
+  claim every lane in 0..count {
+    lane < lanes and identical(result[lane], F32(whole(weights[lane])))
+  }
 
-  arrays.map(weights, weight => F32(whole(weight)))
+  var stored = [F32(0); lanes]
+  for lane in 0..count { stored[lane] = F32(whole(weights[lane])) }
+  stored
 }
 
 // A mixture's estimate for each channel.

@@ -19,8 +19,8 @@ expect largest_band([1.0, -3.0, 1.0, -2.0, 3.0]) == 4.0
 
 test "a weight that the file can't hold is tested as the one that it will hold" {
   expect whole(-7.0) == -7 and whole(1e30) == max_weight and whole(-1e30) == -max_weight
-  expect as_stored([F32(1e30); lanes])[0] == F32(max_weight)
-  expect as_stored([F32.nan(); lanes])[0] == F32(whole(F32.nan()))
+  expect as_stored([F32(1e30); lanes], 1)[0] == F32(max_weight)
+  expect as_stored([F32.nan(); lanes], 1)[0] == F32(whole(F32.nan()))
 }
 
 test "the check that a value is stored exactly passes at the ends of its range, and near zero" {
