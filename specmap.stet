@@ -172,7 +172,6 @@ pub fn Packed.spectrum(self, x: Int, y: Int) -> Spectrum {
   } by {
     format.pixel_is_accounted_for(@file, held, pixel)
     row = held.fits[pixel / tile_pixels].weights[pixel % tile_pixels]
-    unfold fitting.explains(held.basis, row, held.scan.spectrum(pixel))
     prove identical(weights, fitting.stored_weights(row, held.basis.size))
   }
 

@@ -60,7 +60,6 @@ pub fn put(edit out: List<u8>, numbers: [u64]) {
 
   var first: Size = 0
   while first < numbers.size {
-    invariant first <= numbers.size
     invariant out + series_bytes(numbers[first..]) == old out + series_bytes(numbers)
 
     block = block_at(numbers, first)
@@ -76,8 +75,6 @@ inline fn put_block(edit out: List<u8>, block: [u64]) {
   width = width_of(block)
   var bytes = [u8(0); 2 * max_width + 8]
   for i, number in block {
-    invariant holds_first(bytes, block, width, i)
-
     bit = i * width
     spec before = bytes
     bytes.store_le64(bit / 8, bytes.load_le64(bit / 8) | (number << (bit % 8)))
@@ -95,7 +92,6 @@ pub fn size_of(numbers: [u64]) -> Size {
 
   var size = 0, first: Size = 0
   while first < numbers.size {
-    invariant first <= numbers.size
     invariant size + series_bytes(numbers[first..]).size == series_bytes(numbers).size
 
     block = block_at(numbers, first)
@@ -114,7 +110,6 @@ pub simd fn size_of_counts(counts: [u16]) -> Size {
 
   var size = 0, at: Size = 0
   while at + block_size <= counts.size {
-    invariant at <= counts.size
     invariant size + series_bytes(numbers[at..]).size == series_bytes(numbers).size
 
     var bits = u16(0)
@@ -128,7 +123,6 @@ pub simd fn size_of_counts(counts: [u16]) -> Size {
     at += block_size
   }
 
-  prove counts[at..].map(count => u64(count)) == numbers[at..]
   if at < counts.size { size += size_of(counts[at..].map(count => u64(count))) }
   size
 }
@@ -147,13 +141,6 @@ pub fn end_of(bytes: [u8], start: Size, count: Size, widest: Width) -> Size? {
   if start > bytes.size { return none }
   var at = start, first = 0
   while first < count {
-    invariant 0 <= first <= count
-    invariant every numbers: List<u64> {
-      if numbers.size == count and has_series(bytes, start, numbers, widest) {
-        has_rest(bytes, start, at, numbers, first)
-      }
-    }
-
     prove every numbers: List<u64> {
       if numbers.size == count and has_series(bytes, start, numbers, widest) {
         at < bytes.size
@@ -191,7 +178,6 @@ pub fn read(bytes: [u8], edit at: Size, count: Size) -> List<u64> {
 
   var numbers = List.filled(count.round_up(block_size), u64(0)), first = 0
   while first < count {
-    invariant 0 <= first <= count
     invariant every written: List<u64> {
       if written.size == count and has_series(bytes, old at, written, max_width) {
         has_rest(bytes, old at, at, written, first) and numbers[..first] == written[..first]
@@ -227,8 +213,6 @@ inline fn read_block(bytes: [u8], edit at: Size, edit numbers: [u64]) {
 
   mask = (u64(1) << width) - 1
   for i in 0..block_size {
-    invariant every j in 0..i { numbers[j] == number_in(bytes, at, j) }
-
     bit = i * width
     numbers[i] = (padded.load_le64(bit / 8) >> (bit % 8)) & mask
     proof load_has_number(bytes, at, padded, width, i)

@@ -93,9 +93,7 @@ pub spec fn stored_weights(weights: Row, count: Int) -> [F32] {
 // Returns the pixel's rounded weights, or none if it fails the noise test with them.
 pub fn Fitter.fit(edit self, counts: [u16], rough: Row) -> Row? {
   claim identical(@model, old @model)
-  claim if result is some(weights) { explains(@model.basis, weights, counts) } by {
-    if result is some(weights) { unfold explains(@model.basis, weights, counts) }
-  }
+  claim if result is some(weights) { explains(@model.basis, weights, counts) }
 
   @load(counts, rough)
   weights = @solve()
@@ -161,7 +159,6 @@ pub fn fit_tile(counts: [u16], model: Model) -> TileFit {
   var tile = TileFit {}, fitter = Fitter.new(model)
   for place, rough in model.rough_weights(counts) {
     invariant identical(fitter.model, model) and tile.weights.size == place
-    invariant tile.is_in_order() and tile.accounts_for(counts, model.basis, model.channels())
 
     fitted = fitter.fit(raw.spectrum_in(counts, model.channels(), place), rough)
     if fitted is none { tile.exceptions.push(u8(place)) }

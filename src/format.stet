@@ -252,25 +252,14 @@ fn find_parts(body: [u8]) -> Layout? {
   var at = basis.end, tile_starts = List<Size>(), exceptions = List<Exception>()
   for tile in 0..shape.tiles() {
     invariant at <= body.size and tile_starts.size == tile and exceptions.size <= tile * tile_pixels
-    invariant are_in_order(exceptions, min(tile * tile_pixels, shape.pixels()))
     invariant every held: Contents {
       if is_body_of(body, held) {
         at == held.up_to(tile).size and has_tiles(body, held, tile_starts, exceptions)
       }
     }
 
-    spec (starts_before, before) = (tile_starts, exceptions)
     tile_starts.push(at)
     next = find_tile(body, at, shape, basis_count, tile, edit exceptions)
-    prove every held: Contents {
-      if is_body_of(body, held) {
-        next is some(end)
-          and end == held.up_to(tile + 1).size
-          and has_tiles(body, held, tile_starts, exceptions)
-      }
-    } by {
-      one_more_tile(body, held, starts_before, at, before, exceptions)
-    }
 
     at = try next
   }
@@ -300,7 +289,6 @@ fn find_columns(
 
   var found = Columns { starts: [], end: start }
   for i in 0..count {
-    invariant found.end <= body.size and found.starts.size == i
     invariant every columns: List<List<Int>> {
       if has_columns(body, start, columns, count, length, widest) {
         are_found(body, found, start, columns[..i], widest)
@@ -462,7 +450,6 @@ fn read_columns(body: [u8], start: Size, count: Size, length: Size) -> List<List
 
   var at = start, columns = List<List<Int>>()
   for i in 0..count {
-    invariant columns.size == i
     invariant every written: List<List<Int>> {
       if has_columns(body, start, written, count, length, weight_width) {
         columns == written[..i] and at == start + columns_bytes(written[..i]).size

@@ -78,10 +78,6 @@ pub simd fn mix(basis: [BasisSpectrum], weights: [F32], edit estimate: [F32]) {
 
     values = spectrum[..estimate.size]
     for channel in 0..estimate.size {
-      invariant every c in 0..estimate.size {
-        identical(estimate[c], mixed_in(basis, weights, c, if c < channel { i + 1 } else { i }))
-      }
-
       estimate[channel] = weight.mul_add(values[channel], estimate[channel])
     }
   }
@@ -184,8 +180,6 @@ pub fn Model.rough_weights(self, counts: [u16]) -> List<Row> {
   var weights = List<Row>(), group = Group.new(@channels())
   pixels = counts.size / @channels()
   while weights.size < pixels {
-    invariant weights.size <= pixels
-
     count = min(group_pixels, pixels - weights.size)
     group.load(counts[weights.size * @channels()..][..count * @channels()])
     weights.extend(group.scores(@probes)[..count])

@@ -161,15 +161,13 @@ pub inline fn NoiseTest.passes(edit self, fill: fn(edit [F32])) -> Bool {
 simd fn NoiseTest.fits_estimate(edit self) -> Bool {
   spec values = old @estimate[..@channels]
 
-  claim result == is_noise(@pixel(), values) by { unfold is_noise(@pixel(), values) }
+  claim result == is_noise(@pixel(), values)
   claim identical(@pixel(), (old self).pixel())
 
-  proof first_level_is_ready(@estimate, @levels, @channels)
   spectrum = @levels[0]
   proof channels_are_tested(@counts, @estimate, @levels, @pixel(), values)
   if not windows_fit<1>(@counts, @estimate, spectrum.size) { return false }
   for k, level in @levels {
-    invariant is_built(@estimate, @levels, values, k) and @counts.size == @estimate.size
     invariant every done in 0..k { windows_are_noise(@counts[..@channels], values, done) }
 
     proof level_is_tested(@counts, @estimate, @levels, @counts[..@channels], values, k)
@@ -204,12 +202,7 @@ inline fn add_pairs(edit pyramid: [F32], size: Size) {
 
     var pairs = [F32(0); 2 * row], sums = [F32(0); row]
     pairs.copy_from(pyramid[at..at + 2 * row])
-    prove every j in 0..2 * row { identical(pairs[j], item(old pyramid, at + j)) }
-    for k in 0..row {
-      invariant every j in 0..k { identical(sums[j], pair_sum(old pyramid, at / 2 + j)) }
-
-      sums[k] = pairs[2 * k] + pairs[2 * k + 1]
-    }
+    for k in 0..row { sums[k] = pairs[2 * k] + pairs[2 * k + 1] }
 
     to = size + row + at / 2
     pyramid[to..to + row].copy_from(sums)
@@ -271,18 +264,11 @@ inline fn scatter_fits(counts: [F32], estimate: [F32], size: Size) -> Bool {
     seen = counts[at..at + row]
     expected = estimate[at..at + row]
     for k in 0..row {
-      invariant every j in 0..row {
-        identical((scatters[j], variances[j]), one_lane(counts, estimate, at / row + Int(j < k), j))
-      }
-
-      prove identical(seen[k], run_sum(counts, 0, at / row * row + k))
-      prove identical(expected[k], run_sum(estimate, 0, at / row * row + k))
       error = seen[k] - expected[k]
       m = if expected[k] > 0.0 { expected[k] } else { 0.0 }
       weight = 1.0 / (m + 1.0)
       scatters[k] += (error * error - seen[k]) * weight
       variances[k] += (m * weight) * (m * weight)
-      prove identical((scatters[k], variances[k]), one_lane(counts, estimate, at / row + 1, k))
     }
   }
 

@@ -69,8 +69,6 @@ pub fn Scan.pass<R: Owned, E>(
 ) fails E | ScanChanged {
   @rewind()
   while @has_more() {
-    invariant @follows(old self)
-
     for outcome in take @next_batch(read, work) { gather(outcome) }
   }
 }
@@ -110,16 +108,7 @@ fn Scan.read_batch<E>(edit self, read: fn(Size, edit [u16]) fails E) -> Size fai
   }
 
   tiles = min(@batch.size, @shape.tiles() - @tiles_done)
-  for slot in 0..tiles {
-    invariant @follows(old self)
-      and @batch.size == (old @batch).size
-      and @tiles_done == old @tiles_done
-    invariant if @is_steady {
-      every i in 0..slot { @batch[i] == @raw().tile(@tiles_done + i) }
-    }
-
-    @read_tile(read, @tiles_done + slot, slot)
-  }
+  for slot in 0..tiles { @read_tile(read, @tiles_done + slot, slot) }
 
   tiles
 }
@@ -156,7 +145,6 @@ fn Scan.finish_batch<R: Owned>(edit self, take results: List<(u64, R)>) -> List<
   var outcomes = List<R>()
   for slot, (tile_hash, outcome) in take results {
     invariant outcomes.size == slot
-    invariant every i in 0..slot { identical(outcomes[i], (old results)[i].1) }
 
     @hash_so_far = stir(@hash_so_far, tile_hash)
     outcomes.push(outcome)
@@ -206,7 +194,6 @@ pub fn Scan.sum_spectrum<E>(edit self, read: fn(Size, edit [u16]) fails E) -> Li
 
     spec first = @tiles_done
     for i, sums in @next_batch(read, (_, counts) => sum_tile(counts, channels)) {
-      invariant totals.size == channels
       invariant if @is_steady { has_sums(@raw(), totals, first + i) }
 
       spec before = totals
@@ -273,9 +260,4 @@ proof fn one_more_is_summed(scan: Raw, before: [Int], after: [Int], sums: [u32],
 
   pixels = scan.shape.pixels_in(tile)
   prove scan.tile(tile).size / channels == pixels
-  prove every c in 0..channels {
-    after[c] == channel_total(scan.counts, channels, c, tile * tile_pixels + pixels)
-  } by {
-    raw.run_adds_to_total(scan.counts, channels, c, tile * tile_pixels, pixels, pixels)
-  }
 }

@@ -55,8 +55,6 @@ pub fn find<E>(edit scan: Scan, read: fn(Size, edit [u16]) fails E, totals: [Int
   }
 
   for _ in 0..iterations {
-    invariant scan.follows(old scan)
-
     probes = products.to_rows(directions.probes(), channels)
     var sums = List.filled(channels, [0.0; lanes])
     scan.pass(

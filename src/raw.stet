@@ -73,8 +73,6 @@ pub proof fn run_adds_to_total(
 
   if done > 0 {
     run_adds_to_total(counts, channels, channel, first, pixels, done - 1)
-    prove 0 <= (done - 1) * channels + channel < pixels * channels
-    prove run[(done - 1) * channels + channel] == counts[(first + done - 1) * channels + channel]
   }
 }
 
@@ -85,9 +83,4 @@ pub proof fn tile_has_spectrum(scan: Raw, tile: Size, place: Int) {
 
   claim spectrum.size == scan.shape.channels
   claim spectrum == run_in(scan.tile(tile), scan.shape.channels, place, 1)
-
-  channels = scan.shape.channels
-  prove (place + 1) * channels <= scan.shape.pixels_in(tile) * channels
-  prove (tile * tile_pixels + scan.shape.pixels_in(tile)) * channels
-    <= scan.shape.pixels() * channels
 }

@@ -80,7 +80,6 @@ pub fn prune<E>(
 
   var limit = likely_limit
   loop {
-    invariant scan.follows(old scan)
     invariant if scan.is_steady {
       file_size(scan.raw(), totals, model) <= file_size(scan.raw(), totals, old model)
     }
@@ -170,7 +169,6 @@ fn rivals_of(count: Size) -> List<List<Int>> {
 
   var sets = List<List<Int>>()
   for dropped in 1..count {
-    invariant sets.size == dropped - 1
     invariant every i in 0..sets.size { sets[i] == range_list(0, count).without(i + 1) }
 
     var kept = first(count)
@@ -251,7 +249,6 @@ fn measure<E>(
   var sizes = frame_sizes(scan, totals, model, sets)
   scan.rewind()
   while scan.has_more() {
-    invariant scan.follows(old scan) and sizes.size == sets.size
     invariant if scan.is_steady {
       size == size_up_to(scan.raw(), totals, model, scan.tiles_done)
         and has_sizes(scan.raw(), totals, model, sets, limit, sizes, scan.tiles_done)

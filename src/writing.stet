@@ -53,7 +53,6 @@ pub fn write_file<E>(
   spec var held = Contents { scan: scan.raw(), totals, basis: model.basis, fits: [] }
   scan.rewind()
   while scan.has_more() {
-    invariant scan.follows(old scan)
     invariant if scan.is_steady {
       is_written(out.bytes, held, scan.raw(), totals, model, scan.tiles_done)
     }
@@ -89,7 +88,6 @@ fn Output.add<E>(edit self, write: fn([u8]) fails E, piece: [u8]) fails E {
   claim if succeeds { @bytes == old @bytes + piece }
 
   write(piece)
-  proof crc.crc32_of_concatenation(0, @bytes, piece)
   @checksum = crc.crc32(@checksum, piece)
   @size += piece.size
   @bytes = proof_only(@bytes + piece)

@@ -56,15 +56,6 @@ spec fn holds_first(bytes: [u8], block: [u64], width: Int, count: Int) -> Bool {
   }
 }
 
-proof fn bit_of_number(block: [u64], width: Int, i: Int, k: Int) {
-  require 0 <= i, 0 <= k < width
-  claim bit_of(block, width, i * width + k) == Int(has_bit(block.get(i) else 0, k))
-
-  prove (i * width + k) / width == i and (i * width + k) % width == k
-
-  unfold bit_of(block, width, i * width + k)
-}
-
 proof fn union_has(numbers: [u64], i: Int) {
   require 0 <= i < numbers.size
   claim numbers[i] & ~union_of(numbers) == 0
@@ -84,12 +75,6 @@ proof fn number_fits(block: [u64], i: Int) {
     union_has(block, i)
     part_is_no_wider(block[i], union_of(block), k)
   }
-}
-
-proof fn merged_bit(word: u64, number: u64, shift: Int, k: Int) {
-  require 0 <= shift < 8, 0 <= k < 64
-  claim has_bit(word | (number <<% shift), k)
-    == (has_bit(word, k) or k >= shift and has_bit(number, k - shift)) by bits
 }
 
 proof fn one_more_is_held(before: [u8], after: [u8], block: [u64], width: Int, i: Int) {
@@ -113,13 +98,9 @@ proof fn one_more_is_held(before: [u8], after: [u8], block: [u64], width: Int, i
   } by {
     k = position - 8 * at
     if 0 <= k < 64 {
-      merged_bit(word, block[i], shift, k)
-      prove Int(has_bit(word, k)) == bit_at(before, position)
       prove Int(has_bit(word | (block[i] <<% shift), k)) == bit_at(after, position)
-      if 0 <= k - shift < width { bit_of_number(block, width, i, k - shift) }
     } else {
       prove after[position / 8] == before[position / 8]
-      prove bit_at(after, position) == bit_at(before, position)
     }
   }
 }
@@ -135,17 +116,6 @@ proof fn byte_is_its_bits(bytes: [u8], at: Int) {
       + 32 * bit_at(bytes, 8 * at + 5)
       + 64 * bit_at(bytes, 8 * at + 6)
       + 128 * bit_at(bytes, 8 * at + 7)
-
-  low_bits.byte_is_number(bytes, at)
-  unfold number_at(bytes, 8 * at, 8) 9
-}
-
-proof fn padding_is_zero(block: [u64], width: Int, position: Int) {
-  require 0 <= width, block.size * width <= position
-  claim bit_of(block, width, position) == 0
-
-  if width > 0 { prove position / width >= block.size }
-  unfold bit_of(block, width, position)
 }
 
 proof fn all_are_held(bytes: [u8], block: [u64], width: Int) {
@@ -155,16 +125,9 @@ proof fn all_are_held(bytes: [u8], block: [u64], width: Int) {
 
   prove every position in 0..8 * bytes.size {
     bit_at(bytes, position) == bit_of(block, width, position)
-  } by {
-    if position >= block.size * width { padding_is_zero(block, width, position) }
   }
 
-  prove every at in 0..2 * width { bytes[at] == byte_in(block, width, at) } by {
-    byte_is_its_bits(bytes, at)
-    unfold byte_in(block, width, at)
-  }
-
-  unfold block_bytes(block)
+  prove every at in 0..2 * width { bytes[at] == byte_in(block, width, at) }
 }
 
 // ## Reading
@@ -185,17 +148,15 @@ proof fn load_has_number(bytes: [u8], at: Int, padded: [u8], width: Int, i: Int)
     == number_in(bytes, at, i)
 
   bit = i * width
-  prove 0 <= bit and bit + width <= 16 * width
   low_bits.shifted_load_matches(padded, bit)
   low_bits.field_is_number(padded.load_le64(bit / 8) >> (bit % 8), padded, bit, 0, width)
   low_bits.slice_has_same_number(padded, 0, 2 * width, bit, width)
   low_bits.slice_has_same_number(bytes, at + 1, at + 1 + 2 * width, bit, width)
-  unfold number_in(bytes, at, i)
 }
 
 proof fn byte_has_bit(bytes: [u8], at: Int, block: [u64], width: Int, j: Int, k: Int) {
   require 0 <= at < bytes.size, 0 <= k < 8, bytes[at] == byte_in(block, width, j)
-  claim bit_at(bytes, 8 * at + k) == bit_of(block, width, 8 * j + k) by { cases k }
+  claim bit_at(bytes, 8 * at + k) == bit_of(block, width, 8 * j + k)
 
   byte_is_its_bits(bytes, at)
   unfold byte_in(block, width, j)
@@ -212,7 +173,6 @@ proof fn number_reads_back(bytes: [u8], at: Int, block: [u64], i: Int) {
   claim number_in(bytes, at, i) == block[i]
 
   width = width_needed(block)
-  prove bytes[at] == block_bytes(block)[0]
   prove 0 <= i * width and i * width + width <= 16 * width
   prove every k in 0..width {
     Int(has_bit(block[i], k)) == bit_at(bytes, 8 * (at + 1) + i * width + k)
@@ -223,13 +183,11 @@ proof fn number_reads_back(bytes: [u8], at: Int, block: [u64], i: Int) {
     }
 
     byte_has_bit(bytes, at + 1 + position / 8, block, width, position / 8, position % 8)
-    bit_of_number(block, width, i, k)
   }
 
   low_bits.field_is_number(block[i], bytes, 8 * (at + 1) + i * width, 0, width)
   union_has(block, i)
   mask_keeps_number(block[i], union_of(block))
-  unfold number_in(bytes, at, i)
 }
 
 proof fn union_of_two_fits(a: u64, b: u64, width: Int) {
@@ -258,9 +216,6 @@ spec fn has_rest(bytes: [u8], start: Int, at: Int, numbers: [u64], first: Int) -
 pub proof fn both_appear(bytes: [u8], a: [u8], b: [u8], at: Int) {
   require appears_at(bytes, a + b, at)
   claim appears_at(bytes, a, at) and appears_at(bytes, b, at + a.size)
-
-  prove every k in 0..a.size { bytes[at + k] == (a + b)[k] }
-  prove every k in 0..b.size { bytes[at + a.size + k] == (a + b)[a.size + k] }
 }
 
 proof fn next_block(bytes: [u8], start: Int, at: Int, numbers: [u64], first: Int, widest: Int) {
@@ -275,15 +230,10 @@ proof fn next_block(bytes: [u8], start: Int, at: Int, numbers: [u64], first: Int
   }
 
   block = numbers[first..end]
-  prove series_bytes(numbers[first..]) == block_bytes(block) + series_bytes(numbers[end..])
-  both_appear(bytes, block_bytes(block), series_bytes(numbers[end..]), at)
   union_fits(block, widest)
-  prove bytes[at] == block_bytes(block)[0]
 }
 
 proof fn code_reads_back(code: u64, difference: Int) {
   require -(1 << 54) <= difference <= 1 << 54, code == code_of(difference)
   claim leb128.from_zigzag(code) == difference
-
-  prove leb128.zigzag(difference) == code
 }

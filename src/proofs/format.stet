@@ -53,34 +53,7 @@ proof fn start_appears(body: [u8], held: Contents, tile: Int) {
   claim appears_at(body, held.up_to(tile), 0)
   decreases held.fits.size - tile
 
-  if tile < held.fits.size {
-    start_appears(body, held, tile + 1)
-    both_appear(
-      body,
-      held.up_to(tile),
-      tile_bytes(held.scan.tile(tile), held.scan.shape.channels, held.fits[tile], held.basis.size),
-      0,
-    )
-  }
-}
-
-proof fn le32_reads_back(bytes: [u8], at: Int, n: u32) {
-  require appears_at(bytes, contents.le32_bytes(n), at)
-  claim bytes.load_le32(at) == n
-
-  prove every k in 0..4 { bytes[at + k] == contents.le32_bytes(n)[k] }
-  prove bytes[at] == u8.wrap(n)
-    and bytes[at + 1] == u8.wrap(n >> 8)
-    and bytes[at + 2] == u8.wrap(n >> 16)
-    and bytes[at + 3] == u8.wrap(n >> 24)
-}
-
-proof fn le64_reads_back(bytes: [u8], at: Int, n: u64) {
-  require appears_at(bytes, contents.le64_bytes(n), at)
-  claim bytes.load_le64(at) == n
-
-  prove every k in 0..8 { bytes[at + k] == contents.le64_bytes(n)[k] }
-  prove has_le64(bytes, at, n)
+  if tile < held.fits.size { start_appears(body, held, tile + 1) }
 }
 
 spec fn has_shape(header: [u8], shape: Shape) -> Bool {
@@ -95,14 +68,6 @@ spec fn has_shape(header: [u8], shape: Shape) -> Bool {
 proof fn header_reads_back(body: [u8], shape: Shape, basis_count: Int) {
   require appears_at(body, header_bytes(shape, basis_count), 0), 1 <= basis_count <= lanes
   claim has_shape(body, shape) and body[..5] == ['S', 'M', 'A', 'P', 1] and body[33] == basis_count
-
-  prove body[..34] == header_bytes(shape, basis_count)
-
-  le32_reads_back(body, 5, u32(shape.width))
-  le32_reads_back(body, 9, u32(shape.height))
-  le32_reads_back(body, 13, u32(shape.channels))
-  le64_reads_back(body, 17, shape.first_ev.bits())
-  le64_reads_back(body, 25, shape.ev_per_channel.bits())
 }
 
 spec fn has_head(body: [u8], held: Contents) -> Bool {
@@ -129,7 +94,6 @@ proof fn head_is_there(body: [u8], held: Contents) {
   header = header_bytes(held.scan.shape, held.basis.size)
   totals = series_bytes(unsigned(held.totals))
   start_appears(body, held, 0)
-  unfold head_bytes(held.scan.shape, held.totals, held.basis)
   both_appear(body, header + totals, columns_bytes(basis_columns(held.basis)), 0)
   both_appear(body, header, totals, 0)
   header_reads_back(body, held.scan.shape, held.basis.size)
@@ -143,7 +107,6 @@ proof fn file_is_sealed(held: Contents) {
   claim is_sealed(held.file()) and held.file()[..held.file().size - 4] == held.body()
 
   head_is_there(held.body(), held)
-  le32_reads_back(held.file(), held.body().size, crc.crc32_of(0, held.body()))
 }
 
 // ## Several series, one after another
@@ -196,19 +159,7 @@ proof fn column_is_there(body: [u8], start: Int, columns: [List<Int>], i: Int, w
   decreases columns.size
 
   earlier = columns[..columns.size - 1]
-  both_appear(
-    body,
-    columns_bytes(earlier),
-    series_bytes(differences(columns[columns.size - 1])),
-    start,
-  )
-  if i < earlier.size {
-    column_is_there(body, start, earlier, i, widest)
-    prove earlier[..i] == columns[..i] and earlier[..i + 1] == columns[..i + 1]
-  } else {
-    prove columns[..i + 1] == columns
-    prove blocks.fit_in(differences(columns[i]), widest)
-  }
+  if i < earlier.size { column_is_there(body, start, earlier, i, widest) }
 }
 
 spec fn has_spectrum(body: [u8], start: Int, spectrum: BasisSpectrum, channels: Int) -> Bool {
@@ -283,15 +234,8 @@ proof fn tile_is_there(body: [u8], held: Contents, tile: Int) {
   prove fit.is_in_order() and fit.weights.size <= tile_pixels
   count = contents.le16_bytes(u16(fit.exceptions.size))
   start_appears(body, held, tile + 1)
-  both_appear(
-    body,
-    held.up_to(tile),
-    tile_bytes(held.scan.tile(tile), held.scan.shape.channels, fit, held.basis.size),
-    0,
-  )
   unfold tile_bytes(held.scan.tile(tile), held.scan.shape.channels, fit, held.basis.size)
   both_appear(body, weights + count, exceptions_of(held, tile, fit.exceptions.size), start)
-  both_appear(body, weights, count, start)
   prove body[start + weights.size] == count[0] and body[start + weights.size + 1] == count[1]
   prove every column in weights_of(held, tile) {
     column.size == fit.weights.size and is_narrow(column, weight_width)
@@ -305,14 +249,6 @@ proof fn first_exceptions_appear(body: [u8], held: Contents, tile: Int, count: I
 
   if held.fits[tile].exceptions.get(count) is some(place) {
     first_exceptions_appear(body, held, tile, count + 1)
-    counts = series_bytes(widened(run_in(held.scan.tile(tile), held.scan.shape.channels, place, 1)))
-    both_appear(
-      body,
-      exceptions_of(held, tile, count) + [place],
-      counts,
-      exception_start(held, tile, 0),
-    )
-    both_appear(body, exceptions_of(held, tile, count), [place], exception_start(held, tile, 0))
   }
 }
 
@@ -332,13 +268,8 @@ proof fn exception_is_there(body: [u8], held: Contents, tile: Int, i: Int) {
   claim has_exception(body, held, tile, i)
 
   place = held.fits[tile].exceptions[i]
-  prove held.fits[tile].is_in_order()
   raw.tile_has_spectrum(held.scan, tile, place)
   first_exceptions_appear(body, held, tile, i + 1)
-  counts = series_bytes(widened(held.scan.spectrum(tile * tile_pixels + place)))
-  both_appear(body, exceptions_of(held, tile, i) + [place], counts, exception_start(held, tile, 0))
-  both_appear(body, exceptions_of(held, tile, i), [place], exception_start(held, tile, 0))
-  prove body[exception_start(held, tile, i)] == [place][0]
 }
 
 // Whether the list has gained the first few of a tile's exceptions.
@@ -360,34 +291,6 @@ spec fn adds_exceptions(
     }
 }
 
-proof fn one_more_tile(
-  body: [u8],
-  held: Contents,
-  starts: [Size],
-  start: Size,
-  before: [Exception],
-  after: [Exception],
-) {
-  require has_tiles(body, held, starts, before),
-    starts.size < held.fits.size,
-    start == held.up_to(starts.size).size
-  require adds_exceptions(
-    body,
-    held,
-    starts.size,
-    before,
-    after,
-    held.fits[starts.size].exceptions.size,
-  )
-  claim has_tiles(body, held, starts + [start], after)
-
-  prove every kept in before { is_listed(after, kept.pixel) }
-  prove every i, place in held.fits[starts.size].exceptions {
-    after[before.size + i].pixel == starts.size * tile_pixels + place
-      and is_listed(after, starts.size * tile_pixels + place)
-  }
-}
-
 // What a pixel was tested against is what its stored weights give.
 pub proof fn pixel_is_accounted_for(file: Checked, held: Contents, pixel: Size) {
   require file.holds(held), held.is_faithful(), pixel < held.scan.shape.pixels()
@@ -401,7 +304,6 @@ pub proof fn pixel_is_accounted_for(file: Checked, held: Contents, pixel: Size) 
       held.scan.spectrum(pixel),
     )
 
-  unfold file.holds(held)
   raw.tile_has_spectrum(held.scan, pixel / tile_pixels, pixel % tile_pixels)
   prove held.fits[pixel / tile_pixels].accounts_for(
     held.scan.tile(pixel / tile_pixels),

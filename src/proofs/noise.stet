@@ -117,8 +117,6 @@ proof fn zeros_are_a_pyramid(zeros: [F32], levels: [Level], channels: Int) {
 proof fn first_level_is_ready(pyramid: [F32], levels: [Level], channels: Int) {
   require is_layout(levels, channels, pyramid.size), is_padded(pyramid, levels, channels)
   claim is_built(pyramid, levels, pyramid[..channels], 0)
-
-  prove has_level(pyramid, levels[0], pyramid[..channels], 0)
 }
 
 proof fn next_level_is_ready(before: [F32], after: [F32], levels: [Level], values: [F32], k: Int) {
@@ -136,35 +134,16 @@ proof fn next_level_is_ready(before: [F32], after: [F32], levels: [Level], value
   to = level.start + level.size + row
   prove every at in 0..after.size {
     to <= at < to + level.size / 2 or identical(after[at], before[at])
-  } by {
-    if at < level.start {
-      prove identical(after[..level.start][at], before[..level.start][at])
-    } else {
-      prove identical(after[level.start..][at - level.start], after[at])
-    }
   }
 
   prove is_padded(after, levels, values.size)
   prove has_levels(after, levels, values, k + 1)
-  prove identical(after[..values.size], values)
   if k + 1 < levels.size {
-    prove levels[k + 1].start == to and has_level(before, level, values, k)
     prove every i in 0..levels[k + 1].size + row {
       identical(item(after, to + i), run_sum(values, k + 1, i))
     } by {
-      if i < level.size / 2 {
-        prove identical(
-          after[level.start..][level.size + row + i],
-          item(before, level.start + 2 * i) + item(before, level.start + (2 * i + 1)),
-        )
-        prove identical(item(before, level.start + 2 * i), run_sum(values, k, 2 * i))
-        prove identical(item(before, level.start + (2 * i + 1)), run_sum(values, k, 2 * i + 1))
-      } else {
-        nothing_is_past_the_end(values, k + 1, i)
-      }
+      if i < level.size / 2 {} else { nothing_is_past_the_end(values, k + 1, i) }
     }
-
-    prove has_level(after, levels[k + 1], values, k + 1)
   }
 }
 
@@ -181,7 +160,6 @@ proof fn channels_are_tested(
   claim (every i in 0..levels[0].size { not is_misfit_at(counts, estimate, 1, i) })
     == every channel, n in seen { not is_misfit(n, expected[channel]) }
 
-  prove has_level(counts, levels[0], seen, 0) and has_level(estimate, levels[0], expected, 0)
   prove every i in 0..levels[0].size {
     is_misfit_at(counts, estimate, 1, i) == (i < seen.size and is_misfit(seen[i], expected[i]))
   }
@@ -227,20 +205,10 @@ proof fn level_is_tested(
   }
 }
 
-proof fn level_is_needed(channels: Int, k: Int) {
-  require channels > 0, k > 0
-  claim (runs_in(channels, k - 1) > 2) == (1 << k < channels)
-
-  prove 1 << k == 2 * (1 << (k - 1))
-}
-
 proof fn all_levels_are_there(levels: [Level], channels: Int, size: Int) {
   require is_layout(levels, channels, size)
   claim levels.size <= max_levels
   claim every k in 1..max_levels { (k < levels.size) == (1 << k < channels) }
-
-  level_is_needed(channels, levels.size)
-  if levels.size > 1 { level_is_needed(channels, levels.size - 1) }
 }
 
 proof fn lane_ignores_padding(
@@ -262,9 +230,6 @@ proof fn lane_ignores_padding(
 
   if rows > 0 {
     lane_ignores_padding(counts, estimate, seen, expected, rows - 1, lane)
-    i = (rows - 1) * row + lane
-    prove identical(item(counts, i), run_sum(seen, 0, i))
-      and identical(item(estimate, i), run_sum(expected, 0, i))
   }
 }
 

@@ -44,5 +44,4 @@ proof fn one_more_is_written(
   unfold packed.is_for(scan.tile(tile), model)
   contents.later_fits_come_later(before, after, tile)
   prove packed.fit.weights.size == scan.shape.pixels_in(tile)
-  prove after.body() == bytes + packed.bytes
 }
