@@ -141,21 +141,14 @@ pub fn end_of(bytes: [u8], start: Size, count: Size, widest: Width) -> Size? {
   if start > bytes.size { return none }
   var at = start, first = 0
   while first < count {
-    prove every numbers: List<u64> {
+    // If a series was written here, the reader is at the start of one of its blocks.
+    invariant every numbers: List<u64> {
       if numbers.size == count and has_series(bytes, start, numbers, widest) {
-        at < bytes.size
-          and bytes[at] <= widest
-          and has_rest(
-            bytes,
-            start,
-            at + 1 + 2 * bytes[at],
-            numbers,
-            min(first + block_size, count),
-          )
+        has_rest(bytes, start, at, numbers, first)
       }
-    } by {
-      next_block(bytes, start, at, numbers, first, widest)
     }
+
+    proof written_block_is_next(bytes, start, at, first, widest)
 
     width = try bytes.get(at)
     if width > widest or stored_size(width) > bytes.size - at { return none }
@@ -184,17 +177,8 @@ pub fn read(bytes: [u8], edit at: Size, count: Size) -> List<u64> {
       }
     }
 
-    spec start = at
+    proof written_block_is_next(bytes, old at, at, first, max_width)
     read_block(bytes, edit at, edit numbers[first..first + block_size])
-    prove every written: List<u64> {
-      if written.size == count and has_series(bytes, old at, written, max_width) {
-        has_rest(bytes, old at, at, written, min(first + block_size, count))
-          and every i in first..min(first + block_size, count) { numbers[i] == written[i] }
-      }
-    } by {
-      next_block(bytes, old at, start, written, first, max_width)
-    }
-
     first = min(first + block_size, count)
   }
 
@@ -256,13 +240,7 @@ pub fn from_differences(codes: [u64]) -> List<Int> {
       }
     }
 
-    prove every coded: List<Int> {
-      if are_within(coded, 1 << 53) and codes == differences(coded) {
-        leb128.from_zigzag(code) == coded[i] - (coded.get(i - 1) else 0)
-      }
-    } by {
-      code_reads_back(code, coded[i] - (coded.get(i - 1) else 0))
-    }
+    proof written_code_reads_back(codes, i)
 
     value += leb128.from_zigzag(code)
     values[i] = value

@@ -183,13 +183,7 @@ pub fn check(take file: List<u8>) -> Checked fails Damaged {
     if held.is_valid() and file == held.file() { succeeds and result.holds(held) }
   }
 
-  prove every held: Contents {
-    if held.is_valid() and file == held.file() {
-      is_sealed(file) and is_body_of(file[..file.size - 4], held)
-    }
-  } by {
-    file_is_sealed(held)
-  }
+  proof written_file_is_sealed(file)
 
   if not file.starts_with(magic) { fail :not_a_packed_scan }
   if file.get(magic.size) is some(found) and found != version { fail :unknown_version(found) }
@@ -231,11 +225,7 @@ fn find_parts(body: [u8]) -> Layout? {
     if is_body_of(body, held) { result is some(layout) and layout.describes(body, held) }
   }
 
-  prove every held: Contents {
-    if is_body_of(body, held) { has_head(body, held) }
-  } by {
-    head_is_there(body, held)
-  }
+  proof written_head_is_there(body)
 
   shape = try read_shape(body)
   basis_count = Int(body[header_size - 1])
@@ -259,9 +249,7 @@ fn find_parts(body: [u8]) -> Layout? {
     }
 
     tile_starts.push(at)
-    next = find_tile(body, at, shape, basis_count, tile, edit exceptions)
-
-    at = try next
+    at = try find_tile(body, at, shape, basis_count, tile, edit exceptions)
   }
 
   if at != body.size { return none }
@@ -295,16 +283,7 @@ fn find_columns(
       }
     }
 
-    prove every columns: List<List<Int>> {
-      if has_columns(body, start, columns, count, length, widest) {
-        has_series(body, found.end, differences(columns[i]), widest)
-          and differences(columns[i]).size == length
-          and columns_bytes(columns[..i + 1]).size
-            == columns_bytes(columns[..i]).size + series_bytes(differences(columns[i])).size
-      }
-    } by {
-      column_is_there(body, start, columns, i, widest)
-    }
+    proof written_column_is_there(body, start, count, length, widest, i)
 
     found.starts.push(found.end)
     found.end = try blocks.end_of(body, found.end, length, widest)
@@ -347,11 +326,7 @@ fn find_tile(
     }
   }
 
-  prove every held: Contents {
-    if is_tile_at(body, start, held, shape, basis_count, tile) { has_tile(body, held, tile) }
-  } by {
-    tile_is_there(body, held, tile)
-  }
+  proof written_tile_is_there(body, tile)
 
   weights = try find_columns(body, start, basis_count, shape.pixels_in(tile), weight_width)
   count = try body.le16(weights.end)
@@ -369,13 +344,7 @@ fn find_tile(
       }
     }
 
-    prove every held: Contents {
-      if is_tile_at(body, start, held, shape, basis_count, tile) {
-        has_exception(body, held, tile, i)
-      }
-    } by {
-      exception_is_there(body, held, tile, i)
-    }
+    proof written_exception_is_there(body, tile, i)
 
     place = Int(try body.get(at))
     if not (previous < place < shape.pixels_in(tile)) { return none }
@@ -432,13 +401,7 @@ pub fn Checked.weights(self, tile: Size) -> List<List<Int>> {
 
   pixels = @layout.shape.pixels_in(tile)
   start = @layout.tile_starts[tile]
-  prove every held: Contents {
-    if @holds(held) {
-      has_tile(@body(), held, tile) and start == held.up_to(tile).size
-    }
-  } by {
-    tile_is_there(@body(), held, tile)
-  }
+  proof written_tile_is_there(@body(), tile)
 
   read_columns(@body(), start, @layout.basis_starts.size, pixels)
 }
@@ -456,17 +419,7 @@ fn read_columns(body: [u8], start: Size, count: Size, length: Size) -> List<List
       }
     }
 
-    prove every written: List<List<Int>> {
-      if has_columns(body, start, written, count, length, weight_width) {
-        has_series(body, at, differences(written[i]), blocks.max_width)
-          and differences(written[i]).size == length
-          and blocks.are_within(written[i], 1 << 53)
-          and start + columns_bytes(written[..i + 1]).size
-            == at + series_bytes(differences(written[i])).size
-      }
-    } by {
-      column_is_there(body, start, written, i, weight_width)
-    }
+    proof written_column_is_there(body, start, count, length, weight_width, i)
 
     columns.push(blocks.from_differences(blocks.read(body, edit at, length)))
   }

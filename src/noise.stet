@@ -168,6 +168,8 @@ simd fn NoiseTest.fits_estimate(edit self) -> Bool {
   proof channels_are_tested(@counts, @estimate, @levels, @pixel(), values)
   if not windows_fit<1>(@counts, @estimate, spectrum.size) { return false }
   for k, level in @levels {
+    // The levels so far hold this estimate's sums, whatever an earlier one left there.
+    invariant is_built(@estimate, @levels, values, k)
     invariant every done in 0..k { windows_are_noise(@counts[..@channels], values, done) }
 
     proof level_is_tested(@counts, @estimate, @levels, @counts[..@channels], values, k)

@@ -1,5 +1,7 @@
 // Reads a scan from start to end as often as needed, holding only a batch of tiles at a time.
 
+part proofs/passes
+
 import parallel
 import ./raw { Raw, channel_total }
 import ./shape { Shape, tile_pixels }
@@ -24,7 +26,8 @@ pub type Scan {
   hash_so_far: u64 = 0,
   fingerprint: u64? = none,
 
-  // Proofs suppose that the scan holds these counts, and hold whatever they are.
+  // The counts that the scan is supposed to have. Every claim is proved for any value of this, and
+  // it can't affect a run, so the claims apply to whatever `read` really gives.
   counts: ProofOnly<List<u16>>,
 
   // Whether each call of `read` so far has given the part of `counts` that it was asked for.
@@ -235,29 +238,4 @@ inline fn add_counts(edit sums: [u32], spectrum: [u16]) {
   claim every c in 0..sums.size { sums[c] == (old sums)[c] + spectrum[c] }
 
   for channel, count in spectrum { sums[channel] = sums[channel] +% u32(count) }
-}
-
-// Whether these are the totals of the first few tiles.
-spec fn has_sums(scan: Raw, totals: [Int], tiles: Int) -> Bool {
-  pixels = min(tiles * tile_pixels, scan.shape.pixels())
-  every c in 0..totals.size {
-    totals[c] == channel_total(scan.counts, scan.shape.channels, c, pixels)
-  }
-}
-
-proof fn one_more_is_summed(scan: Raw, before: [Int], after: [Int], sums: [u32], tile: Size) {
-  spec channels = scan.shape.channels
-
-  require tile < scan.shape.tiles(), has_sums(scan, before, tile)
-  require scan.is_whole()
-  require before.size == channels, after.size == channels, sums.size == channels
-  require every c in 0..channels {
-    after[c] == before[c] + sums[c]
-      and sums[c] == channel_total(scan.tile(tile), channels, c, scan.tile(tile).size / channels)
-  }
-
-  claim has_sums(scan, after, tile + 1)
-
-  pixels = scan.shape.pixels_in(tile)
-  prove scan.tile(tile).size / channels == pixels
 }

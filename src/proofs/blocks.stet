@@ -237,3 +237,32 @@ proof fn code_reads_back(code: u64, difference: Int) {
   require -(1 << 54) <= difference <= 1 << 54, code == code_of(difference)
   claim leb128.from_zigzag(code) == difference
 }
+
+// ## The same facts as a reader uses them, for whichever series may have been written
+
+proof fn written_block_is_next(bytes: [u8], start: Int, at: Int, first: Int, widest: Int) {
+  claim every numbers: List<u64> {
+    if fit_in(numbers, widest)
+        and has_rest(bytes, start, at, numbers, first)
+        and first < numbers.size {
+      end = min(first + block_size, numbers.size)
+      0 <= at < bytes.size
+        and bytes[at] <= widest
+        and has_rest(bytes, start, at + 1 + 2 * bytes[at], numbers, end)
+        and every i in first..end { numbers[i] == number_in(bytes, at, i - first) }
+    }
+  } by {
+    next_block(bytes, start, at, numbers, first, widest)
+  }
+}
+
+proof fn written_code_reads_back(codes: [u64], i: Int) {
+  require 0 <= i < codes.size
+  claim every coded: List<Int> {
+    if are_within(coded, 1 << 53) and codes == differences(coded) {
+      leb128.from_zigzag(codes[i]) == coded[i] - (coded.get(i - 1) else 0)
+    }
+  } by {
+    code_reads_back(codes[i], coded[i] - (coded.get(i - 1) else 0))
+  }
+}

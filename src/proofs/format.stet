@@ -311,3 +311,65 @@ pub proof fn pixel_is_accounted_for(file: Checked, held: Contents, pixel: Size) 
     held.scan.shape.channels,
   )
 }
+
+// ## The same facts as a reader uses them, for whichever contents may have been written
+
+proof fn written_file_is_sealed(file: [u8]) {
+  claim every held: Contents {
+    if held.is_valid() and file == held.file() {
+      is_sealed(file) and is_body_of(file[..file.size - 4], held)
+    }
+  } by {
+    file_is_sealed(held)
+  }
+}
+
+proof fn written_head_is_there(body: [u8]) {
+  claim every held: Contents {
+    if is_body_of(body, held) { has_head(body, held) }
+  } by {
+    head_is_there(body, held)
+  }
+}
+
+proof fn written_column_is_there(
+  body: [u8],
+  start: Int,
+  count: Int,
+  length: Int,
+  widest: Int,
+  i: Int,
+) {
+  require 0 <= i < count
+  claim every columns: List<List<Int>> {
+    if has_columns(body, start, columns, count, length, widest) {
+      at = start + columns_bytes(columns[..i]).size
+      codes = differences(columns[i])
+      has_series(body, at, codes, widest)
+        and has_series(body, at, codes, blocks.max_width)
+        and codes.size == length
+        and blocks.are_within(columns[i], 1 << 53)
+        and start + columns_bytes(columns[..i + 1]).size == at + series_bytes(codes).size
+    }
+  } by {
+    column_is_there(body, start, columns, i, widest)
+  }
+}
+
+proof fn written_tile_is_there(body: [u8], tile: Size) {
+  claim every held: Contents {
+    if is_body_of(body, held) and tile < held.fits.size { has_tile(body, held, tile) }
+  } by {
+    tile_is_there(body, held, tile)
+  }
+}
+
+proof fn written_exception_is_there(body: [u8], tile: Size, i: Size) {
+  claim every held: Contents {
+    if held.is_valid() and has_tile(body, held, tile) and i < held.fits[tile].exceptions.size {
+      has_exception(body, held, tile, i)
+    }
+  } by {
+    exception_is_there(body, held, tile, i)
+  }
+}

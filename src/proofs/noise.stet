@@ -142,7 +142,7 @@ proof fn next_level_is_ready(before: [F32], after: [F32], levels: [Level], value
     prove every i in 0..levels[k + 1].size + row {
       identical(item(after, to + i), run_sum(values, k + 1, i))
     } by {
-      if i < level.size / 2 {} else { nothing_is_past_the_end(values, k + 1, i) }
+      if i >= level.size / 2 { nothing_is_past_the_end(values, k + 1, i) }
     }
   }
 }
