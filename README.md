@@ -78,23 +78,46 @@ Whatever is fainter than that in every pixel is treated as noise. It stays in th
 missing from the maps or spread across them.
 
 ## What's proved, and what isn't
-Proved:
-- Checking a file can't crash, whatever its bytes are, and no file with a wrong checksum is accepted.
-- Each run of 256 pixels is summed exactly. Adding up the runs and storing the totals is only tested.
-- Given the sizes of the file with and without each basis spectrum, the choice stands only if the file is
-  smaller than all those alternatives. Listing the alternatives and measuring them is only tested.
-- A batch of pixels is planned to hold at most 16 MiB, or one run if that's larger. The memory that packing
-  really uses is only tested.
+These are proved for any scan whose `read` gives the same counts in every pass. proved.stet and the claims
+on `pack_scan` and `open` in specmap.stet state them.
+- **No failing pixel is lost.** Each pixel comes back with its exact counts, or as an estimate that those
+  counts pass the noise test against. The exact ones are those that `exceptions` lists, and on a
+  `channel_map` each shows the sum of its raw counts.
+- **The sum spectrum** that the opened file gives is each channel's exact total over the whole scan.
+- **The size rule.** The file is smaller than the one that would be written without any one later basis
+  spectrum, and than the one with the first alone. Giving up on measuring an alternative can't change the
+  choice.
+- A file that was written is never refused, and gives back the scan's shape.
 
-Checked on every call: the file has exactly the size that its basis was chosen for, and every pass reads
-the same scan, going by a hash.
+These are proved too:
+- The noise test tries every channel, every window and the scatter, as `is_noise` in src/noise.stet
+  defines them. That works in 32-bit floats, so its agreement with the formulas above is only tested.
+- Checking a file's structure can't crash, whatever its bytes are, and no file with a wrong checksum is
+  accepted.
+- The raw counts that a batch holds take at most 16 MiB, or one run of 256 pixels if that's larger.
+
+Where the proofs stop:
+- They start from what `read` leaves in its buffer, and end at what `write` is given. The two closures in
+  `pack_counts`, which copy those from and to memory, are only tested.
+- They're about calls that return. That packing finishes without a panic, and that `open` and later calls
+  don't panic as they decode a file, even a forged one, is only tested.
+- They'd still hold if every pixel were an exception, or if only the first basis spectrum were ever kept.
+
+Checked on every call:
+- Every pass reads the same scan, going by a hash.
+- Each value in a basis spectrum is one that the file can store exactly.
+- The file has the size that its basis was chosen for. If every pass read the same counts, that's proved.
 
 Only tested:
-- Every pixel comes back exactly, or as an estimate that passes a separate, plain version of the noise test.
-- Lone specks are kept, from faint to blinding. Ordinary pixels aren't, if each material has a basis spectrum.
-- The file that's really written without any one later basis spectrum, or with the first alone, is larger.
-- Power iteration finds the materials, and a map agrees with the pixels' spectra.
-- A sound file is accepted, and reading a forged one that passes the check doesn't crash.
+- Lone specks fail the noise test, from faint to blinding. Ordinary pixels don't, if each material has a
+  basis spectrum. In a scan of only a few hundred pixels, bright specks can skew the basis so that some do.
+- Power iteration finds the materials, and those that pay for a basis spectrum get one.
+- A map agrees with the estimated pixels' spectra, and `band_map` picks the right channels.
+- A scan that changes is refused, and what was written for it can't be opened.
+- The memory that packing really uses doesn't grow with the pixels, whether none, some or all of them are
+  exceptions (test/demo.py and test/memory.py).
 - The bytes are the same on one core as on several.
 
-All of the test scans are simulated. None came from a real detector.
+test/large_scans.py also compares every pixel with its raw counts, in scans of 2,048 to 65,536 channels and
+several batches, using a separate, plain version of the noise test. All of the test scans are simulated.
+None came from a real detector.

@@ -81,7 +81,7 @@ fn compare(shape: Shape, brightness: F64) {
   if scan.exceptions() != exact { panic("the exceptions aren't the exact pixels") }
   if not (0 < exact.size < shape.pixels() / 8) { panic("too few pixels of one kind were compared") }
 
-  // In a scan with few pixels, a speck may get a basis spectrum, and an ordinary pixel may fail.
+  // Among a few hundred pixels, a speck may get a basis spectrum, or skew one so that others fail.
   if shape.pixels() > shape.channels {
     specks = List.filled_by(shape.pixels(), pixel => pixel).filter(pixel => has_speck(shape, pixel))
     if exact.map(point => point.y * shape.width + point.x) != specks {
