@@ -63,6 +63,9 @@ internal fn pack_scan<E>(
   var model = shortlisted
   file_size = selection.prune(edit scan, read, totals, edit model, likely_limit)
   written = writing.write_file(edit scan, read, write, totals, model)
+
+  // Only a change to the scan that its hash missed could cause the panic.
+  prove if scan.is_steady { written.summary.bytes == file_size }
   if written.summary.bytes != file_size { panic("the file has the size that it was chosen for") }
   written
 }
