@@ -247,6 +247,26 @@ test "a map is closer to the truth than the raw counts are, and a speck leaves n
   expect map_error < 0.5 * raw_error
 }
 
+// A scan of one material, which has `dose` counts a pixel, most of them in the first eighth of the
+// channels.
+fn film(shape: Shape, dose: F64, edit rng: random.Rng) -> Cube {
+  Cube.of(shape, (_, channel) => {
+    height = if channel < shape.channels / 8 { 6.6 } else { 0.2 }
+    plain.noisy_count(edit rng, dose * height / F64(shape.channels))
+  })
+}
+
+test "a bright speck on a dim film doesn't take over the film's maps" {
+  var rng = random.new(1)
+  var cube = film(Shape { width: 24, height: 24, channels: 256 }, 2.0, edit rng)
+  cube.add_speck(0, 200, 1500)
+  scan = packed(cube)
+
+  expect scan.channel_map(0, 32).counts.sum() > 0.95 * F64(cube.totals()[..32].sum())
+  expect scan.channel_map(199, 202).counts[1..].sum() < 10.0
+  expect scan.exceptions() == [Point { x: 0, y: 0 }]
+}
+
 // A fit that trusts a dim pixel's empty channels too much loses a large share of its counts.
 test "a dim scan's map adds up to nearly what the scan holds" {
   cube = scans.striped(40, each(1, 3), each(0.5, 1.0, 3.0))
