@@ -267,6 +267,34 @@ test "a bright speck on a dim film doesn't take over the film's maps" {
   expect scan.exceptions() == [Point { x: 0, y: 0 }]
 }
 
+// A dim pixel passes the noise test against almost any estimate, so this adds up the whole film.
+// The specks may share their channels, where a bright one hides a fainter one.
+test "specks are listed, and the other pixels' maps hold their own counts, at any dose" (
+  seed: u32,
+) {
+  var rng = random.new(seed)
+  shape = Shape { width: 8 + rng.below(13), height: 12, channels: 32 << rng.below(4) }
+  var cube = film(shape, 10.0.pow(3.0 * rng.float() - 1.0), edit rng)
+  bands = [(0, shape.channels / 8), (20, 23), (27, 30), (0, shape.channels)]
+
+  pixels = List.filled_by(shape.pixels(), pixel => pixel)
+  specks = rng.sample(pixels, 1 + rng.below(4)).sorted()
+  for pixel in specks {
+    cube.add_speck(pixel, [21, 28][rng.below(2)], u16(64) << rng.below(10))
+  }
+
+  scan = packed(cube)
+  expect scan.exceptions().map(point => point.y * shape.width + point.x) == specks
+
+  others = pixels.filter(pixel => not specks.has(pixel))
+  for (first, end) in bands {
+    map = scan.channel_map(first, end)
+    held = others.sum(pixel => cube.spectrum(pixel)[first..end].sum(count => F64(count)))
+    shown = others.sum(pixel => map.counts[pixel])
+    expect (shown - held).abs() <= 6.0 * held.sqrt() + 6.0
+  }
+}
+
 // A fit that trusts a dim pixel's empty channels too much loses a large share of its counts.
 test "a dim scan's map adds up to nearly what the scan holds" {
   cube = scans.striped(40, each(1, 3), each(0.5, 1.0, 3.0))
