@@ -4,8 +4,9 @@
 // Three things suit that matrix to counts:
 // - Each channel is measured in units of its own noise, so a small peak isn't lost beside a tall
 //   one.
-// - A pixel's pull is capped, so one brilliant speck can't outrank a material that fills a region,
-//   or leave its ghost in every other pixel.
+// - A pixel's pull is capped, so a few bright ones can't outrank a material that fills a region. A
+//   speck that holds much of what the whole scan has in its channels is left out altogether. In a
+//   dim scan even a capped pull would be too much, and would leave its ghost in every other pixel.
 // - The diagonal that counting noise adds is taken off. That centers the noise's eigenvalues on 0,
 //   so they die away in a few passes.
 
@@ -24,8 +25,14 @@ const variance_floor = 0.01
 // No pixel pulls harder than this many average ones.
 const max_pull = 4.0
 
+// A capped pixel is a speck if it holds more than this share of the counts in its own channels.
+const speck_share = F32(1) / 16.0
+
+// Leaving specks out can uncover fainter ones that they hid. Each round of that costs a pass.
+const max_restarts = 4
+
 pub data Directions {
-  // An average pixel's total count.
+  // An average pixel's total count, without the specks.
   mean_count: F64,
 
   // Each channel's standard deviation in an average pixel, which is the unit of the axes.
@@ -43,31 +50,23 @@ pub fn Directions.probes(self) -> List<Vector> {
 pub fn find<E>(edit scan: Scan, read: fn(Size, edit [u16]) fails E, totals: [Int]) -> Directions {
   claim scan.follows(old scan)
 
-  channels = scan.shape.channels
-  mean = totals.map(total => F64(total) / F64(scan.shape.pixels()))
-  var directions = first_guess(mean)
-  mean_axis = directions.axes[0]
+  var bulk = copy totals, directions = first_guess(scan.shape, totals)
+  var product = multiply(edit scan, read, totals, bulk, directions)
 
-  // In units of noise, an average pixel's squared length is its count, plus 1 for each channel.
-  cap = Cap {
-    squared_length: F32(max_pull * (directions.mean_count + F64(channels))),
-    channel_weights: directions.noise.map(noise => F32(1.0 / (noise * noise))),
+  // Specks skew the mean and the noise too, so a pass that finds some starts again without them.
+  for _ in 0..max_restarts {
+    if product.bulk == bulk { break }
+
+    bulk = product.bulk
+    directions = first_guess(scan.shape, bulk)
+    product = multiply(edit scan, read, totals, bulk, directions)
   }
 
-  for _ in 0..iterations {
-    probes = products.to_rows(directions.probes(), channels)
-    var sums = List.filled(channels, [0.0; lanes])
-    scan.pass(
-      read,
-      (_, counts) => multiply_tile(counts, probes, cap),
-      (take rows) => { add_rows(edit sums, rows) },
-    )
-
-    images = List.filled_by(lanes, lane => {
-      List.filled_by(channels, channel => sums[channel][lane] / directions.noise[channel])
-    })
-
-    directions.axes = next_axes(directions.axes, images)
+  mean_axis = directions.axes[0]
+  directions.axes = next_axes(directions.axes, product.images)
+  for _ in 1..iterations {
+    product = multiply(edit scan, read, totals, bulk, directions)
+    directions.axes = next_axes(directions.axes, product.images)
   }
 
   if is_nearly_empty(scan.shape, directions.mean_count) {
@@ -79,6 +78,46 @@ pub fn find<E>(edit scan: Scan, read: fn(Size, edit [u16]) fails E, totals: [Int
   directions
 }
 
+// The matrix times each axis, and each channel's total without the specks.
+data Product { images: List<Vector>, bulk: List<Int> }
+
+// Makes one pass. Specks are judged against `bulk`, which is the totals without those found so far.
+fn multiply<E>(
+  edit scan: Scan,
+  read: fn(Size, edit [u16]) fails E,
+  totals: [Int],
+  bulk: [Int],
+  directions: Directions,
+) -> Product {
+  claim scan.follows(old scan)
+
+  channels = scan.shape.channels
+
+  // In units of noise, an average pixel's squared length is its count, plus 1 for each channel.
+  cap = Cap {
+    squared_length: F32(max_pull * (directions.mean_count + F64(channels))),
+    channel_weights: directions.noise.map(noise => F32(1.0 / (noise * noise))),
+    count_shares: bulk.map(total => 1.0 / F32(max(total, 1))),
+  }
+
+  probes = products.to_rows(directions.probes(), channels)
+  var sums = List.filled(channels, [0.0; lanes]), rest = copy totals
+  scan.pass(
+    read,
+    (_, counts) => multiply_tile(counts, probes, cap),
+    (take tile) => {
+      add_rows(edit sums, tile.rows)
+      for channel, count in tile.speck_totals { rest[channel] -= count }
+    },
+  )
+
+  images = List.filled_by(lanes, lane => {
+    List.filled_by(channels, channel => sums[channel][lane] / directions.noise[channel])
+  })
+
+  Product { images, bulk: rest }
+}
+
 // The strongest true eigenvalue is about the scan's total count, and those of noise reach about
 // 2√(pixels × channels). Where they come close, the first axis may look like no spectrum at all.
 fn is_nearly_empty(shape: Shape, mean_count: F64) -> Bool {
@@ -88,7 +127,8 @@ fn is_nearly_empty(shape: Shape, mean_count: F64) -> Bool {
 
 // Starts from the mean spectrum and 15 random ones. The seed is fixed, so that a scan always packs
 // to the same bytes.
-fn first_guess(mean: [F64]) -> Directions {
+fn first_guess(shape: Shape, totals: [Int]) -> Directions {
+  mean = totals.map(total => F64(total) / F64(shape.pixels()))
   noise = mean.map(count => (count + variance_floor).sqrt())
   var axes: List<Vector> = [List.filled_by(mean.size, channel => mean[channel] / noise[channel])]
   var rng = random.new(1)
@@ -97,25 +137,46 @@ fn first_guess(mean: [F64]) -> Directions {
   Directions { mean_count: math.sum(mean), noise, axes }
 }
 
-data Cap { squared_length: F32, channel_weights: List<F32> }
+data Cap {
+  squared_length: F32,
+  channel_weights: List<F32>,
 
-// Returns how much a pixel counts, which is 1 for all but the brightest and oddest.
-inline fn Cap.weight(self, spectrum: [F32]) -> F32 {
-  squared_length = math.sum_of_pairs(spectrum, @channel_weights, (n, weight) => n * n * weight)
-  if squared_length > @squared_length { @squared_length / squared_length } else { 1.0 }
+  // What share of each channel's total one count is.
+  count_shares: List<F32>,
 }
 
-// Returns one tile's share of the matrix times the axes, before it's divided by the noise.
-simd fn multiply_tile(counts: [u16], probes: [Row], cap: Cap) -> List<Row> {
+// Returns how much a pixel counts, which is 1 for all but the brightest and oddest, or none for a
+// speck.
+inline fn Cap.weight(self, spectrum: [F32]) -> F32? {
+  squared_length = math.sum_of_pairs(spectrum, @channel_weights, (n, weight) => n * n * weight)
+  if squared_length <= @squared_length { return 1.0 }
+
+  // A count is only weighed by the others in its channel, so that a stray one isn't a speck.
+  held = math.sum_of_pairs(spectrum, @count_shares, (n, share) => n * (n - 1.0) * share)
+  if held > speck_share * math.sum(spectrum) { none } else { @squared_length / squared_length }
+}
+
+// One tile's share of the matrix times the axes, before it's divided by the noise, and the counts
+// that its specks have in each channel.
+data TileProduct { rows: List<Row>, speck_totals: List<u32> }
+
+simd fn multiply_tile(counts: [u16], probes: [Row], cap: Cap) -> TileProduct {
   channels = probes.size
   var rows = List.filled(channels, [F32(0); lanes]), diagonal = List.filled(channels, F32(0))
-  var group = Group.new(channels)
+  var group = Group.new(channels), speck_totals = List.filled(channels, u32(0))
   for spectra in counts.chunks(group_pixels * channels) {
     group.load(spectra)
     var scores = group.scores(probes)
     for pixel in 0..group_pixels {
       spectrum = group.spectrum(pixel)
-      weight = cap.weight(spectrum)
+      capped = cap.weight(spectrum)
+      if capped is none {
+        for channel, count in spectra[pixel * channels..][..channels] {
+          speck_totals[channel] += count
+        }
+      }
+
+      weight = capped else 0.0
       for k in 0..lanes { scores[pixel][k] *= weight }
       for channel in 0..channels { diagonal[channel] += weight * spectrum[channel] }
     }
@@ -127,7 +188,7 @@ simd fn multiply_tile(counts: [u16], probes: [Row], cap: Cap) -> List<Row> {
     for k in 0..lanes { rows[channel][k] -= diagonal[channel] * probes[channel][k] }
   }
 
-  rows
+  TileProduct { rows, speck_totals }
 }
 
 simd fn add_rows(edit sums: [[F64; lanes]], rows: [Row]) {
