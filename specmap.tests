@@ -302,6 +302,14 @@ test "a dim scan's map adds up to nearly what the scan holds" {
   expect (packed(cube).channel_map(0, 48).counts.sum() - total).abs() < 0.03 * total
 }
 
+test "a scan with one count in each pixel keeps them on its maps" {
+  cube = Cube.of(Shape { width: 64, height: 64, channels: 16 }, (pixel, channel) => {
+    if channel == pixel % 16 { 1 } else { 0 }
+  })
+
+  expect packed(cube).channel_map(0, 16).counts.all(count => (count - 1.0).abs() < 0.01)
+}
+
 test "a nearly empty scan's first basis spectrum is still a spectrum" {
   cube = scans.striped(each(3, 7, 12), 5, 0.1, each(1..=4))
   expect packed(cube).basis[0].all(value => value >= 0.0)
