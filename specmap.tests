@@ -310,6 +310,26 @@ test "a scan with one count in each pixel keeps them on its maps" {
   expect packed(cube).channel_map(0, 16).counts.all(count => (count - 1.0).abs() < 0.01)
 }
 
+// A detector that's busy with one photon misses the next, so its counts vary less than Poisson's.
+test "a map holds the scan's counts, however few of them share a pixel" (seed: u32) {
+  var rng = random.new(seed)
+  shape = Shape { width: 10 + rng.below(70), height: 32, channels: 2 + rng.below(12) }
+  (tries, chance) = (1 + rng.below(3), rng.float())
+  var cube = Cube.of(shape, (_, _) => 0)
+  for pixel in 0..shape.pixels() {
+    for _ in 0..tries {
+      channel = rng.below(1 + rng.below(shape.channels))
+      if rng.chance(chance) { cube.counts[pixel * shape.channels + channel] += 1 }
+    }
+  }
+
+  scan = packed(cube)
+  for channel, total in cube.totals() {
+    shown = scan.channel_map(channel, channel + 1).counts.sum()
+    expect (shown - F64(total)).abs() <= 6.0 * F64(total).sqrt() + 6.0
+  }
+}
+
 test "a nearly empty scan's first basis spectrum is still a spectrum" {
   cube = scans.striped(each(3, 7, 12), 5, 0.1, each(1..=4))
   expect packed(cube).basis[0].all(value => value >= 0.0)
