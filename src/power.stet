@@ -63,13 +63,14 @@ pub fn find<E>(edit scan: Scan, read: fn(Size, edit [u16]) fails E, totals: [Int
   }
 
   mean_axis = directions.axes[0]
+  mean_strength = math.dot(mean_axis, product.images[0])
   directions.axes = next_axes(directions.axes, product.images)
   for _ in 1..iterations {
     product = multiply(edit scan, read, totals, bulk, directions)
     directions.axes = next_axes(directions.axes, product.images)
   }
 
-  if is_nearly_empty(scan.shape, directions.mean_count) {
+  if is_nearly_empty(scan.shape, mean_strength) {
     directions.axes.insert(0, mean_axis)
     directions.axes.truncate(lanes)
     vectors.orthonormalize(edit directions.axes)
@@ -118,11 +119,11 @@ fn multiply<E>(
   Product { images, bulk: rest }
 }
 
-// The strongest true eigenvalue is about the scan's total count, and those of noise reach about
-// 2√(pixels × channels). Where they come close, the first axis may look like no spectrum at all.
-fn is_nearly_empty(shape: Shape, mean_count: F64) -> Bool {
-  pixels = F64(shape.pixels())
-  pixels * mean_count < 8.0 * (pixels * F64(shape.channels)).sqrt()
+// `mean_strength` is how much the matrix stretches the mean spectrum, and noise's eigenvalues reach
+// about 2√(pixels × channels). Where they come close, the first axis may look like no spectrum at
+// all. The scan's total count is no guide, since a count that's alone in its pixel adds nothing.
+fn is_nearly_empty(shape: Shape, mean_strength: F64) -> Bool {
+  mean_strength < 8.0 * (F64(shape.pixels()) * F64(shape.channels)).sqrt()
 }
 
 // Starts from the mean spectrum and 15 random ones. The seed is fixed, so that a scan always packs
