@@ -147,6 +147,17 @@ test "a layer that's one pixel wide is kept as exceptions" {
   for y in 0..64 { expect scan.spectrum(0, y) == :exact([0, 200]) }
 }
 
+// Without any one of the three, the file is larger. It's smallest without them all.
+test "three rare phases get no basis spectra, since together those cost more than they save" {
+  cube = Cube.of(Shape { width: 32, height: 32, channels: 5 }, (pixel, channel) => {
+    phase = if pixel % 14 < 3 { 2 + pixel % 14 } else { pixel / 512 }
+    if channel == phase { 100 } else { 0 }
+  })
+
+  expect pack_counts(cube.shape, cube.counts).size <= 3959
+  expect packed(cube).basis.size == 2
+}
+
 test "the scan is read in order, a tile at a time, and the summary describes the file" {
   var cube = scans.striped(30, 2, 50.0), next = 0, passes_made = 0, file = List<u8>()
   cube.add_speck(3, 45, 40)
