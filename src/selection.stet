@@ -51,14 +51,14 @@ spec fn size_keeping(scan: Raw, totals: [Int], model: Model, kept: [Int]) -> Int
   0
 }
 
-// The size rule. The file is smaller than the one without any later spectrum, and than the one with
-// the first alone.
+// The size rule. The file is smaller than the one without any later spectrum, and than each one
+// that stops short of the last.
 pub spec fn each_spectrum_pays(scan: Raw, totals: [Int], model: Model) -> Bool {
   size = file_size(scan, totals, model)
   all = range_list(0, model.basis.size)
   (every dropped in 1..all.size {
     size < size_keeping(scan, totals, model, all.without(dropped))
-  }) and (all.size <= 1 or size < size_keeping(scan, totals, model, [0]))
+  }) and every count in 1..all.size { size < size_keeping(scan, totals, model, all[..count]) }
 }
 
 // Drops the model's spectra until the file needs each one that's left, and returns the file's size.

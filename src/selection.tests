@@ -74,6 +74,17 @@ test "every spectrum pays its way, in any scan" (seed: u32) {
   _ = pruned(cube, shortlist_for(cube))
 }
 
+test "every spectrum pays its way, where rare phases have to share theirs" (seed: u32) {
+  var rng = random.new(seed)
+  (phases, period) = (2 + rng.below(4), 8 + rng.below(8))
+  cube = Cube.of(Shape { width: 16, height: 16, channels: 2 + phases }, (pixel, channel) => {
+    phase = if pixel % period < phases { 2 + pixel % period } else { pixel / 128 }
+    if channel == phase { 100 } else { 0 }
+  })
+
+  _ = pruned(cube, shortlist_for(cube))
+}
+
 // The scan has two batches, so a rival can be given up on at the start or part of the way through.
 test "a wrong guess at the file's size doesn't change which spectra are kept" {
   var rng = random.new(1)

@@ -54,16 +54,15 @@ pub fn Cube.file_with(self, model: Model) -> List<u8> {
   file
 }
 
-// Writes the file without each of the model's later spectra, and without them all, and expects each
-// to be larger than `size`. Only the real writer will do, since a shortcut can share a mistake with
-// the code that chose the model.
+// Writes the file without each of the model's later spectra, and without all from that one on, and
+// expects each to be larger than `size`. Only the real writer will do, since a shortcut can share a
+// mistake with the code that chose the model.
 pub fn Cube.expect_each_spectrum_pays(self, model: Model, size: Int) {
   all = List.filled_by(model.basis.size, i => i)
   for dropped in all[1..] {
     expect @file_with(model.keeping(all.filter(i => i != dropped))).size > size
+    expect @file_with(model.keeping(all[..dropped])).size > size
   }
-
-  if all.size > 1 { expect @file_with(model.keeping([0])).size > size }
 }
 
 // The mean count of a made-up material, which has a flat background and a peak of its own.
