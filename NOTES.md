@@ -9,7 +9,7 @@ None.
 3. The spectrum summed over the whole scan comes back exactly.
 4. Every basis spectrum after the first makes the file, as it's really written, smaller, counting the
    exceptions. The file with that spectrum left out and the others kept is larger, and so is the file with
-   the first spectrum alone.
+   only the spectra before it.
 5. Packing a scan with more pixels takes no more memory.
 6. A band's map shows what the pixels' own spectra hold in that band.
 7. A damaged file, or a scan that changes while it's being packed, is refused and never gives a wrong map.

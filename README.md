@@ -85,8 +85,8 @@ on `pack_scan` and `open` in specmap.stet state them.
   `channel_map` each shows the sum of its raw counts.
 - **The sum spectrum** that the opened file gives is each channel's exact total over the whole scan.
 - **The size rule.** The file is smaller than the one that would be written without any one later basis
-  spectrum, and than the one with the first alone. Giving up on measuring an alternative can't change the
-  choice.
+  spectrum, and than those with only its first one, its first two, and so on. Giving up on measuring an
+  alternative can't change the choice.
 - A file that was written is never refused, and gives back the scan's shape.
 
 These are proved too:

@@ -2,7 +2,7 @@
 //
 // Adding them one at a time until one doesn't help would stop too soon: it can take several before
 // any pixel passes the noise test. So one pass estimates how many are worth having. Further passes
-// measure the file exactly, with and without each of those, and drop any that doesn't pay its way.
+// measure the file exactly, with and without those, and drop any that don't pay their way.
 
 part proofs/selection
 
@@ -163,7 +163,8 @@ fn better_rival(current_size: Int, rivals: [Choice]) -> Choice? {
 
 fn first(count: Size) -> List<Int> { List.filled_by(count, i => i) }
 
-// Returns each set that lacks one spectrum other than the first, and then the first alone.
+// Returns each set that lacks one spectrum other than the first, and then each that stops short by
+// two or more. Rare materials share their spectra, so it can pay to drop them all and not just one.
 fn rivals_of(count: Size) -> List<List<Int>> {
   claim result == rival_sets(count)
 
@@ -176,13 +177,13 @@ fn rivals_of(count: Size) -> List<List<Int>> {
     sets.push(kept)
   }
 
-  if count > 2 { sets.push([0]) }
+  for kept in 1..count - 1 { sets.push(first(kept)) }
   sets
 }
 
 spec fn rival_sets(count: Int) -> List<List<Int>> {
   range_list(1, count).map(dropped => range_list(0, count).without(dropped))
-    + if count > 2 { [[0]] } else { [] }
+    + range_list(1, count - 1).map(kept => range_list(0, count)[..kept])
 }
 
 fn frame_sizes(scan: Scan, totals: [Int], model: Model, sets: [List<Int>]) -> List<Int> {

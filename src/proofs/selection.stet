@@ -12,7 +12,10 @@ proof fn rivals_decide(scan: Raw, totals: [Int], model: Model, sets: [List<Int>]
   }
 
   prove every dropped in 1..count { sets[dropped - 1] == range_list(0, count).without(dropped) }
-  if count > 1 { prove sets[sets.size - 1] == [0] }
+  prove every kept in 1..count {
+    sets[if kept == count - 1 { count - 2 } else { count - 2 + kept }]
+      == range_list(0, count)[..kept]
+  }
 }
 
 spec fn has_sizes(
