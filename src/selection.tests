@@ -116,3 +116,11 @@ test "a layer in a scan that's only sampled gets its basis spectrum" {
 
   expect shortlist_for(cube).basis.size == 2
 }
+
+test "so does a thin layer, in a scan whose width is a Fibonacci number" {
+  cube = Cube.of(Shape { width: 987, height: 34, channels: 48 }, (pixel, channel) => {
+    if (pixel % 987 is 8 | 9) == (channel > 0) { 60_000 } else { 0 }
+  })
+
+  expect shortlist_for(cube).basis.size == 2
+}
