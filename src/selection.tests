@@ -109,6 +109,13 @@ test "a sample has its share of every column" {
   }
 }
 
+// A column should have 64 pixels in the sample, and the limits are five standard deviations away.
+test "no column is missed or favored, at any width" {
+  for width in 1..=2048 {
+    expect 25 <= first(1024).count(y => is_sampled(y * width + width / 2, 16)) <= 103
+  }
+}
+
 test "a layer in a scan that's only sampled gets its basis spectrum" {
   cube = Cube.of(Shape { width: 256, height: 128, channels: 2 }, (pixel, channel) => {
     if (pixel % 256 < 64) == (channel == 0) { 50 } else { 0 }
