@@ -6,6 +6,7 @@
 
 part proofs/selection
 
+import random
 import ./fitting { Fitter }
 import ./format
 import ./mixture { Model }
@@ -220,10 +221,11 @@ fn estimate_tile(
   sizes
 }
 
-// Steps of the golden ratio never repeat, so the sample can't line up with a column and miss a
-// layer.
+// Takes one pixel from each run of `one_in`, at a random place. Any regular step would line up with
+// the columns at some widths, and miss a layer. The seed is fixed, so the sample never changes.
 fn is_sampled(pixel: Int, one_in: Int) -> Bool {
-  Int(u32.wrap(pixel) *% 0x9e37_79b9) * one_in < 1 << 32
+  var rng = random.stream(1, pixel / one_in)
+  rng.below(one_in) == pixel % one_in
 }
 
 // Finds the exact size of the model's file and of each rival's, in one pass. Each takes as long as
