@@ -97,10 +97,12 @@ These are proved too:
 - The raw counts that a batch holds take at most 16 MiB, or one run of 256 pixels if that's larger.
 
 Where the proofs stop:
-- They start from what `read` leaves in its buffer, and end at what `write` is given. The two closures in
-  `pack_counts`, which copy those from and to memory, are only tested.
-- They're about calls that return. That packing finishes without a panic, and that `open` and later calls
-  don't panic as they decode a file, even a forged one, is only tested.
+- They start from what `read` leaves in its buffer, and end at the bytes that are made for `write`. That
+  `read` is asked for the right pixels, and that `write` is given those bytes, is only tested. So are `pack`
+  and `pack_counts`, which are thin wrappers of `pack_scan`.
+- They're about packing that succeeds. That it ends, doesn't panic and doesn't refuse a scan that never
+  changed is only tested. So is that `open` and later calls don't panic as they decode a file, even a forged
+  one.
 - They'd still hold if every pixel were an exception, or if only the first basis spectrum were ever kept.
 
 Checked on every call:
