@@ -66,6 +66,11 @@ the oxygen, aluminum and sulfur maps with its raw counts.
 
 So a dim scan's map can show an element where there's none. Bin neighboring pixels before you pack one.
 
+A lone speck has no say in the basis if it holds much of its channels' counts, so it leaves no ghost in the
+other pixels. But more than about 16 specks of one kind count as a material, and in a very dim scan theirs
+can be the only basis spectrum. With 40 specks of 2,000 counts on the part at 5 counts a pixel, the iron map
+holds 6% of its counts, and the rest show as chlorine. Compare a map's total with `sum_spectrum` to spot that.
+
 ## The noise test
 A pixel fails if either of these is true. Below, m is an estimate, taken as 0 for the noise if it's negative.
 - In some window, its count is more than 6√m + 6 from the estimate. Windows are 1, 2, 4, 8… channels wide,
@@ -112,8 +117,10 @@ Checked on every call:
 
 Only tested:
 - Lone specks fail the noise test, from faint to blinding. Ordinary pixels don't, if each material has a
-  basis spectrum. In a scan of only a few hundred pixels, bright specks can skew the basis so that some do.
-- Power iteration finds the materials, and those that pay for a basis spectrum get one.
+  basis spectrum. In a scan of only a few hundred pixels, specks can skew the basis so that some do.
+- In a scan of one material, the maps hold its counts, even if it's dim and has a few blinding specks.
+- Power iteration finds the materials, and those that clearly pay for a basis spectrum get one. That's
+  judged by an estimate, so a file can be a few percent larger than the best one.
 - A map agrees with the estimated pixels' spectra, and `band_map` picks the right channels.
 - A scan that changes is refused, and what was written for it can't be opened.
 - The memory that packing really uses doesn't grow with the pixels, whether none, some or all of them are

@@ -28,7 +28,8 @@ pub type Damaged = format.Damaged
 // Packs a scan of any size, in memory that depends only on its number of channels.
 //
 // `read(first_pixel, edit counts)` has to fill `counts` with whole spectra, one pixel's after
-// another's. It's called for the whole scan, in order, about nine times over. `write` is given the
+// another's. `counts` starts out with an earlier call's values, so the zeros have to be set too.
+// It's called for the whole scan, in order, nine times over or a few more. `write` is given the
 // file a piece at a time, during the last pass. If this fails, what it wrote can't be opened.
 pub fn pack<E>(shape: Shape, read: fn(Size, edit [u16]) fails E, write: fn([u8]) fails E) -> Summary
     fails E | ScanChanged {
