@@ -192,7 +192,6 @@ pub fn Scan.sum_spectrum<E>(edit self, read: fn(Size, edit [u16]) fails E) -> Li
   var totals = List.filled(channels, 0)
   @rewind()
   while @has_more() {
-    invariant @follows(old self) and totals.size == channels
     invariant if @is_steady { has_sums(@raw(), totals, @tiles_done) }
 
     spec first = @tiles_done

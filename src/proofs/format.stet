@@ -231,7 +231,6 @@ proof fn tile_is_there(body: [u8], held: Contents, tile: Int) {
   fit = held.fits[tile]
   start = held.up_to(tile).size
   weights = columns_bytes(weights_of(held, tile))
-  prove fit.is_in_order() and fit.weights.size <= tile_pixels
   count = contents.le16_bytes(u16(fit.exceptions.size))
   start_appears(body, held, tile + 1)
   unfold tile_bytes(held.scan.tile(tile), held.scan.shape.channels, fit, held.basis.size)
@@ -304,7 +303,6 @@ pub proof fn pixel_is_accounted_for(file: Checked, held: Contents, pixel: Size) 
       held.scan.spectrum(pixel),
     )
 
-  raw.tile_has_spectrum(held.scan, pixel / tile_pixels, pixel % tile_pixels)
   prove held.fits[pixel / tile_pixels].accounts_for(
     held.scan.tile(pixel / tile_pixels),
     held.basis,

@@ -12,6 +12,8 @@ proof fn rivals_decide(scan: Raw, totals: [Int], model: Model, sets: [List<Int>]
   }
 
   prove every dropped in 1..count { sets[dropped - 1] == range_list(0, count).without(dropped) }
+
+  // The set that stops one short is also the one that lacks the last spectrum.
   prove every kept in 1..count {
     sets[if kept == count - 1 { count - 2 } else { count - 2 + kept }]
       == range_list(0, count)[..kept]
