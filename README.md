@@ -47,7 +47,7 @@ one pixel of chlorine, pack its 268 MB into 238 KB, and draw the crack's oxide a
     tmp/demo draw tmp/part.smap 450 600 tmp/oxygen.pgm
     tmp/demo draw tmp/part.smap 2520 2720 tmp/chlorine.pgm
 
-On four cores, the same part at 1,024 × 1,024 × 2,048 (4 GiB) packs into 3.5 MB in 25 s and 24 MiB of
+On four cores, the same part at 1,024 × 1,024 × 2,048 (4 GiB) packs into 3.5 MB in 25 s and 25 MiB of
 memory, and a map takes 0.05 s. Two ordinary pixels of its million were kept along with the speck.
 
 ## Dim scans
