@@ -306,6 +306,16 @@ test "specks are listed, and the other pixels' maps hold their own counts, at an
   }
 }
 
+test "many bright particles on a dim film don't turn it into their own element" {
+  var rng = random.new(1)
+  var cube = film(Shape { width: 32, height: 32, channels: 256 }, 2.0, edit rng)
+  for pixel in 0..1024 by 32 { cube.add_speck(pixel, 200, 70) }
+  scan = packed(cube)
+
+  expect scan.channel_map(0, 32).counts.sum() > 0.95 * F64(cube.totals()[..32].sum())
+  expect scan.channel_map(199, 202).counts.sum() < 1.01 * F64(cube.totals()[199..202].sum())
+}
+
 // A fit that trusts a dim pixel's empty channels too much loses a large share of its counts.
 test "a dim scan's map adds up to nearly what the scan holds" {
   cube = scans.striped(40, each(1, 3), each(0.5, 1.0, 3.0))
