@@ -316,6 +316,67 @@ test "many bright particles on a dim film don't turn it into their own element" 
   expect scan.channel_map(199, 202).counts.sum() < 1.01 * F64(cube.totals()[199..202].sum())
 }
 
+// Adds particles to at most a tenth of the pixels, either scattered or in one clump, and returns
+// which pixels have them. They're of up to 20 kinds, and from clear of the noise to blinding.
+fn scatter_particles(edit cube: Cube, edit rng: random.Rng) -> List<Bool> {
+  (pixels, channels) = (cube.shape.pixels(), cube.shape.channels)
+  kinds = List.filled_by(1 + rng.below(1 + rng.below(20)), _ => {
+    (rng.between(channels / 8 + 1, channels - 2), u16(48) << rng.below(8))
+  })
+
+  var has_particle = List.filled(pixels, false)
+  has_particle[..if rng.chance(0.5) { pixels / 10 } else { rng.below(pixels / 10) }].fill(true)
+  if rng.chance(0.7) { rng.shuffle(edit has_particle) }
+  for pixel in 0..pixels {
+    (channel, height) = kinds[rng.below(kinds.size)]
+    if has_particle[pixel] { cube.add_speck(pixel, channel, height << rng.below(3)) }
+  }
+
+  has_particle
+}
+
+// Expects every band of a summed spectrum to hold the raw count, to within noise or 2%, and
+// `slack`.
+fn expect_same_bands(shown: [F64], raw: [F64], slack: F64 = 0.0) {
+  for first in 0..raw.size {
+    var error = 0.0, held = 0.0
+    for channel in first..raw.size {
+      (error, held) = (error + shown[channel] - raw[channel], held + raw[channel])
+      expect error.abs() <= max(6.0 * held.sqrt() + 6.0, 0.02 * held) + slack
+    }
+  }
+}
+
+// Packs the scan, and holds the pixels that have no particle to their raw counts.
+fn expect_true_ground(cube: Cube, has_particle: [Bool]) {
+  scan = packed(cube)
+  ground = List.filled_by(has_particle.size, pixel => pixel).filter(i => not has_particle[i])
+  raw = List.filled_by(cube.shape.channels, c => ground.sum(i => F64(cube.spectrum(i)[c])))
+  total = raw.sum()
+  expect_same_bands(scan.basis[0].map(share => F64(share) * total), raw)
+
+  shown = List.filled_by(cube.shape.channels, channel => {
+    map = scan.channel_map(channel, channel + 1)
+    ground.sum(pixel => map.counts[pixel])
+  })
+
+  // Rounding may move each pixel by half a count for each of the particles' spectra.
+  expect_same_bands(shown, raw, slack: 0.5 * F64(ground.size * (scan.basis.size - 1)))
+  if scan.basis.size == 1 {
+    expect scan.exceptions().size == has_particle.size - ground.size
+    expect scan.exceptions().all(point => has_particle[point.y * cube.shape.width + point.x])
+  }
+}
+
+test "the ground comes first and keeps its own counts, whatever particles lie on it" (seed: u32) {
+  var rng = random.new(seed)
+  (width, channels) = [(10, 128), (20, 64), (70, 24)][rng.below(3)]
+  dose = if rng.chance(0.1) { 0.0 } else { 10.0.pow(4.0 * rng.float() - 2.0) }
+  var cube = film(Shape { width, height: 10 + rng.below(11), channels }, dose, edit rng)
+  has_particle = scatter_particles(edit cube, edit rng)
+  expect_true_ground(cube, has_particle)
+}
+
 // A fit that trusts a dim pixel's empty channels too much loses a large share of its counts.
 test "a dim scan's map adds up to nearly what the scan holds" {
   cube = scans.striped(40, each(1, 3), each(0.5, 1.0, 3.0))
