@@ -6,6 +6,7 @@ pub module
 import ./src/contents { Contents }
 import ./src/fitting
 import ./src/format { Checked }
+import ./src/ground { Sample }
 import ./src/maps
 import ./src/mixture { Model }
 import ./src/noise
@@ -58,8 +59,15 @@ internal fn pack_scan<E>(
       and selection.each_spectrum_pays(scan.raw(), result.contents.totals, result.model)
   }
 
-  totals = scan.sum_spectrum(read)
-  candidates = Model.new(power.find(edit scan, read, totals))
+  // The sample is taken as the totals are read, which saves a pass.
+  var sample = Sample.new(scan.shape)
+  totals = scan.sum_spectrum((first_pixel, edit counts) => {
+    read(first_pixel, edit counts)
+    sample.add(first_pixel, counts)
+  })
+
+  ground_totals = ground.find(edit scan, read, totals, sample)
+  candidates = Model.new(power.find(edit scan, read, totals, ground_totals))
   (shortlisted, likely_limit) = selection.shortlist(edit scan, read, totals, candidates)
   var model = shortlisted
   file_size = selection.prune(edit scan, read, totals, edit model, likely_limit)
@@ -94,8 +102,9 @@ pub type Packed {
   // Each channel's exact total over the whole scan.
   pub readonly sum_spectrum: List<Int>,
 
-  // The basis spectra, strongest first. Those after the first are differences between materials, so
-  // they have negative parts.
+  // The basis spectra. The ground's is first, if the scan has one, and otherwise they go from the
+  // strongest down. Those after the first are differences between materials, so they have negative
+  // parts.
   pub readonly basis: List<List<F32>>,
 
   file: Checked,

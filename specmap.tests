@@ -193,6 +193,21 @@ test "a scan that changes in any pass is refused" {
   ) fails ScanChanged {}
 }
 
+test "so is one that changes while its particles are being told from its ground" {
+  var cube = scans.striped(8, 1, 50.0), passes_made = 0
+  cube.add_speck(0, 45, 40)
+  changed_pass = each(1..=3)
+  expect pack(
+    cube.shape,
+    (first, edit counts) => {
+      cube.read(first, edit counts)
+      passes_made += 1
+      if passes_made == changed_pass { counts[45] = 60_000 }
+    },
+    _ => {},
+  ) fails ScanChanged {}
+}
+
 test "so is a dark scan that turns blinding, and what was written for it can't be opened" {
   shape = Shape { width: 4100, height: 1, channels: 3 }
   changed_pass = each(1..=9)
@@ -375,6 +390,20 @@ test "the ground comes first and keeps its own counts, whatever particles lie on
   var cube = film(Shape { width, height: 10 + rng.below(11), channels }, dose, edit rng)
   has_particle = scatter_particles(edit cube, edit rng)
   expect_true_ground(cube, has_particle)
+}
+
+test "even a few particles get a basis spectrum, if that's smaller than keeping them exactly" {
+  (particles, spectra, exceptions) = each((1, 1, 1), (12, 2, 0))
+  var rng = random.new(1)
+  var cube = film(Shape { width: 16, height: 16, channels: 256 }, 5.0, edit rng)
+  for pixel in 0..particles {
+    for channel in 32..256 {
+      cube.counts[pixel * 256 + channel] += plain.noisy_count(edit rng, 900.0)
+    }
+  }
+
+  scan = packed(cube)
+  expect scan.basis.size == spectra and scan.exceptions().size == exceptions
 }
 
 // A fit that trusts a dim pixel's empty channels too much loses a large share of its counts.

@@ -11,6 +11,8 @@
 
 part proofs/noise
 
+import math
+
 const sigmas = F32(6)
 const spare_counts = F32(6)
 
@@ -283,4 +285,44 @@ inline fn scatter_fits(counts: [F32], estimate: [F32], size: Size) -> Bool {
   }
 
   scatter <= sigmas * variance.sqrt() + spare_scatter
+}
+
+// Returns how far a pixel is from an estimate, where 1 is the test's limit. This only ranks pixels,
+// and has no say in which are kept exactly. The estimate can't be negative.
+pub simd fn misfit(counts: [u16], take estimate: List<F32>) -> F32 {
+  var seen = counts.map(count => F32(count)), expected = estimate
+  var worst = max(scatter_misfit(seen, expected), window_misfit<1>(seen, expected))
+  while seen.size > 1 {
+    worst = max(worst, window_misfit<2>(seen, expected))
+    (seen, expected) = (pair_sums(seen), pair_sums(expected))
+  }
+
+  worst
+}
+
+// The square root makes this grow in step with the error, as a window's misfit does.
+inline fn scatter_misfit(counts: [F32], estimate: [F32]) -> F32 {
+  scatter = math.sum_of_pairs(counts, estimate, (n, m) => ((n - m) * (n - m) - n) / (m + 1.0))
+  variance = 2.0 * math.sum_of(estimate, m => (m / (m + 1.0)) * (m / (m + 1.0)))
+  (max(scatter, 0.0) / (sigmas * variance.sqrt() + spare_scatter)).sqrt()
+}
+
+// Looks at each run of `span` neighbors, where the span is 1 or 2.
+inline fn window_misfit<span>(counts: [F32], estimate: [F32]) -> F32 {
+  require counts.size == estimate.size
+
+  var worst = F32(0)
+  for i in 0..=counts.size - span {
+    n = if span == 1 { counts[i] } else { counts[i] + counts[i + 1] }
+    m = if span == 1 { estimate[i] } else { estimate[i] + estimate[i + 1] }
+    worst = max(worst, (n - m).abs() / (sigmas * m.sqrt() + spare_counts))
+  }
+
+  worst
+}
+
+inline fn pair_sums(values: [F32]) -> List<F32> {
+  var sums = List.filled_by(values.size / 2, i => values[2 * i] + values[2 * i + 1])
+  if values.size % 2 == 1 { sums.push(values[values.size - 1]) }
+  sums
 }

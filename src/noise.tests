@@ -54,6 +54,11 @@ test "pure counting noise passes, however dim or bright" {
   }
 }
 
+test "a misfit says how many times the limit a pixel is from its estimate" {
+  expect misfit([6, 0, 6], [0.0, 0.0, 0.0]) == 2.0
+  expect misfit([0], [0.0]) == 0.0
+}
+
 // Errors of a random size and extent put many of these pixels near the limit.
 test "a reused test agrees with the plain one" (seed: u32, size: u8) {
   channels = 1 + Int(size)
@@ -71,6 +76,7 @@ test "a reused test agrees with the plain one" (seed: u32, size: u8) {
 
       is_noise = noise.passes((edit into) => into.copy_from(estimate))
       expect is_noise == not plain.fails_noise_test(counts, estimate)
+      if estimate.all(mean => mean >= 0.0) { expect (misfit(counts, estimate) <= 1.0) == is_noise }
     }
   }
 }

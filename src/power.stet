@@ -9,6 +9,8 @@
 //   dim scan even a capped pull would be too much, and would leave its ghost in every other pixel.
 // - The diagonal that counting noise adds is taken off. That centers the noise's eigenvalues on 0,
 //   so they die away in a few passes.
+//
+// If the scan has a ground, that's the first axis, however faint it is, and only the others move.
 
 import math
 import random
@@ -28,6 +30,9 @@ const max_pull = 4.0
 // A capped pixel is a speck if it holds more than this share of the counts in its own channels.
 const speck_share = F32(1) / 16.0
 
+// No pixel can skew a ground, so there even a few particles may earn an axis. One alone can't.
+const lone_speck_share = F32(1) / 2.0
+
 // Leaving specks out can uncover fainter ones that they hid. Each round of that costs a pass.
 const max_restarts = 4
 
@@ -40,6 +45,9 @@ pub data Directions {
 
   // 16 vectors at right angles, most important first. Each has a length of 1, or is zero.
   axes: List<Vector>,
+
+  // Whether the first axis is the ground's. That comes first even if others are stronger.
+  has_ground: Bool,
 }
 
 // Returns the vectors whose dot products with raw counts are a pixel's place along the axes.
@@ -47,10 +55,16 @@ pub fn Directions.probes(self) -> List<Vector> {
   @axes.map(axis => List.filled_by(axis.size, channel => axis[channel] / @noise[channel]))
 }
 
-pub fn find<E>(edit scan: Scan, read: fn(Size, edit [u16]) fails E, totals: [Int]) -> Directions {
+// `ground` has each channel's total over the ground's pixels.
+pub fn find<E>(
+  edit scan: Scan,
+  read: fn(Size, edit [u16]) fails E,
+  totals: [Int],
+  ground: List<Int>?,
+) -> Directions {
   claim scan.follows(old scan)
 
-  var bulk = copy totals, directions = first_guess(scan.shape, totals)
+  var bulk = copy totals, directions = first_guess(scan.shape, totals, ground)
   var product = multiply(edit scan, read, totals, bulk, directions)
 
   // Specks skew the mean and the noise too, so a pass that finds some starts again without them.
@@ -58,19 +72,19 @@ pub fn find<E>(edit scan: Scan, read: fn(Size, edit [u16]) fails E, totals: [Int
     if product.bulk == bulk { break }
 
     bulk = product.bulk
-    directions = first_guess(scan.shape, bulk)
+    directions = first_guess(scan.shape, bulk, ground)
     product = multiply(edit scan, read, totals, bulk, directions)
   }
 
   mean_axis = directions.axes[0]
   mean_strength = math.dot(mean_axis, product.images[0])
-  directions.axes = next_axes(directions.axes, product.images)
+  directions.axes = directions.next_axes(product.images)
   for _ in 1..iterations {
     product = multiply(edit scan, read, totals, bulk, directions)
-    directions.axes = next_axes(directions.axes, product.images)
+    directions.axes = directions.next_axes(product.images)
   }
 
-  if is_nearly_empty(scan.shape, mean_strength) {
+  if ground is none and is_nearly_empty(scan.shape, mean_strength) {
     directions.axes.insert(0, mean_axis)
     directions.axes.truncate(lanes)
     vectors.orthonormalize(edit directions.axes)
@@ -99,6 +113,7 @@ fn multiply<E>(
     squared_length: F32(max_pull * (directions.mean_count + F64(channels))),
     channel_weights: directions.noise.map(noise => F32(1.0 / (noise * noise))),
     count_shares: bulk.map(total => 1.0 / F32(max(total, 1))),
+    speck_share: if directions.has_ground { lone_speck_share } else { speck_share },
   }
 
   probes = products.to_rows(directions.probes(), channels)
@@ -126,16 +141,17 @@ fn is_nearly_empty(shape: Shape, mean_strength: F64) -> Bool {
   mean_strength < 8.0 * (F64(shape.pixels()) * F64(shape.channels)).sqrt()
 }
 
-// Starts from the mean spectrum and 15 random ones. The seed is fixed, so that a scan always packs
-// to the same bytes.
-fn first_guess(shape: Shape, totals: [Int]) -> Directions {
+// Starts from the ground's spectrum, or else the mean, and 15 random ones. The seed is fixed, so
+// that a scan always packs to the same bytes.
+fn first_guess(shape: Shape, totals: [Int], ground: List<Int>?) -> Directions {
   mean = totals.map(total => F64(total) / F64(shape.pixels()))
   noise = mean.map(count => (count + variance_floor).sqrt())
-  var axes: List<Vector> = [List.filled_by(mean.size, channel => mean[channel] / noise[channel])]
+  first = if ground is some(counts) { counts.map(count => F64(count)) } else { copy mean }
+  var axes: List<Vector> = [List.filled_by(mean.size, channel => first[channel] / noise[channel])]
   var rng = random.new(1)
   for _ in 1..lanes { axes.push(mean.map(_ => rng.float() - 0.5)) }
   vectors.orthonormalize(edit axes)
-  Directions { mean_count: math.sum(mean), noise, axes }
+  Directions { mean_count: math.sum(mean), noise, axes, has_ground: ground is not none }
 }
 
 data Cap {
@@ -144,6 +160,7 @@ data Cap {
 
   // What share of each channel's total one count is.
   count_shares: List<F32>,
+  speck_share: F32,
 }
 
 // Returns how much a pixel counts, which is 1 for all but the brightest and oddest, or none for a
@@ -154,7 +171,7 @@ inline fn Cap.weight(self, spectrum: [F32]) -> F32? {
 
   // A count is only weighed by the others in its channel, so that a stray one isn't a speck.
   held = math.sum_of_pairs(spectrum, @count_shares, (n, share) => n * (n - 1.0) * share)
-  if held > speck_share * math.sum(spectrum) { none } else { @squared_length / squared_length }
+  if held > @speck_share * math.sum(spectrum) { none } else { @squared_length / squared_length }
 }
 
 // One tile's share of the matrix times the axes, before it's divided by the noise, and the counts
@@ -202,12 +219,17 @@ simd fn add_rows(edit sums: [[F64; lanes]], rows: [Row]) {
 
 // Takes the axes' images as the next axes, after mixing them so that each holds one eigenvector
 // (the Rayleigh-Ritz step). Without that, two of similar strength would take many passes to part.
-fn next_axes(axes: [Vector], images: [Vector]) -> List<Vector> {
-  overlaps = List.filled_by(lanes, i => {
-    List.filled_by(lanes, j => (math.dot(axes[i], images[j]) + math.dot(axes[j], images[i])) / 2.0)
+fn Directions.next_axes(self, all_images: [Vector]) -> List<Vector> {
+  fixed = if @has_ground { 1 } else { 0 }
+  (axes, images) = (@axes[fixed..], all_images[fixed..])
+  overlaps = List.filled_by(axes.size, i => {
+    List.filled_by(
+      axes.size,
+      j => (math.dot(axes[i], images[j]) + math.dot(axes[j], images[i])) / 2.0,
+    )
   })
 
-  var next = vectors.eigenvectors(overlaps).map(shares => {
+  var next = @axes[..fixed] + vectors.eigenvectors(overlaps).map(shares => {
     var mixed = List.filled(images[0].size, 0.0)
     for i, image in images { vectors.add_multiple(edit mixed, shares[i], image) }
     mixed

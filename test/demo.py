@@ -34,7 +34,9 @@ with tempfile.TemporaryDirectory() as folder:
     # Four materials need four basis spectra, and the speck is the only exception.
     assert "(204, 128)" in run("simulate", "part.raw")[0]
     assert "basis spectra: 4, exceptions: 1\n" in run("pack", "part.raw", "part.smap")[0]
-    assert len(read("part.smap")) <= 237_879
+
+    # Having the steel's spectrum first may cost 5% over having the strongest first.
+    assert len(read("part.smap")) <= 1.05 * 237_879
 
     # The speck is the one white pixel on the chlorine map, with the counts that the raw file has.
     output = run("draw", "part.smap", 2520, 2720, "chlorine.pgm")[0]
@@ -50,11 +52,11 @@ with tempfile.TemporaryDirectory() as folder:
     run("pack", "part.raw", "one-core.smap", cores="1")
     assert read("one-core.smap") == read("part.smap")
 
-    # A dim scan is no larger than the file that has only its first three spectra, two or one.
-    for dose, limit in [(100, 133_611), (20, 85_305), (10, 65_894)]:
+    # A dim scan is about as small as the best file with four spectra, three, two or one.
+    for dose, limit in [(200, 178_191), (100, 133_611), (20, 85_305), (10, 65_894)]:
         run("simulate", "part.raw", "--counts", dose)
         output = run("pack", "part.raw", "dim.smap")[0]
-        assert len(read("dim.smap")) <= limit, (dose, output)
+        assert len(read("dim.smap")) <= 1.05 * limit, (dose, output)
 
     # A scan of 1 GiB takes no more memory than one of 64 MiB, and the most channels still fit.
     small, large, deep = pack_blank(128, 2048), pack_blank(512, 2048), pack_blank(32, 65536)

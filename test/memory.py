@@ -42,6 +42,9 @@ with tempfile.TemporaryDirectory() as folder:
     # Four million pixels, so that even a few bytes kept for each would show.
     expect_no_growth(64, 16384, channels=64, materials=2, least_share=0.11)
 
+    # The same, but with one material, which is the ground for half a million particles.
+    expect_no_growth(64, 16384, channels=64, materials=1, least_share=0.11)
+
     # The most channels, with every pixel an exception.
     _, share, peak = pack(2, 65536, materials=0)
     assert share == 1 and peak < 128, (share, peak)

@@ -1,9 +1,10 @@
 // Small scans for the tests, held in memory.
 
 import random
+import ../src/ground { Sample }
 import ../src/mixture { Model }
 import ../src/passes { Scan }
-import ../src/power
+import ../src/power { Directions }
 import ../src/writing
 import ../src/shape { Shape }
 import ./plain
@@ -34,11 +35,19 @@ pub fn Cube.totals(self) -> List<Int> {
   totals
 }
 
-// Returns all 16 basis spectra that power iteration finds.
-pub fn Cube.model(self) -> Model {
-  var scan = Scan.new(@shape)
-  Model.new(power.find(edit scan, (first, edit counts) => @read(first, edit counts), @totals()))
+pub fn Cube.ground(self) -> List<Int>? {
+  var scan = Scan.new(@shape), sample = Sample.new(@shape)
+  sample.add(0, @counts)
+  ground.find(edit scan, (first, edit counts) => @read(first, edit counts), @totals(), sample)
 }
+
+pub fn Cube.directions(self) -> Directions {
+  var scan = Scan.new(@shape)
+  power.find(edit scan, (first, edit counts) => @read(first, edit counts), @totals(), @ground())
+}
+
+// Returns all 16 basis spectra that power iteration finds.
+pub fn Cube.model(self) -> Model { Model.new(@directions()) }
 
 // Returns the file that's written for a given basis.
 pub fn Cube.file_with(self, model: Model) -> List<u8> {
