@@ -30,7 +30,7 @@ const good_misfit = F32(0.5)
 // A pixel with a larger misfit than this stands clear of the noise.
 const clear_misfit = F32(2)
 
-// Particles with no more than this share of a guess's counts would fail against a better one too.
+// A particle with no more than this share of a guess's counts would fail against a better one too.
 const negligible_share = F32(1) / 32.0
 
 // One pixel from each run of `one_in`, at a random place. The seed is fixed, so that a scan always
@@ -73,7 +73,7 @@ pub fn find<E>(
     if not particles.are_rare(scan.shape, ground) { return none }
 
     // A guess's own noise can fail a bright pixel. The next one has far less, from all the ground.
-    if particles.totals.sum(count => F32(count)) <= negligible_share * guess.total { break }
+    if F32(particles.brightest) <= negligible_share * guess.total { break }
   }
 
   ground
@@ -104,7 +104,8 @@ fn Sample.likely_ground(self) -> (List<Int>, Bool)? {
   }
 
   // A seventh is a tenth, with room for the luck of the sample.
-  if misfits.count(misfit => misfit > 1.0) <= size / 7 { return (ground, false) }
+  passing = all.filter(i => misfits[i] <= 1.0)
+  if size - passing.size <= size / 7 { return (@sum(passing), false) }
 
   // Trimming may have tipped a blend toward one material, so this takes back all that come near.
   for _ in 0..2 {
@@ -159,8 +160,13 @@ simd fn Guess.misfit(self, spectrum: [u16]) -> F32 {
   noise.misfit(spectrum, estimate)
 }
 
-// The pixels that fail against a guess, and their total in each channel.
-data Particles { totals: List<Int>, pixels: Size = 0, is_any_clear: Bool = false }
+// The pixels that fail against a guess, their total in each channel, and the most counts in one.
+data Particles {
+  totals: List<Int>,
+  pixels: Size = 0,
+  brightest: u32 = 0,
+  is_any_clear: Bool = false,
+}
 
 // Makes one pass, which tests every pixel against the guess.
 fn sift<E>(edit scan: Scan, read: fn(Size, edit [u16]) fails E, guess: Guess) -> Particles {
@@ -173,6 +179,7 @@ fn sift<E>(edit scan: Scan, read: fn(Size, edit [u16]) fails E, guess: Guess) ->
     (take found) => {
       for channel, count in found.totals { all.totals[channel] += count }
       all.pixels += found.pixels
+      all.brightest = max(all.brightest, found.brightest)
       all.is_any_clear = all.is_any_clear or found.is_any_clear
     },
   )
@@ -189,6 +196,7 @@ simd fn sift_tile(counts: [u16], guess: Guess) -> Particles {
 
     for channel, count in spectrum { found.totals[channel] += count }
     found.pixels += 1
+    found.brightest = max(found.brightest, total_count(spectrum))
     found.is_any_clear = found.is_any_clear or guess.misfit(spectrum) > clear_misfit
   }
 
