@@ -47,7 +47,7 @@ one pixel of chlorine, pack its 268 MB into 238 KB, and draw the crack's oxide a
     tmp/demo draw tmp/part.smap 450 600 tmp/oxygen.pgm
     tmp/demo draw tmp/part.smap 2520 2720 tmp/chlorine.pgm
 
-On four cores, the same part at 1,024 × 1,024 × 2,048 (4 GiB) packs into 3.5 MB in 25 s and 25 MiB of
+On four cores, the same part at 1,024 × 1,024 × 2,048 (4 GiB) packs into 3.5 MB in 25 s and 29 MiB of
 memory, and a map takes 0.05 s. Two ordinary pixels of its million were kept along with the speck.
 
 ## Dim scans
@@ -60,16 +60,28 @@ the oxygen, aluminum and sulfur maps with its raw counts.
 | Counts a pixel | Basis spectra | What the maps show |
 |-|-|-|
 | 200 and up | 4 | Steel, oxide, sulfide and alumina each have their own peaks, to within about 1%. |
-| 35 to 180 | 3 | The oxide looks like thin alumina. At 100, it shows 40% of its oxygen, and 15 counts of aluminum where it has 1. |
-| 11 to 33 | 2 | The sulfide looks like alumina too. All three still stand out from the steel. |
-| 10 and under | 1 | Every estimate has the same shape. Only the exceptions show another material. |
+| 60 to 180 | 3 | The oxide looks like thin alumina. At 100, it shows 40% of its oxygen, and 16 counts of aluminum where it has 1. |
+| 12 to 55 | 2 | The sulfide looks like alumina too. All three still stand out from the steel. |
+| 11 and under | 1 | Every estimate has the same shape. Only the exceptions show another material. |
 
 So a dim scan's map can show an element where there's none. Bin neighboring pixels before you pack one.
 
-A lone speck has no say in the basis if it holds much of its channels' counts, so it leaves no ghost in the
-other pixels. But more than about 16 specks of one kind count as a material, and in a very dim scan theirs
-can be the only basis spectrum. With 40 specks of 2,000 counts on the part at 5 counts a pixel, the iron map
-holds 6% of its counts, and the rest show as chlorine. Compare a map's total with `sum_spectrum` to spot that.
+## Particles
+A *particle* is a pixel that clearly fails the noise test against the spectrum of the rest of the scan, which
+is the *ground*. Where particles cover at most a tenth of the scan, the first basis spectrum is the ground's,
+however many and bright they are, and however dim it is. They get later basis spectra if those make the file
+smaller, and are otherwise kept exactly. Finding the ground takes one or two more passes, and a sample of
+up to 8 MiB, or 256 pixels if that's larger.
+
+Take a ground of one material, with its particles kept exactly. On any band's map, its pixels add up to their
+raw count n, to within 6√n + 6, or 2% of n if that's more. These are the limits:
+- **Rounding.** Where particles have basis spectra of their own, rounding may also move a ground pixel's band
+  by up to half a count for each of those spectra. That adds up over an area: on an iron ground of 5 counts a
+  pixel, with chlorine particles on 9% of it, the ground shows 619 counts of chlorine where it has 310.
+- **Faint particles.** Those that are too faint to fail the noise test count as ground, so their element is
+  spread over it.
+- **More than a tenth.** Nothing is promised of the ground's maps if particles cover more. A dim ground can
+  then show their element and lose its own. Compare a map's total with `sum_spectrum` to spot that.
 
 ## The noise test
 A pixel fails if either of these is true. Below, m is an estimate, taken as 0 for the noise if it's negative.
@@ -118,7 +130,8 @@ Checked on every call:
 Only tested:
 - Lone specks fail the noise test, from faint to blinding. Ordinary pixels don't, if each material has a
   basis spectrum. In a scan of only a few hundred pixels, specks can skew the basis so that some do.
-- In a scan of one material, the maps hold its counts, even if it's dim and has a few blinding specks.
+- All that "Particles" says, from a blank ground to a bright one (test/particles.py has real sizes). The
+  search starts from a sample of the pixels, which could mislead it in about one scan in a million.
 - Power iteration finds the materials, and those that clearly pay for a basis spectrum get one. That's
   judged by an estimate, so a file can be a few percent larger than the best one.
 - A map agrees with the estimated pixels' spectra, and `band_map` picks the right channels.
