@@ -1,23 +1,24 @@
 # Notes
 
 ## Open questions about the spec
-1. **Do empty pixels count toward the ground's nine tenths?** They do now, so particles on a blank filter
-   get a blank first spectrum. But so does a part that fills under an eighth of an otherwise empty scan, and
-   then its own material counts as particles. Its maps are right, and its file is a little larger. If the
-   part fills an eighth to a fifth, the scan may get no ground at all.
+None.
 
 ## Rules that must always hold
-1. A pixel that fails the noise test comes back with its exact counts, in its spectrum and on every map.
+1. Whatever bands are kept, every pixel comes back exactly, or with a spectrum that its counts pass the noise
+   test against. One that fails against that spectrum, or against its mixture alone, is listed, and has its
+   exact counts in its spectrum and on every map.
 2. A lone contaminant that stands clear of the noise is never smoothed away.
 3. The spectrum summed over the whole scan comes back exactly.
 4. Every basis spectrum after the first makes the file, as it's really written, smaller, counting the
-   exceptions. The file with that spectrum left out and the others kept is larger, and so is the file with
-   only the spectra before it.
+   kept bands and all of the exceptions. The file with that spectrum left out and the others kept is larger,
+   and so is the file with only the spectra before it.
 5. Packing a scan with more pixels takes no more memory.
 6. A band's map shows what the pixels' own spectra hold in that band.
 7. A damaged file, or a scan that changes while it's being packed, is refused and never gives a wrong map.
 8. Particles that stand clear of the noise never make the ground show their element, or lose its own. Where
    they cover at most a tenth of the scan, the first basis spectrum is the ground's. README.md has the limits.
+9. A map that says it's exact has the raw count in every pixel, and a kept band's map is always exact.
+10. A program that names no band works unchanged, and gets the same file as before bands could be kept.
 
 ## Other rules that a user would notice
 - A basis spectrum is judged in the finished file, and not as it's added. Three materials can fail every
@@ -26,6 +27,9 @@
   started with the particles' spectrum. A ground with no counts gets a spectrum of zeros.
 - A scan still has a ground if up to an eighth of its pixels fail against it. That's a fifth if the ground has
   counts and some pixel is over twice the noise test's limit. With no ground, the strongest spectrum is first.
+- Empty pixels count toward the ground, so particles on a blank filter get a blank first spectrum. So does a
+  part that fills under an eighth of an otherwise empty scan. Its maps are right, and its file is a little
+  larger. If the part fills an eighth to a fifth, the scan may get no ground at all.
 - Dim materials that pass the noise test against their average can be one ground.
 - A pixel of the ground's own material can count as a particle, if it's nearly as bright as all the rest of the
   ground together. The ground's spectrum is then too noisy to explain it.
@@ -45,3 +49,7 @@
 - A picture's white is the map's highest count, or one count if that's more. Its brightness follows the
   square root of the count.
 - If packing fails, what was written so far can't be opened.
+- Whether a map is exact depends only on the kept bands. Any other map says that it's estimated, even if
+  every pixel is an exception.
+- A kept band's name is compared byte for byte, so "Cl" and "cl" are two names. Its energies are listed as
+  they were given, even if they reach past the scan's channels.
