@@ -202,13 +202,9 @@ pub EmptyBand is Shown {
 
 // Maps the channels that are centered from `low_ev` up to, but not including, `high_ev`.
 pub fn Packed.band_map(self, low_ev: F64, high_ev: F64) -> BandMap fails EmptyBand {
-  energies = List.filled_by(@shape.channels, channel => @shape.energy_of(channel))
-  first = energies.count(energy => energy < low_ev)
-  end = energies.count(energy => energy < high_ev)
-
   // A blank map would say that the element is absent, when the scan never looked for it.
-  if first >= end or low_ev.is_nan() { fail EmptyBand { low_ev, high_ev } }
-  @channel_map(first, end)
+  span = shapes.span_of(@shape, low_ev, high_ev) else fail EmptyBand { low_ev, high_ev }
+  @channel_map(span.first, span.end)
 }
 
 // Maps the channels from `first` up to, but not including, `end`.

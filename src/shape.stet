@@ -28,3 +28,17 @@ internal fn Shape.pixels_in(self, tile: Size) -> Size {
 
   min(tile_pixels, @pixels() - tile * tile_pixels)
 }
+
+// The channels from `first` up to, but not including, `end`.
+pub data Span { first: Size, end: Size }
+
+// Returns the channels that are centered from `low_ev` up to, but not including, `high_ev`, or none
+// if there aren't any.
+pub fn span_of(shape: Shape, low_ev: F64, high_ev: F64) -> Span? {
+  claim if result is some(span) { span.first < span.end <= shape.channels }
+
+  energies = List.filled_by(shape.channels, channel => shape.energy_of(channel))
+  first = energies.count(energy => energy < low_ev)
+  end = energies.count(energy => energy < high_ev)
+  if first >= end or low_ev.is_nan() { none } else { Span { first, end } }
+}

@@ -1,0 +1,79 @@
+// The bands whose counts are kept exactly in every pixel.
+//
+// Bands may overlap, so they're cut at each other's edges into pieces that don't. The file has each
+// pixel's count in each piece, and any map that's made of whole pieces is exact.
+
+import ./shape as shapes { Shape, Span }
+
+pub const max_bands = 32
+pub const max_name_size = 32
+
+// It has the channels that are centered from `low_ev` up to, but not including, `high_ev`.
+pub data KeptBand { name: Text, low_ev: F64, high_ev: F64 }
+
+// Each case but the first has the band's name.
+pub type BadBands = too_many(Int) | bad_name(Text) | repeated_name(Text) | no_channel(Text)
+
+pub BadBands is Shown {
+  fn text(self) -> Text {
+    match self {
+      :too_many(count) => "{count} bands were named, and at most {max_bands} can be kept"
+      :bad_name(name) => "a kept band's name needs 1 to {max_name_size} bytes, unlike \"{name}\""
+      :repeated_name(name) => "two kept bands are named \"{name}\""
+      :no_channel(name) => "the scan has no channel in the kept band \"{name}\""
+    }
+  }
+}
+
+pub type Bands {
+  // The bands as they were given, and each one's channels.
+  pub readonly named: List<KeptBand>,
+  pub readonly spans: List<Span>,
+
+  // From the lowest channel up.
+  pub readonly pieces: List<Span>,
+}
+
+pub fn Bands.new(shape: Shape, named: [KeptBand]) -> Bands fails BadBands {
+  if named.size > max_bands { fail :too_many(named.size) }
+
+  var spans = List<Span>()
+  for i, band in named {
+    if not (1 <= band.name.size <= max_name_size) { fail :bad_name(band.name) }
+    if named[..i].any(earlier => earlier.name == band.name) { fail :repeated_name(band.name) }
+    spans.push(shapes.span_of(shape, band.low_ev, band.high_ev) else fail :no_channel(band.name))
+  }
+
+  Bands { named, spans, pieces: cut(spans, shape.channels) }
+}
+
+// Returns each run of kept channels that goes from one edge to the next.
+fn cut(spans: [Span], channels: Size) -> List<Span> {
+  var pieces = List<Span>(), first: Size = 0
+  for channel in 0..channels {
+    if not has_edge(spans, channel + 1) { continue }
+
+    if has_channel(spans, first) { pieces.push(Span { first, end: channel + 1 }) }
+    first = channel + 1
+  }
+
+  pieces
+}
+
+fn has_edge(spans: [Span], edge: Int) -> Bool {
+  spans.any(span => span.first == edge or span.end == edge)
+}
+
+fn has_channel(spans: [Span], channel: Int) -> Bool {
+  spans.any(span => span.first <= channel < span.end)
+}
+
+// Whether these channels are made of whole pieces, so that their map is exact.
+pub fn Bands.is_exact(self, span: Span) -> Bool {
+  if not (has_edge(@spans, span.first) and has_edge(@spans, span.end)) { return false }
+  for channel in span.first..span.end {
+    if not has_channel(@spans, channel) { return false }
+  }
+
+  true
+}
