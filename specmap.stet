@@ -3,6 +3,7 @@
 
 pub module
 
+import ./src/bands as kept_bands { Bands }
 import ./src/contents { Contents }
 import ./src/fitting
 import ./src/format { Checked }
@@ -25,6 +26,8 @@ pub type Summary = writing.Summary
 pub type ScanChanged = passes.ScanChanged
 pub type BandMap = maps.BandMap
 pub type Damaged = format.Damaged
+pub type KeptBand = kept_bands.KeptBand
+pub type BadBands = kept_bands.BadBands
 
 // Packs a scan of any size, in memory that depends only on its number of channels.
 //
@@ -35,26 +38,44 @@ pub type Damaged = format.Damaged
 pub fn pack<E>(shape: Shape, read: fn(Size, edit [u16]) fails E, write: fn([u8]) fails E) -> Summary
     fails E | ScanChanged {
   var scan = Scan.new(shape)
-  pack_scan(edit scan, read, write).summary
+  no_bands = Bands.new(shape, []) catch _ { panic("there's no band to refuse") }
+  pack_scan(edit scan, no_bands, read, write).summary
+}
+
+// The same, but it also keeps every pixel's count in each of up to 32 bands, so that their maps are
+// exact. If it refuses the bands, it hasn't called `read` or `write`.
+pub fn pack_with_bands<E>(
+  shape: Shape,
+  bands: [KeptBand],
+  read: fn(Size, edit [u16]) fails E,
+  write: fn([u8]) fails E,
+) -> Summary fails E | BadBands | ScanChanged {
+  accepted = Bands.new(shape, bands)
+  var scan = Scan.new(shape)
+  pack_scan(edit scan, accepted, read, write).summary
 }
 
 // The claims hold whichever counts the scan is supposed to have. proved.stet reads the file back.
 internal fn pack_scan<E>(
   edit scan: Scan,
+  bands: Bands,
   read: fn(Size, edit [u16]) fails E,
   write: fn([u8]) fails E,
 ) -> Written fails E | ScanChanged {
+  proved require bands.is_for(scan.shape)
   claim scan.follows(old scan)
   claim if succeeds { result.summary.bytes == result.file.size }
   claim if succeeds and scan.is_steady {
     result.file == result.contents.file()
       and result.contents.is_faithful()
       and identical(result.contents.scan, scan.raw())
+      and identical(result.contents.bands, bands)
   }
 
   // The size rule is about the very model that the file was written with.
   claim if succeeds and scan.is_steady {
     identical(result.contents.basis, result.model.basis)
+      and identical(result.model.bands, bands)
       and result.file.size == writing.file_size(scan.raw(), result.contents.totals, result.model)
       and selection.each_spectrum_pays(scan.raw(), result.contents.totals, result.model)
   }
@@ -67,7 +88,7 @@ internal fn pack_scan<E>(
   })
 
   ground_totals = ground.find(edit scan, read, totals, sample)
-  candidates = Model.new(power.find(edit scan, read, totals, ground_totals))
+  candidates = Model.new(power.find(edit scan, read, totals, ground_totals), bands)
   (shortlisted, likely_limit) = selection.shortlist(edit scan, read, totals, candidates)
   var model = shortlisted
   file_size = selection.prune(edit scan, read, totals, edit model, likely_limit)
@@ -83,12 +104,21 @@ internal fn pack_scan<E>(
 pub fn pack_counts(shape: Shape, counts: [u16]) -> List<u8> {
   require counts.size == shape.pixels() * shape.channels
 
+  pack_counts_with_bands(shape, [], counts) catch _ { panic("there's no band to refuse") }
+}
+
+// The same, but it also keeps these bands, as `pack_with_bands` does.
+pub fn pack_counts_with_bands(shape: Shape, bands: [KeptBand], counts: [u16]) -> List<u8>
+    fails BadBands {
+  require counts.size == shape.pixels() * shape.channels
+
   var file = List<u8>()
-  _ = pack(
+  _ = pack_with_bands(
     shape,
+    bands,
     (first_pixel, edit into) => into.copy_from(counts[first_pixel * shape.channels..][..into.size]),
     bytes => file.extend(bytes),
-  ) catch _ {
+  ) catch ScanChanged(_) {
     panic("borrowed counts can't change")
   }
 
@@ -107,6 +137,9 @@ pub type Packed {
   // parts.
   pub readonly basis: List<List<F32>>,
 
+  // The bands whose maps are exact, in the order that they were given.
+  pub readonly kept_bands: List<KeptBand>,
+
   file: Checked,
 }
   claim identical(@shape, @file.layout.shape)
@@ -124,6 +157,7 @@ pub fn open(take file: List<u8>) -> Packed fails Damaged {
         and result.holds(held)
         and identical(result.shape, held.scan.shape)
         and result.sum_spectrum == held.totals
+        and identical(result.kept_bands, held.bands.named)
     }
   }
 
@@ -132,6 +166,7 @@ pub fn open(take file: List<u8>) -> Packed fails Damaged {
     shape: checked.layout.shape,
     sum_spectrum: checked.totals(),
     basis: checked.basis(),
+    kept_bands: checked.layout.bands.named,
     file: checked,
   }
 }

@@ -47,6 +47,11 @@ pub fn Bands.new(shape: Shape, named: [KeptBand]) -> Bands fails BadBands {
   Bands { named, spans, pieces: cut(spans, shape.channels) }
 }
 
+// Whether these were made for a scan of this shape, so that a reader can make them again.
+pub spec fn Bands.is_for(self, shape: Shape) -> Bool {
+  Bands.new(shape, @named) returns again and identical(again, self)
+}
+
 // Returns each run of kept channels that goes from one edge to the next.
 fn cut(spans: [Span], channels: Size) -> List<Span> {
   var pieces = List<Span>(), first: Size = 0
@@ -76,4 +81,15 @@ pub fn Bands.is_exact(self, span: Span) -> Bool {
   }
 
   true
+}
+
+// A spectrum's count in some channels. It's 0 if they aren't all there.
+pub spec fn total_in(spectrum: [u16], first: Int, end: Int) -> Int {
+  if 0 <= first <= end <= spectrum.size { spectrum[first..end].sum(count => Int(count)) } else { 0 }
+}
+
+pub simd fn count_in(spectrum: [u16], span: Span) -> Int {
+  claim result == total_in(spectrum, span.first, span.end)
+
+  spectrum[span.first..span.end].sum(count => Int(count))
 }

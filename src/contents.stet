@@ -2,18 +2,21 @@
 // writers are proved to give these bytes, and its readers to get these contents back from them.
 
 import crc
+import ./bands { Bands, KeptBand, total_in }
 import ./blocks { differences, series_bytes, widened }
 import ./fitting { TileFit }
 import ./mixture { BasisSpectrum }
 import ./products { lanes }
 import ./raw { Raw, run_in }
-import ./shape { Shape }
+import ./shape { Shape, Span }
 
-// Of the scan's counts, the file has only those of the pixels that the fits list as exceptions.
+// Of the scan's counts, the file has only each pixel's total in each piece of the kept bands, and
+// the spectra of the pixels that the fits list as exceptions.
 pub spec data Contents {
   scan: Raw,
   totals: List<Int>,
   basis: List<BasisSpectrum>,
+  bands: Bands,
   fits: List<TileFit>,
 }
 
@@ -25,6 +28,7 @@ pub spec fn Contents.is_valid(self) -> Bool {
     and (every total in @totals { 0 <= total < 1 << 56 })
     and 1 <= @basis.size <= lanes
     and (every spectrum in @basis { spectrum.size == shape.channels })
+    and @bands.is_for(shape)
     and @fits.size == shape.tiles()
     and every tile, fit in @fits {
       fit.weights.size == shape.pixels_in(tile) and fit.is_in_order()
@@ -49,8 +53,9 @@ pub spec fn Contents.body(self) -> [u8] { @up_to(@fits.size) }
 
 // All that comes before a given tile.
 pub spec fn Contents.up_to(self, tile: Int) -> [u8] {
-  fit = @fits.get(tile - 1) else return head_bytes(@scan.shape, @totals, @basis)
-  @up_to(tile - 1) + tile_bytes(@scan.tile(tile - 1), @scan.shape.channels, fit, @basis.size)
+  fit = @fits.get(tile - 1) else return head_bytes(@scan.shape, @totals, @basis, @bands.named)
+  @up_to(tile - 1)
+    + tile_bytes(@scan.tile(tile - 1), @scan.shape.channels, fit, @basis.size, @bands.pieces)
 }
 
 pub proof fn later_fits_come_later(a: Contents, b: Contents, tile: Int) {
@@ -62,18 +67,42 @@ pub proof fn later_fits_come_later(a: Contents, b: Contents, tile: Int) {
   if tile > 0 { later_fits_come_later(a, b, tile - 1) }
 }
 
-pub spec fn head_bytes(shape: Shape, totals: [Int], basis: [BasisSpectrum]) -> [u8] {
+pub spec fn head_bytes(
+  shape: Shape,
+  totals: [Int],
+  basis: [BasisSpectrum],
+  named: [KeptBand],
+) -> [u8] {
   opaque
 
-  header_bytes(shape, basis.size)
+  header_bytes(shape, basis.size, named.size)
     + series_bytes(unsigned(totals))
     + columns_bytes(basis_columns(basis))
+    + table_bytes(named)
 }
 
-pub spec fn header_bytes(shape: Shape, basis_count: Int) -> [u8] {
+pub spec fn table_bytes(named: [KeptBand]) -> [u8] {
+  if named.size == 0 { [] } else { [u8.of(named.size) else 0] + bands_bytes(named) }
+}
+
+pub spec fn bands_bytes(named: [KeptBand]) -> [u8] {
+  last = named.last() else return []
+  bands_bytes(named[..named.size - 1]) + band_bytes(last)
+}
+
+pub spec fn band_bytes(band: KeptBand) -> [u8] {
+  claim result.size == 17 + band.name.size
+
+  le64_bytes(band.low_ev.bits())
+    + le64_bytes(band.high_ev.bits())
+    + [u8.of(band.name.size) else 0]
+    + band.name.bytes
+}
+
+pub spec fn header_bytes(shape: Shape, basis_count: Int, band_count: Int) -> [u8] {
   claim result.size == 34
 
-  ['S', 'M', 'A', 'P', 1]
+  ['S', 'M', 'A', 'P', if band_count == 0 { 1 } else { 2 }]
     + le32_bytes(u32(shape.width))
     + le32_bytes(u32(shape.height))
     + le32_bytes(u32(shape.channels))
@@ -82,10 +111,17 @@ pub spec fn header_bytes(shape: Shape, basis_count: Int) -> [u8] {
     + [u8.of(basis_count) else 0]
 }
 
-pub spec fn tile_bytes(counts: [u16], channels: Int, fit: TileFit, basis_count: Int) -> [u8] {
+pub spec fn tile_bytes(
+  counts: [u16],
+  channels: Int,
+  fit: TileFit,
+  basis_count: Int,
+  pieces: [Span],
+) -> [u8] {
   opaque
 
   columns_bytes(weight_columns(fit, basis_count))
+    + columns_bytes(kept_columns(counts, channels, fit.weights.size, pieces))
     + le16_bytes(u16.of(fit.exceptions.size) else 0)
     + exceptions_bytes(counts, channels, fit.exceptions, fit.exceptions.size)
 }
@@ -110,6 +146,13 @@ pub spec fn basis_columns(basis: [BasisSpectrum]) -> [List<Int>] {
 pub spec fn weight_columns(fit: TileFit, basis_count: Int) -> [List<Int>] {
   range_list(0, basis_count)
     .map(lane => fit.weights.map(row => mixture.whole(row.get(lane) else 0.0)))
+}
+
+// Each pixel's raw count in each piece.
+pub spec fn kept_columns(counts: [u16], channels: Int, pixels: Int, pieces: [Span]) -> [List<Int>] {
+  pieces.map(piece => range_list(0, pixels).map(place => {
+    total_in(run_in(counts, channels, place, 1), piece.first, piece.end)
+  }))
 }
 
 pub spec fn unsigned(totals: [Int]) -> [u64] { totals.map(total => u64.of(total) else 0) }

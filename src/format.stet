@@ -1,55 +1,69 @@
 // The packed file. Numbers are little-endian, and a series is stored as blocks.stet describes.
 //
-//   5 bytes   "SMAP", and the version, 1
+//   5 bytes   "SMAP", and the version, which is 2 if there are kept bands and otherwise 1
 //   3 × u32   width, height and channels
 //   2 × F64   the first channel's energy, and the step between channels, in eV
 //   u8        the number of basis spectra, from 1 to 16
 //   series    each channel's total over the scan
 //   series    for each basis spectrum: its values in units of 2^-24, as differences
+//   only in version 2:
+//     u8      the number of kept bands, from 1 to 32
+//     for each: 2 × F64 for its energies, a u8 for its name's size, and the name in UTF-8
 //   then for each tile of 256 pixels:
 //     series  for each basis spectrum: the pixels' weights, as differences
+//     series  for each piece of the kept bands (see bands.stet): the pixels' counts, as differences
 //     u16     the number of exceptions
 //     for each exception, in order: a u8 for its place in the tile, and a series of its counts
 //   u32       the CRC-32 of all that came before
 //
 // An exception has weights too, which mean nothing. They keep the other pixels' in their places.
+// Its counts in the pieces are its real ones.
 
 part proofs/format
 
 import crc
+import ./bands { Bands, KeptBand }
 import ./blocks { both_appear, differences, has_series, series_bytes, widened }
 import ./contents {
-  Contents, basis_columns, columns_bytes, exceptions_bytes, head_bytes, header_bytes, tile_bytes,
-  unsigned, weight_columns,
+  Contents, band_bytes, bands_bytes, basis_columns, columns_bytes, exceptions_bytes, head_bytes,
+  header_bytes, kept_columns, table_bytes, tile_bytes, unsigned, weight_columns,
 }
 import ./fitting { TileFit }
 import ./mixture { BasisSpectrum }
 import ./products { Row, lanes }
 import ./raw { run_in }
-import ./shape { Channels, Shape, Side, tile_pixels }
+import ./shape { Channels, Shape, Side, Span, tile_pixels }
 
 const magic = "SMAP"
-const version = 1
+const plain_version = 1
+const banded_version = 2
 const header_size = 34
 const checksum_size = 4
 
 // The widest that each kind of series can be. Reading refuses more, so no later sum can overflow.
+// A piece's counts are held to the same width as weights.
 const count_width = 16
 const basis_width = 27
 const weight_width = 46
 
 // Returns the room that's taken by all but the tiles.
-pub fn frame_size(shape: Shape, totals: [Int], basis: [BasisSpectrum]) -> Size {
-  claim result == head_bytes(shape, totals, basis).size + 4
+pub fn frame_size(shape: Shape, totals: [Int], basis: [BasisSpectrum], named: [KeptBand]) -> Size {
+  claim result == head_bytes(shape, totals, basis, named).size + 4
 
-  encode_head(shape, totals, basis).size + checksum_size
+  encode_head(shape, totals, basis, named).size + checksum_size
 }
 
 // Returns the size of what `encode_tile` would, much faster.
-pub fn tile_size(counts: [u16], channels: Size, fit: TileFit, basis_count: Size) -> Size {
+pub fn tile_size(
+  counts: [u16],
+  channels: Size,
+  fit: TileFit,
+  basis_count: Size,
+  pieces: [Span],
+) -> Size {
   spec columns = weight_columns(fit, basis_count)
 
-  claim result == tile_bytes(counts, channels, fit, basis_count).size
+  claim result == tile_bytes(counts, channels, fit, basis_count, pieces).size
 
   var size = 2
   for lane in 0..basis_count {
@@ -58,11 +72,10 @@ pub fn tile_size(counts: [u16], channels: Size, fit: TileFit, basis_count: Size)
     size += weights_size(fit.weights, lane)
   }
 
+  size += kept_size(counts, channels, fit.weights.size, pieces)
+  spec before = size
   for i, place in fit.exceptions {
-    invariant size
-      == 2
-        + columns_bytes(columns).size
-        + exceptions_bytes(counts, channels, fit.exceptions, i).size
+    invariant size == before + exceptions_bytes(counts, channels, fit.exceptions, i).size
 
     size += exception_size(raw.spectrum_in(counts, channels, place))
   }
@@ -74,19 +87,46 @@ pub fn weights_size(weights: [Row], lane: Size) -> Size {
   blocks.size_of(weight_codes(weights, lane))
 }
 
+// Returns the room that's taken by a tile's counts in the kept bands.
+pub fn kept_size(counts: [u16], channels: Size, pixels: Size, pieces: [Span]) -> Size {
+  spec columns = kept_columns(counts, channels, pixels, pieces)
+
+  claim result == columns_bytes(columns).size
+
+  var size = 0
+  for i, piece in pieces {
+    invariant size == columns_bytes(columns[..i]).size
+
+    size += blocks.size_of(kept_codes(counts, channels, pixels, piece))
+  }
+
+  size
+}
+
 pub fn exception_size(spectrum: [u16]) -> Size { 1 + blocks.size_of_counts(spectrum) }
 
 fn weight_codes(weights: [Row], lane: Size) -> List<u64> {
   blocks.to_differences(mixture.column(weights, lane))
 }
 
+fn kept_codes(counts: [u16], channels: Size, pixels: Size, piece: Span) -> List<u64> {
+  blocks.to_differences(List.filled_by(pixels, place => {
+    bands.count_in(raw.spectrum_in(counts, channels, place), piece)
+  }))
+}
+
 // Returns all that comes before the first tile.
-pub fn encode_head(shape: Shape, totals: [Int], basis: [BasisSpectrum]) -> List<u8> {
+pub fn encode_head(
+  shape: Shape,
+  totals: [Int],
+  basis: [BasisSpectrum],
+  named: [KeptBand],
+) -> List<u8> {
   spec columns = basis_columns(basis)
 
-  claim result == head_bytes(shape, totals, basis)
+  claim result == head_bytes(shape, totals, basis, named)
 
-  var out = encode_header(shape, basis.size)
+  var out = encode_header(shape, basis.size, named.size)
   blocks.put(edit out, totals.map(total => u64(total)))
   spec before = out
   for i, spectrum in basis {
@@ -97,31 +137,68 @@ pub fn encode_head(shape: Shape, totals: [Int], basis: [BasisSpectrum]) -> List<
     blocks.put(edit out, blocks.to_differences(values))
   }
 
+  out + encode_table(named)
+}
+
+fn encode_table(named: [KeptBand]) -> List<u8> {
+  claim result == table_bytes(named)
+
+  if named.is_empty() { return [] }
+  var out: List<u8> = [u8(named.size)]
+  for i, band in named {
+    invariant out == [u8(named.size)] + bands_bytes(named[..i])
+
+    out.extend(encode_band(band))
+  }
+
   out
 }
 
-fn encode_header(shape: Shape, basis_count: Size) -> List<u8> {
-  claim result == header_bytes(shape, basis_count)
+fn encode_band(band: KeptBand) -> List<u8> {
+  claim result == band_bytes(band)
+
+  var out = List<u8>()
+  for energy in [band.low_ev, band.high_ev] { out.put_le64(energy.bits()) }
+  out.push(u8(band.name.size))
+  out.extend(band.name)
+  out
+}
+
+fn encode_header(shape: Shape, basis_count: Size, band_count: Size) -> List<u8> {
+  claim result == header_bytes(shape, basis_count, band_count)
 
   var out = copy magic.bytes
-  out.push(version)
+  out.push(if band_count == 0 { plain_version } else { banded_version })
   for size in [shape.width, shape.height, shape.channels] { out.put_le32(u32(size)) }
   for energy in [shape.first_ev, shape.ev_per_channel] { out.put_le64(energy.bits()) }
   out.push(u8(basis_count))
   out
 }
 
-pub fn encode_tile(counts: [u16], channels: Size, fit: TileFit, basis_count: Size) -> List<u8> {
+pub fn encode_tile(
+  counts: [u16],
+  channels: Size,
+  fit: TileFit,
+  basis_count: Size,
+  pieces: [Span],
+) -> List<u8> {
   spec columns = weight_columns(fit, basis_count)
+  spec kept = kept_columns(counts, channels, fit.weights.size, pieces)
 
   require fit.exceptions.all(place => place < fit.weights.size)
-  claim result == tile_bytes(counts, channels, fit, basis_count)
+  claim result == tile_bytes(counts, channels, fit, basis_count, pieces)
 
   var out = List<u8>()
   for lane in 0..basis_count {
     invariant out == columns_bytes(columns[..lane])
 
     blocks.put(edit out, weight_codes(fit.weights, lane))
+  }
+
+  for i, piece in pieces {
+    invariant out == columns_bytes(columns) + columns_bytes(kept[..i])
+
+    blocks.put(edit out, kept_codes(counts, channels, fit.weights.size, piece))
   }
 
   out.put_le16(u16(fit.exceptions.size))
@@ -142,7 +219,8 @@ pub Damaged is Shown {
   fn text(self) -> Text {
     match self {
       :not_a_packed_scan => "this isn't a packed scan"
-      :unknown_version(found) => "this packed scan has version {found}, and only 1 can be read"
+      :unknown_version(found) =>
+        "this packed scan has version {found}, and only 1 and 2 can be read"
       :wrong_checksum => "this packed scan is damaged or cut short: its checksum is wrong"
       :malformed => "this packed scan's checksum is right, but its parts don't fit together"
     }
@@ -157,7 +235,9 @@ pub type Checked { file: List<u8>, pub readonly layout: Layout }
 pub spec fn Checked.holds(self, held: Contents) -> Bool {
   opaque
 
-  claim if result { identical(@layout.shape, held.scan.shape) }
+  claim if result {
+    identical(@layout.shape, held.scan.shape) and identical(@layout.bands, held.bands)
+  }
 
   is_body_of(@body(), held) and @layout.describes(@body(), held)
 }
@@ -166,6 +246,7 @@ fn Checked.body(self) -> [u8] { @file[..@file.size - checksum_size] }
 
 pub data Layout {
   shape: Shape,
+  bands: Bands,
   basis_starts: List<Size>,
   tile_starts: List<Size>,
   exceptions: List<Exception>,
@@ -186,7 +267,10 @@ pub fn check(take file: List<u8>) -> Checked fails Damaged {
   proof written_file_is_sealed(file)
 
   if not file.starts_with(magic) { fail :not_a_packed_scan }
-  if file.get(magic.size) is some(found) and found != version { fail :unknown_version(found) }
+  if file.get(magic.size) is some(found) and found != plain_version and found != banded_version {
+    fail :unknown_version(found)
+  }
+
   if file.size < header_size + checksum_size { fail :wrong_checksum }
 
   body = file[..file.size - checksum_size]
@@ -239,7 +323,11 @@ fn find_parts(body: [u8]) -> Layout? {
     }
   }
 
-  var at = basis.end, tile_starts = List<Size>(), exceptions = List<Exception>()
+  var at = basis.end
+  named = if body[magic.size] == plain_version { [] } else { try read_table(body, edit at) }
+  kept = Bands.new(shape, named) catch _ { return none }
+
+  var tile_starts = List<Size>(), exceptions = List<Exception>()
   for tile in 0..shape.tiles() {
     invariant at <= body.size and tile_starts.size == tile and exceptions.size <= tile * tile_pixels
     invariant every held: Contents {
@@ -249,11 +337,30 @@ fn find_parts(body: [u8]) -> Layout? {
     }
 
     tile_starts.push(at)
-    at = try find_tile(body, at, shape, basis_count, tile, edit exceptions)
+    at = try find_tile(body, at, shape, basis_count, kept.pieces.size, tile, edit exceptions)
   }
 
   if at != body.size { return none }
-  Layout { shape, basis_starts: basis.starts, tile_starts, exceptions }
+  Layout { shape, bands: kept, basis_starts: basis.starts, tile_starts, exceptions }
+}
+
+// Reads the kept bands, and moves `at` past them.
+fn read_table(body: [u8], edit at: Size) -> List<KeptBand>? {
+  count = try body.get(at)
+  if count == 0 { return none }
+  at += 1
+
+  var named = List<KeptBand>()
+  for _ in 0..count { named.push(try read_band(body, edit at)) }
+  named
+}
+
+fn read_band(body: [u8], edit at: Size) -> KeptBand? {
+  size = try body.get(at + 16)
+  name = try (try body.slice(at + 17, at + 17 + size)).utf8()
+  (low_ev, high_ev) = (F64.from_bits(body.load_le64(at)), F64.from_bits(body.load_le64(at + 8)))
+  at += 17 + size
+  KeptBand { name, low_ev, high_ev }
 }
 
 data Columns { starts: List<Size>, end: Size }
@@ -266,7 +373,7 @@ fn find_columns(
   length: Size,
   widest: blocks.Width,
 ) -> Columns? {
-  require start <= body.size, count <= lanes
+  require start <= body.size, count <= 1 << 16
   claim never panics
   claim if result is some(found) { found.end <= body.size and found.starts.size == count }
   claim every columns: List<List<Int>> {
@@ -298,10 +405,14 @@ fn find_tile(
   start: Size,
   shape: Shape,
   basis_count: Size,
+  piece_count: Size,
   tile: Size,
   edit exceptions: List<Exception>,
 ) -> Size? {
-  require tile < shape.tiles(), start <= body.size, basis_count <= lanes
+  require tile < shape.tiles(),
+    start <= body.size,
+    basis_count <= lanes,
+    piece_count <= shape.channels
   proved require exceptions.size <= tile * tile_pixels
     and are_in_order(exceptions, tile * tile_pixels)
   claim never panics
@@ -312,7 +423,7 @@ fn find_tile(
   }
 
   claim every held: Contents {
-    if is_tile_at(body, start, held, shape, basis_count, tile) {
+    if is_tile_at(body, start, held, shape, basis_count, piece_count, tile) {
       result is some(end)
         and end == held.up_to(tile + 1).size
         and adds_exceptions(
@@ -329,14 +440,15 @@ fn find_tile(
   proof written_tile_is_there(body, tile)
 
   weights = try find_columns(body, start, basis_count, shape.pixels_in(tile), weight_width)
-  count = try body.le16(weights.end)
-  var at: Size = weights.end + 2, previous = -1
+  kept = try find_columns(body, weights.end, piece_count, shape.pixels_in(tile), weight_width)
+  count = try body.le16(kept.end)
+  var at: Size = kept.end + 2, previous = -1
   for i in 0..Int(count) {
     invariant at <= body.size and -1 <= previous < shape.pixels_in(tile)
     invariant exceptions.size <= tile * tile_pixels + previous + 1
     invariant are_in_order(exceptions, tile * tile_pixels + previous + 1)
     invariant every held: Contents {
-      if is_tile_at(body, start, held, shape, basis_count, tile) {
+      if is_tile_at(body, start, held, shape, basis_count, piece_count, tile) {
         count == held.fits[tile].exceptions.size
           and at == exception_start(held, tile, i)
           and previous == (if i == 0 { -1 } else { Int(held.fits[tile].exceptions[i - 1]) })
@@ -404,6 +516,20 @@ pub fn Checked.weights(self, tile: Size) -> List<List<Int>> {
   proof written_tile_is_there(@body(), tile)
 
   read_columns(@body(), start, @layout.basis_starts.size, pixels)
+}
+
+// Returns a list for each piece from `first` up to `end`, with the count of each pixel in the tile.
+pub fn Checked.kept_counts(self, tile: Size, first: Size, end: Size) -> List<List<Int>> {
+  require first <= end <= @layout.bands.pieces.size
+
+  pixels = @layout.shape.pixels_in(tile)
+  start = skip_columns(@body(), @layout.tile_starts[tile], @layout.basis_starts.size, pixels)
+  read_columns(@body(), skip_columns(@body(), start, first, pixels), end - first, pixels)
+}
+
+fn skip_columns(body: [u8], start: Size, count: Size, length: Size) -> Size {
+  found = find_columns(body, start, count, length, weight_width) else panic("the file was checked")
+  found.end
 }
 
 fn read_columns(body: [u8], start: Size, count: Size, length: Size) -> List<List<Int>> {

@@ -4,6 +4,7 @@
 // moves no band by more than half a count, which is within the noise even of an empty pixel.
 
 import math
+import ./bands { Bands }
 import ./power { Directions }
 import ./products { Group, Row, group_pixels, lanes }
 import ./vectors { Vector }
@@ -86,6 +87,9 @@ pub simd fn mix(basis: [BasisSpectrum], weights: [F32], edit estimate: [F32]) {
 pub type Model {
   pub readonly basis: List<BasisSpectrum>,
 
+  // The bands in which each pixel has its own count, and not the mixture's.
+  pub readonly bands: Bands,
+
   // An average pixel's total count.
   pub readonly mean_count: F32,
 
@@ -100,7 +104,7 @@ pub type Model {
     spectrum.size == @probes.size and every value in spectrum { is_stored_exactly(value) }
   }
 
-pub fn Model.new(directions: Directions) -> Model {
+pub fn Model.new(directions: Directions, take bands: Bands) -> Model {
   var basis = List<BasisSpectrum>(), spreads = List<F64>(), probes = directions.probes()
   channels = directions.noise.size
   for i, axis in directions.axes {
@@ -118,7 +122,7 @@ pub fn Model.new(directions: Directions) -> Model {
   }
 
   rows = products.to_rows(probes, channels)
-  Model { basis, mean_count: F32(directions.mean_count), spreads, probes: rows }
+  Model { basis, bands, mean_count: F32(directions.mean_count), spreads, probes: rows }
 }
 
 fn rounded(x: F64) -> F32 {
@@ -157,7 +161,7 @@ pub fn Model.rough_errors(self) -> List<F32> {
 
 // Returns a model with only the basis spectra at these positions.
 pub fn Model.keeping(self, kept: [Int]) -> Model {
-  claim result.basis.size == kept.size
+  claim result.basis.size == kept.size and identical(result.bands, @bands)
   claim every lane, i in kept {
     0 <= i < @basis.size and identical(result.basis[lane], @basis[i])
   }
@@ -169,7 +173,7 @@ pub fn Model.keeping(self, kept: [Int]) -> Model {
   })
 
   (basis, spreads) = (kept.map(i => @basis[i]), kept.map(i => @spreads[i]))
-  Model { basis, mean_count: @mean_count, spreads, probes }
+  Model { basis, bands: @bands, mean_count: @mean_count, spreads, probes }
 }
 
 // Returns the weights that would be best for each pixel in a tile, if it had average noise.

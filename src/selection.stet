@@ -188,7 +188,9 @@ spec fn rival_sets(count: Int) -> List<List<Int>> {
 }
 
 fn frame_sizes(scan: Scan, totals: [Int], model: Model, sets: [List<Int>]) -> List<Int> {
-  sets.map(kept => format.frame_size(scan.shape, totals, model.keeping(kept).basis))
+  sets.map(
+    kept => format.frame_size(scan.shape, totals, model.keeping(kept).basis, model.bands.named)
+  )
 }
 
 // Estimates a tile's size with the first spectrum, the first two, and so on. It saves time by
@@ -201,10 +203,12 @@ fn estimate_tile(
   one_in: Int,
 ) -> List<Int> {
   weights = model.rough_weights(counts)
-  var sizes = List<Int>(), weight_bytes = 0
+  var sizes = List<Int>()
+  var column_bytes: Int =
+    format.kept_size(counts, model.channels(), weights.size, model.bands.pieces)
   for lane in 0..sets.size {
-    weight_bytes += format.weights_size(weights, lane)
-    sizes.push(weight_bytes)
+    column_bytes += format.weights_size(weights, lane)
+    sizes.push(column_bytes)
   }
 
   spectra = counts.chunks(model.channels()).list()
@@ -248,7 +252,7 @@ fn measure<E>(
     }
   }
 
-  var size: Int = format.frame_size(scan.shape, totals, model.basis)
+  var size: Int = format.frame_size(scan.shape, totals, model.basis, model.bands.named)
   var sizes = frame_sizes(scan, totals, model, sets)
   scan.rewind()
   while scan.has_more() {

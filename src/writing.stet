@@ -40,17 +40,28 @@ pub fn write_file<E>(
       and result.file.size == file_size(scan.raw(), totals, model)
   }
 
-  claim if succeeds and scan.is_steady and scan.raw().has_totals(totals) {
+  claim if succeeds
+      and scan.is_steady
+      and scan.raw().has_totals(totals)
+      and model.bands.is_for(scan.shape) {
     result.contents.is_faithful()
       and identical(result.contents.scan, scan.raw())
       and identical(result.contents.basis, model.basis)
+      and identical(result.contents.bands, model.bands)
       and result.contents.totals == totals
   }
 
   var out = Output {}, exceptions = 0
-  out.add(write, format.encode_head(scan.shape, totals, model.basis))
+  out.add(write, format.encode_head(scan.shape, totals, model.basis, model.bands.named))
 
-  spec var held = Contents { scan: scan.raw(), totals, basis: model.basis, fits: [] }
+  spec var held = Contents {
+    scan: scan.raw(),
+    totals,
+    basis: model.basis,
+    bands: model.bands,
+    fits: [],
+  }
+
   scan.rewind()
   while scan.has_more() {
     invariant if scan.is_steady {
@@ -98,7 +109,7 @@ data PackedTile { bytes: List<u8>, exceptions: Size, fit: ProofOnly<TileFit> }
 spec fn PackedTile.is_for(self, counts: [u16], model: Model) -> Bool {
   opaque
 
-  @bytes == tile_bytes(counts, model.channels(), @fit, model.basis.size)
+  @bytes == tile_bytes(counts, model.channels(), @fit, model.basis.size, model.bands.pieces)
     and @bytes.size == tile_size(counts, model)
     and @fit.weights.size * model.channels() == counts.size
     and @fit.is_in_order()
@@ -109,7 +120,7 @@ fn pack_tile(counts: [u16], model: Model) -> PackedTile {
   claim result.is_for(counts, model)
 
   fit = fitting.fit_tile(counts, model)
-  bytes = format.encode_tile(counts, model.channels(), fit, model.basis.size)
+  bytes = format.encode_tile(counts, model.channels(), fit, model.basis.size, model.bands.pieces)
   PackedTile { bytes, exceptions: fit.exceptions.size, fit: proof_only(fit) }
 }
 
@@ -117,7 +128,8 @@ fn pack_tile(counts: [u16], model: Model) -> PackedTile {
 pub fn measure_tile(counts: [u16], model: Model) -> Size {
   claim result == tile_size(counts, model)
 
-  format.tile_size(counts, model.channels(), fitting.fit_tile(counts, model), model.basis.size)
+  fit = fitting.fit_tile(counts, model)
+  format.tile_size(counts, model.channels(), fit, model.basis.size, model.bands.pieces)
 }
 
 // The size of the file that's written for a scan with a given model. A tile that can't be fitted
@@ -128,7 +140,10 @@ pub spec fn file_size(scan: Raw, totals: [Int], model: Model) -> Int {
 
 // The same, counting only the first few tiles.
 pub spec fn size_up_to(scan: Raw, totals: [Int], model: Model, tiles: Int) -> Int {
-  if tiles <= 0 { return head_bytes(scan.shape, totals, model.basis).size + 4 }
+  if tiles <= 0 {
+    return head_bytes(scan.shape, totals, model.basis, model.bands.named).size + 4
+  }
+
   size_up_to(scan, totals, model, tiles - 1) + tile_size(scan.tile(tiles - 1), model)
 }
 
@@ -138,7 +153,7 @@ pub spec fn tile_size(counts: [u16], model: Model) -> Int {
   claim result >= 0
 
   if fitting.fit_tile(counts, model) returns fit {
-    return tile_bytes(counts, model.channels(), fit, model.basis.size).size
+    return tile_bytes(counts, model.channels(), fit, model.basis.size, model.bands.pieces).size
   }
 
   0

@@ -1,6 +1,7 @@
 // Small scans for the tests, held in memory.
 
 import random
+import ../src/bands { Bands, KeptBand }
 import ../src/ground { Sample }
 import ../src/mixture { Model }
 import ../src/passes { Scan }
@@ -47,7 +48,9 @@ pub fn Cube.directions(self) -> Directions {
 }
 
 // Returns all 16 basis spectra that power iteration finds.
-pub fn Cube.model(self) -> Model { Model.new(@directions()) }
+pub fn Cube.model(self, named: [KeptBand] = []) -> Model {
+  Model.new(@directions(), Bands.new(@shape, named))
+}
 
 // Returns the file that's written for a given basis.
 pub fn Cube.file_with(self, model: Model) -> List<u8> {

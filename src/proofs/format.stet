@@ -65,8 +65,9 @@ spec fn has_shape(header: [u8], shape: Shape) -> Bool {
     and header.load_le64(25) == shape.ev_per_channel.bits()
 }
 
-proof fn header_reads_back(body: [u8], shape: Shape, basis_count: Int) {
-  require appears_at(body, header_bytes(shape, basis_count), 0), 1 <= basis_count <= lanes
+proof fn header_reads_back(body: [u8], shape: Shape, basis_count: Int, band_count: Int) {
+  require appears_at(body, header_bytes(shape, basis_count, band_count), 0),
+    1 <= basis_count <= lanes
   claim has_shape(body, shape) and body[..5] == ['S', 'M', 'A', 'P', 1] and body[33] == basis_count
 }
 
@@ -91,12 +92,12 @@ proof fn head_is_there(body: [u8], held: Contents) {
   require is_body_of(body, held)
   claim has_head(body, held)
 
-  header = header_bytes(held.scan.shape, held.basis.size)
+  header = header_bytes(held.scan.shape, held.basis.size, held.bands.named.size)
   totals = series_bytes(unsigned(held.totals))
   start_appears(body, held, 0)
   both_appear(body, header + totals, columns_bytes(basis_columns(held.basis)), 0)
   both_appear(body, header, totals, 0)
-  header_reads_back(body, held.scan.shape, held.basis.size)
+  header_reads_back(body, held.scan.shape, held.basis.size, held.bands.named.size)
   prove every column in basis_columns(held.basis) {
     column.size == held.scan.shape.channels and is_narrow(column, basis_width)
   }
@@ -181,11 +182,13 @@ spec fn is_tile_at(
   held: Contents,
   shape: Shape,
   basis_count: Int,
+  piece_count: Int,
   tile: Int,
 ) -> Bool {
   is_body_of(body, held)
     and identical(shape, held.scan.shape)
     and basis_count == held.basis.size
+    and piece_count == held.bands.pieces.size
     and 0 <= tile < held.fits.size
     and start == held.up_to(tile).size
 }
@@ -233,7 +236,13 @@ proof fn tile_is_there(body: [u8], held: Contents, tile: Int) {
   weights = columns_bytes(weights_of(held, tile))
   count = contents.le16_bytes(u16(fit.exceptions.size))
   start_appears(body, held, tile + 1)
-  unfold tile_bytes(held.scan.tile(tile), held.scan.shape.channels, fit, held.basis.size)
+  unfold tile_bytes(
+    held.scan.tile(tile),
+    held.scan.shape.channels,
+    fit,
+    held.basis.size,
+    held.bands.pieces,
+  )
   both_appear(body, weights + count, exceptions_of(held, tile, fit.exceptions.size), start)
   prove body[start + weights.size] == count[0] and body[start + weights.size + 1] == count[1]
   prove every column in weights_of(held, tile) {

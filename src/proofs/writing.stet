@@ -11,7 +11,13 @@ spec fn is_written(
   model: Model,
   tiles: Int,
 ) -> Bool {
-  identical(held, Contents { scan, totals, basis: model.basis, fits: held.fits })
+  identical(held, Contents {
+    scan,
+    totals,
+    basis: model.basis,
+    bands: model.bands,
+    fits: held.fits,
+  })
     and held.fits.size == tiles
     and tiles <= scan.shape.tiles()
     and bytes == held.body()
