@@ -15,6 +15,7 @@ import ./src/passes { Scan }
 import ./src/power
 import ./src/selection
 import ./src/shape as shapes { tile_pixels }
+import ./src/sharing
 import ./src/writing { Written }
 
 pub type Channels = shapes.Channels
@@ -187,7 +188,8 @@ pub fn Packed.exceptions(self) -> List<Point> {
   })
 }
 
-// An estimate has no counting noise, and can be slightly negative where there's no signal.
+// An estimate has the pixel's raw count in each kept band, and otherwise no counting noise. It can
+// be slightly negative where there's no signal.
 pub type Spectrum = exact(List<u16>) | estimated(List<F32>)
 
 // Whether this has a pixel's exact counts, or is an estimate that they pass the noise test against.
@@ -209,21 +211,19 @@ pub fn Packed.spectrum(self, x: Int, y: Int) -> Spectrum {
   pixel = y * @shape.width + x
   if @file.exception_at(pixel) is some(kept) { return :exact(@file.counts(kept)) }
 
-  columns = @file.weights(pixel / tile_pixels)
-  var estimate = List.filled(@shape.channels, F32(0))
-  weights = columns.map(column => F32(column[pixel % tile_pixels]))
-  mixture.mix(@basis, weights, edit estimate)
-  prove every held: Contents {
-    if @holds(held) {
-      noise.is_noise(noise.as_floats(held.scan.spectrum(pixel)), estimate)
-    }
-  } by {
-    format.pixel_is_accounted_for(@file, held, pixel)
-    row = held.fits[pixel / tile_pixels].weights[pixel % tile_pixels]
-    prove identical(weights, fitting.stored_weights(row, held.basis.size))
-  }
+  pieces = @file.layout.bands.pieces
+  columns = @file.kept_counts(pixel / tile_pixels, 0, pieces.size)
+  kept = columns.map(column => column[pixel % tile_pixels])
+  :estimated(sharing.share_out(@mixture_at(pixel), @basis[0], pieces, kept))
+}
 
-  :estimated(estimate)
+// A pixel's mixture alone, without its kept counts.
+internal fn Packed.mixture_at(self, pixel: Size) -> List<F32> {
+  columns = @file.weights(pixel / tile_pixels)
+  var mixed = List.filled(@shape.channels, F32(0))
+  weights = columns.map(column => F32(column[pixel % tile_pixels]))
+  mixture.mix(@basis, weights, edit mixed)
+  mixed
 }
 
 // No channel of the scan is centered in the band that was asked for.

@@ -3,10 +3,12 @@ import random
 import ./tests/plain
 import ./tests/scans { Cube }
 
-fn packed(cube: Cube) -> Packed { open(pack_counts(cube.shape, cube.counts)) }
+fn packed(cube: Cube, bands: [KeptBand] = []) -> Packed {
+  open(pack_counts_with_bands(cube.shape, bands, cube.counts))
+}
 
-fn expect_faithful(cube: Cube) {
-  scan = packed(cube)
+fn expect_faithful(cube: Cube, bands: [KeptBand] = []) {
+  scan = packed(cube, bands)
   expect scan.shape == cube.shape
   expect scan.sum_spectrum == cube.totals()
 
@@ -18,11 +20,33 @@ fn expect_faithful(cube: Cube) {
         expect counts == cube.spectrum(pixel)
         exact.push(Point { x, y })
       }
-      :estimated(estimate) => expect not plain.fails_noise_test(cube.spectrum(pixel), estimate)
+      :estimated(estimate) => {
+        expect not plain.fails_noise_test(cube.spectrum(pixel), estimate)
+        if not bands.is_empty() {
+          expect_kept_counts(scan, cube.spectrum(pixel), pixel, estimate)
+        }
+      }
     }
   }
 
   expect scan.exceptions() == exact
+}
+
+// An estimate has the raw count in each kept band and the mixture elsewhere, and the pixel passes
+// the noise test against that mixture too.
+fn expect_kept_counts(scan: Packed, raw: [u16], pixel: Int, estimate: [F32]) {
+  mixed = scan.mixture_at(pixel)
+  expect not plain.fails_noise_test(raw, mixed)
+
+  spans = plain.channels_of(scan.shape, scan.kept_bands)
+  for (first, end) in spans {
+    held = raw[first..end].sum(count => F64(count))
+    expect (estimate[first..end].sum(count => F64(count)) - held).abs() <= max(0.01, 1e-4 * held)
+  }
+
+  for channel, value in estimate {
+    expect value == mixed[channel] or spans.any(((first, end)) => first <= channel < end)
+  }
 }
 
 fn random_scan(seed: Int) -> Cube {
@@ -40,19 +64,30 @@ test "every pixel comes back exactly or within noise, and the sum exactly" (seed
   expect_faithful(random_scan(seed))
 }
 
+test "that holds whatever bands are kept" (seed: u32) {
+  var rng = random.new(Int(seed) + 1)
+  cube = random_scan(seed)
+  expect_faithful(cube, cube.random_bands(edit rng))
+}
+
 test "that holds for a nearly empty scan that once got negative estimates" {
   expect_faithful(random_scan(65_536))
 }
 
 test "that holds for counts that are nothing like a scan" (counts: List<u16>, channels: u8) {
   shape = Shape { width: 1 + counts.size / 4, height: 2, channels: 1 + Int(channels) % 20 }
-  expect_faithful(Cube.of(shape, (pixel, channel) => counts.get(pixel * 3 + channel) else 0))
+  cube = Cube.of(shape, (pixel, channel) => counts.get(pixel * 3 + channel) else 0)
+  var rng = random.new(counts.size)
+  expect_faithful(cube)
+  expect_faithful(cube, cube.random_bands(edit rng))
 }
 
 test "that holds for a blank scan, a saturated one and one that's half of each" {
   shape = Shape { width: each(1, 17), height: each(1, 16), channels: each(1, 33) }
   (even, odd) = each((0, 0), (65_535, 65_535), (0, 65_535))
-  expect_faithful(Cube.of(shape, (pixel, channel) => u16([even, odd][(pixel + channel) % 2])))
+  cube = Cube.of(shape, (pixel, channel) => u16([even, odd][(pixel + channel) % 2]))
+  expect_faithful(cube)
+  expect_faithful(cube, [KeptBand { name: "low", low_ev: 0.0, high_ev: 100.0 }])
 }
 
 // test/large_scans.py has both at once.
@@ -99,9 +134,19 @@ test "a lone pixel that lacks a peak is kept too" {
 test "every later basis spectrum makes the written file smaller, in a dim scan" (seed: u32) {
   var rng = random.new(seed)
   cube = scans.striped(8 + rng.below(17), 2 + rng.below(4), 10.0.pow(0.3 + 1.2 * rng.float()), seed)
-  file = pack_counts(cube.shape, cube.counts)
+  expect_smallest_file(cube, [])
+}
 
-  found = cube.model()
+test "so it does with kept bands, and the exceptions that they add" (seed: u32) {
+  var rng = random.new(seed)
+  cube = scans.striped(8 + rng.below(9), 2 + rng.below(4), 10.0.pow(0.3 + 1.2 * rng.float()), seed)
+  expect_smallest_file(cube, cube.random_bands(edit rng))
+}
+
+fn expect_smallest_file(cube: Cube, bands: [KeptBand]) {
+  file = pack_counts_with_bands(cube.shape, bands, cube.counts)
+
+  found = cube.model(bands)
   kept = open(file).basis.map(spectrum => found.basis.find(spectrum) else panic("it was found"))
   model = found.keeping(kept)
   expect cube.file_with(model) == file

@@ -93,3 +93,8 @@ pub simd fn count_in(spectrum: [u16], span: Span) -> Int {
 
   spectrum[span.first..span.end].sum(count => Int(count))
 }
+
+// The same for each piece.
+pub spec fn totals_in(spectrum: [u16], pieces: [Span]) -> [Int] {
+  pieces.map(piece => total_in(spectrum, piece.first, piece.end))
+}

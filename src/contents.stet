@@ -43,7 +43,7 @@ pub spec fn Contents.is_faithful(self) -> Bool {
       every value in spectrum { mixture.is_stored_exactly(value) }
     })
     and every tile, fit in @fits {
-      fit.accounts_for(@scan.tile(tile), @basis, @scan.shape.channels)
+      fit.accounts_for(@scan.tile(tile), @basis, @bands.pieces, @scan.shape.channels)
     }
 }
 

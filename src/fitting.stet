@@ -9,10 +9,13 @@
 // from this one's equations: it needs a model of its own, from `Model.keeping`.
 
 import math
+import ./bands
 import ./mixture { BasisSpectrum, Model }
 import ./noise { NoiseTest }
 import ./products { Row, lanes }
 import ./raw { run_in }
+import ./shape { Span }
+import ./sharing
 
 // Fits one pixel at a time with all of a model's basis spectra.
 pub type Fitter {
@@ -78,12 +81,22 @@ simd fn Fitter.load(edit self, counts: [u16], rough: Row) {
   }
 }
 
-// Whether a pixel passes the noise test with these weights, as a reader will get them.
-pub spec fn explains(basis: [BasisSpectrum], weights: Row, counts: [u16]) -> Bool {
+// Whether a pixel passes the noise test with these weights, as a reader will get them. It has to
+// pass against its mixture alone, or a kept band could hide a speck, and against the spectrum that
+// comes back, which has its kept counts too.
+pub spec fn explains(basis: [BasisSpectrum], pieces: [Span], weights: Row, counts: [u16]) -> Bool {
   opaque
 
   stored = stored_weights(weights, basis.size)
-  noise.is_noise(noise.as_floats(counts), mixture.mixed(basis, stored, counts.size))
+  mixed = mixture.mixed(basis, stored, counts.size)
+  ground = basis.first() else return false
+  if not noise.is_noise(noise.as_floats(counts), mixed) { return false }
+  if pieces.size == 0 { return true }
+  if sharing.share_out(mixed, ground, pieces, bands.totals_in(counts, pieces)) returns shared {
+    return noise.is_noise(noise.as_floats(counts), shared)
+  }
+
+  false
 }
 
 pub spec fn stored_weights(weights: Row, count: Int) -> [F32] {
@@ -93,18 +106,23 @@ pub spec fn stored_weights(weights: Row, count: Int) -> [F32] {
 // Returns the pixel's rounded weights, or none if it fails the noise test with them.
 pub fn Fitter.fit(edit self, counts: [u16], rough: Row) -> Row? {
   claim identical(@model, old @model)
-  claim if result is some(weights) { explains(@model.basis, weights, counts) }
+  claim if result is some(weights) { explains(@model.basis, @model.bands.pieces, weights, counts) }
 
   @load(counts, rough)
   weights = @solve()
   basis = @model.basis
   stored = mixture.as_stored(weights, basis.size)[..basis.size]
   prove identical(stored, stored_weights(weights, basis.size))
-  if @noise.passes((edit estimate) => mixture.mix(basis, stored, edit estimate)) {
-    weights
-  } else {
-    none
-  }
+  if not @noise.passes((edit estimate) => mixture.mix(basis, stored, edit estimate)) { return none }
+
+  pieces = @model.bands.pieces
+  if pieces.is_empty() { return weights }
+
+  var mixed = List.filled(counts.size, F32(0))
+  mixture.mix(basis, stored, edit mixed)
+  kept = pieces.map(piece => bands.count_in(counts, piece))
+  shared = sharing.share_out(mixed, basis[0], pieces, kept)
+  if @noise.passes((edit estimate) => estimate.copy_from(shared)) { weights } else { none }
 }
 
 // Gaussian elimination on the lower triangle. A spectrum that's all zeros gets a weight of 0.
@@ -144,17 +162,19 @@ pub spec fn TileFit.accounts_for(
   self,
   counts: [u16],
   basis: [BasisSpectrum],
+  pieces: [Span],
   channels: Int,
 ) -> Bool {
   every place, weights in @weights {
     (any listed in @exceptions { listed == place })
-      or explains(basis, weights, run_in(counts, channels, place, 1))
+      or explains(basis, pieces, weights, run_in(counts, channels, place, 1))
   }
 }
 
 pub fn fit_tile(counts: [u16], model: Model) -> TileFit {
   claim result.weights.size * model.channels() == counts.size and model.channels() > 0
-  claim result.is_in_order() and result.accounts_for(counts, model.basis, model.channels())
+  claim result.is_in_order()
+    and result.accounts_for(counts, model.basis, model.bands.pieces, model.channels())
 
   var tile = TileFit {}, fitter = Fitter.new(model)
   for place, rough in model.rough_weights(counts) {

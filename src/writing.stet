@@ -113,7 +113,7 @@ spec fn PackedTile.is_for(self, counts: [u16], model: Model) -> Bool {
     and @bytes.size == tile_size(counts, model)
     and @fit.weights.size * model.channels() == counts.size
     and @fit.is_in_order()
-    and @fit.accounts_for(counts, model.basis, model.channels())
+    and @fit.accounts_for(counts, model.basis, model.bands.pieces, model.channels())
 }
 
 fn pack_tile(counts: [u16], model: Model) -> PackedTile {

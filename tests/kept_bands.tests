@@ -1,6 +1,6 @@
 // Kept bands, as a user of the package sees them. Channel c is centered on 10c eV.
 
-import ../specmap { KeptBand, Packed, Shape }
+import ../specmap { KeptBand, Packed, Point, Shape }
 import ./scans { Cube }
 
 const chlorine = KeptBand { name: "Cl", low_ev: 2600.0, high_ev: 2650.0 }
@@ -84,4 +84,35 @@ test "a scan that changes in any pass is refused, though bands are kept" {
   ) fails specmap.ScanChanged {}
 
   expect specmap.open(file) fails
+}
+
+fn estimate_at(scan: Packed, x: Int, y: Int) -> List<F64> {
+  :estimated(estimate) = scan.spectrum(x, y) else panic("the pixel is an estimate")
+  estimate.map(value => F64(value))
+}
+
+test "a film that the mixture loses is kept" {
+  scan = packed(film(), [chlorine])
+  expect scan.exceptions() == []
+  expect (estimate_at(scan, 0, 0)[260..265].sum() - 15.0).abs() <= 0.01
+}
+
+test "a speck in a kept band is still listed" {
+  cube = flat_scan((x, y, channel) => if (x, y, channel) == (7, 20, 262) { 38 } else { 0 })
+  scan = packed(cube, [KeptBand { ..chlorine, low_ev: 2620.0, high_ev: 2630.0 }])
+
+  expect scan.exceptions() == [Point { x: 7, y: 20 }]
+  expect scan.spectrum(7, 20) == :exact(copy cube.spectrum(20 * 32 + 7))
+}
+
+test "a pixel that only passes against its mixture is listed" {
+  cube = Cube.of(Shape { width: 32, height: 32, channels: 512 }, (pixel, channel) => {
+    is_odd = pixel == 5 * 32 + 5 and 256 <= channel < 384
+    if not is_odd { 100 } else if 304 <= channel < 336 { 91 } else { 109 }
+  })
+
+  expect packed(cube, []).exceptions() == []
+  scan = packed(cube, [KeptBand { name: "dip", low_ev: 3040.0, high_ev: 3360.0 }])
+  expect scan.exceptions() == [Point { x: 5, y: 5 }]
+  expect scan.spectrum(5, 5) == :exact(copy cube.spectrum(5 * 32 + 5))
 }

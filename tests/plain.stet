@@ -1,6 +1,7 @@
 // Slow and obvious versions of the package's rules, which share no code with it.
 
 import random
+import ../specmap { KeptBand, Shape }
 
 // The noise test, as README.md words it.
 pub fn fails_noise_test(counts: [u16], estimate: [F32]) -> Bool {
@@ -28,6 +29,17 @@ pub fn fails_noise_test(counts: [u16], estimate: [F32]) -> Bool {
   }
 
   scatter > 6.0 * variance.sqrt() + 36.0
+}
+
+// Each band's first channel, and the one after its last.
+pub fn channels_of(shape: Shape, bands: [KeptBand]) -> List<(Int, Int)> {
+  bands.map(band => {
+    inside = List.filled_by(shape.channels, channel => channel).filter(channel => {
+      band.low_ev <= shape.first_ev + F64(channel) * shape.ev_per_channel < band.high_ev
+    })
+
+    (inside[0], inside[inside.size - 1] + 1)
+  })
 }
 
 // Draws a count with counting noise. A large one is drawn from the nearest normal distribution.

@@ -92,6 +92,20 @@ pub fn striped(side: Int, materials: Int, brightness: F64, seed: Int = 1) -> Cub
   })
 }
 
+// Draws up to six bands. Their edges come from a few channels, so they often share one.
+pub fn Cube.random_bands(self, edit rng: random.Rng) -> List<KeptBand> {
+  edges = List.filled_by(2 + rng.below(6), _ => rng.below(@shape.channels + 1))
+  var bands = List<KeptBand>()
+  for i in 0..=rng.below(6) {
+    first = min(edges[rng.below(edges.size)], @shape.channels - 1)
+    end = max(edges[rng.below(edges.size)], first + 1)
+    (low_ev, high_ev) = (@shape.energy_of(first), @shape.energy_of(end))
+    bands.push(KeptBand { name: "band {i}", low_ev, high_ev })
+  }
+
+  bands
+}
+
 // Adds a peak that's three channels wide to one pixel.
 pub fn Cube.add_speck(edit self, pixel: Int, channel: Int, height: u16) {
   for c in channel - 1..=channel + 1 { @counts[pixel * @shape.channels + c] += height }

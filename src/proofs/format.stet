@@ -308,6 +308,7 @@ pub proof fn pixel_is_accounted_for(file: Checked, held: Contents, pixel: Size) 
   claim is_listed(file.layout.exceptions, pixel)
     or fitting.explains(
       held.basis,
+      held.bands.pieces,
       held.fits[pixel / tile_pixels].weights[pixel % tile_pixels],
       held.scan.spectrum(pixel),
     )
@@ -315,6 +316,7 @@ pub proof fn pixel_is_accounted_for(file: Checked, held: Contents, pixel: Size) 
   prove held.fits[pixel / tile_pixels].accounts_for(
     held.scan.tile(pixel / tile_pixels),
     held.basis,
+    held.bands.pieces,
     held.scan.shape.channels,
   )
 }

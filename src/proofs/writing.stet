@@ -25,7 +25,7 @@ spec fn is_written(
     and every tile, fit in held.fits {
       fit.weights.size == scan.shape.pixels_in(tile)
         and fit.is_in_order()
-        and fit.accounts_for(scan.tile(tile), model.basis, scan.shape.channels)
+        and fit.accounts_for(scan.tile(tile), model.basis, model.bands.pieces, scan.shape.channels)
     }
 }
 
