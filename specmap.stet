@@ -235,6 +235,20 @@ pub EmptyBand is Shown {
   }
 }
 
+// The file has no kept band with the name that was asked for.
+pub data UnknownBand { name: Text }
+
+pub UnknownBand is Shown {
+  fn text(self) -> Text { "the scan has no kept band named \"{@name}\"" }
+}
+
+// Maps a kept band. The map is always exact.
+pub fn Packed.kept_map(self, name: Str) -> BandMap fails UnknownBand {
+  bands = @file.layout.bands
+  position = bands.named.find_where(band => band.name == name) else fail UnknownBand { name }
+  @channel_map(bands.spans[position].first, bands.spans[position].end)
+}
+
 // Maps the channels that are centered from `low_ev` up to, but not including, `high_ev`.
 pub fn Packed.band_map(self, low_ev: F64, high_ev: F64) -> BandMap fails EmptyBand {
   // A blank map would say that the element is absent, when the scan never looked for it.
@@ -247,7 +261,9 @@ pub fn Packed.channel_map(self, first: Int, end: Int) -> BandMap {
   require 0 <= first < end <= @shape.channels
   claim result.width == @shape.width and result.height == @shape.height
   claim every held: Contents {
-    if @holds(held) { maps.shows_exceptions(result, @file, held, first, end) }
+    if @holds(held) {
+      maps.shows_exceptions(result.counts, @file, held, first, end)
+    }
   }
 
   maps.draw(@file, @basis, first, end)

@@ -301,6 +301,39 @@ test "a map shows what each pixel's spectrum holds in the band" (seed: u32) {
   }
 }
 
+// The scans go from nearly empty, where mixtures are zero or negative, to blinding.
+test "so it does with kept bands, and one that says it's exact has the raw counts" (seed: u32) {
+  var rng = random.new(Int(seed) + 1)
+  cube = random_scan(seed)
+  scan = packed(cube, cube.random_bands(edit rng))
+  kept = plain.channels_of(cube.shape, scan.kept_bands)
+  spectra = List.filled_by(cube.shape.pixels(), pixel => {
+    match scan.spectrum(pixel % cube.shape.width, pixel / cube.shape.width) {
+      :exact(counts) => counts.map(count => F64(count))
+      :estimated(estimate) => estimate.map(value => F64(value))
+    }
+  })
+
+  for i, (first, end) in kept {
+    map = scan.kept_map(scan.kept_bands[i].name)
+    expect map.is_exact and map.counts == scan.channel_map(first, end).counts
+  }
+
+  edges = Set.of(kept.flat_map(band => [band.0, band.1]) + [rng.below(49), rng.below(49)]).keys()
+  for first in edges {
+    for end in edges.filter(edge => edge > first) {
+      map = scan.channel_map(first, end)
+      expect map.is_exact == plain.is_exact(kept, first, end)
+      for pixel, shown in map.counts {
+        expect (shown - spectra[pixel][first..end].sum()).abs() <= max(0.01, 1e-5 * shown)
+        if map.is_exact {
+          expect shown == cube.spectrum(pixel)[first..end].sum(count => F64(count))
+        }
+      }
+    }
+  }
+}
+
 test "a map is closer to the truth than the raw counts are, and a speck leaves no ghost on it" {
   var cube = scans.striped(20, 2, 50.0)
   cube.add_speck(399, 45, 60_000)
@@ -408,8 +441,8 @@ fn expect_same_bands(shown: [F64], raw: [F64], slack: F64 = 0.0) {
 }
 
 // Packs the scan, and holds the pixels that have no particle to their raw counts.
-fn expect_true_ground(cube: Cube, has_particle: [Bool]) {
-  scan = packed(cube)
+fn expect_true_ground(cube: Cube, has_particle: [Bool], bands: [KeptBand] = []) {
+  scan = packed(cube, bands)
   ground = List.filled_by(has_particle.size, pixel => pixel).filter(i => not has_particle[i])
   raw = List.filled_by(cube.shape.channels, c => ground.sum(i => F64(cube.spectrum(i)[c])))
   total = raw.sum()
@@ -430,11 +463,22 @@ fn expect_true_ground(cube: Cube, has_particle: [Bool]) {
 
 test "the ground comes first and keeps its own counts, whatever particles lie on it" (seed: u32) {
   var rng = random.new(seed)
+  (cube, has_particle) = particles_on_film(edit rng)
+  expect_true_ground(cube, has_particle)
+}
+
+test "so it does inside kept bands, where its counts are shared among the channels" (seed: u32) {
+  var rng = random.new(seed)
+  (cube, has_particle) = particles_on_film(edit rng)
+  expect_true_ground(cube, has_particle, cube.random_bands(edit rng))
+}
+
+fn particles_on_film(edit rng: random.Rng) -> (Cube, List<Bool>) {
   (width, channels) = [(10, 128), (20, 64), (70, 24)][rng.below(3)]
   dose = if rng.chance(0.1) { 0.0 } else { 10.0.pow(4.0 * rng.float() - 2.0) }
   var cube = film(Shape { width, height: 10 + rng.below(11), channels }, dose, edit rng)
   has_particle = scatter_particles(edit cube, edit rng)
-  expect_true_ground(cube, has_particle)
+  (cube, has_particle)
 }
 
 test "even a few particles get a basis spectrum, if that's smaller than keeping them exactly" {
@@ -506,15 +550,20 @@ test "a band has the channels that are centered in it, and is refused if there a
   expect scan.band_map(low, high) fails EmptyBand { .. }
 }
 
-fn speckled_file() -> List<u8> {
+fn speckled_file(bands: [KeptBand]) -> List<u8> {
   var cube = scans.striped(17, 2, 50.0)
   cube.add_speck(270, 45, 40)
-  pack_counts(cube.shape, cube.counts)
+  pack_counts_with_bands(cube.shape, bands, cube.counts)
 }
 
 // A forger would mend the checksum, so this does too.
 test "a forged file is refused or can be read, and never crashes its reader" {
-  file = speckled_file()
+  bands = [
+    KeptBand { name: "low", low_ev: 20.0, high_ev: 100.0 },
+    KeptBand { name: "high", low_ev: 80.0, high_ev: 470.0 },
+  ]
+
+  file = speckled_file(bands[..each(0, 2)])
   var rng = random.new(1), opened = 0
   for _ in 0..1500 {
     var body = copy file[..file.size - 4]
@@ -526,6 +575,8 @@ test "a forged file is refused or can be read, and never crashes its reader" {
 
     opened += 1
     _ = scan.channel_map(0, scan.shape.channels).to_pgm()
+    _ = scan.channel_map(0, scan.shape.channels.ceil_div(2)).to_pgm()
+    for band in scan.kept_bands { expect scan.kept_map(band.name).is_exact }
     _ = scan.spectrum(scan.shape.width - 1, scan.shape.height - 1)
     for point in scan.exceptions() { expect scan.spectrum(point.x, point.y) is :exact(_) }
   }

@@ -83,6 +83,15 @@ pub fn Bands.is_exact(self, span: Span) -> Bool {
   true
 }
 
+// Returns the positions of the first piece that has any of these channels, and of the one after the
+// last. They're equal if there's none.
+pub fn Bands.reached_by(self, span: Span) -> (Size, Size) {
+  require span.first < span.end
+
+  first = @pieces.partition_point(piece => piece.end <= span.first)
+  (first, @pieces.partition_point(piece => piece.first < span.end))
+}
+
 // A spectrum's count in some channels. It's 0 if they aren't all there.
 pub spec fn total_in(spectrum: [u16], first: Int, end: Int) -> Int {
   if 0 <= first <= end <= spectrum.size { spectrum[first..end].sum(count => Int(count)) } else { 0 }

@@ -1,31 +1,37 @@
 // Draws a band's map straight from the packed form. A mixture's band is the same mixture of its
 // basis spectra's bands, so a pixel costs a few multiplications however wide the band is.
+// Where the band meets kept ones, the pixel's kept counts take the mixture's place.
 
 import parallel
 import ./contents { Contents }
 import ./format { Checked }
 import ./mixture { BasisSpectrum }
-import ./shape { Side, tile_pixels }
+import ./shape { Side, Span, tile_pixels }
+import ./sharing { Split }
 
-// Each pixel's counts in one band, row by row. An exception's are exact. The others are estimates,
-// and can be slightly negative where there's no signal, which keeps an area's average unbiased.
+// Each pixel's counts in one band, row by row. An exception's are always exact. An estimate can be
+// slightly negative where there's no signal, which keeps an area's average unbiased.
 pub type BandMap {
   pub readonly width: Side,
   pub readonly height: Side,
   pub readonly counts: List<F64>,
+
+  // Whether every pixel has its raw count. If not, the map is estimated, and an area of it can
+  // mislead. It's exact if all of its channels are in kept bands, and both its edges are theirs.
+  pub readonly is_exact: Bool,
 } where counts.size == width * height
 
 // Whether each exception shows the sum of its raw counts in the band.
 pub spec fn shows_exceptions(
-  map: BandMap,
+  counts: [F64],
   file: Checked,
   held: Contents,
   first: Int,
   end: Int,
 ) -> Bool {
   every kept in file.layout.exceptions {
-    0 <= kept.pixel < map.counts.size
-      and shows_band(map.counts[kept.pixel], held.scan.spectrum(kept.pixel), first, end)
+    0 <= kept.pixel < counts.size
+      and shows_band(counts[kept.pixel], held.scan.spectrum(kept.pixel), first, end)
   }
 }
 
@@ -39,27 +45,103 @@ pub spec fn shows_band(value: F64, spectrum: [u16], first: Int, end: Int) -> Boo
 pub fn draw(file: Checked, basis: [BasisSpectrum], first: Size, end: Size) -> BandMap {
   claim result.width == file.layout.shape.width and result.height == file.layout.shape.height
   claim every held: Contents {
-    if file.holds(held) { shows_exceptions(result, file, held, first, end) }
+    if file.holds(held) { shows_exceptions(result.counts, file, held, first, end) }
   }
 
-  shape = file.layout.shape
-  bands = basis.map(spectrum => spectrum[first..end].sum(value => F64(value)))
-  var counts = List.filled(shape.pixels(), 0.0)
+  span = Span { first, end }
+  is_exact = file.layout.bands.is_exact(span)
+  counts = if is_exact { exact_counts(file, span) } else { estimated_counts(file, basis, span) }
+  BandMap { width: file.layout.shape.width, height: file.layout.shape.height, counts, is_exact }
+}
+
+// Adds up the pieces that the span is made of. An exception has its real counts in those too.
+fn exact_counts(file: Checked, span: Span) -> List<F64> {
+  (first, end) = file.layout.bands.reached_by(span)
+  var counts = List.filled(file.layout.shape.pixels(), 0.0)
   counts.parallel_chunks(tile_pixels, (start, edit tile) => {
-    for i, weights in file.weights(start / tile_pixels) {
-      for place, weight in weights { tile[place] += F64(weight) * bands[i] }
+    var totals = List.filled(tile.size, 0)
+    for kept in file.kept_counts(start / tile_pixels, first, end) {
+      for place, count in kept { totals[place] += count }
+    }
+
+    for place, total in totals { tile[place] = F64(total) }
+  })
+
+  counts
+}
+
+fn estimated_counts(file: Checked, basis: [BasisSpectrum], span: Span) -> List<F64> {
+  claim every held: Contents {
+    if file.holds(held) { shows_exceptions(result, file, held, span.first, span.end) }
+  }
+
+  (first, end) = file.layout.bands.reached_by(span)
+  overlaps = file.layout.bands.pieces[first..end].map(piece => Overlap.of(basis, piece, span))
+
+  // The mixture alone fills the channels that no piece has.
+  var unkept = sums_in(basis, span)
+  for overlap in overlaps {
+    for i, sum in overlap.in_part { unkept[i] -= sum }
+  }
+
+  var counts = List.filled(file.layout.shape.pixels(), 0.0)
+  counts.parallel_chunks(tile_pixels, (start, edit tile) => {
+    weights = file.weights(start / tile_pixels)
+    add_mixtures(edit tile, weights, unkept)
+    if overlaps.is_empty() { return }
+    for i, kept in file.kept_counts(start / tile_pixels, first, end) {
+      overlaps[i].add_to(edit tile, weights, kept)
     }
   })
 
   exceptions = file.layout.exceptions
-  exact = parallel.map(exceptions, kept => exact_band(file, kept, first, end))
+  exact = parallel.map(exceptions, kept => exact_band(file, kept, span.first, span.end))
   for i, kept in exceptions {
     invariant every j in 0..i { identical(counts[exceptions[j].pixel], exact[j]) }
 
     counts[kept.pixel] = exact[i]
   }
 
-  BandMap { width: shape.width, height: shape.height, counts }
+  counts
+}
+
+fn sums_in(basis: [BasisSpectrum], span: Span) -> List<F64> {
+  basis.map(spectrum => spectrum[span.first..span.end].sum(value => F64(value)))
+}
+
+// Adds each pixel's mixture in some channels, given each basis spectrum's sum over them.
+fn add_mixtures(edit tile: [F64], weights: [List<Int>], sums: [F64]) {
+  for i, column in weights {
+    for place, weight in column { tile[place] += F64(weight) * sums[i] }
+  }
+}
+
+// The part of a piece that a map has, with each basis spectrum's sum in the piece and in that part.
+type Overlap { is_whole: Bool, in_piece: List<F64>, in_part: List<F64>, top_up_share: F64 }
+
+fn Overlap.of(basis: [BasisSpectrum], piece: Span, span: Span) -> Overlap {
+  inside = Span { first: max(piece.first, span.first), end: min(piece.end, span.end) }
+  Overlap {
+    is_whole: inside == piece,
+    in_piece: sums_in(basis, piece),
+    in_part: sums_in(basis, inside),
+    top_up_share: sharing.top_up_share(basis[0], piece, inside),
+  }
+}
+
+// Adds as much of each pixel's kept count as its spectrum has in the part.
+fn Overlap.add_to(self, edit tile: [F64], weights: [List<Int>], kept: [Int]) {
+  if @is_whole {
+    for place, count in kept { tile[place] += F64(count) }
+    return
+  }
+
+  var in_piece = List.filled(tile.size, 0.0), in_part = List.filled(tile.size, 0.0)
+  add_mixtures(edit in_piece, weights, @in_piece)
+  add_mixtures(edit in_part, weights, @in_part)
+  for place, count in kept {
+    tile[place] += Split.of(count, in_piece[place]).count(in_part[place], @top_up_share)
+  }
 }
 
 fn exact_band(file: Checked, kept: format.Exception, first: Size, end: Size) -> F64 {

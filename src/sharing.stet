@@ -46,8 +46,14 @@ pub inline fn Split.of(kept: Int, mixed: F64) -> Split {
 }
 
 // Returns the count in a part of the piece, given the mixture's there and its share of the top-up.
-pub inline fn Split.count(self, mixed: F64, top_up_share: F64) -> F64 {
-  @mixture_scale * mixed + @top_up_count * top_up_share
+pub inline fn Split.count(self, mixed: F64, share: F64) -> F64 {
+  @mixture_scale * mixed + @top_up_count * share
+}
+
+// Returns the share of a piece's top-up that goes to a part of it.
+pub fn top_up_share(ground: [F32], piece: Span, part: Span) -> F64 {
+  top_up = TopUp.of(ground[piece.first..piece.end])
+  top_up.share(math.sum_of(ground[part.first..part.end], positive), part.end - part.first)
 }
 
 // The top-up follows the positive values of the first basis spectrum, or is even if it has none.

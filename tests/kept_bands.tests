@@ -95,6 +95,28 @@ test "a film that the mixture loses is kept" {
   scan = packed(film(), [chlorine])
   expect scan.exceptions() == []
   expect (estimate_at(scan, 0, 0)[260..265].sum() - 15.0).abs() <= 0.01
+
+  in_film = List.filled_by(1024, pixel => pixel % 32 < 8 and pixel / 32 < 8)
+  for map in [scan.kept_map("Cl"), scan.band_map(2595.0, 2645.0), scan.channel_map(260, 265)] {
+    expect map.is_exact and map.counts == in_film.map(is_in => if is_in { 15.0 } else { 10.0 })
+  }
+
+  (wide, narrow) = (scan.band_map(2500.0, 2750.0), scan.band_map(2600.0, 2630.0))
+  expect not wide.is_exact and not narrow.is_exact
+  for pixel, is_in in in_film {
+    expect (wide.counts[pixel] - if is_in { 55.0 } else { 50.0 }).abs() <= 0.5
+    held = estimate_at(scan, pixel % 32, pixel / 32)[260..263].sum()
+    expect (narrow.counts[pixel] - held).abs() <= 0.01
+  }
+
+  expect scan.kept_map("Br") fails specmap.UnknownBand { name: "Br" }
+}
+
+test "with no kept band, the film is lost, and the map says that it's estimated" {
+  scan = packed(film(), [])
+  map = scan.band_map(2600.0, 2650.0)
+  expect not map.is_exact and map.counts.all(count => (count - 10.3).abs() < 0.05)
+  expect scan.kept_map("Cl") fails
 }
 
 test "a speck in a kept band is still listed" {
@@ -103,6 +125,39 @@ test "a speck in a kept band is still listed" {
 
   expect scan.exceptions() == [Point { x: 7, y: 20 }]
   expect scan.spectrum(7, 20) == :exact(copy cube.spectrum(20 * 32 + 7))
+  expect scan.kept_map("Cl").counts
+    == List.filled_by(1024, pixel => if pixel == 20 * 32 + 7 { 40.0 } else { 2.0 })
+}
+
+test "overlapping lines have exact maps, and so do their overlap and their union" {
+  cube = flat_scan((x, y, channel) => {
+    if y == 0 and (x, channel) is (3, 223..=225) | (4, 230..=233) | (5, 239..=242) { 1 } else { 0 }
+  })
+
+  scan = packed(cube, [
+    KeptBand { name: "S", low_ev: 2230.0, high_ev: 2390.0 },
+    KeptBand { name: "Pb", low_ev: 2260.0, high_ev: 2430.0 },
+  ])
+
+  expect scan.kept_bands.map(band => band.name) == ["S", "Pb"] and scan.exceptions() == []
+  expect not scan.band_map(2230.0, 2400.0).is_exact
+
+  // The counts are for (3, 0), (4, 0), (5, 0) and elsewhere.
+  maps = [
+    (scan.kept_map("S"), 223, 239, [35.0, 36.0, 32.0, 32.0]),
+    (scan.kept_map("Pb"), 226, 243, [34.0, 38.0, 38.0, 34.0]),
+    (scan.band_map(2230.0, 2430.0), 223, 243, [43.0, 44.0, 44.0, 40.0]),
+    (scan.band_map(2260.0, 2390.0), 226, 239, [26.0, 30.0, 26.0, 26.0]),
+  ]
+
+  for pixel in 0..1024 {
+    estimate = estimate_at(scan, pixel % 32, pixel / 32)
+    for (map, first, end, counts) in maps {
+      expected = counts[if 3 <= pixel <= 5 { pixel - 3 } else { 3 }]
+      expect map.is_exact and map.counts[pixel] == expected
+      expect (estimate[first..end].sum() - expected).abs() <= 0.01
+    }
+  }
 }
 
 test "a pixel that only passes against its mixture is listed" {

@@ -42,6 +42,15 @@ pub fn channels_of(shape: Shape, bands: [KeptBand]) -> List<(Int, Int)> {
   })
 }
 
+// Whether a map is exact, as README.md words it, given the kept bands' channels.
+pub fn is_exact(kept: [(Int, Int)], first: Int, end: Int) -> Bool {
+  edges = kept.map(band => band.0) + kept.map(band => band.1)
+  channels = List.filled_by(end - first, i => first + i)
+  edges.has(first)
+    and edges.has(end)
+    and channels.all(channel => kept.any(band => band.0 <= channel < band.1))
+}
+
 // Draws a count with counting noise. A large one is drawn from the nearest normal distribution.
 pub fn noisy_count(edit rng: random.Rng, mean: F64) -> u16 {
   if mean > 50.0 {
