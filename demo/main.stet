@@ -5,14 +5,15 @@ import cli
 import error
 import io
 import parallel
-import ../specmap { Channels, Shape, Side }
+import ../specmap { BandMap, Channels, KeptBand, Packed, Shape, Side }
 import ./specimen { Specimen }
 
 // Packs X-ray spectrum maps, and draws them.
 type Command =
   | simulate(raw: cli.File, Simulation)  // write a raw scan of a cracked part
-  | pack(raw: cli.File, packed: cli.File, Dimensions)  // pack a raw scan
+  | pack(raw: cli.File, packed: cli.File, Packing)  // pack a raw scan
   | draw(packed: cli.File, low_ev: F64, high_ev: F64, pgm: cli.File)  // draw a band's map
+  | draw_kept(packed: cli.File, name: Text, pgm: cli.File)  // draw a kept band's map
 
 data Simulation {
   side: Side = 256,     // pixels across and down
@@ -22,10 +23,28 @@ data Simulation {
 // More than this could overflow a channel.
 type Dose = Int where 1 <= it <= 300_000
 
-data Dimensions {
+data Packing {
   width: Side = 256,
   height: Side = 256,
   channels: Channels = 2048,  // each 10 eV wide, from 0 eV
+  keep: List<Keep>,           // a band to keep exactly, as NAME:LOW_EV:HIGH_EV
+}
+
+type Keep { band: KeptBand }
+
+Keep is Shown {
+  fn text(self) -> Text { "{@band.name}:{@band.low_ev}:{@band.high_ev}" }
+}
+
+// A name may have colons of its own.
+Keep is FromText {
+  misfit = "must be NAME:LOW_EV:HIGH_EV"
+
+  fn read(text: Str) -> Keep? {
+    (rest, high) = text.cut_last(':')
+    (name, low) = rest.cut_last(':')
+    Keep { band: KeptBand { name, low_ev: try low?.to_float(), high_ev: try high?.to_float() } }
+  }
 }
 
 Command is cli.Cli
@@ -34,11 +53,18 @@ fn main() -> u8 {
   command = cli.read<Command>("demo") catch e { return cli.report(e) }
   match command {
     :simulate(raw, options) => simulate(raw.path(), options)
-    :pack(raw, packed, size) => {
-      shape = Shape { width: size.width, height: size.height, channels: size.channels }
-      pack(raw.path(), packed.path(), shape)
+    :pack(raw, packed, options) => {
+      shape = Shape { width: options.width, height: options.height, channels: options.channels }
+      pack(raw.path(), packed.path(), shape, options.keep.map(keep => keep.band))
     }
-    :draw(packed, low_ev, high_ev, pgm) => draw(packed.path(), low_ev, high_ev, pgm.path())
+    :draw(packed, low_ev, high_ev, pgm) => {
+      scan = specmap.open(io.read(packed.path()))
+      draw(scan, scan.band_map(low_ev, high_ev), pgm.path())
+    }
+    :draw_kept(packed, name, pgm) => {
+      scan = specmap.open(io.read(packed.path()))
+      draw(scan, scan.kept_map(name), pgm.path())
+    }
   }
 
   0
@@ -56,7 +82,7 @@ fn simulate(raw: Path, options: Simulation) {
   Console.print("hid a speck of chlorine at ({part.speck().x}, {part.speck().y})")
 }
 
-fn pack(raw: Path, packed: Path, shape: Shape) {
+fn pack(raw: Path, packed: Path, shape: Shape, bands: [KeptBand]) {
   source = io.open(raw)
   size = source.size()
   if size != 2 * shape.pixels() * shape.channels {
@@ -65,8 +91,9 @@ fn pack(raw: Path, packed: Path, shape: Shape) {
 
   var bytes = List.filled(256 << 10, u8(0))
   io.save_with(packed, add => {
-    summary = specmap.pack(
+    summary = specmap.pack_with_bands(
       shape,
+      bands,
       (first_pixel, edit counts) => read_counts(
         source,
         first_pixel * shape.channels,
@@ -100,10 +127,9 @@ simd fn to_counts(bytes: [u8], edit counts: [u16]) {
   for i in 0..counts.size { counts[i] = bytes.load_le16(2 * i) }
 }
 
-fn draw(packed: Path, low_ev: F64, high_ev: F64, pgm: Path) {
-  scan = specmap.open(io.read(packed))
-  map = scan.band_map(low_ev, high_ev)
+fn draw(scan: Packed, map: BandMap, pgm: Path) {
   io.save(pgm, map.to_pgm())
+  Console.print(if map.is_exact { "this map is exact" } else { "this map is estimated" })
 
   for point in scan.exceptions() {
     Console.print(
