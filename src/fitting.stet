@@ -113,13 +113,16 @@ pub fn Fitter.fit(edit self, counts: [u16], rough: Row) -> Row? {
   basis = @model.basis
   stored = mixture.as_stored(weights, basis.size)[..basis.size]
   prove identical(stored, stored_weights(weights, basis.size))
-  if not @noise.passes((edit estimate) => mixture.mix(basis, stored, edit estimate)) { return none }
-
   pieces = @model.bands.pieces
+  var mixed = List<F32>()
+  passes_mixture = @noise.passes((edit estimate) => {
+    mixture.mix(basis, stored, edit estimate)
+    if not pieces.is_empty() { mixed.extend(estimate) }
+  })
+
+  if not passes_mixture { return none }
   if pieces.is_empty() { return weights }
 
-  var mixed = List.filled(counts.size, F32(0))
-  mixture.mix(basis, stored, edit mixed)
   kept = pieces.map(piece => bands.count_in(counts, piece))
   shared = sharing.share_out(mixed, basis[0], pieces, kept)
   if @noise.passes((edit estimate) => estimate.copy_from(shared)) { weights } else { none }

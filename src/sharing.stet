@@ -28,6 +28,11 @@ inline fn share_piece(edit values: [F32], ground: [F32], kept: Int) {
   require ground.size == values.size
 
   split = Split.of(kept, math.sum_of(values, value => F64(value)))
+  if split.top_up_count == 0.0 {
+    for edit value in values { value = F32(split.mixture_scale * F64(value)) }
+    return
+  }
+
   top_up = TopUp.of(ground)
   for c in 0..values.size {
     values[c] = F32(split.count(F64(values[c]), top_up.share(positive(ground[c]), 1)))
