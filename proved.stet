@@ -32,6 +32,19 @@ pub proof fn pixel_comes_back(file: List<u8>, held: Contents, x: Int, y: Int) {
   }
 }
 
+// Whatever bands are kept, a pixel that fails the noise test against its mixture alone is listed.
+pub proof fn no_band_hides_a_speck(file: List<u8>, held: Contents, x: Int, y: Int) {
+  spec shape = held.scan.shape
+  spec pixel = y * shape.width + x
+
+  require held.is_faithful(), file == held.file(), 0 <= x < shape.width, 0 <= y < shape.height
+
+  claim if specmap.open(file) returns scan and scan.mixture_at(pixel) returns mixed {
+    scan.exceptions().has(Point { x, y })
+      or noise.is_noise(noise.as_floats(held.scan.spectrum(pixel)), mixed)
+  }
+}
+
 // On any map, an exception shows the sum of its raw counts in the band.
 pub proof fn exception_is_on_every_map(
   file: List<u8>,
@@ -50,5 +63,37 @@ pub proof fn exception_is_on_every_map(
     if scan.exceptions().has(Point { x, y }) {
       maps.shows_band(map.at(x, y), held.scan.spectrum(y * shape.width + x), first, end)
     }
+  }
+}
+
+// On a map that says it's exact, every pixel shows the sum of its raw counts in the band.
+pub proof fn exact_map_is_raw(
+  file: List<u8>,
+  held: Contents,
+  x: Int,
+  y: Int,
+  first: Int,
+  end: Int,
+) {
+  spec shape = held.scan.shape
+
+  require held.is_faithful(), file == held.file(), 0 <= x < shape.width, 0 <= y < shape.height
+  require 0 <= first < end <= shape.channels
+
+  claim if specmap.open(file) returns scan and scan.channel_map(first, end) returns map {
+    if map.is_exact {
+      maps.shows_band(map.at(x, y), held.scan.spectrum(y * shape.width + x), first, end)
+    }
+  }
+}
+
+// A kept band's map is exact when it's asked for by its energies too. `kept_map` claims that by
+// name.
+pub proof fn kept_band_is_exact(file: List<u8>, held: Contents, i: Int) {
+  require held.is_faithful(), file == held.file(), 0 <= i < held.bands.named.size
+
+  claim if specmap.open(file) returns scan
+      and scan.band_map(held.bands.named[i].low_ev, held.bands.named[i].high_ev) returns map {
+    map.is_exact
   }
 }

@@ -143,7 +143,7 @@ pub type Packed {
 
   file: Checked,
 }
-  claim identical(@shape, @file.layout.shape)
+  claim identical(@shape, @file.layout.shape) and identical(@kept_bands, @file.layout.bands.named)
 
 // Whether this was opened from the file that stands for these contents.
 internal spec fn Packed.holds(self, held: Contents) -> Bool {
@@ -214,15 +214,64 @@ pub fn Packed.spectrum(self, x: Int, y: Int) -> Spectrum {
   pieces = @file.layout.bands.pieces
   columns = @file.kept_counts(pixel / tile_pixels, 0, pieces.size)
   kept = columns.map(column => column[pixel % tile_pixels])
-  :estimated(sharing.share_out(@mixture_at(pixel), @basis[0], pieces, kept))
+  prove every held: Contents {
+    if @holds(held) {
+      kept == kept_bands.totals_in(held.scan.spectrum(pixel), pieces)
+    }
+  } by {
+    format.kept_counts_are_raw(@file, held, pixel / tile_pixels, pixel % tile_pixels)
+  }
+
+  mixed = @mixture_at(pixel)
+  spec alone = mixed
+  estimate = sharing.share_out(mixed, @basis[0], pieces, kept)
+  prove every held: Contents {
+    if @holds(held) {
+      noise.is_noise(noise.as_floats(held.scan.spectrum(pixel)), estimate)
+    }
+  } by {
+    format.pixel_is_accounted_for(@file, held, pixel)
+    prove if pieces.size == 0 { identical(estimate, alone) }
+  }
+
+  :estimated(estimate)
 }
 
 // A pixel's mixture alone, without its kept counts.
 internal fn Packed.mixture_at(self, pixel: Size) -> List<F32> {
+  require pixel < @shape.pixels()
+  claim every held: Contents {
+    if @holds(held) {
+      row = held.fits[pixel / tile_pixels].weights[pixel % tile_pixels]
+      identical(
+        result,
+        mixture.mixed(held.basis, fitting.stored_weights(row, held.basis.size), @shape.channels),
+      )
+    }
+  }
+
+  // A pixel that fails against its mixture is listed.
+  claim every held: Contents {
+    if @holds(held) and not format.is_listed(@file.layout.exceptions, pixel) {
+      noise.is_noise(noise.as_floats(held.scan.spectrum(pixel)), result)
+    }
+  } by {
+    format.pixel_is_accounted_for(@file, held, pixel)
+  }
+
   columns = @file.weights(pixel / tile_pixels)
   var mixed = List.filled(@shape.channels, F32(0))
   weights = columns.map(column => F32(column[pixel % tile_pixels]))
   mixture.mix(@basis, weights, edit mixed)
+  prove every held: Contents {
+    if @holds(held) {
+      row = held.fits[pixel / tile_pixels].weights[pixel % tile_pixels]
+      identical(weights, fitting.stored_weights(row, held.basis.size))
+    }
+  } by {
+    format.pixel_is_accounted_for(@file, held, pixel)
+  }
+
   mixed
 }
 
@@ -244,6 +293,18 @@ pub UnknownBand is Shown {
 
 // Maps a kept band. The map is always exact.
 pub fn Packed.kept_map(self, name: Str) -> BandMap fails UnknownBand {
+  claim fails == every band in @kept_bands { band.name != name }
+  claim if succeeds { result.is_exact }
+  claim every held: Contents {
+    if succeeds and @holds(held) {
+      any band in @kept_bands {
+        band.name == name
+          and shapes.span_of(@shape, band.low_ev, band.high_ev) is some(span)
+          and maps.shows_raw(result.counts, held, span.first, span.end)
+      }
+    }
+  }
+
   bands = @file.layout.bands
   position = bands.named.find_where(band => band.name == name) else fail UnknownBand { name }
   @channel_map(bands.spans[position].first, bands.spans[position].end)
@@ -260,6 +321,11 @@ pub fn Packed.band_map(self, low_ev: F64, high_ev: F64) -> BandMap fails EmptyBa
 pub fn Packed.channel_map(self, first: Int, end: Int) -> BandMap {
   require 0 <= first < end <= @shape.channels
   claim result.width == @shape.width and result.height == @shape.height
+  claim result.is_exact == kept_bands.is_exact_by(@file.layout.bands.spans, first, end)
+  claim every held: Contents {
+    if @holds(held) and result.is_exact { maps.shows_raw(result.counts, held, first, end) }
+  }
+
   claim every held: Contents {
     if @holds(held) {
       maps.shows_exceptions(result.counts, @file, held, first, end)

@@ -150,9 +150,12 @@ pub spec fn weight_columns(fit: TileFit, basis_count: Int) -> [List<Int>] {
 
 // Each pixel's raw count in each piece.
 pub spec fn kept_columns(counts: [u16], channels: Int, pixels: Int, pieces: [Span]) -> [List<Int>] {
-  pieces.map(piece => range_list(0, pixels).map(place => {
-    total_in(run_in(counts, channels, place, 1), piece.first, piece.end)
-  }))
+  pieces.map(piece => kept_column(counts, channels, pixels, piece))
+}
+
+pub spec fn kept_column(counts: [u16], channels: Int, pixels: Int, piece: Span) -> [Int] {
+  range_list(0, pixels)
+    .map(place => total_in(run_in(counts, channels, place, 1), piece.first, piece.end))
 }
 
 pub spec fn unsigned(totals: [Int]) -> [u64] { totals.map(total => u64.of(total) else 0) }

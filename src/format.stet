@@ -110,6 +110,8 @@ fn weight_codes(weights: [Row], lane: Size) -> List<u64> {
 }
 
 fn kept_codes(counts: [u16], channels: Size, pixels: Size, piece: Span) -> List<u64> {
+  claim result == differences(contents.kept_column(counts, channels, pixels, piece))
+
   blocks.to_differences(List.filled_by(pixels, place => {
     bands.count_in(raw.spectrum_in(counts, channels, place), piece)
   }))
@@ -325,7 +327,16 @@ fn find_parts(body: [u8]) -> Layout? {
 
   var at = basis.end
   named = if body[magic.size] == plain_version { [] } else { try read_table(body, edit at) }
+  prove every held: Contents {
+    if is_body_of(body, held) {
+      identical(named, held.bands.named) and at == held.up_to(0).size
+    }
+  }
+
   kept = Bands.new(shape, named) catch _ { return none }
+  prove every held: Contents {
+    if is_body_of(body, held) { identical(kept, held.bands) }
+  }
 
   var tile_starts = List<Size>(), exceptions = List<Exception>()
   for tile in 0..shape.tiles() {
@@ -346,16 +357,50 @@ fn find_parts(body: [u8]) -> Layout? {
 
 // Reads the kept bands, and moves `at` past them.
 fn read_table(body: [u8], edit at: Size) -> List<KeptBand>? {
+  require at <= body.size
+  claim never panics
+  claim at <= body.size
+  claim every written: List<KeptBand> {
+    if written.size > 0 and has_table(body, old at, written) {
+      result is some(named)
+        and identical(named, written)
+        and at == old at + table_bytes(written).size
+    }
+  }
+
   count = try body.get(at)
   if count == 0 { return none }
   at += 1
 
   var named = List<KeptBand>()
-  for _ in 0..count { named.push(try read_band(body, edit at)) }
+  for i in 0..Int(count) {
+    invariant at <= body.size and named.size == i
+    invariant every written: List<KeptBand> {
+      if written.size > 0 and has_table(body, old at, written) {
+        count == written.size
+          and identical(named, written[..i])
+          and at == old at + 1 + bands_bytes(written[..i]).size
+      }
+    }
+
+    proof written_band_is_there(body, old at, i)
+
+    named.push(try read_band(body, edit at))
+  }
+
   named
 }
 
 fn read_band(body: [u8], edit at: Size) -> KeptBand? {
+  require at <= body.size
+  claim never panics
+  claim at <= body.size
+  claim every band: KeptBand {
+    if has_band(body, old at, band) {
+      result is some(found) and identical(found, band) and at == old at + 17 + band.name.size
+    }
+  }
+
   size = try body.get(at + 16)
   name = try (try body.slice(at + 17, at + 17 + size)).utf8()
   (low_ev, high_ev) = (F64.from_bits(body.load_le64(at)), F64.from_bits(body.load_le64(at + 8)))
@@ -521,18 +566,33 @@ pub fn Checked.weights(self, tile: Size) -> List<List<Int>> {
 // Returns a list for each piece from `first` up to `end`, with the count of each pixel in the tile.
 pub fn Checked.kept_counts(self, tile: Size, first: Size, end: Size) -> List<List<Int>> {
   require first <= end <= @layout.bands.pieces.size
+  claim result.size == end - first
+  claim every held: Contents {
+    if @holds(held) {
+      tile < held.fits.size and result == kept_of(held, tile)[first..end]
+    }
+  }
 
   pixels = @layout.shape.pixels_in(tile)
+  proof written_tile_is_there(@body(), tile)
   start = skip_columns(@body(), @layout.tile_starts[tile], @layout.basis_starts.size, pixels)
+  proof written_pieces_are_there(@body(), start, tile, first, end)
   read_columns(@body(), skip_columns(@body(), start, first, pixels), end - first, pixels)
 }
 
 fn skip_columns(body: [u8], start: Size, count: Size, length: Size) -> Size {
+  claim every columns: List<List<Int>> {
+    if has_columns(body, start, columns, count, length, weight_width) {
+      result == start + columns_bytes(columns).size
+    }
+  }
+
   found = find_columns(body, start, count, length, weight_width) else panic("the file was checked")
   found.end
 }
 
 fn read_columns(body: [u8], start: Size, count: Size, length: Size) -> List<List<Int>> {
+  claim result.size == count
   claim every written: List<List<Int>> {
     if has_columns(body, start, written, count, length, weight_width) { result == written }
   }

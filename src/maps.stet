@@ -2,7 +2,10 @@
 // basis spectra's bands, so a pixel costs a few multiplications however wide the band is.
 // Where the band meets kept ones, the pixel's kept counts take the mixture's place.
 
+part proofs/maps
+
 import parallel
+import ./bands { is_exact_by, total_in }
 import ./contents { Contents }
 import ./format { Checked }
 import ./mixture { BasisSpectrum }
@@ -35,6 +38,11 @@ pub spec fn shows_exceptions(
   }
 }
 
+// Whether every pixel does.
+pub spec fn shows_raw(counts: [F64], held: Contents, first: Int, end: Int) -> Bool {
+  every pixel, value in counts { shows_band(value, held.scan.spectrum(pixel), first, end) }
+}
+
 pub spec fn shows_band(value: F64, spectrum: [u16], first: Int, end: Int) -> Bool {
   if not (0 <= first <= end <= spectrum.size) { return false }
   total = spectrum[first..end].sum(count => Int(count))
@@ -43,6 +51,12 @@ pub spec fn shows_band(value: F64, spectrum: [u16], first: Int, end: Int) -> Boo
 
 // The band is from channel `first` up to, but not including, `end`.
 pub fn draw(file: Checked, basis: [BasisSpectrum], first: Size, end: Size) -> BandMap {
+  require first < end <= file.layout.shape.channels
+  claim result.is_exact == is_exact_by(file.layout.bands.spans, first, end)
+  claim every held: Contents {
+    if file.holds(held) and result.is_exact { shows_raw(result.counts, held, first, end) }
+  }
+
   claim result.width == file.layout.shape.width and result.height == file.layout.shape.height
   claim every held: Contents {
     if file.holds(held) { shows_exceptions(result.counts, file, held, first, end) }
@@ -56,18 +70,72 @@ pub fn draw(file: Checked, basis: [BasisSpectrum], first: Size, end: Size) -> Ba
 
 // Adds up the pieces that the span is made of. An exception has its real counts in those too.
 fn exact_counts(file: Checked, span: Span) -> List<F64> {
-  (first, end) = file.layout.bands.reached_by(span)
+  proved require is_exact_by(file.layout.bands.spans, span.first, span.end)
+  require span.first < span.end <= file.layout.shape.channels
+  claim result.size == file.layout.shape.pixels()
+  claim every held: Contents {
+    if file.holds(held) { shows_raw(result, held, span.first, span.end) }
+  }
+
   var counts = List.filled(file.layout.shape.pixels(), 0.0)
   counts.parallel_chunks(tile_pixels, (start, edit tile) => {
-    var totals = List.filled(tile.size, 0)
-    for kept in file.kept_counts(start / tile_pixels, first, end) {
-      for place, count in kept { totals[place] += count }
+    invariant every held: Contents {
+      if file.holds(held) {
+        every pixel in 0..min(start, counts.size) {
+          shows_band(counts[pixel], held.scan.spectrum(pixel), span.first, span.end)
+        }
+      }
     }
 
-    for place, total in totals { tile[place] = F64(total) }
+    tile.copy_from(exact_tile(file, start / tile_pixels, span))
   })
 
   counts
+}
+
+fn exact_tile(file: Checked, tile: Size, span: Span) -> List<F64> {
+  spec pieces = file.layout.bands.pieces
+
+  proved require is_exact_by(file.layout.bands.spans, span.first, span.end)
+  require span.first < span.end <= file.layout.shape.channels
+  claim result.size == file.layout.shape.pixels_in(tile)
+  claim every held: Contents {
+    if file.holds(held) {
+      every place, value in result {
+        shows_band(value, held.scan.spectrum(tile * tile_pixels + place), span.first, span.end)
+      }
+    }
+  }
+
+  (first, end) = file.layout.bands.reached_by(span)
+  var totals = List.filled(file.layout.shape.pixels_in(tile), 0)
+  for i, kept in file.kept_counts(tile, first, end) {
+    invariant totals.size == file.layout.shape.pixels_in(tile)
+    invariant every held: Contents {
+      if file.holds(held) {
+        has_totals(
+          totals,
+          held,
+          tile,
+          span.first,
+          if i == 0 { span.first } else { pieces[first + i - 1].end },
+        )
+      }
+    }
+
+    spec before = totals
+    add_counts(edit totals, kept)
+    proof piece_is_added(file, tile, before, totals, kept, span.first, first + i)
+  }
+
+  totals.map(total => F64(total))
+}
+
+fn add_counts(edit totals: [Int], counts: [Int]) {
+  require counts.size == totals.size
+  claim every place in 0..totals.size { totals[place] == (old totals)[place] + counts[place] }
+
+  for place, count in counts { totals[place] += count }
 }
 
 fn estimated_counts(file: Checked, basis: [BasisSpectrum], span: Span) -> List<F64> {

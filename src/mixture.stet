@@ -105,6 +105,8 @@ pub type Model {
   }
 
 pub fn Model.new(directions: Directions, take bands: Bands) -> Model {
+  claim identical(result.bands, old bands)
+
   var basis = List<BasisSpectrum>(), spreads = List<F64>(), probes = directions.probes()
   channels = directions.noise.size
   for i, axis in directions.axes {
@@ -173,7 +175,7 @@ pub fn Model.keeping(self, kept: [Int]) -> Model {
   })
 
   (basis, spreads) = (kept.map(i => @basis[i]), kept.map(i => @spreads[i]))
-  Model { basis, bands: @bands, mean_count: @mean_count, spreads, probes }
+  Model { basis, bands: copy @bands, mean_count: @mean_count, spreads, probes }
 }
 
 // Returns the weights that would be best for each pixel in a tile, if it had average noise.

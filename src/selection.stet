@@ -32,6 +32,7 @@ pub fn shortlist<E>(
   model: Model,
 ) -> (Model, Int) {
   claim scan.follows(old scan)
+  claim if succeeds { identical(result.0.bands, model.bands) }
 
   one_in = (scan.shape.pixels() / sample_pixels).clamp(1, sparsest_sample)
   sets = List.filled_by(model.basis.size, i => first(i + 1))
@@ -75,6 +76,8 @@ pub fn prune<E>(
   claim if succeeds and scan.is_steady {
     result == file_size(scan.raw(), totals, model) and each_spectrum_pays(scan.raw(), totals, model)
   }
+
+  claim identical(model.bands, (old model).bands)
 
   // Dropping spectra never makes the file larger.
   claim if succeeds and scan.is_steady { result <= file_size(scan.raw(), totals, old model) }

@@ -16,6 +16,11 @@ pub simd fn share_out(
   pieces: [Span],
   kept: [Int],
 ) -> List<F32> {
+  // Channels outside the kept bands have the mixture alone.
+  claim result.size == (old mixed).size and every c, value in result {
+    identical(value, (old mixed)[c]) or any piece in pieces { piece.first <= c < piece.end }
+  }
+
   var estimate = mixed
   for i, piece in pieces {
     share_piece(edit estimate[piece.first..piece.end], ground[piece.first..piece.end], kept[i])

@@ -69,7 +69,7 @@ pub fn write_file<E>(
     }
 
     spec first = scan.tiles_done
-    for i, tile in scan.next_batch(read, (_, counts) => pack_tile(counts, model)) {
+    for i, tile in pack_batch(edit scan, read, model) {
       invariant if scan.is_steady {
         is_written(out.bytes, held, scan.raw(), totals, model, first + i)
       }
@@ -83,6 +83,8 @@ pub fn write_file<E>(
       spec held.fits += [tile.fit]
     }
   }
+
+  proof if scan.is_steady { all_are_written(out.bytes, held, scan.raw(), totals, model) }
 
   // This has to follow the pass, so that what's written for a scan that changed can't be opened.
   tail = out.checksum.le_bytes()
@@ -114,6 +116,33 @@ spec fn PackedTile.is_for(self, counts: [u16], model: Model) -> Bool {
     and @fit.weights.size * model.channels() == counts.size
     and @fit.is_in_order()
     and @fit.accounts_for(counts, model.basis, model.bands.pieces, model.channels())
+}
+
+fn pack_batch<E>(
+  edit scan: Scan,
+  read: fn(Size, edit [u16]) fails E,
+  model: Model,
+) -> List<PackedTile> {
+  spec first = (old scan).tiles_done
+
+  claim scan.follows(old scan)
+  claim if succeeds { scan.tiles_done == first + result.size }
+  claim if succeeds and scan.is_steady {
+    every i, tile in result { tile.is_for(scan.raw().tile(first + i), model) }
+  }
+
+  tiles = scan.next_batch(read, (_, counts) => pack_tile(counts, model))
+  prove if scan.is_steady {
+    every i in 0..tiles.size { pack_tile(scan.raw().tile(first + i), model) returns _ }
+  }
+
+  prove if scan.is_steady {
+    every i, tile in tiles {
+      identical(tile, pack_tile(scan.raw().tile(first + i), model))
+    }
+  }
+
+  tiles
 }
 
 fn pack_tile(counts: [u16], model: Model) -> PackedTile {

@@ -13,6 +13,7 @@ pub spec fn are_in_order(exceptions: [Exception], end: Int) -> Bool {
 
 spec fn Layout.describes(self, body: [u8], held: Contents) -> Bool {
   identical(@shape, held.scan.shape)
+    and identical(@bands, held.bands)
     and has_series(body, header_size, unsigned(held.totals), blocks.max_width)
     and has_each(body, @basis_starts, basis_columns(held.basis), basis_width)
     and @tile_starts.size == held.fits.size
@@ -44,7 +45,8 @@ spec fn has_counts(body: [u8], kept: Exception, held: Contents) -> Bool {
 
 spec fn is_sealed(file: [u8]) -> Bool {
   file.size >= header_size + checksum_size
-    and file[..5] == ['S', 'M', 'A', 'P', 1]
+    and file[..4] == ['S', 'M', 'A', 'P']
+    and 1 <= file[4] <= 2
     and file.load_le32(file.size - 4) == crc.crc32_of(0, file[..file.size - 4])
 }
 
@@ -65,16 +67,21 @@ spec fn has_shape(header: [u8], shape: Shape) -> Bool {
     and header.load_le64(25) == shape.ev_per_channel.bits()
 }
 
+spec fn has_version(header: [u8], band_count: Int) -> Bool {
+  header.size >= 5 and header[..5] == ['S', 'M', 'A', 'P', if band_count == 0 { 1 } else { 2 }]
+}
+
 proof fn header_reads_back(body: [u8], shape: Shape, basis_count: Int, band_count: Int) {
   require appears_at(body, header_bytes(shape, basis_count, band_count), 0),
     1 <= basis_count <= lanes
-  claim has_shape(body, shape) and body[..5] == ['S', 'M', 'A', 'P', 1] and body[33] == basis_count
+  claim has_shape(body, shape) and has_version(body, band_count) and body[33] == basis_count
 }
 
 spec fn has_head(body: [u8], held: Contents) -> Bool {
   basis_start = header_size + series_bytes(unsigned(held.totals)).size
+  table_start = basis_start + columns_bytes(basis_columns(held.basis)).size
   has_shape(body, held.scan.shape)
-    and body[..5] == ['S', 'M', 'A', 'P', 1]
+    and has_version(body, held.bands.named.size)
     and body[header_size - 1] == held.basis.size
     and has_series(body, header_size, unsigned(held.totals), blocks.max_width)
     and has_columns(
@@ -85,7 +92,8 @@ spec fn has_head(body: [u8], held: Contents) -> Bool {
       held.scan.shape.channels,
       basis_width,
     )
-    and held.up_to(0).size == basis_start + columns_bytes(basis_columns(held.basis)).size
+    and has_table(body, table_start, held.bands.named)
+    and held.up_to(0).size == table_start + table_bytes(held.bands.named).size
 }
 
 proof fn head_is_there(body: [u8], held: Contents) {
@@ -95,7 +103,9 @@ proof fn head_is_there(body: [u8], held: Contents) {
   header = header_bytes(held.scan.shape, held.basis.size, held.bands.named.size)
   totals = series_bytes(unsigned(held.totals))
   start_appears(body, held, 0)
-  both_appear(body, header + totals, columns_bytes(basis_columns(held.basis)), 0)
+  basis = columns_bytes(basis_columns(held.basis))
+  both_appear(body, header + totals + basis, table_bytes(held.bands.named), 0)
+  both_appear(body, header + totals, basis, 0)
   both_appear(body, header, totals, 0)
   header_reads_back(body, held.scan.shape, held.basis.size, held.bands.named.size)
   prove every column in basis_columns(held.basis) {
@@ -108,6 +118,38 @@ proof fn file_is_sealed(held: Contents) {
   claim is_sealed(held.file()) and held.file()[..held.file().size - 4] == held.body()
 
   head_is_there(held.body(), held)
+}
+
+// ## The kept bands
+
+spec fn has_table(body: [u8], start: Int, named: [KeptBand]) -> Bool {
+  named.size <= bands.max_bands
+    and (every band in named { band.name.size <= bands.max_name_size })
+    and appears_at(body, table_bytes(named), start)
+}
+
+spec fn has_band(body: [u8], at: Int, band: KeptBand) -> Bool {
+  0 <= at
+    and at + 17 + band.name.size <= body.size
+    and body.load_le64(at) == band.low_ev.bits()
+    and body.load_le64(at + 8) == band.high_ev.bits()
+    and body[at + 16] == band.name.size
+    and body[at + 17..at + 17 + band.name.size] == band.name.bytes
+}
+
+proof fn band_reads_back(body: [u8], at: Int, band: KeptBand) {
+  require appears_at(body, band_bytes(band), at), band.name.size <= bands.max_name_size
+  claim has_band(body, at, band)
+}
+
+proof fn band_is_there(body: [u8], start: Int, named: [KeptBand], i: Int) {
+  require 0 <= i < named.size, appears_at(body, bands_bytes(named), start)
+  claim appears_at(body, band_bytes(named[i]), start + bands_bytes(named[..i]).size)
+  decreases named.size
+
+  earlier = named[..named.size - 1]
+  both_appear(body, bands_bytes(earlier), band_bytes(named[earlier.size]), start)
+  if i < earlier.size { band_is_there(body, start, earlier, i) }
 }
 
 // ## Several series, one after another
@@ -163,6 +205,28 @@ proof fn column_is_there(body: [u8], start: Int, columns: [List<Int>], i: Int, w
   if i < earlier.size { column_is_there(body, start, earlier, i, widest) }
 }
 
+proof fn columns_join(columns: [List<Int>], middle: Int) {
+  require 0 <= middle <= columns.size
+  claim columns_bytes(columns)
+    == columns_bytes(columns[..middle]) + columns_bytes(columns[middle..])
+  decreases columns.size
+
+  if middle < columns.size { columns_join(columns[..columns.size - 1], middle) }
+}
+
+proof fn columns_split(body: [u8], start: Int, columns: [List<Int>], length: Int, middle: Int) {
+  spec rest = start + columns_bytes(columns[..middle]).size
+
+  require 0 <= middle <= columns.size,
+    has_columns(body, start, columns, columns.size, length, weight_width)
+
+  claim has_columns(body, start, columns[..middle], middle, length, weight_width)
+  claim has_columns(body, rest, columns[middle..], columns.size - middle, length, weight_width)
+
+  columns_join(columns, middle)
+  both_appear(body, columns_bytes(columns[..middle]), columns_bytes(columns[middle..]), start)
+}
+
 spec fn has_spectrum(body: [u8], start: Int, spectrum: BasisSpectrum, channels: Int) -> Bool {
   spectrum.size == channels
     and (every value in spectrum { mixture.is_stored_exactly(value) })
@@ -198,14 +262,23 @@ spec fn weights_of(held: Contents, tile: Int) -> [List<Int>] {
   weight_columns(fit, held.basis.size)
 }
 
+pub spec fn kept_of(held: Contents, tile: Int) -> [List<Int>] {
+  fit = held.fits.get(tile) else return []
+  kept_columns(held.scan.tile(tile), held.scan.shape.channels, fit.weights.size, held.bands.pieces)
+}
+
+spec fn kept_start(held: Contents, tile: Int) -> Int {
+  held.up_to(tile).size + columns_bytes(weights_of(held, tile)).size
+}
+
 spec fn exceptions_of(held: Contents, tile: Int, count: Int) -> [u8] {
   fit = held.fits.get(tile) else return []
   exceptions_bytes(held.scan.tile(tile), held.scan.shape.channels, fit.exceptions, count)
 }
 
 spec fn exception_start(held: Contents, tile: Int, i: Int) -> Int {
-  held.up_to(tile).size
-    + columns_bytes(weights_of(held, tile)).size
+  kept_start(held, tile)
+    + columns_bytes(kept_of(held, tile)).size
     + 2
     + exceptions_of(held, tile, i).size
 }
@@ -221,6 +294,14 @@ spec fn has_tile(body: [u8], held: Contents, tile: Int) -> Bool {
     fit.weights.size,
     weight_width,
   )
+    and has_columns(
+      body,
+      kept_start(held, tile),
+      kept_of(held, tile),
+      held.bands.pieces.size,
+      fit.weights.size,
+      weight_width,
+    )
     and appears_at(body, exceptions_of(held, tile, fit.exceptions.size), first)
     and first >= 2
     and body.load_le16(first - 2) == fit.exceptions.size
@@ -234,6 +315,7 @@ proof fn tile_is_there(body: [u8], held: Contents, tile: Int) {
   fit = held.fits[tile]
   start = held.up_to(tile).size
   weights = columns_bytes(weights_of(held, tile))
+  kept = columns_bytes(kept_of(held, tile))
   count = contents.le16_bytes(u16(fit.exceptions.size))
   start_appears(body, held, tile + 1)
   unfold tile_bytes(
@@ -243,8 +325,15 @@ proof fn tile_is_there(body: [u8], held: Contents, tile: Int) {
     held.basis.size,
     held.bands.pieces,
   )
-  both_appear(body, weights + count, exceptions_of(held, tile, fit.exceptions.size), start)
-  prove body[start + weights.size] == count[0] and body[start + weights.size + 1] == count[1]
+  both_appear(body, weights + kept + count, exceptions_of(held, tile, fit.exceptions.size), start)
+  both_appear(body, weights + kept, count, start)
+  both_appear(body, weights, kept, start)
+  count_start = start + weights.size + kept.size
+  prove body[count_start] == count[0] and body[count_start + 1] == count[1]
+  prove every column in kept_of(held, tile) {
+    column.size == fit.weights.size and is_narrow(column, weight_width)
+  }
+
   prove every column in weights_of(held, tile) {
     column.size == fit.weights.size and is_narrow(column, weight_width)
   }
@@ -299,6 +388,24 @@ spec fn adds_exceptions(
     }
 }
 
+// A pixel's counts in the file's pieces are its raw ones.
+pub proof fn kept_counts_are_raw(file: Checked, held: Contents, tile: Size, place: Int) {
+  spec spectrum = held.scan.spectrum(tile * tile_pixels + place)
+
+  require file.holds(held),
+    tile < held.scan.shape.tiles(),
+    0 <= place < held.scan.shape.pixels_in(tile)
+
+  claim spectrum.size == held.scan.shape.channels
+    and kept_of(held, tile).size == held.bands.pieces.size
+  claim every i, piece in held.bands.pieces {
+    kept_of(held, tile)[i].size == held.scan.shape.pixels_in(tile)
+      and kept_of(held, tile)[i][place] == bands.total_in(spectrum, piece.first, piece.end)
+  }
+
+  raw.tile_has_spectrum(held.scan, tile, place)
+}
+
 // What a pixel was tested against is what its stored weights give.
 pub proof fn pixel_is_accounted_for(file: Checked, held: Contents, pixel: Size) {
   require file.holds(held), held.is_faithful(), pixel < held.scan.shape.pixels()
@@ -338,6 +445,37 @@ proof fn written_head_is_there(body: [u8]) {
     if is_body_of(body, held) { has_head(body, held) }
   } by {
     head_is_there(body, held)
+  }
+}
+
+proof fn written_band_is_there(body: [u8], start: Int, i: Size) {
+  claim every named: List<KeptBand> {
+    if has_table(body, start, named) and i < named.size {
+      at = start + 1 + bands_bytes(named[..i]).size
+      has_band(body, at, named[i])
+        and bands_bytes(named[..i + 1]).size
+          == bands_bytes(named[..i]).size + 17 + named[i].name.size
+    }
+  } by {
+    both_appear(body, [u8(named.size)], bands_bytes(named), start)
+    band_is_there(body, start + 1, named, i)
+    band_reads_back(body, start + 1 + bands_bytes(named[..i]).size, named[i])
+  }
+}
+
+proof fn written_pieces_are_there(body: [u8], start: Int, tile: Size, first: Size, end: Size) {
+  claim every held: Contents {
+    if has_tile(body, held, tile)
+        and start == kept_start(held, tile)
+        and first <= end <= held.bands.pieces.size {
+      (columns, pixels) = (kept_of(held, tile), held.fits[tile].weights.size)
+      rest = start + columns_bytes(columns[..first]).size
+      has_columns(body, start, columns[..first], first, pixels, weight_width)
+        and has_columns(body, rest, columns[first..end], end - first, pixels, weight_width)
+    }
+  } by {
+    columns_split(body, start, kept_of(held, tile), held.fits[tile].weights.size, end)
+    columns_split(body, start, kept_of(held, tile)[..end], held.fits[tile].weights.size, first)
   }
 }
 

@@ -51,3 +51,10 @@ proof fn one_more_is_written(
   contents.later_fits_come_later(before, after, tile)
   prove packed.fit.weights.size == scan.shape.pixels_in(tile)
 }
+
+proof fn all_are_written(bytes: [u8], held: Contents, scan: Raw, totals: [Int], model: Model) {
+  require is_written(bytes, held, scan, totals, model, scan.shape.tiles())
+  require scan.is_whole(), model.channels() == scan.shape.channels
+
+  claim if scan.has_totals(totals) and model.bands.is_for(scan.shape) { held.is_faithful() }
+}
