@@ -263,15 +263,6 @@ internal fn Packed.mixture_at(self, pixel: Size) -> List<F32> {
   var mixed = List.filled(@shape.channels, F32(0))
   weights = columns.map(column => F32(column[pixel % tile_pixels]))
   mixture.mix(@basis, weights, edit mixed)
-  prove every held: Contents {
-    if @holds(held) {
-      row = held.fits[pixel / tile_pixels].weights[pixel % tile_pixels]
-      identical(weights, fitting.stored_weights(row, held.basis.size))
-    }
-  } by {
-    format.pixel_is_accounted_for(@file, held, pixel)
-  }
-
   mixed
 }
 

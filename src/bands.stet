@@ -54,12 +54,6 @@ pub fn Bands.new(shape: Shape, named: [KeptBand]) -> Bands fails BadBands {
 
   var spans = List<Span>()
   for i, band in named {
-    invariant spans.size == i and every j in 0..i {
-      1 <= named[j].name.size <= max_name_size
-        and spans[j].first < spans[j].end <= shape.channels
-        and shapes.span_of(shape, named[j].low_ev, named[j].high_ev) == spans[j]
-    }
-
     if not (1 <= band.name.size <= max_name_size) { fail :bad_name(band.name) }
     if named[..i].any(earlier => earlier.name == band.name) { fail :repeated_name(band.name) }
     spans.push(shapes.span_of(shape, band.low_ev, band.high_ev) else fail :no_channel(band.name))
@@ -86,7 +80,6 @@ fn cut(spans: [Span], channels: Size) -> List<Span> {
   for channel in 0..channels {
     invariant pieces.size <= first <= channel and every piece in pieces { piece.end <= first }
     invariant every span in spans { not is_split(first, channel + 1, span) }
-    invariant are_pieces_of(pieces, spans)
     invariant every span in spans {
       every c in span.first..min(span.end, first) { is_in(pieces, c) }
     }

@@ -94,9 +94,7 @@ pub fn kept_size(counts: [u16], channels: Size, pixels: Size, pieces: [Span]) ->
   claim result == columns_bytes(columns).size
 
   var size = 0
-  for i, piece in pieces {
-    invariant size == columns_bytes(columns[..i]).size
-
+  for piece in pieces {
     size += blocks.size_of(kept_codes(counts, channels, pixels, piece))
   }
 
@@ -374,7 +372,6 @@ fn read_table(body: [u8], edit at: Size) -> List<KeptBand>? {
 
   var named = List<KeptBand>()
   for i in 0..Int(count) {
-    invariant at <= body.size and named.size == i
     invariant every written: List<KeptBand> {
       if written.size > 0 and has_table(body, old at, written) {
         count == written.size

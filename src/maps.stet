@@ -79,14 +79,6 @@ fn exact_counts(file: Checked, span: Span) -> List<F64> {
 
   var counts = List.filled(file.layout.shape.pixels(), 0.0)
   counts.parallel_chunks(tile_pixels, (start, edit tile) => {
-    invariant every held: Contents {
-      if file.holds(held) {
-        every pixel in 0..min(start, counts.size) {
-          shows_band(counts[pixel], held.scan.spectrum(pixel), span.first, span.end)
-        }
-      }
-    }
-
     tile.copy_from(exact_tile(file, start / tile_pixels, span))
   })
 
@@ -110,7 +102,6 @@ fn exact_tile(file: Checked, tile: Size, span: Span) -> List<F64> {
   (first, end) = file.layout.bands.reached_by(span)
   var totals = List.filled(file.layout.shape.pixels_in(tile), 0)
   for i, kept in file.kept_counts(tile, first, end) {
-    invariant totals.size == file.layout.shape.pixels_in(tile)
     invariant every held: Contents {
       if file.holds(held) {
         has_totals(

@@ -132,6 +132,8 @@ fn pack_batch<E>(
   }
 
   tiles = scan.next_batch(read, (_, counts) => pack_tile(counts, model))
+
+  // Each result is `pack_tile`'s for its own tile of the scan, so that function's claim applies.
   prove if scan.is_steady {
     every i in 0..tiles.size { pack_tile(scan.raw().tile(first + i), model) returns _ }
   }

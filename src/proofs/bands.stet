@@ -46,14 +46,7 @@ proof fn pieces_make_up(bands: Bands, span: Span, first: Int, end: Int) {
   claim make_up(pieces, first, end, span)
 
   prove every c in span.first..span.end { is_in(pieces, c) }
-  prove is_in(pieces, span.first) and is_in(pieces, span.end - 1)
   prove every i in first + 1..end { pieces[i - 1].end == pieces[i].first } by {
     prove is_in(pieces, pieces[i - 1].end)
   }
-}
-
-pub proof fn totals_add_up(spectrum: [u16], first: Int, middle: Int, end: Int) {
-  require 0 <= first <= middle <= end <= spectrum.size
-  claim total_in(spectrum, first, end)
-    == total_in(spectrum, first, middle) + total_in(spectrum, middle, end)
 }

@@ -148,7 +148,6 @@ proof fn band_is_there(body: [u8], start: Int, named: [KeptBand], i: Int) {
   decreases named.size
 
   earlier = named[..named.size - 1]
-  both_appear(body, bands_bytes(earlier), band_bytes(named[earlier.size]), start)
   if i < earlier.size { band_is_there(body, start, earlier, i) }
 }
 
@@ -224,7 +223,6 @@ proof fn columns_split(body: [u8], start: Int, columns: [List<Int>], length: Int
   claim has_columns(body, rest, columns[middle..], columns.size - middle, length, weight_width)
 
   columns_join(columns, middle)
-  both_appear(body, columns_bytes(columns[..middle]), columns_bytes(columns[middle..]), start)
 }
 
 spec fn has_spectrum(body: [u8], start: Int, spectrum: BasisSpectrum, channels: Int) -> Bool {
@@ -457,7 +455,6 @@ proof fn written_band_is_there(body: [u8], start: Int, i: Size) {
           == bands_bytes(named[..i]).size + 17 + named[i].name.size
     }
   } by {
-    both_appear(body, [u8(named.size)], bands_bytes(named), start)
     band_is_there(body, start + 1, named, i)
     band_reads_back(body, start + 1 + bands_bytes(named[..i]).size, named[i])
   }
@@ -474,7 +471,6 @@ proof fn written_pieces_are_there(body: [u8], start: Int, tile: Size, first: Siz
         and has_columns(body, rest, columns[first..end], end - first, pixels, weight_width)
     }
   } by {
-    columns_split(body, start, kept_of(held, tile), held.fits[tile].weights.size, end)
     columns_split(body, start, kept_of(held, tile)[..end], held.fits[tile].weights.size, first)
   }
 }

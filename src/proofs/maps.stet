@@ -43,12 +43,6 @@ proof fn piece_is_added(
       spectrum.size == shape.channels and after[place] == total_in(spectrum, first, piece.end)
     } by {
       format.kept_counts_are_raw(file, held, tile, place)
-      bands.totals_add_up(
-        held.scan.spectrum(tile * tile_pixels + place),
-        first,
-        piece.first,
-        piece.end,
-      )
     }
   }
 }
