@@ -3,7 +3,9 @@
 Compresses a scan that has an X-ray spectrum at every pixel. It finds a few basis spectra by power
 iteration, and stores each pixel as a rounded mixture of them. A pixel whose leftover error is too large
 for counting noise is an *exception*, and keeps its exact counts, so a lone contaminant survives. The
-spectrum summed over the scan is exact too, and any energy band's map is drawn from the packed form.
+spectrum summed over the scan is exact too, and any energy band's map is drawn from the packed form. That map
+is an estimate, and **an estimated map can mislead over an area**, so name the bands that you'll report as
+you pack. Their maps are then exact (see "Kept bands").
 
 Add it with `stet add DIR lab/specmap`, where DIR is this folder.
 
@@ -28,14 +30,71 @@ fn main() {
 |-|-|
 | `pack(shape, read, write)` | Packs a scan of any size. It calls `read` for 256 pixels at a time, in nine passes or a few more, and gives `write` the file in pieces. It fails if the scan changes meanwhile. |
 | `pack_counts(shape, counts)` | Packs a scan that's in memory. |
+| `pack_with_bands(shape, bands, read, write)`, `pack_counts_with_bands(shape, bands, counts)` | The same two, with up to 32 kept bands. They fail with `BadBands`, before reading or writing anything, if the bands are refused. |
 | `open(file)` | Checks a packed file, and fails if it's damaged. |
-| `scan.band_map(low_ev, high_ev)`, `scan.channel_map(first, end)` | A band's map, with `counts`, `at(x, y)` and `to_pgm()` for a picture. The upper end is left out. |
+| `scan.band_map(low_ev, high_ev)`, `scan.channel_map(first, end)` | A band's map, with `counts`, `at(x, y)`, `is_exact` and `to_pgm()` for a picture. The upper end is left out. |
+| `scan.kept_bands`, `scan.kept_map(name)` | The kept bands as they were given, and one's exact map. An unknown name fails with `UnknownBand`. |
 | `scan.exceptions()` | The pixels that were kept exactly. |
 | `scan.spectrum(x, y)` | One pixel's spectrum, as `:exact(counts)` or `:estimated(counts)`. |
 | `scan.sum_spectrum`, `scan.basis`, `scan.shape` | The exact totals, the basis spectra, and the size and energy scale. |
 
 Counts are 16-bit. A scan can have up to 65,536 channels, and 2^20 pixels on a side. src/format.stet
 describes the file.
+
+## Kept bands
+A faint film can pass the noise test in every pixel, and then vanish from the mixtures. A *kept band* has
+its raw count stored for every pixel.
+
+```stet
+import lab/specmap { KeptBand, Shape }
+
+fn main() {
+  // The top eight rows have a film, with one more count in each of chlorine's five channels.
+  shape = Shape { width: 32, height: 32, channels: 1024, ev_per_channel: 10.0 }
+  var counts = List.filled(shape.pixels() * shape.channels, u16(2))
+  for pixel in 0..8 * 32 { counts[pixel * 1024..][260..265].fill(3) }
+
+  bands = [KeptBand { name: "Cl", low_ev: 2600.0, high_ev: 2650.0 }]
+  scan = specmap.open(specmap.pack_counts_with_bands(shape, bands, counts))
+  map = scan.kept_map("Cl")
+  Console.print("{map.at(0, 0)} against {map.at(0, 8)}, exact: {map.is_exact}")  // 15 against 10, exact: true
+}
+```
+
+A band's energies pick its channels as they do for a map, and it needs at least one. Its name has 1 to 32
+bytes, and can't be used twice. Bands may touch, overlap, nest or coincide.
+
+**Which maps are exact.** A map is exact if each of its channels is in some kept band, and both of its edges
+are edges of kept bands. So the overlap and the union of two bands are exact too. Every other map has
+`is_exact` false, and can still lose an element or invent one. A wider map has the kept counts, but only the
+mixture in its other channels. A narrower one shows a share of the kept count, which may be another element's.
+
+**How a kept count is shared.** The bands are cut at each other's edges into *pieces*, and a pixel has a count
+for each. Its spectrum has the mixture alone outside the pieces. Inside one, the count is shared among the
+channels in proportion to the mixture. If the mixture has less than one count in the piece, which includes
+zero and negative totals, it's first topped up to one. The top-up has the shape of the first basis spectrum's
+positive values, or is even if that has none in the piece. Maps agree with these spectra.
+
+**Exceptions.** A pixel is an exception if it fails the noise test against its mixture alone, or against the
+spectrum that would come back for it. So a band never hides a speck, and may add a few exceptions. The size
+rule counts them all.
+
+**What they cost.** These are for the demo's part, with eight bands for O, Al, S, Cl, Cr, Mn, Fe and Ni.
+
+| | No band | Eight bands | Each band, for each pixel |
+|-|-|-|-|
+| 2,000 counts a pixel | 239,653 bytes | 665,378 bytes | 0.81 bytes |
+| 10 counts a pixel | 60,411 bytes | 236,318 bytes | 0.34 bytes |
+
+- The cost is really for each piece, so two bands that overlap cost about as much as three that don't.
+- Those bands add a fifth to a third to the packing time, and nothing to its memory. Bands that cover the
+  whole spectrum add about 40% on four cores, and up to 70% on one. At 1,024 × 1,024, the eight bands added six
+  exceptions.
+- A kept band's map draws faster than an estimated one, and a map that meets no kept band is as fast as before.
+  An estimated map slows with each piece that it meets: about 1.5 times for one, and 3 times for all eight.
+  Opening the file and drawing that last map takes 0.04 s for a million pixels, against 0.03 s with no band.
+- A file with kept bands has version 2, which older versions of this package refuse. One with none is the
+  same as it always was.
 
 ## The demo
 demo/main.stet streams raw files through the package. These commands simulate a cracked steel part with
@@ -46,6 +105,11 @@ one pixel of chlorine, pack its 268 MB into 238 KB, and draw the crack's oxide a
     tmp/demo pack tmp/part.raw tmp/part.smap
     tmp/demo draw tmp/part.smap 450 600 tmp/oxygen.pgm
     tmp/demo draw tmp/part.smap 2520 2720 tmp/chlorine.pgm
+
+`draw` says whether its map is exact. These keep two bands, and draw one by name.
+
+    tmp/demo pack tmp/part.raw tmp/kept.smap --keep O:450:600 --keep Cl:2520:2720
+    tmp/demo draw-kept tmp/kept.smap Cl tmp/chlorine.pgm
 
 On four cores, the same part at 1,024 × 1,024 × 2,048 (4 GiB) packs into 3.5 MB in 25 s and 29 MiB of
 memory, and a map takes 0.05 s. Two ordinary pixels of its million were kept along with the speck.
@@ -64,7 +128,8 @@ the oxygen, aluminum and sulfur maps with its raw counts.
 | 12 to 55 | 2 | The sulfide looks like alumina too. All three still stand out from the steel. |
 | 11 and under | 1 | Every estimate has the same shape. Only the exceptions show another material. |
 
-So a dim scan's map can show an element where there's none. Bin neighboring pixels before you pack one.
+So a dim scan's map can show an element where there's none. Keep that element's band, or bin neighboring
+pixels before you pack.
 
 ## Particles
 A *particle* is a pixel that clearly fails the noise test against the spectrum of the rest of the scan, which
@@ -91,20 +156,24 @@ A pixel fails if either of these is true. Below, m is an estimate, taken as 0 fo
 - Its channels scatter too much. With n for a channel's count, the sum of ((n − estimate)² − n) / (m + 1)
   is more than 36 above six of its standard deviations.
 
-Whatever is fainter than that in every pixel is treated as noise. It stays in the sum spectrum, but may be
-missing from the maps or spread across them.
+Whatever is fainter than that in every pixel is treated as noise. It stays in the sum spectrum and on exact
+maps, but may be missing from estimated maps or spread across them.
 
 ## What's proved, and what isn't
-These are proved for any scan whose `read` gives the same counts in every pass. proved.stet and the claims
-on `pack_scan` and `open` in specmap.stet state them.
+These are proved for any scan whose `read` gives the same counts in every pass, and any kept bands that are
+accepted. proved.stet and the claims in specmap.stet state them.
 - **No failing pixel is lost.** Each pixel comes back with its exact counts, or as an estimate that those
   counts pass the noise test against. The exact ones are those that `exceptions` lists, and on a
   `channel_map` each shows the sum of its raw counts.
+- **No band hides a speck.** A pixel that fails the noise test against its mixture alone is listed.
+- **Exact maps.** A `channel_map` says that it's exact just when the rule in "Kept bands" does, and then it has
+  the raw count in every pixel. A kept band's map is exact, by its name or by its energies. `kept_map` refuses
+  just the names that the file doesn't list.
 - **The sum spectrum** that the opened file gives is each channel's exact total over the whole scan.
 - **The size rule.** The file is smaller than the one that would be written without any one later basis
-  spectrum, and than those with only its first one, its first two, and so on. Giving up on measuring an
-  alternative can't change the choice.
-- A file that was written is never refused, and gives back the scan's shape.
+  spectrum, and than those with only its first one, its first two, and so on. All of them have the kept
+  bands. Giving up on measuring an alternative can't change the choice.
+- A file that was written is never refused, and gives back the scan's shape and its kept bands, in order.
 
 These are proved too:
 - The noise test tries every channel, every window and the scatter, as `is_noise` in src/noise.stet
@@ -115,8 +184,8 @@ These are proved too:
 
 Where the proofs stop:
 - They start from what `read` leaves in its buffer, and end at the bytes that are made for `write`. That
-  `read` is asked for the right pixels, and that `write` is given those bytes, is only tested. So are `pack`
-  and `pack_counts`, which are thin wrappers of `pack_scan`.
+  `read` is asked for the right pixels, and that `write` is given those bytes, is only tested. So are the
+  four packing calls, which are thin wrappers of `pack_scan`.
 - They're about packing that succeeds. That it ends, doesn't panic and doesn't refuse a scan that never
   changed is only tested. So is that `open` and later calls don't panic as they decode a file, even a forged
   one.
@@ -134,12 +203,16 @@ Only tested:
   search starts from a sample of the pixels, which could mislead it in about one scan in a million.
 - Power iteration finds the materials, and those that clearly pay for a basis spectrum get one. That's
   judged by an estimate, so a file can be a few percent larger than the best one.
-- A map agrees with the estimated pixels' spectra, and `band_map` picks the right channels.
+- An estimated map agrees with the estimated pixels' spectra. Energies pick the right channels, for `band_map`
+  and for a kept band.
+- An estimate adds up to the raw count in each kept band, and that's shared as "Kept bands" says.
+- Bad bands are refused before anything is read or written, and good ones aren't.
+- With no kept band, the demo's files have the bytes that they had before bands could be kept.
 - A scan that changes is refused, and what was written for it can't be opened.
 - The memory that packing really uses doesn't grow with the pixels, whether none, some or all of them are
   exceptions (test/demo.py and test/memory.py).
 - The bytes are the same on one core as on several.
 
 test/large_scans.py also compares every pixel with its raw counts, in scans of 2,048 to 65,536 channels and
-several batches, using a separate, plain version of the noise test. All of the test scans are simulated.
-None came from a real detector.
+several batches, using a separate, plain version of the noise test. test/kept_scans.py does the same with
+kept bands. All of the test scans are simulated. None came from a real detector.
