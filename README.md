@@ -210,7 +210,7 @@ Only tested:
 - With no kept band, the demo's files have the bytes that they had before bands could be kept.
 - A scan that changes is refused, and what was written for it can't be opened.
 - The memory that packing really uses doesn't grow with the pixels, whether none, some or all of them are
-  exceptions (test/demo.py and test/memory.py).
+  exceptions (test/demo.py, test/demo_bands.py and test/memory.py).
 - The bytes are the same on one core as on several.
 
 test/large_scans.py also compares every pixel with its raw counts, in scans of 2,048 to 65,536 channels and
