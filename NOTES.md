@@ -1,12 +1,18 @@
 # Notes
 
 ## Open questions about the spec
-None.
+1. **Should averaging smooth a listed pixel too?** The averaging ticket asks for the plain mean in every pixel,
+   and doesn't mention rules 1 and 2 below. A speck of 48 counts on a ground of 10 would show 10.17 at a radius
+   of 7. So the rules win: a listed pixel keeps its exact counts, and every other pixel has the plain mean.
+2. **Should listed pixels be left out of their neighbors' means?** Today they aren't, since the ticket asks for
+   the plain mean of the square. So a bright particle's element shows in every square that holds it, and many
+   particles can look like a film. Rules 6 and 8 are taken to be about a band's own map, whose pixels stand for
+   themselves and not for squares. Leaving them out wouldn't help with particles that have a basis spectrum.
 
 ## Rules that must always hold
 1. Whatever bands are kept, every pixel comes back exactly, or with a spectrum that its counts pass the noise
    test against. One that fails against that spectrum, or against its mixture alone, is listed, and has its
-   exact counts in its spectrum and on every map.
+   exact counts in its spectrum and on every map, even an averaged one.
 2. A lone contaminant that stands clear of the noise is never smoothed away.
 3. The spectrum summed over the whole scan comes back exactly.
 4. Every basis spectrum after the first makes the file, as it's really written, smaller, counting the
@@ -19,6 +25,9 @@ None.
    they cover at most a tenth of the scan, the first basis spectrum is the ground's. README.md has the limits.
 9. A map that says it's exact has the raw count in every pixel, and a kept band's map is always exact.
 10. A program that names no band works unchanged, and gets the same file as before bands could be kept.
+11. Averaging changes neither the opened scan nor the map that it was given.
+12. An averaged map never says that it's exact.
+13. A map with the same count in every pixel still has it after averaging, right up to the edges.
 
 ## Other rules that a user would notice
 - A basis spectrum is judged in the finished file, and not as it's added. Three materials can fail every
@@ -49,7 +58,7 @@ None.
 - A picture's white is the map's highest count, or one count if that's more. Its brightness follows the
   square root of the count.
 - If packing fails, what was written so far can't be opened.
-- Whether a map is exact depends only on the kept bands. Any other map says that it's estimated, even if
-  every pixel is an exception.
+- Whether a band's map is exact depends only on the kept bands. Any other map says that it's estimated, even
+  if every pixel is an exception, or averaging changed nothing.
 - A kept band's name is compared byte for byte, so "Cl" and "cl" are two names. Its energies are listed as
   they were given, even if they reach past the scan's channels.
