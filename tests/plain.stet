@@ -51,6 +51,21 @@ pub fn is_exact(kept: [(Int, Int)], first: Int, end: Int) -> Bool {
     and channels.all(channel => kept.any(band => band.0 <= channel < band.1))
 }
 
+// The mean of a map over the part of a pixel's square that lies in the scan.
+pub fn square_mean(counts: [F64], width: Int, pixel: Int, radius: Int) -> F64 {
+  var total = 0.0, pixels = 0
+  for y in pixel / width - radius..=pixel / width + radius {
+    if not (0 <= y < counts.size / width) { continue }
+    for x in pixel % width - radius..=pixel % width + radius {
+      if not (0 <= x < width) { continue }
+      total += counts[y * width + x]
+      pixels += 1
+    }
+  }
+
+  total / F64(pixels)
+}
+
 // Draws a count with counting noise. A large one is drawn from the nearest normal distribution.
 pub fn noisy_count(edit rng: random.Rng, mean: F64) -> u16 {
   if mean > 50.0 {
