@@ -26,6 +26,7 @@ pub type Shape = shapes.Shape
 pub type Summary = writing.Summary
 pub type ScanChanged = passes.ScanChanged
 pub type BandMap = maps.BandMap
+pub type BadRadius = maps.BadRadius
 pub type Damaged = format.Damaged
 pub type KeptBand = kept_bands.KeptBand
 pub type BadBands = kept_bands.BadBands

@@ -5,6 +5,7 @@
 part proofs/maps
 
 import parallel
+import ./averaging
 import ./bands { is_exact_by, total_in }
 import ./contents { Contents }
 import ./format { Checked }
@@ -20,8 +21,12 @@ pub type BandMap {
   pub readonly counts: List<F64>,
 
   // Whether every pixel has its raw count. If not, the map is estimated, and an area of it can
-  // mislead. It's exact if all of its channels are in kept bands, and both its edges are theirs.
+  // mislead. It's exact if all of its channels are in kept bands, both its edges are theirs, and it
+  // hasn't been averaged.
   pub readonly is_exact: Bool,
+
+  // Where the scan's exceptions are in `counts`.
+  pub readonly exception_pixels: List<Size> = [],
 } where counts.size == width * height
 
 // Whether each exception shows the sum of its raw counts in the band.
@@ -65,7 +70,13 @@ pub fn draw(file: Checked, basis: [BasisSpectrum], first: Size, end: Size) -> Ba
   span = Span { first, end }
   is_exact = file.layout.bands.is_exact(span)
   counts = if is_exact { exact_counts(file, span) } else { estimated_counts(file, basis, span) }
-  BandMap { width: file.layout.shape.width, height: file.layout.shape.height, counts, is_exact }
+  BandMap {
+    width: file.layout.shape.width,
+    height: file.layout.shape.height,
+    counts,
+    is_exact,
+    exception_pixels: file.layout.exceptions.map(kept => kept.pixel),
+  }
 }
 
 // Adds up the pieces that the span is made of. An exception has its real counts in those too.
@@ -217,6 +228,30 @@ pub fn BandMap.at(self, x: Int, y: Int) -> F64 {
   require 0 <= x < @width, 0 <= y < @height
 
   @counts[y * @width + x]
+}
+
+const max_radius = 32
+
+// A map can't be averaged over the radius that was asked for.
+pub data BadRadius { radius: Int }
+
+pub BadRadius is Shown {
+  fn text(self) -> Text {
+    "a map's radius must be from 1 to {max_radius} pixels, not {@radius}"
+  }
+}
+
+// Returns an estimated map in which each pixel has this map's mean over the square that reaches
+// `radius` pixels each way from it, as far as that lies in the scan. The radius is from 1 to 32.
+//
+// An exception keeps its exact counts, or a lone contaminant would be smoothed away. It counts
+// toward its neighbors' means like any other pixel.
+pub fn BandMap.averaged(self, radius: Int) -> BandMap fails BadRadius {
+  if not (1 <= radius <= max_radius) { fail BadRadius { radius } }
+
+  var counts = averaging.square_means(@counts, @width, @height, radius)
+  for pixel in @exception_pixels { counts[pixel] = @counts[pixel] }
+  BandMap { ..self, counts, is_exact: false }
 }
 
 // Returns the map as a gray picture in the binary PGM format, with its highest count as white.

@@ -3,20 +3,20 @@
 import ../specmap { KeptBand, Packed, Point, Shape }
 import ./scans { Cube }
 
-const chlorine = KeptBand { name: "Cl", low_ev: 2600.0, high_ev: 2650.0 }
+pub const chlorine = KeptBand { name: "Cl", low_ev: 2600.0, high_ev: 2650.0 }
 
-fn packed(cube: Cube, bands: [KeptBand]) -> Packed {
+pub fn packed(cube: Cube, bands: [KeptBand]) -> Packed {
   specmap.open(specmap.pack_counts_with_bands(cube.shape, bands, cube.counts))
 }
 
 // Every channel has 2 counts, and whatever `extra` gives for a pixel's x and y and that channel.
-fn flat_scan(extra: fn(Int, Int, Int) -> u16) -> Cube {
+pub fn flat_scan(extra: fn(Int, Int, Int) -> u16) -> Cube {
   Cube.of(Shape { width: 32, height: 32, channels: 1024 }, (pixel, channel) => {
     2 + extra(pixel % 32, pixel / 32, channel)
   })
 }
 
-fn film() -> Cube {
+pub fn film() -> Cube {
   flat_scan((x, y, channel) => if x < 8 and y < 8 and 260 <= channel <= 264 { 1 } else { 0 })
 }
 
