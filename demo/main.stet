@@ -12,8 +12,8 @@ import ./specimen { Specimen }
 type Command =
   | simulate(raw: cli.File, Simulation)  // write a raw scan of a cracked part
   | pack(raw: cli.File, packed: cli.File, Packing)  // pack a raw scan
-  | draw(packed: cli.File, low_ev: F64, high_ev: F64, pgm: cli.File)  // draw a band's map
-  | draw_kept(packed: cli.File, name: Text, pgm: cli.File)  // draw a kept band's map
+  | draw(packed: cli.File, low_ev: F64, high_ev: F64, pgm: cli.File, Drawing)  // draw a band's map
+  | draw_kept(packed: cli.File, name: Text, pgm: cli.File, Drawing)  // draw a kept band's map
 
 data Simulation {
   side: Side = 256,     // pixels across and down
@@ -28,6 +28,10 @@ data Packing {
   height: Side = 256,
   channels: Channels = 2048,  // each 10 eV wide, from 0 eV
   keep: List<Keep>,           // a band to keep exactly, as NAME:LOW_EV:HIGH_EV
+}
+
+data Drawing {
+  radius: Int?,  // average the map over this many pixels each way, from 1 to 32
 }
 
 type Keep { band: KeptBand }
@@ -57,13 +61,13 @@ fn main() -> u8 {
       shape = Shape { width: options.width, height: options.height, channels: options.channels }
       pack(raw.path(), packed.path(), shape, options.keep.map(keep => keep.band))
     }
-    :draw(packed, low_ev, high_ev, pgm) => {
+    :draw(packed, low_ev, high_ev, pgm, options) => {
       scan = specmap.open(io.read(packed.path()))
-      draw(scan, scan.band_map(low_ev, high_ev), pgm.path())
+      draw(scan, scan.band_map(low_ev, high_ev), pgm.path(), options)
     }
-    :draw_kept(packed, name, pgm) => {
+    :draw_kept(packed, name, pgm, options) => {
       scan = specmap.open(io.read(packed.path()))
-      draw(scan, scan.kept_map(name), pgm.path())
+      draw(scan, scan.kept_map(name), pgm.path(), options)
     }
   }
 
@@ -127,7 +131,8 @@ simd fn to_counts(bytes: [u8], edit counts: [u16]) {
   for i in 0..counts.size { counts[i] = bytes.load_le16(2 * i) }
 }
 
-fn draw(scan: Packed, map: BandMap, pgm: Path) {
+fn draw(scan: Packed, band: BandMap, pgm: Path, options: Drawing) {
+  map = if options.radius is some(radius) { band.averaged(radius) } else { band }
   io.save(pgm, map.to_pgm())
   Console.print(if map.is_exact { "this map is exact" } else { "this map is estimated" })
 

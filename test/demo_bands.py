@@ -46,10 +46,31 @@ with tempfile.TemporaryDirectory() as folder:
     assert read("named.pgm") == read("chlorine.pgm")
     assert run("draw", "kept.smap", 2520, 2700, "narrow.pgm")[0].startswith("this map is estimated\n")
 
+    # The speck keeps its counts on an averaged map, and is still the one bright pixel.
+    output = run("draw-kept", "kept.smap", "Cl", "averaged.pgm", "--radius", 7)[0]
+    assert output == "this map is estimated\n" + listed
+    shades = read("averaged.pgm")[-256 * 256 :]
+    assert [pixel for pixel, shade in enumerate(shades) if shade > 128] == [128 * 256 + 204]
+
     run("pack", "part.raw", "one-core.smap", *KEEP, cores="1")
     assert read("one-core.smap") == read("kept.smap")
 
+    # A film of 15 counts in the corner of a ground of 10 is averaged alike by name and by energies.
+    with open(os.path.join(folder, "film.raw"), "wb") as file:
+        for pixel in range(32 * 32):
+            chlorine = b"\3\0" if pixel % 32 < 8 and pixel // 32 < 8 else b"\2\0"
+            file.write(b"\2\0" * 260 + chlorine * 5 + b"\2\0" * 759)
+    run("pack", "film.raw", "film.smap", "--width", 32, "--height", 32, "--channels", 1024, "--keep", "Cl:2600:2650")
+    assert run("draw-kept", "film.smap", "Cl", "named.pgm", "--radius", 1)[0] == "this map is estimated\n"
+    assert run("draw", "film.smap", 2600, 2650, "chlorine.pgm", "--radius", 1)[0] == "this map is estimated\n"
+    assert read("named.pgm") == read("chlorine.pgm")
+    shades = read("named.pgm").removeprefix(b"P5\n32 32\n255\n")
+    assert len(shades) == 32 * 32 and [shades[i * 32 + i] for i in (0, 7, 31)] == [255, 230, 208]
+
     for args, status, message in [
+        (["draw-kept", "film.smap", "Cl", "refused", "--radius", "33"], 1, "from 1 to 32 pixels, not 33"),
+        (["draw", "film.smap", "2600", "2650", "refused", "--radius", "0"], 1, "from 1 to 32 pixels, not 0"),
+        (["draw", "film.smap", "2600", "2650", "refused", "--radius", "-1"], 1, "from 1 to 32 pixels, not -1"),
         (["draw-kept", "kept.smap", "Br", "refused"], 1, "no kept band named"),
         (["pack", "part.raw", "refused", "--keep", "Cl:2601:2609"], 1, "no channel in the kept band"),
         (["pack", "part.raw", "refused", "--keep", "Cl:2600"], 2, "NAME:LOW_EV:HIGH_EV"),
