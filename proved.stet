@@ -66,6 +66,30 @@ pub proof fn exception_is_on_every_map(
   }
 }
 
+// It still does once the map is averaged.
+pub proof fn exception_survives_averaging(
+  file: List<u8>,
+  held: Contents,
+  x: Int,
+  y: Int,
+  first: Int,
+  end: Int,
+  radius: Int,
+) {
+  spec shape = held.scan.shape
+
+  require held.is_faithful(), file == held.file(), 0 <= x < shape.width, 0 <= y < shape.height
+  require 0 <= first < end <= shape.channels
+
+  claim if specmap.open(file) returns scan
+      and scan.channel_map(first, end) returns map
+      and map.averaged(radius) returns averaged {
+    if scan.exceptions().has(Point { x, y }) {
+      maps.shows_band(averaged.at(x, y), held.scan.spectrum(y * shape.width + x), first, end)
+    }
+  }
+}
+
 // On a map that says it's exact, every pixel shows the sum of its raw counts in the band.
 pub proof fn exact_map_is_raw(
   file: List<u8>,

@@ -324,5 +324,7 @@ pub fn Packed.channel_map(self, first: Int, end: Int) -> BandMap {
     }
   }
 
+  claim every kept in @file.layout.exceptions { result.exception_pixels.has(kept.pixel) }
+
   maps.draw(@file, @basis, first, end)
 }

@@ -7,9 +7,17 @@
 import parallel
 import ./shape { Side }
 
+pub spec fn is_flat(counts: [F64], level: F64) -> Bool {
+  every count in counts { count == level }
+}
+
 // Returns each pixel's mean over the pixels that are at most `radius` from it both across and down.
 pub fn square_means(counts: [F64], width: Side, height: Side, radius: Size) -> List<F64> {
   require counts.size == width * height
+  claim result.size == counts.size
+  claim every level: F64 {
+    if is_flat(counts, level) { is_flat(result, level) }
+  }
 
   across = transposed_row_means(counts, width, height, radius)
   transposed_row_means(across, height, width, radius)
@@ -19,6 +27,10 @@ pub fn square_means(counts: [F64], width: Side, height: Side, radius: Size) -> L
 // the columns, and puts the pixels back in their places.
 fn transposed_row_means(counts: [F64], width: Side, height: Side, radius: Size) -> List<F64> {
   require counts.size == width * height
+  claim result.size == counts.size
+  claim every level: F64 {
+    if is_flat(counts, level) { is_flat(result, level) }
+  }
 
   parallel.filled_by(counts.size, at => {
     (x, y) = (at / height, at % height)
@@ -29,6 +41,9 @@ fn transposed_row_means(counts: [F64], width: Side, height: Side, radius: Size) 
 
 fn mean(values: [F64]) -> F64 {
   require values.size > 0
+  claim every level: F64 {
+    if is_flat(values, level) { result == level }
+  }
 
   // Adding and dividing can round, which would make a flat map uneven at its edges.
   if values.all(value => value == values[0]) { return values[0] }

@@ -5,7 +5,7 @@
 part proofs/maps
 
 import parallel
-import ./averaging
+import ./averaging { is_flat }
 import ./bands { is_exact_by, total_in }
 import ./contents { Contents }
 import ./format { Checked }
@@ -66,6 +66,8 @@ pub fn draw(file: Checked, basis: [BasisSpectrum], first: Size, end: Size) -> Ba
   claim every held: Contents {
     if file.holds(held) { shows_exceptions(result.counts, file, held, first, end) }
   }
+
+  claim every kept in file.layout.exceptions { result.exception_pixels.has(kept.pixel) }
 
   span = Span { first, end }
   is_exact = file.layout.bands.is_exact(span)
@@ -247,6 +249,21 @@ pub BadRadius is Shown {
 // An exception keeps its exact counts, or a lone contaminant would be smoothed away. It counts
 // toward its neighbors' means like any other pixel.
 pub fn BandMap.averaged(self, radius: Int) -> BandMap fails BadRadius {
+  claim fails == (radius < 1 or radius > 32)
+  claim if succeeds {
+    not result.is_exact and result.width == @width and result.height == @height
+  }
+
+  claim every level: F64 {
+    if succeeds and is_flat(@counts, level) { is_flat(result.counts, level) }
+  }
+
+  // However often a map is averaged, no exception is smoothed away.
+  claim if succeeds {
+    result.exception_pixels == @exception_pixels
+      and every pixel in @exception_pixels { identical(result.counts[pixel], @counts[pixel]) }
+  }
+
   if not (1 <= radius <= max_radius) { fail BadRadius { radius } }
 
   var counts = averaging.square_means(@counts, @width, @height, radius)
