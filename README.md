@@ -32,8 +32,9 @@ fn main() {
 | `pack_counts(shape, counts)` | Packs a scan that's in memory. |
 | `pack_with_bands(shape, bands, read, write)`, `pack_counts_with_bands(shape, bands, counts)` | The same two, with up to 32 kept bands. They fail with `BadBands`, before reading or writing anything, if the bands are refused. |
 | `open(file)` | Checks a packed file, and fails if it's damaged. |
-| `scan.band_map(low_ev, high_ev)`, `scan.channel_map(first, end)` | A band's map, with `counts`, `at(x, y)`, `is_exact` and `to_pgm()` for a picture. The upper end is left out. |
+| `scan.band_map(low_ev, high_ev)`, `scan.channel_map(first, end)` | A band's map, with `counts`, `at(x, y)`, `is_exact`, `exception_pixels` and `to_pgm()` for a picture. The upper end is left out. |
 | `scan.kept_bands`, `scan.kept_map(name)` | The kept bands as they were given, and one's exact map. An unknown name fails with `UnknownBand`. |
+| `map.averaged(radius)` | A new map, averaged over 1 to 32 pixels each way. Any other radius fails with `BadRadius`. |
 | `scan.exceptions()` | The pixels that were kept exactly. |
 | `scan.spectrum(x, y)` | One pixel's spectrum, as `:exact(counts)` or `:estimated(counts)`. |
 | `scan.sum_spectrum`, `scan.basis`, `scan.shape` | The exact totals, the basis spectra, and the size and energy scale. |
@@ -64,8 +65,8 @@ fn main() {
 A band's energies pick its channels as they do for a map, and it needs at least one. Its name has 1 to 32
 bytes, and can't be used twice. Bands may touch, overlap, nest or coincide.
 
-**Which maps are exact.** A map is exact if each of its channels is in some kept band, and both of its edges
-are edges of kept bands. So the overlap and the union of two bands are exact too. Every other map has
+**Which maps are exact.** A band's map is exact if each of its channels is in some kept band, and both of its
+edges are edges of kept bands. So the overlap and the union of two bands are exact too. Every other map has
 `is_exact` false, and can still lose an element or invent one. A wider map has the kept counts, but only the
 mixture in its other channels. A narrower one shows a share of the kept count, which may be another element's.
 
@@ -96,6 +97,27 @@ rule counts them all.
 - A file with kept bands has version 2, which older versions of this package refuse. One with none is the
   same as it always was.
 
+## Averaging a map
+A dim scan's exact maps are mostly grain. `averaged` returns a map in which each pixel has the plain mean of
+the square that reaches a radius each way from it, so a radius of 3 takes 7 × 7 pixels. With the `map` from the
+example above:
+
+```stet
+smooth = map.averaged(3)
+Console.print("{smooth.at(0, 8).to_fixed(2)}, exact: {smooth.is_exact}")  // 12.14, exact: false
+```
+
+- Any map can be averaged, even an averaged one. The result has the same size, and always says that it's
+  estimated. The scan and the given map don't change.
+- Near an edge, the mean is over the part of the square that lies in the scan. The radius may be larger than
+  the scan. Negative estimates are averaged as they are, and the means aren't rounded.
+- **An exception keeps its exact counts,** so that a lone contaminant isn't smoothed away. A bright one
+  therefore still sets the picture's white.
+- An exception also counts toward its neighbors' means, so an area's total has it about twice. Any particle's
+  element is spread as far as the radius, and many particles can look like a film. So report an area, or look
+  for particles, on the map that wasn't averaged.
+- A million pixels take 0.05 s at a radius of 32 on four cores, and 0.15 s on one.
+
 ## The demo
 demo/main.stet streams raw files through the package. These commands simulate a cracked steel part with
 one pixel of chlorine, pack its 268 MB into 238 KB, and draw the crack's oxide and the speck.
@@ -110,6 +132,10 @@ one pixel of chlorine, pack its 268 MB into 238 KB, and draw the crack's oxide a
 
     tmp/demo pack tmp/part.raw tmp/kept.smap --keep O:450:600 --keep Cl:2520:2720
     tmp/demo draw-kept tmp/kept.smap Cl tmp/chlorine.pgm
+
+Both ways of drawing average the map if they're given a radius.
+
+    tmp/demo draw-kept tmp/kept.smap O tmp/oxygen.pgm --radius 3
 
 On four cores, the same part at 1,024 × 1,024 × 2,048 (4 GiB) packs into 3.5 MB in 25 s and 29 MiB of
 memory, and a map takes 0.05 s. Two ordinary pixels of its million were kept along with the speck.
@@ -176,6 +202,9 @@ accepted. proved.stet and the claims in specmap.stet state them.
 - A file that was written is never refused, and gives back the scan's shape and its kept bands, in order.
 
 These are proved too:
+- **Averaging** refuses just the radii outside 1 to 32. Its map has the same size, and never says that it's
+  exact. A map with the same count in every pixel still has exactly that count. An exception keeps its counts,
+  however often its map is averaged. The claims are in src/maps.stet.
 - The noise test tries every channel, every window and the scatter, as `is_noise` in src/noise.stet
   defines them. That works in 32-bit floats, so its agreement with the formulas above is only tested.
 - Checking a file's structure can't crash, whatever its bytes are, and no file with a wrong checksum is
@@ -206,6 +235,8 @@ Only tested:
 - An estimated map agrees with the estimated pixels' spectra. Energies pick the right channels, for `band_map`
   and for a kept band.
 - An estimate adds up to the raw count in each kept band, and that's shared as "Kept bands" says.
+- An averaged map has the plain mean in every pixel but the exceptions, and averaging doesn't panic.
+  test/averaged_scans.py has a dim film, and maps of a million pixels.
 - Bad bands are refused before anything is read or written, and good ones aren't.
 - With no kept band, the demo's files have the bytes that they had before bands could be kept.
 - A scan that changes is refused, and what was written for it can't be opened.
