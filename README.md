@@ -111,8 +111,8 @@ Console.print("{smooth.at(0, 8).to_fixed(2)}, exact: {smooth.is_exact}")  // 12.
   estimated. The scan and the given map don't change.
 - Near an edge, the mean is over the part of the square that lies in the scan. The radius may be larger than
   the scan. Negative estimates are averaged as they are, and the means aren't rounded.
-- **An exception keeps its exact counts,** so that a lone contaminant isn't smoothed away. A bright one
-  therefore still sets the picture's white.
+- **An exception keeps its exact counts,** so a bright one still sets the picture's white. A speck that isn't
+  listed is smoothed like any other pixel. That happens if its material has a basis spectrum.
 - An exception also counts toward its neighbors' means, so an area's total has it about twice. Any particle's
   element is spread as far as the radius, and many particles can look like a film. So report an area, or look
   for particles, on the map that wasn't averaged.
@@ -188,17 +188,17 @@ maps, but may be missing from estimated maps or spread across them.
 ## What's proved, and what isn't
 These are proved for any scan whose `read` gives the same counts in every pass, and any kept bands that are
 accepted. proved.stet and the claims in specmap.stet state them.
-- **No failing pixel is lost.** Each pixel comes back with its exact counts, or as an estimate that those
-  counts pass the noise test against. The exact ones are those that `exceptions` lists, and on a
-  `channel_map` each shows the sum of its raw counts.
-- **No band hides a speck.** A pixel that fails the noise test against its mixture alone is listed.
+- **No failing pixel is lost.** Each pixel comes back with its exact counts, or as an estimate that's close
+  enough to pass the noise test. The exact ones are those that `exceptions` lists, and on a `channel_map` each
+  shows the sum of its raw counts.
+- **No kept band hides a speck.** A pixel is listed if its mixture of basis spectra fails the noise test, even
+  if its kept counts would make up the difference.
 - **Exact maps.** A `channel_map` says that it's exact just when the rule in "Kept bands" does, and then it has
   the raw count in every pixel. A kept band's map is exact, by its name or by its energies. `kept_map` refuses
   just the names that the file doesn't list.
 - **The sum spectrum** that the opened file gives is each channel's exact total over the whole scan.
-- **The size rule.** The file is smaller than the one that would be written without any one later basis
-  spectrum, and than those with only its first one, its first two, and so on. All of them have the kept
-  bands. Giving up on measuring an alternative can't change the choice.
+- **The size rule.** Leaving out any one basis spectrum after the first would make the file larger. So would
+  keeping only the first, the first two, and so on. The sizes include the exceptions and the kept bands.
 - A file that was written is never refused, and gives back the scan's shape and its kept bands, in order.
 
 These are proved too:
@@ -209,7 +209,8 @@ These are proved too:
   defines them. That works in 32-bit floats, so its agreement with the formulas above is only tested.
 - Checking a file's structure can't crash, whatever its bytes are, and no file with a wrong checksum is
   accepted.
-- The raw counts that a batch holds take at most 16 MiB, or one run of 256 pixels if that's larger.
+- The buffers that `read` fills hold at most 16 MiB of counts in all, or 256 pixels if that's larger. The rest
+  of packing's memory is only tested.
 
 Where the proofs stop:
 - They start from what `read` leaves in its buffer, and end at the bytes that are made for `write`. That
@@ -218,7 +219,12 @@ Where the proofs stop:
 - They're about packing that succeeds. That it ends, doesn't panic and doesn't refuse a scan that never
   changed is only tested. So is that `open` and later calls don't panic as they decode a file, even a forged
   one.
-- They'd still hold if every pixel were an exception, or if only the first basis spectrum were ever kept.
+- They don't say that the file is small, or that only odd pixels are listed. They'd still hold if every pixel
+  were an exception, or if only the first basis spectrum were ever kept.
+- They don't say that every contaminant is listed. One whose material has a basis spectrum passes the noise
+  test, so it isn't listed, and averaging can smooth it away.
+- They hold each estimate to the noise test, but not an area's total. Errors that are too small to fail one
+  pixel can add up to a film that isn't there.
 
 Checked on every call:
 - Every pass reads the same scan, going by a hash.
