@@ -77,3 +77,77 @@ Poisson noise, so another seed gives slightly different figures. No band is kept
   was packed. All were refused, as were bad radii and a band with no channel.
 - Time, at 256 × 256 × 2,048: 1.8 s for the demo's part, and 4.5 s for 16 materials. The slowest was 17 s, for 16
   materials at 70 counts a pixel.
+
+## 2027-01-07, at 6025db0
+A second look at the same code, where the review above didn't go. Its bugs weren't tried again. There are two
+more, both in the estimated maps of a small part on an otherwise empty scan. Neither loses a count that the file
+promises to keep.
+
+The inputs follow the same conventions. *Iron* is spread evenly over channels 630 to 649, but for a *background*
+share that's spread over all channels. *Chlorine* is spread evenly over channels 255 to 269. *The small part* is
+the 40 × 40 pixels in the top left corner of a scan of 128 × 128 pixels and 1,024 channels, and no other pixel has
+any counts. Its own pixels are numbered row by row, from 0 to 1,599.
+
+### Bugs
+**1. Particles on a small, dim part turn its iron into chlorine, and none of them is listed.**
+- Input: the small part is iron, at 30 counts a pixel with a background of 30%. Every 11th of its pixels, from 0,
+  has 100 more counts of chlorine. That's 146 particles, on 9% of the part and 0.9% of the scan. Add up
+  `channel_map(255, 270)` and `channel_map(630, 650)` over the part's other 1,454 pixels.
+- Right answer: about their raw counts, which are 168 of chlorine and 30,916 of iron. NOTES.md says of a part that
+  fills under an eighth of an otherwise empty scan that "its maps are right". Rule 8 says that particles never make
+  the ground show their element or lose its own, and README.md's limit of a tenth isn't reached even if the whole
+  part counts as particles. The same pixels, packed as a scan of 40 × 40, show 335 and 30,796.
+- What it did: **24,358 counts of chlorine, which is 145 times too much, and 13,755 of iron, which is under half.**
+  The clean metal seems to hold more chlorine than iron. The file has two basis spectra and no exception, so
+  nothing warns of it.
+- Five seeds of five gave that (24,132 to 24,722), and so did a scan and a part of twice the side. With one stray
+  count a pixel around the part, it shows 18,485. A part of 56 × 56 shows 56,115 where it has 343.
+- The maps are right with no particles, or at 40 counts a pixel, and so is a kept chlorine band.
+
+**2. Particles that are all listed still put their element on a small part, even a bright one.**
+- Input: the small part is iron, at 2,000 counts a pixel with a background of 5%. Every 101st of its pixels, from
+  0, has 300 more counts of chlorine, which makes 16 particles. Add up the chlorine map over the part's others.
+- Right answer: their raw count, 2,285, to within 293. That's README.md's bound for one material whose particles
+  are kept exactly, and again NOTES.md says that such a part's maps are right.
+- What it did: **2,953**, with all 16 particles listed. At 30 counts a pixel it shows 156 where it has 35, and the
+  same pixels as a scan of 40 × 40 show 35.
+- It can show an element that those pixels don't have at all. Take no background, and give every 13th pixel 500
+  more counts, in the 15 channels from 255, 315, 375, 435 and 495 in turn. All 124 particles are listed, and the
+  rest of the part shows **864 counts of chlorine where it has none**. As a scan of 40 × 40, it shows 0.
+- This is much milder than bug 1. It looks like the first review's bug 1, but needs neither two materials nor a
+  dim scan.
+
+### For the owner to decide
+1. **One speck blacks out the averaged picture of a dim film** (README.md, "Averaging a map"). In the averaging
+   ticket's case 5, the film's median shade is 218 and the ground's is 146. Give pixel (10, 10) 100 more counts in
+   the band, and they're 22 and 15. With 2,000 more, they're 5 and 3. The counts are right, but the picture no
+   longer shows the outline that the ticket asked for.
+2. **Faint particles become a film** ("Particles"). Take 128 × 128 pixels of iron, at 20 counts with a background
+   of 30%, and give every 11th pixel 8 counts of chlorine. Only 50 of the 1,490 are listed. The particles show
+   2,116 of their 12,077 counts, and the clean pixels show 10,341 where they have 1,414.
+3. **A dozen specks of one kind can empty the list of exceptions** (NOTES.md). Take the demo's steel at 2,000
+   counts a pixel, with specks of 300 counts at 2,622 eV. In 32 × 32 pixels, 8 specks are all listed, and of 12
+   none is. In 128 × 128, that happens between 20 and 40. The size rule asks for it, but "exceptions: 0" reads
+   like a clean part.
+4. **A map inside a wide kept band can show its neighbor's element** ("Kept bands"). Take 128 × 128 pixels with
+   200 counts spread over all 1,024 channels, and 5 more over channels 226 to 235 (sulfur) in the top 16 rows. Keep
+   2,200 to 2,750 eV. Those rows show 11,093 counts from 2,550 to 2,750 eV (chlorine), where they have 8,029. With
+   no band kept they show 8,149, so keeping the band made this map worse.
+5. **A band's edge can miss the channel that's centered on it.** With 10.1 eV a channel, channel 258 is centered
+   on 2,605.8 eV, but `energy_of` gives 2605.7999999999997. A band kept from 2,605.8 to 2,646.2 eV leaves it out,
+   so a pixel with 5 counts there shows 0 on a map that says it's exact. Over a fifth of the channels are like
+   that at 10.1 or 0.3 eV, and none was at 10, 2.5 or 0.1.
+
+### What else was tried, and held
+- 871 random scans of one material, with uneven brightness, up to 97% empty pixels and up to five kinds of
+  particle. These led to both bugs. Every large miss was in a scan that was at least 80% empty.
+- 668 random scans of 1 to 10 materials, each packed with and without up to 32 kept bands. The bands never changed
+  the number of basis spectra, and added at most 27 exceptions to 9,216 pixels. None took over 13 passes.
+- On bright scans: up to 128 saturated pixels, clipped peaks, a huge zero peak, peaks that drift by 60 eV, no noise
+  at all, and 30 kinds of particle on up to four materials. At most six ordinary pixels were listed.
+- The demo's part from 200 to 300,000 counts a pixel, which always had four spectra and only the speck listed.
+- README.md's three examples, from another project after `stet add`. Infinite, NaN and reversed energies.
+- The demo with links, pipes, a folder as its output, a packed file twice over, and band names with colons, commas
+  and Greek. Each worked or was refused clearly, and a refused pack left the old file as it was.
+- Time: scans of 2^20 × 1 and 1 × 2^20 pixels average in 0.02 s, and 32 × 32 × 65,536 packs in 4 s. Asking for
+  every spectrum of 256 × 256 pixels takes 0.8 s, or 3.8 s with 32 overlapping bands.
