@@ -35,7 +35,12 @@ pub fn fails_noise_test(counts: [u16], estimate: [F32]) -> Bool {
 pub fn channels_of(shape: Shape, bands: [KeptBand]) -> List<(Int, Int)> {
   bands.map(band => {
     inside = List.filled_by(shape.channels, channel => channel).filter(channel => {
-      band.low_ev <= shape.first_ev + F64(channel) * shape.ev_per_channel < band.high_ev
+      center = shape.first_ev + F64(channel) * shape.ev_per_channel
+      edges = [band.low_ev, band.high_ev].map(ev => {
+        if (ev - center).abs() <= shape.ev_per_channel / 1e6 { center } else { ev }
+      })
+
+      edges[0] <= center < edges[1]
     })
 
     (inside[0], inside[inside.size - 1] + 1)
