@@ -23,7 +23,8 @@
 7. A damaged file, or a scan that changes while it's being packed, is refused and never gives a wrong map.
 8. Particles that stand clear of the noise never make the ground show their element, or lose its own. Where
    they cover at most a tenth of the scan, the first basis spectrum is the ground's. README.md has the limits.
-9. A map that says it's exact has the raw count in every pixel, and a kept band's map is always exact.
+9. A map that says it's exact has its channels' raw count in every pixel, whether its file is old or new, and a
+   kept band's map is always exact.
 10. A program that names no band works unchanged, and gets the same file as before bands could be kept.
 11. Averaging changes neither the opened scan nor the map that it was given.
 12. An averaged map never says that it's exact.
@@ -54,7 +55,8 @@
   later spectra are found. In a scan with no ground, a sixteenth is enough, even if a spectrum for it would
   pay. That takes one to four more passes.
 - An estimate can be slightly negative, and isn't raised to zero, which would bias an area's average.
-- A band has the channels whose centers lie in it. One with no channel is refused, and isn't drawn blank.
+- A band has the channels whose centers lie in it, or on its lower edge. One with no channel is refused, and
+  isn't drawn blank.
 - A picture's white is the map's highest count, or one count if that's more. Its brightness follows the
   square root of the count.
 - If packing fails, what was written so far can't be opened.

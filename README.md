@@ -94,8 +94,12 @@ rule counts them all.
 - A kept band's map draws faster than an estimated one, and a map that meets no kept band is as fast as before.
   An estimated map slows with each piece that it meets: about 1.5 times for one, and 3 times for all eight.
   Opening the file and drawing that last map takes 0.04 s for a million pixels, against 0.03 s with no band.
-- A file with kept bands has version 2, which older versions of this package refuse. One with none is the
-  same as it always was.
+
+**Edges and old files.** For kept bands and maps alike, an edge within a millionth of a channel's width of a
+center counts as on that center. An old file's kept bands still have the channels that they were packed with,
+and so has any map that runs from one of their edges to another. A file has version 1 if it has no kept band,
+version 3 if that millionth changed a kept band's channels, and otherwise version 2. Older versions of this
+package refuse version 3.
 
 ## Averaging a map
 A dim scan's exact maps are mostly grain. `averaged` returns a map in which each pixel has the plain mean of

@@ -291,7 +291,7 @@ pub fn Packed.kept_map(self, name: Str) -> BandMap fails UnknownBand {
     if succeeds and @holds(held) {
       any band in @kept_bands {
         band.name == name
-          and shapes.span_of(@shape, band.low_ev, band.high_ev) is some(span)
+          and shapes.span_of(@shape, band.low_ev, band.high_ev, held.bands.rule) is some(span)
           and maps.shows_raw(result.counts, held, span.first, span.end)
       }
     }
@@ -302,10 +302,11 @@ pub fn Packed.kept_map(self, name: Str) -> BandMap fails UnknownBand {
   @channel_map(bands.spans[position].first, bands.spans[position].end)
 }
 
-// Maps the channels that are centered from `low_ev` up to, but not including, `high_ev`.
+// Maps the channels that are centered from `low_ev` up to, but not including, `high_ev`. An edge
+// within a millionth of a channel's width of a center counts as on it.
 pub fn Packed.band_map(self, low_ev: F64, high_ev: F64) -> BandMap fails EmptyBand {
   // A blank map would say that the element is absent, when the scan never looked for it.
-  span = shapes.span_of(@shape, low_ev, high_ev) else fail EmptyBand { low_ev, high_ev }
+  span = @file.layout.bands.span_of(@shape, low_ev, high_ev) else fail EmptyBand { low_ev, high_ev }
   @channel_map(span.first, span.end)
 }
 

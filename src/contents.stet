@@ -53,7 +53,7 @@ pub spec fn Contents.body(self) -> [u8] { @up_to(@fits.size) }
 
 // All that comes before a given tile.
 pub spec fn Contents.up_to(self, tile: Int) -> [u8] {
-  fit = @fits.get(tile - 1) else return head_bytes(@scan.shape, @totals, @basis, @bands.named)
+  fit = @fits.get(tile - 1) else return head_bytes(@scan.shape, @totals, @basis, @bands)
   @up_to(tile - 1)
     + tile_bytes(@scan.tile(tile - 1), @scan.shape.channels, fit, @basis.size, @bands.pieces)
 }
@@ -67,18 +67,17 @@ pub proof fn later_fits_come_later(a: Contents, b: Contents, tile: Int) {
   if tile > 0 { later_fits_come_later(a, b, tile - 1) }
 }
 
-pub spec fn head_bytes(
-  shape: Shape,
-  totals: [Int],
-  basis: [BasisSpectrum],
-  named: [KeptBand],
-) -> [u8] {
+pub spec fn head_bytes(shape: Shape, totals: [Int], basis: [BasisSpectrum], kept: Bands) -> [u8] {
   opaque
 
-  header_bytes(shape, basis.size, named.size)
+  header_bytes(shape, basis.size, version_for(kept))
     + series_bytes(unsigned(totals))
     + columns_bytes(basis_columns(basis))
-    + table_bytes(named)
+    + table_bytes(kept.named)
+}
+
+pub spec fn version_for(kept: Bands) -> u8 {
+  if kept.named.size == 0 { 1 } else if kept.rule is :literal { 2 } else { 3 }
 }
 
 pub spec fn table_bytes(named: [KeptBand]) -> [u8] {
@@ -99,10 +98,10 @@ pub spec fn band_bytes(band: KeptBand) -> [u8] {
     + band.name.bytes
 }
 
-pub spec fn header_bytes(shape: Shape, basis_count: Int, band_count: Int) -> [u8] {
+pub spec fn header_bytes(shape: Shape, basis_count: Int, version: u8) -> [u8] {
   claim result.size == 34
 
-  ['S', 'M', 'A', 'P', if band_count == 0 { 1 } else { 2 }]
+  ['S', 'M', 'A', 'P', version]
     + le32_bytes(u32(shape.width))
     + le32_bytes(u32(shape.height))
     + le32_bytes(u32(shape.channels))

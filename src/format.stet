@@ -1,12 +1,12 @@
 // The packed file. Numbers are little-endian, and a series is stored as blocks.stet describes.
 //
-//   5 bytes   "SMAP", and the version, which is 2 if there are kept bands and otherwise 1
+//   5 bytes   "SMAP", and the version, which is 1 with no kept band, and otherwise 2 or 3
 //   3 × u32   width, height and channels
 //   2 × F64   the first channel's energy, and the step between channels, in eV
 //   u8        the number of basis spectra, from 1 to 16
 //   series    each channel's total over the scan
 //   series    for each basis spectrum: its values in units of 2^-24, as differences
-//   only in version 2:
+//   only in versions 2 and 3:
 //     u8      the number of kept bands, from 1 to 32
 //     for each: 2 × F64 for its energies, a u8 for its name's size, and the name in UTF-8
 //   then for each tile of 256 pixels:
@@ -18,6 +18,9 @@
 //
 // An exception has weights too, which mean nothing. They keep the other pixels' in their places.
 // Its counts in the pieces are its real ones.
+//
+// Versions 2 and 3 differ only in how a band's energies pick its channels. Version 2 takes them
+// literally, and version 3 snaps them (see `EdgeRule` in shape.stet).
 
 part proofs/format
 
@@ -32,11 +35,12 @@ import ./fitting { TileFit }
 import ./mixture { BasisSpectrum }
 import ./products { Row, lanes }
 import ./raw { run_in }
-import ./shape { Channels, Shape, Side, Span, tile_pixels }
+import ./shape { Channels, EdgeRule, Shape, Side, Span, tile_pixels }
 
 const magic = "SMAP"
 const plain_version = 1
-const banded_version = 2
+const literal_version = 2
+const snapped_version = 3
 const header_size = 34
 const checksum_size = 4
 
@@ -47,10 +51,10 @@ const basis_width = 27
 const weight_width = 46
 
 // Returns the room that's taken by all but the tiles.
-pub fn frame_size(shape: Shape, totals: [Int], basis: [BasisSpectrum], named: [KeptBand]) -> Size {
-  claim result == head_bytes(shape, totals, basis, named).size + 4
+pub fn frame_size(shape: Shape, totals: [Int], basis: [BasisSpectrum], kept: Bands) -> Size {
+  claim result == head_bytes(shape, totals, basis, kept).size + 4
 
-  encode_head(shape, totals, basis, named).size + checksum_size
+  encode_head(shape, totals, basis, kept).size + checksum_size
 }
 
 // Returns the size of what `encode_tile` would, much faster.
@@ -116,17 +120,12 @@ fn kept_codes(counts: [u16], channels: Size, pixels: Size, piece: Span) -> List<
 }
 
 // Returns all that comes before the first tile.
-pub fn encode_head(
-  shape: Shape,
-  totals: [Int],
-  basis: [BasisSpectrum],
-  named: [KeptBand],
-) -> List<u8> {
+pub fn encode_head(shape: Shape, totals: [Int], basis: [BasisSpectrum], kept: Bands) -> List<u8> {
   spec columns = basis_columns(basis)
 
-  claim result == head_bytes(shape, totals, basis, named)
+  claim result == head_bytes(shape, totals, basis, kept)
 
-  var out = encode_header(shape, basis.size, named.size)
+  var out = encode_header(shape, basis.size, version_of(kept))
   blocks.put(edit out, totals.map(total => u64(total)))
   spec before = out
   for i, spectrum in basis {
@@ -137,7 +136,12 @@ pub fn encode_head(
     blocks.put(edit out, blocks.to_differences(values))
   }
 
-  out + encode_table(named)
+  out + encode_table(kept.named)
+}
+
+fn version_of(kept: Bands) -> u8 {
+  if kept.named.is_empty() { return plain_version }
+  if kept.rule is :snapped { snapped_version } else { literal_version }
 }
 
 fn encode_table(named: [KeptBand]) -> List<u8> {
@@ -164,11 +168,11 @@ fn encode_band(band: KeptBand) -> List<u8> {
   out
 }
 
-fn encode_header(shape: Shape, basis_count: Size, band_count: Size) -> List<u8> {
-  claim result == header_bytes(shape, basis_count, band_count)
+fn encode_header(shape: Shape, basis_count: Size, version: u8) -> List<u8> {
+  claim result == header_bytes(shape, basis_count, version)
 
   var out = copy magic.bytes
-  out.push(if band_count == 0 { plain_version } else { banded_version })
+  out.push(version)
   for size in [shape.width, shape.height, shape.channels] { out.put_le32(u32(size)) }
   for energy in [shape.first_ev, shape.ev_per_channel] { out.put_le64(energy.bits()) }
   out.push(u8(basis_count))
@@ -219,8 +223,7 @@ pub Damaged is Shown {
   fn text(self) -> Text {
     match self {
       :not_a_packed_scan => "this isn't a packed scan"
-      :unknown_version(found) =>
-        "this packed scan has version {found}, and only 1 and 2 can be read"
+      :unknown_version(found) => "this packed scan has version {found}, and only 1 to 3 can be read"
       :wrong_checksum => "this packed scan is damaged or cut short: its checksum is wrong"
       :malformed => "this packed scan's checksum is right, but its parts don't fit together"
     }
@@ -267,7 +270,7 @@ pub fn check(take file: List<u8>) -> Checked fails Damaged {
   proof written_file_is_sealed(file)
 
   if not file.starts_with(magic) { fail :not_a_packed_scan }
-  if file.get(magic.size) is some(found) and found != plain_version and found != banded_version {
+  if file.get(magic.size) is some(found) and not (plain_version <= found <= snapped_version) {
     fail :unknown_version(found)
   }
 
@@ -331,7 +334,8 @@ fn find_parts(body: [u8]) -> Layout? {
     }
   }
 
-  kept = Bands.new(shape, named) catch _ { return none }
+  rule: EdgeRule = if body[magic.size] == snapped_version { :snapped } else { :literal }
+  kept = Bands.by_rule(shape, named, rule) catch _ { return none }
   prove every held: Contents {
     if is_body_of(body, held) { identical(kept, held.bands) }
   }

@@ -13,9 +13,9 @@ const small_bands: List<KeptBand> = [
 ]
 
 fn small_body(exceptions: [u8] = [1], named: [KeptBand] = []) -> List<u8> {
-  pieces = Bands.new(small, named).pieces
-  encode_head(small, [6, 12], small_basis, named)
-    + encode_tile(small_counts, 2, small_fit(exceptions), 1, pieces)
+  kept = Bands.new(small, named)
+  encode_head(small, [6, 12], small_basis, kept)
+    + encode_tile(small_counts, 2, small_fit(exceptions), 1, kept.pieces)
 }
 
 fn sealed(body: [u8]) -> List<u8> { concat([body, crc.crc32(0, body).le_bytes()]) }
@@ -68,7 +68,7 @@ test "every part reads back" {
 
 test "the parts' sizes add up to the file's" {
   named = small_bands[..each(0..=2)]
-  frame = frame_size(small, [6, 12], small_basis, named)
+  frame = frame_size(small, [6, 12], small_basis, Bands.new(small, named))
   tile = tile_size(small_counts, 2, small_fit(), 1, Bands.new(small, named).pieces)
   expect frame + tile == sealed(small_body(named: named)).size
 }
@@ -87,7 +87,7 @@ test "a file that's cut short, or has any bit flipped, is refused" {
 
 test "a refusal says what's wrong" {
   expect check(concat(["P5 3 1"])) fails :not_a_packed_scan
-  expect check(concat(["SMAP", [3]])) fails :unknown_version(3)
+  expect check(concat(["SMAP", [4]])) fails :unknown_version(4)
   expect check(small_body()) fails :wrong_checksum
 }
 

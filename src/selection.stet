@@ -191,9 +191,7 @@ spec fn rival_sets(count: Int) -> List<List<Int>> {
 }
 
 fn frame_sizes(scan: Scan, totals: [Int], model: Model, sets: [List<Int>]) -> List<Int> {
-  sets.map(
-    kept => format.frame_size(scan.shape, totals, model.keeping(kept).basis, model.bands.named)
-  )
+  sets.map(kept => format.frame_size(scan.shape, totals, model.keeping(kept).basis, model.bands))
 }
 
 // Estimates a tile's size with the first spectrum, the first two, and so on. It saves time by
@@ -255,7 +253,7 @@ fn measure<E>(
     }
   }
 
-  var size: Int = format.frame_size(scan.shape, totals, model.basis, model.bands.named)
+  var size: Int = format.frame_size(scan.shape, totals, model.basis, model.bands)
   var sizes = frame_sizes(scan, totals, model, sets)
   scan.rewind()
   while scan.has_more() {

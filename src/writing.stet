@@ -52,7 +52,7 @@ pub fn write_file<E>(
   }
 
   var out = Output {}, exceptions = 0
-  out.add(write, format.encode_head(scan.shape, totals, model.basis, model.bands.named))
+  out.add(write, format.encode_head(scan.shape, totals, model.basis, model.bands))
 
   spec var held = Contents {
     scan: scan.raw(),
@@ -172,7 +172,7 @@ pub spec fn file_size(scan: Raw, totals: [Int], model: Model) -> Int {
 // The same, counting only the first few tiles.
 pub spec fn size_up_to(scan: Raw, totals: [Int], model: Model, tiles: Int) -> Int {
   if tiles <= 0 {
-    return head_bytes(scan.shape, totals, model.basis, model.bands.named).size + 4
+    return head_bytes(scan.shape, totals, model.basis, model.bands).size + 4
   }
 
   size_up_to(scan, totals, model, tiles - 1) + tile_size(scan.tile(tiles - 1), model)

@@ -1,7 +1,8 @@
 // Which channels a band has, where floats can't hold their centers exactly.
 
+import codec
 import random
-import ../specmap { KeptBand, Shape }
+import ../specmap { KeptBand, Packed, Shape }
 import ./kept_bands { packed }
 import ./plain
 import ./scans { Cube }
@@ -51,4 +52,58 @@ test "an edge within a millionth of a channel of a center is on it, at any scale
   for map in [kept.kept_map("band"), kept.band_map(low_ev, high_ev)] {
     expect map.is_exact and map.counts == [cube.counts[first..end].sum(count => F64(count))]
   }
+}
+
+test "a file only needs the newest version if snapping gave a kept band other channels" {
+  (bands, version): (List<KeptBand>, u8) =
+    each(([], 1), ([KeptBand { name: "Cl", low_ev: 2600.0, high_ev: 2650.0 }], 2), ([chlorine], 3))
+
+  cube = counts_on_edges()
+  expect specmap.pack_counts_with_bands(cube.shape, bands, cube.counts)[4] == version
+}
+
+// These were packed from `counts_on_edges` before edges were snapped. The first keeps `chlorine`.
+const old_file = """
+  534d41500208000000080000000004000000000000000000003333333333332440010000000000000000000000000000
+  000003400160000000000000000000000000000000000000000000000000000000000000000000000000000000000000
+  00000000000000000000000000000000000000000000000019000000000000000000fdffff0900000000000000000000
+  0060ffffbf00000000000000000000000000000000000000000000000000000000000000000000000000000000000000
+  0000000000000000000000000000000000000000000000000000019a999999995ba4409a99999999c0a44002436c043a
+  050000000000000000000370010000000000000000000ccba2ec
+  """
+
+// This also keeps "next", from 2,656.3 to 2,700 eV, and "sliver", from 2,600 to 2,605.8 eV.
+const old_file_with_neighbors = """
+  534d41500208000000080000000004000000000000000000003333333333332440010000000000000000000000000000
+  000003400160000000000000000000000000000000000000000000000000000000000000000000000000000000000000
+  00000000000000000000000000000000000000000000000019000000000000000000fdffff0900000000000000000000
+  0060ffffbf00000000000000000000000000000000000000000000000000000000000000000000000000000000000000
+  0000000000000000000000000000000000000000000000000000039a999999995ba4409a99999999c0a44002436c9a99
+  999999c0a440000000000018a540046e657874000000000050a4409a999999995ba44006736c69766572043a05000000
+  000000000000049a0000000000000000000003700100000000000000000000000000d42ce770
+  """
+
+fn opened(hex: Str) -> Packed {
+  specmap.open(codec.from_hex(hex.replace("\n", "")) else panic("the file is in hexadecimal"))
+}
+
+test "an old file's kept band has the channels that it was packed with" {
+  scan = opened(each(old_file, old_file_with_neighbors))
+  for map in [scan.kept_map("Cl"), scan.band_map(2605.8, 2656.3), scan.channel_map(259, 264)] {
+    expect map.is_exact and map.counts[..2] == [0.0, 3.0]
+  }
+}
+
+test "so has the union of two, and one that would have no channel now" {
+  scan = opened(old_file_with_neighbors)
+  (union, sliver) = (scan.band_map(2605.8, 2700.0), scan.band_map(2600.0, 2605.8))
+  expect union.is_exact and union.counts[..2] == [0.0, 3.0]
+  expect sliver.is_exact and sliver.counts[..2] == [5.0, 0.0]
+  expect scan.kept_map("sliver").counts == sliver.counts
+}
+
+test "an old file's other maps have their edges snapped" {
+  scan = opened(old_file)
+  map = scan.band_map(2605.8, 2620.0)
+  expect not map.is_exact and map.counts == scan.channel_map(258, 260).counts
 }

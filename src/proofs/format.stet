@@ -46,7 +46,7 @@ spec fn has_counts(body: [u8], kept: Exception, held: Contents) -> Bool {
 spec fn is_sealed(file: [u8]) -> Bool {
   file.size >= header_size + checksum_size
     and file[..4] == ['S', 'M', 'A', 'P']
-    and 1 <= file[4] <= 2
+    and 1 <= file[4] <= 3
     and file.load_le32(file.size - 4) == crc.crc32_of(0, file[..file.size - 4])
 }
 
@@ -67,21 +67,20 @@ spec fn has_shape(header: [u8], shape: Shape) -> Bool {
     and header.load_le64(25) == shape.ev_per_channel.bits()
 }
 
-spec fn has_version(header: [u8], band_count: Int) -> Bool {
-  header.size >= 5 and header[..5] == ['S', 'M', 'A', 'P', if band_count == 0 { 1 } else { 2 }]
+spec fn has_version(header: [u8], version: u8) -> Bool {
+  header.size >= 5 and header[..5] == ['S', 'M', 'A', 'P', version]
 }
 
-proof fn header_reads_back(body: [u8], shape: Shape, basis_count: Int, band_count: Int) {
-  require appears_at(body, header_bytes(shape, basis_count, band_count), 0),
-    1 <= basis_count <= lanes
-  claim has_shape(body, shape) and has_version(body, band_count) and body[33] == basis_count
+proof fn header_reads_back(body: [u8], shape: Shape, basis_count: Int, version: u8) {
+  require appears_at(body, header_bytes(shape, basis_count, version), 0), 1 <= basis_count <= lanes
+  claim has_shape(body, shape) and has_version(body, version) and body[33] == basis_count
 }
 
 spec fn has_head(body: [u8], held: Contents) -> Bool {
   basis_start = header_size + series_bytes(unsigned(held.totals)).size
   table_start = basis_start + columns_bytes(basis_columns(held.basis)).size
   has_shape(body, held.scan.shape)
-    and has_version(body, held.bands.named.size)
+    and has_version(body, contents.version_for(held.bands))
     and body[header_size - 1] == held.basis.size
     and has_series(body, header_size, unsigned(held.totals), blocks.max_width)
     and has_columns(
@@ -100,14 +99,14 @@ proof fn head_is_there(body: [u8], held: Contents) {
   require is_body_of(body, held)
   claim has_head(body, held)
 
-  header = header_bytes(held.scan.shape, held.basis.size, held.bands.named.size)
+  header = header_bytes(held.scan.shape, held.basis.size, contents.version_for(held.bands))
   totals = series_bytes(unsigned(held.totals))
   start_appears(body, held, 0)
   basis = columns_bytes(basis_columns(held.basis))
   both_appear(body, header + totals + basis, table_bytes(held.bands.named), 0)
   both_appear(body, header + totals, basis, 0)
   both_appear(body, header, totals, 0)
-  header_reads_back(body, held.scan.shape, held.basis.size, held.bands.named.size)
+  header_reads_back(body, held.scan.shape, held.basis.size, contents.version_for(held.bands))
   prove every column in basis_columns(held.basis) {
     column.size == held.scan.shape.channels and is_narrow(column, basis_width)
   }
