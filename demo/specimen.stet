@@ -5,7 +5,7 @@ import random
 import ../specmap { Point, Shape }
 
 // An X-ray line's energy in eV, and its share of a material's counts.
-type Line = (F64, F64)
+pub type Line = (F64, F64)
 
 const steel: List<Line> = [
   (705.0, 0.08),
@@ -53,7 +53,7 @@ pub fn Specimen.new(shape: Shape, counts_per_pixel: F64) -> Specimen {
 }
 
 // Peaks that widen with energy, as a detector's do, on a background that fades toward 20 keV.
-fn spectrum_of(shape: Shape, lines: [Line], background: F64) -> List<F64> {
+pub fn spectrum_of(shape: Shape, lines: [Line], background: F64) -> List<F64> {
   List.filled_by(shape.channels, channel => {
     ev = shape.energy_of(channel)
     var per_ev = background * ev * (-ev / 2000.0).exp() / 4e6
