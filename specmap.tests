@@ -583,3 +583,21 @@ test "a forged file is refused or can be read, and never crashes its reader" {
 
   expect 0 < opened < 1500
 }
+
+// Each material has two lines, and one of them is where the background has faded almost to nothing.
+test "no ordinary pixel is listed if each material has a basis spectrum, however bright" (
+  seed: u32,
+) {
+  var rng = random.new(seed)
+  (materials, height) = (2 + rng.below(3), 10.0.pow(3.0 + 1.7 * rng.float()))
+  (background, fading) = (10.0.pow(-2.0 * rng.float() - 1.0), 0.4 + 0.6 * rng.float())
+  lines = [0, 24].map(start => rng.sample(List.filled_by(8, i => start + i), materials))
+  kinds = List.filled_by(576, pixel => pixel * materials / 576)
+  cube = Cube.of(Shape { width: 24, height: 24, channels: 32 }, (pixel, channel) => {
+    peak = if lines.any(channels => channels[kinds[pixel]] == channel) { 1.0 } else { 0.0 }
+    plain.noisy_count(edit rng, height * (peak + background * (-fading * F64(channel)).exp()))
+  })
+
+  scan = packed(cube)
+  expect scan.basis.size == materials and scan.exceptions() == []
+}
