@@ -25,7 +25,8 @@
    they cover at most a tenth of the scan, the first basis spectrum is the ground's. README.md has the limits.
 9. A map that says it's exact has its channels' raw count in every pixel, whether its file is old or new, and a
    kept band's map is always exact.
-10. A program that names no band works unchanged, and gets the same file as before bands could be kept.
+10. A program that names no band works unchanged, and its file has the format that it had before bands could
+    be kept.
 11. Averaging changes neither the opened scan nor the map that it was given.
 12. An averaged map never says that it's exact.
 13. A map with the same count in every pixel still has it after averaging, right up to the edges.

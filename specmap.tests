@@ -115,7 +115,7 @@ test "a lone speck is the only exception, whether it's faint or blinding" {
 
 test "a lone speck is still kept where ordinary exceptions cost less than a third spectrum" {
   var cube = scans.striped(20, 3, 20.0)
-  (height, exceptions) = each((u16(8), 19), (300, 20), (60_000, 20))
+  (height, exceptions) = each((u16(8), 19), (300, 18), (60_000, 18))
   cube.add_speck(13 * 20 + 7, 45, height)
   scan = packed(cube)
 

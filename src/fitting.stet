@@ -5,7 +5,11 @@
 // in a hundred. So they only serve to say how noisy each of this pixel's channels is, and the
 // weights that are kept come from a least-squares fit that allows for that.
 //
-// So every spectrum in a model has a say in every weight. A fit with fewer spectra can't be had
+// That fit still distrusts a quiet channel by as much as the rough estimate could be wrong there.
+// In a bright scan that can be many counts, so some noise still leaks in. A pixel that fails by no
+// more than that is fitted again from its new weights, with more trust each time.
+//
+// Every spectrum in a model has a say in every weight. A fit with fewer spectra can't be had
 // from this one's equations: it needs a model of its own, from `Model.keeping`.
 
 import math
@@ -16,6 +20,12 @@ import ./products { Row, lanes }
 import ./raw { run_in }
 import ./shape { Span }
 import ./sharing
+
+// The share of the floors that each fit of a pixel uses.
+const floor_shares: [F32; 4] = [1.0, 0.125, 0.015_625, 0.001_953_125]
+
+// A floor is about one standard deviation of what can leak into its channel.
+const max_leak_in_floors = F32(3)
 
 // Fits one pixel at a time with all of a model's basis spectra.
 pub type Fitter {
@@ -45,7 +55,8 @@ pub fn Fitter.new(model: Model) -> Fitter {
   Fitter { model, noise, floors, precisions: zeros, residuals: zeros, scaled: zeros }
 }
 
-simd fn Fitter.load(edit self, counts: [u16], rough: Row) {
+// Sets up a pixel's equations, and returns the factor that it scaled the floors by.
+simd fn Fitter.load(edit self, counts: [u16], rough: Row, floor_share: F32) -> F32 {
   claim identical(@model, old @model) and identical(@noise.pixel(), noise.as_floats(counts))
 
   @noise.set_counts(counts)
@@ -59,7 +70,7 @@ simd fn Fitter.load(edit self, counts: [u16], rough: Row) {
   // This can't wrap, since it adds at most 65,536 counts of 16 bits.
   var total = u32(0)
   for count in counts { total = total +% u32(count) }
-  floor_scale = ((F32(total) + 1.0) / (@model.mean_count + 1.0)).sqrt()
+  floor_scale = floor_share * ((F32(total) + 1.0) / (@model.mean_count + 1.0)).sqrt()
 
   mixture.mix(@model.basis, rough, edit scaled)
   for c, count in counts {
@@ -79,6 +90,8 @@ simd fn Fitter.load(edit self, counts: [u16], rough: Row) {
       if j < i { @targets[j] += overlap * F64(rough[i]) }
     }
   }
+
+  floor_scale
 }
 
 // Whether a pixel passes the noise test with these weights, as a reader will get them. It has to
@@ -108,24 +121,49 @@ pub fn Fitter.fit(edit self, counts: [u16], rough: Row) -> Row? {
   claim identical(@model, old @model)
   claim if result is some(weights) { explains(@model.basis, @model.bands.pieces, weights, counts) }
 
-  @load(counts, rough)
-  weights = @solve()
   basis = @model.basis
-  stored = mixture.as_stored(weights, basis.size)[..basis.size]
-  prove identical(stored, stored_weights(weights, basis.size))
   pieces = @model.bands.pieces
-  var mixed = List<F32>()
-  passes_mixture = @noise.passes((edit estimate) => {
-    mixture.mix(basis, stored, edit estimate)
-    if not pieces.is_empty() { mixed.extend(estimate) }
+  var weights = rough
+  for floor_share in floor_shares {
+    floor_scale = @load(counts, weights, floor_share)
+    weights = @solve()
+    stored = mixture.as_stored(weights, basis.size)[..basis.size]
+    prove identical(stored, stored_weights(weights, basis.size))
+    var mixed = List<F32>()
+    passes_mixture = @noise.passes((edit estimate) => {
+      mixture.mix(basis, stored, edit estimate)
+      mixed.extend(estimate)
+    })
+
+    if not passes_mixture {
+      if @could_be_leak(counts, mixed, floor_scale) { continue }
+      return none
+    }
+
+    if pieces.is_empty() { return weights }
+
+    kept = pieces.map(piece => bands.count_in(counts, piece))
+    shared = sharing.share_out(mixed, basis[0], pieces, kept)
+    if @noise.passes((edit estimate) => estimate.copy_from(shared)) { return weights }
+  }
+
+  none
+}
+
+// Whether the pixel would pass if its quiet channels were put right by as much as can leak into
+// them. Most failing pixels are far from that, and aren't worth another fit.
+simd fn Fitter.could_be_leak(edit self, counts: [u16], mixed: [F32], floor_scale: F32) -> Bool {
+  claim identical(@model, old @model)
+
+  (floors, values) = (@floors[..counts.size], mixed[..counts.size])
+  @noise.passes((edit estimate) => {
+    edit mended = estimate[..counts.size]
+    for c, count in counts {
+      leak = max_leak_in_floors * floor_scale * floors[c]
+      reach = if values[c] < leak { leak } else { 0.0 }
+      mended[c] = min(max(F32(count), values[c] - reach), values[c] + reach)
+    }
   })
-
-  if not passes_mixture { return none }
-  if pieces.is_empty() { return weights }
-
-  kept = pieces.map(piece => bands.count_in(counts, piece))
-  shared = sharing.share_out(mixed, basis[0], pieces, kept)
-  if @noise.passes((edit estimate) => estimate.copy_from(shared)) { weights } else { none }
 }
 
 // Gaussian elimination on the lower triangle. A spectrum that's all zeros gets a weight of 0.
