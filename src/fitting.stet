@@ -132,11 +132,11 @@ pub fn Fitter.fit(edit self, counts: [u16], rough: Row) -> Row? {
     var mixed = List<F32>()
     passes_mixture = @noise.passes((edit estimate) => {
       mixture.mix(basis, stored, edit estimate)
-      mixed.extend(estimate)
+      if not pieces.is_empty() { mixed.extend(estimate) }
     })
 
     if not passes_mixture {
-      if @could_be_leak(counts, mixed, floor_scale) { continue }
+      if @could_be_leak(counts, stored, floor_scale) { continue }
       return none
     }
 
@@ -152,16 +152,18 @@ pub fn Fitter.fit(edit self, counts: [u16], rough: Row) -> Row? {
 
 // Whether the pixel would pass if its quiet channels were put right by as much as can leak into
 // them. Most failing pixels are far from that, and aren't worth another fit.
-simd fn Fitter.could_be_leak(edit self, counts: [u16], mixed: [F32], floor_scale: F32) -> Bool {
+simd fn Fitter.could_be_leak(edit self, counts: [u16], weights: [F32], floor_scale: F32) -> Bool {
   claim identical(@model, old @model)
 
-  (floors, values) = (@floors[..counts.size], mixed[..counts.size])
+  basis = @model.basis
+  floors = @floors[..counts.size]
   @noise.passes((edit estimate) => {
-    edit mended = estimate[..counts.size]
+    mixture.mix(basis, weights, edit estimate)
+    edit values = estimate[..counts.size]
     for c, count in counts {
       leak = max_leak_in_floors * floor_scale * floors[c]
       reach = if values[c] < leak { leak } else { 0.0 }
-      mended[c] = min(max(F32(count), values[c] - reach), values[c] + reach)
+      values[c] = min(max(F32(count), values[c] - reach), values[c] + reach)
     }
   })
 }
