@@ -8,25 +8,26 @@ import ../specmap { Packed, Shape }
 import ./plain
 
 // The channels from `first` up to, but not including, `end`.
-data Band { name: Text, first: Int, end: Int }
+pub data Band { name: Text, first: Int, end: Int }
 
-const iron = Band { name: "iron", first: 630, end: 650 }
-const chlorine = Band { name: "chlorine", first: 255, end: 270 }
-const aluminum = Band { name: "aluminum", first: 145, end: 155 }
+pub const iron = Band { name: "iron", first: 630, end: 650 }
+pub const chlorine = Band { name: "chlorine", first: 255, end: 270 }
+pub const aluminum = Band { name: "aluminum", first: 145, end: 155 }
 
 // Pixel `start`, and every `step`th after it, has this many more counts in a band.
 data Particles { start: Int = 0, step: Int, counts: F64, band: Band = chlorine }
 
 fn Particles.cover(self, pixel: Int) -> Bool { pixel % @step == @start }
 
-type Trial { name: Text, spectra: List<List<u16>>, is_particle: List<Bool>, scan: Packed }
+// The clean pixels are those of the part that have no particle.
+pub type Trial { name: Text, spectra: List<List<u16>>, is_clean: List<Bool>, scan: Packed }
 
 fn main() {
   few = film("41 particles", 5.0, [Particles { step: 400, counts: 200.0 }])
   few.check_map(iron, share: 0.02)
   few.check_map(chlorine, counts: 1000.0)
   few.check(few.listed_particles() == 41 or few.scan.basis.size == 2, "particles are listed")
-  few.check(few.listed_others() <= 1, "the ground isn't listed")
+  few.check(few.listed_clean() <= 1, "the ground isn't listed")
 
   bright = film("41 bright particles", 20.0, [Particles { step: 400, counts: 2000.0 }])
   bright.check_map(chlorine, counts: 235.0)
@@ -58,11 +59,11 @@ fn main() {
   part = speckled_part()
   part.check_map(Band { ..iron, first: 625, end: 655 }, share: 0.05)
   part.check_map(Band { ..chlorine, first: 252, end: 272 }, counts: 1000.0)
-  part.check(part.listed_others() <= 10, "the ground isn't listed")
+  part.check(part.listed_clean() <= 10, "the ground isn't listed")
 }
 
 // Returns how much of a count falls in one channel, if it's spread evenly over the band.
-fn Band.share_in(self, channel: Int) -> F64 {
+pub fn Band.share_in(self, channel: Int) -> F64 {
   if @first <= channel < @end { 1.0 / F64(@end - @first) } else { 0.0 }
 }
 
@@ -79,7 +80,7 @@ fn film(name: Str, dose: F64, kinds: [Particles]) -> Trial {
     })
   })
 
-  Trial.new(name, shape, spectra, pixel => kinds.any(kind => kind.cover(pixel)))
+  Trial.new(name, shape, spectra, pixel => not kinds.any(kind => kind.cover(pixel)))
 }
 
 // The demo's part at 5 counts a pixel, with 40 specks.
@@ -94,14 +95,14 @@ fn speckled_part() -> Trial {
     })
   })
 
-  Trial.new("the demo's part", shape, spectra, pixel => pixel % 1620 == 800)
+  Trial.new("the demo's part", shape, spectra, pixel => pixel % 1620 != 800)
 }
 
-fn Trial.new(
+pub fn Trial.new(
   name: Str,
   shape: Shape,
   take spectra: List<List<u16>>,
-  is_particle: fn(Int) -> Bool,
+  is_clean: fn(Int) -> Bool,
 ) -> Trial {
   scan = specmap.open(specmap.pack_counts(shape, spectra.flatten())) catch e { panic("{e}") }
   Console.print("{name}: {scan.basis.size} basis spectra, {scan.exceptions().size} exceptions")
@@ -111,10 +112,15 @@ fn Trial.new(
     }
   }
 
-  Trial { name, spectra, is_particle: List.filled_by(shape.pixels(), is_particle), scan }
+  Trial { name, spectra, is_clean: List.filled_by(shape.pixels(), is_clean), scan }
 }
 
-fn Trial.check(self, holds: Bool, rule: Str) {
+// The same scan, with only these of its clean pixels.
+pub fn Trial.within(self, is_inside: fn(Int) -> Bool) -> Trial {
+  Trial { ..self, is_clean: List.filled_by(@is_clean.size, i => @is_clean[i] and is_inside(i)) }
+}
+
+pub fn Trial.check(self, holds: Bool, rule: Str) {
   if holds { return }
 
   Console.print("{@name}: it isn't true that {rule}")
@@ -122,10 +128,10 @@ fn Trial.check(self, holds: Bool, rule: Str) {
 }
 
 // The ground's pixels have to add up to their raw count, to within a share of it or some counts.
-fn Trial.check_map(self, band: Band, share: F64 = 0.0, counts: F64 = 0.0) {
+pub fn Trial.check_map(self, band: Band, share: F64 = 0.0, counts: F64 = 0.0) {
   var held = 0.0, shown = 0.0
   for pixel, value in @scan.channel_map(band.first, band.end).counts {
-    if @is_particle[pixel] { continue }
+    if not @is_clean[pixel] { continue }
 
     held += @spectra[pixel][band.first..band.end].sum(count => F64(count))
     shown += value
@@ -141,7 +147,7 @@ fn Trial.check_first_spectrum(self) {
 }
 
 fn Trial.listed_particles(self) -> Int {
-  @scan.exceptions().count(point => @is_particle[point.y * @scan.shape.width + point.x])
+  @scan.exceptions().count(point => not @is_clean[point.y * @scan.shape.width + point.x])
 }
 
-fn Trial.listed_others(self) -> Int { @scan.exceptions().size - @listed_particles() }
+pub fn Trial.listed_clean(self) -> Int { @scan.exceptions().size - @listed_particles() }

@@ -1,0 +1,66 @@
+// Packs real-sized scans of a part with particles on it, and compares its clean pixels' maps with
+// their raw counts. That would take too long unoptimized, so test/parts.py builds and runs this.
+
+import parallel
+import random
+import ../specmap { Shape }
+import ./particles { Band, Trial, chlorine, iron }
+import ./plain
+
+const shape = Shape { width: 128, height: 128, channels: 1024 }
+
+fn main() {
+  for seed in 1..=3 { small_parts(seed) }
+}
+
+// A square of iron in the top left corner. Every `step`th of its pixels has a particle.
+data Corner {
+  side: Int = 40,
+  dose: F64 = 30.0,
+  background: F64 = 0.3,
+  step: Int = 11,
+  particle_counts: F64 = 100.0,
+  stray_counts: F64 = 0.0,
+}
+
+fn small_parts(seed: Int) {
+  bright = Corner { dose: 2000.0, background: 0.05, step: 101, particle_counts: 300.0 }
+  for (name, corner, allowance) in [
+    ("a small part", Corner {}, 500.0),
+    ("among stray counts", Corner { stray_counts: 1.0 }, 1000.0),
+    ("a larger part", Corner { side: 56 }, 1000.0),
+    ("a bright part", bright, 290.0),
+  ] {
+    trial = corner.trial(name, seed)
+    trial.check_map(chlorine, counts: allowance)
+    trial.check_map(iron, share: 0.02)
+    trial.check(trial.listed_clean() <= 3, "at most three clean pixels are listed")
+  }
+}
+
+fn Corner.trial(self, name: Str, seed: Int) -> Trial {
+  spectra = drawn(seed, (pixel, channel) => {
+    place = @place_of(pixel) else return @stray_counts / 1024.0
+    particle = if place % @step == 0 { @particle_counts } else { 0.0 }
+    @dose * share_in(iron, @background, channel) + particle * chlorine.share_in(channel)
+  })
+
+  Trial.new(name, shape, spectra, pixel => @place_of(pixel) is some(place) and place % @step != 0)
+}
+
+// A pixel's number within the part.
+fn Corner.place_of(self, pixel: Int) -> Int? {
+  (x, y) = (pixel % 128, pixel / 128)
+  if x < @side and y < @side { y * @side + x } else { none }
+}
+
+fn share_in(band: Band, background: F64, channel: Int) -> F64 {
+  background / 1024.0 + (1.0 - background) * band.share_in(channel)
+}
+
+fn drawn(seed: Int, mean_at: pure fn(Int, Int) -> F64) -> List<List<u16>> {
+  parallel.filled_by(shape.pixels(), pixel => {
+    var rng = random.stream(seed, pixel)
+    List.filled_by(shape.channels, channel => plain.noisy_count(edit rng, mean_at(pixel, channel)))
+  })
+}
