@@ -601,3 +601,41 @@ test "no ordinary pixel is listed if each material has a basis spectrum, however
   scan = packed(cube)
   expect scan.basis.size == materials and scan.exceptions() == []
 }
+
+// Lays a part's pixels anywhere in a larger scan, whose others average `stray` counts each.
+// Returns that scan, and where the part starts.
+fn surrounded(part: Cube, stray: F64, edit rng: random.Rng) -> (Cube, Int) {
+  shape = Shape { ..part.shape, height: part.shape.height * rng.between(2, 14) }
+  start = rng.below(shape.pixels() - part.shape.pixels())
+  var cube = Cube.of(shape, (_, _) => plain.noisy_count(edit rng, stray / F64(shape.channels)))
+  cube.counts[start * shape.channels..][..part.counts.size].copy_from(part.counts)
+  (cube, start)
+}
+
+// Returns what each channel's map shows in these pixels, and what they hold.
+fn shown_and_raw(scan: Packed, cube: Cube, pixels: [Int]) -> (List<F64>, List<F64>) {
+  shown = List.filled_by(cube.shape.channels, channel => {
+    map = scan.channel_map(channel, channel + 1)
+    pixels.sum(pixel => map.counts[pixel])
+  })
+
+  (shown, List.filled_by(shown.size, c => pixels.sum(pixel => F64(cube.spectrum(pixel)[c]))))
+}
+
+fn clean_pixels(has_particle: [Bool]) -> List<Int> {
+  List.filled_by(has_particle.size, pixel => pixel).filter(pixel => not has_particle[pixel])
+}
+
+test "a part keeps its own counts, however many nearly empty pixels lie around it" (seed: u32) {
+  var rng = random.new(seed)
+  dose = 20.0 * 10.0.pow(2.0 * rng.float())
+  var part = film(Shape { width: 16, height: 8, channels: 32 }, dose, edit rng)
+  clean = clean_pixels(scatter_particles(edit part, edit rng))
+  (cube, start) = surrounded(part, if rng.chance(0.5) { 0.0 } else { rng.float() }, edit rng)
+  scan = packed(cube)
+  (shown, raw) = shown_and_raw(scan, cube, clean.map(pixel => start + pixel))
+
+  // Rounding may move each pixel by half a count for each spectrum but the part's own.
+  others = scan.basis.count(spectrum => spectrum.any(value => value != 0.0)) - 1
+  expect_same_bands(shown, raw, slack: 0.5 * F64(clean.size * max(others, 0)))
+}
