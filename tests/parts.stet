@@ -4,13 +4,16 @@
 import parallel
 import random
 import ../specmap { Shape }
-import ./particles { Band, Trial, chlorine, iron }
+import ./particles { Band, Trial, aluminum, chlorine, iron }
 import ./plain
 
 const shape = Shape { width: 128, height: 128, channels: 1024 }
 
 fn main() {
-  for seed in 1..=3 { small_parts(seed) }
+  for seed in 1..=3 {
+    small_parts(seed)
+    two_materials(seed)
+  }
 }
 
 // A square of iron in the top left corner. Every `step`th of its pixels has a particle.
@@ -63,4 +66,20 @@ fn drawn(seed: Int, mean_at: pure fn(Int, Int) -> F64) -> List<List<u16>> {
     var rng = random.stream(seed, pixel)
     List.filled_by(shape.channels, channel => plain.noisy_count(edit rng, mean_at(pixel, channel)))
   })
+}
+
+// The top 96 rows are iron, and the others aluminum.
+fn two_materials(seed: Int) {
+  spectra = drawn(seed, (pixel, channel) => {
+    particle = if pixel % 211 == 0 { 1000.0 * chlorine.share_in(channel) } else { 0.0 }
+    particle + 30.0 * share_in(if pixel < 96 * 128 { iron } else { aluminum }, 0.05, channel)
+  })
+
+  trial = Trial.new("two materials", shape, spectra, pixel => pixel % 211 != 0)
+  trial.check_map(chlorine, counts: 1000.0)
+  trial.check(trial.listed_clean() <= 3, "at most three clean pixels are listed")
+  for (band, is_on_top) in [(iron, true), (aluminum, false)] {
+    trial.check_map(band, share: 0.02)
+    trial.within(pixel => (pixel < 96 * 128) == is_on_top).check_map(band, share: 0.02)
+  }
 }
