@@ -639,3 +639,33 @@ test "a part keeps its own counts, however many nearly empty pixels lie around i
   others = scan.basis.count(spectrum => spectrum.any(value => value != 0.0)) - 1
   expect_same_bands(shown, raw, slack: 0.5 * F64(clean.size * max(others, 0)))
 }
+
+// Each material has one of the first four channels, and the particles have some of the others.
+test "particles put their element on no material of a part that has several" (seed: u32) {
+  var rng = random.new(seed)
+  (materials, dose) = (rng.between(2, 4), 10.0 * 10.0.pow(2.0 * rng.float()))
+  rows = List.filled_by(6, row => if row < materials { row } else { rng.below(materials) })
+  var part = Cube.of(Shape { width: 50, height: 6, channels: 32 }, (pixel, channel) => {
+    plain.noisy_count(edit rng, dose * if channel == rows[pixel / 50] { 1.0 } else { 0.001 })
+  })
+
+  has_particle = scatter_particles(edit part, edit rng)
+
+  // Dimmer materials can lack a spectrum each, and then borrow each other's or the stray counts'.
+  is_bright = dose >= 200.0
+  stray = if is_bright { rng.float() } else { 0.0 }
+  (cube, start) = if rng.chance(0.25) { surrounded(part, stray, edit rng) } else { (part, 0) }
+  scan = packed(cube)
+  listed = scan.exceptions().map(point => point.y * 50 + point.x - start)
+  are_all_listed = listed.count(pixel => has_particle[pixel]) == has_particle.count(has => has)
+
+  // A material that borrows a spectrum gets the noise of another's background, which is this much.
+  shared = if is_bright { 0.0 } else { 6.0 }
+  for material in 0..materials {
+    clean = clean_pixels(has_particle).filter(pixel => rows[pixel / 50] == material)
+    (shown, raw) = shown_and_raw(scan, cube, clean.map(pixel => start + pixel))
+    rounding = 0.5 * F64(clean.size * (scan.basis.size - 1))
+    expect_same_bands(shown[4..], raw[4..], slack: if are_all_listed { shared } else { rounding })
+    if is_bright { expect_same_bands(shown, raw, slack: rounding) }
+  }
+}
