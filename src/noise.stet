@@ -290,8 +290,17 @@ inline fn scatter_fits(counts: [F32], estimate: [F32], size: Size) -> Bool {
 // Returns how far a pixel is from an estimate, where 1 is the test's limit. This only ranks pixels,
 // and has no say in which are kept exactly. The estimate can't be negative.
 pub simd fn misfit(counts: [u16], take estimate: List<F32>) -> F32 {
-  var seen = counts.map(count => F32(count)), expected = estimate
-  var worst = max(scatter_misfit(seen, expected), window_misfit<1>(seen, expected))
+  misfit_of_mean(counts.map(count => F32(count)), 1.0, estimate)
+}
+
+// The same for the mean of several pixels. Its error has `noise_share` of one pixel's variance.
+pub simd fn misfit_of_mean(
+  take mean: List<F32>,
+  noise_share: F32,
+  take estimate: List<F32>,
+) -> F32 {
+  var seen = mean, expected = estimate
+  var worst = max(scatter_misfit(seen, noise_share, expected), window_misfit<1>(seen, expected))
   while seen.size > 1 {
     worst = max(worst, window_misfit<2>(seen, expected))
     (seen, expected) = (pair_sums(seen), pair_sums(expected))
@@ -301,8 +310,9 @@ pub simd fn misfit(counts: [u16], take estimate: List<F32>) -> F32 {
 }
 
 // The square root makes this grow in step with the error, as a window's misfit does.
-inline fn scatter_misfit(counts: [F32], estimate: [F32]) -> F32 {
-  scatter = math.sum_of_pairs(counts, estimate, (n, m) => ((n - m) * (n - m) - n) / (m + 1.0))
+inline fn scatter_misfit(counts: [F32], noise_share: F32, estimate: [F32]) -> F32 {
+  scatter =
+    math.sum_of_pairs(counts, estimate, (n, m) => ((n - m) * (n - m) - noise_share * n) / (m + 1.0))
   variance = 2.0 * math.sum_of(estimate, m => (m / (m + 1.0)) * (m / (m + 1.0)))
   (max(scatter, 0.0) / (sigmas * variance.sqrt() + spare_scatter)).sqrt()
 }
