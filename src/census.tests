@@ -1,0 +1,41 @@
+import ../tests/scans { Cube }
+import ./shape { Shape }
+
+// Returns the census, and how many passes it took.
+fn census_of(cube: Cube) -> (Census, Int) {
+  var scan = Scan.new(cube.shape), sample = Sample.new(cube.shape), passes_made = 0
+  sample.add(cube.counts)
+  census = run(edit scan, (first, edit counts) => {
+    if first == 0 { passes_made += 1 }
+    cube.read(first, edit counts)
+  }, sample)
+
+  (census, passes_made)
+}
+
+test "one pass counts every pixel of the common kinds, and notices a speck" {
+  var cube = scans.striped(60, 3, 20.0)
+  specks = each(0, 1)
+  for pixel in 0..specks { cube.add_speck(pixel, 45, 20) }
+  (census, passes_made) = census_of(cube)
+
+  expect census.kinds.map(kind => kind.pixels) == [1200, 1200, 1200 - specks]
+  expect census.specks == specks and passes_made == 1
+}
+
+test "a part that the first sample misses is found, and told from its particles" {
+  cube = Cube.of(Shape { width: 400, height: 400, channels: 2 }, (pixel, channel) => {
+    if pixel >= 100 { 0 } else if channel == 0 { 30 } else if pixel % 10 == 0 { 100 } else { 0 }
+  })
+
+  (census, _) = census_of(cube)
+  expect census.kinds.map(kind => kind.pixels) == [159_900, 90, 10]
+  expect census.kinds[1].totals == [2700, 0]
+}
+
+test "a scan in which no two pixels are alike takes no pass" {
+  var rng = random.new(1)
+  cube = Cube.of(Shape { width: 16, height: 16, channels: 16 }, (_, _) => u16(rng.below(65_536)))
+  (census, passes_made) = census_of(cube)
+  expect census.kinds.is_empty() and passes_made == 0
+}
