@@ -2,7 +2,10 @@
 
 import random
 import ../src/bands { Bands, KeptBand }
+import ../src/census
 import ../src/ground { Sample }
+import ../src/layers { Layer }
+import ../src/sample as samples
 import ../src/mixture { Model }
 import ../src/passes { Scan }
 import ../src/power { Directions }
@@ -40,6 +43,15 @@ pub fn Cube.ground(self) -> List<Int>? {
   var scan = Scan.new(@shape), sample = Sample.new(@shape)
   sample.add(0, @counts)
   ground.find(edit scan, (first, edit counts) => @read(first, edit counts), @totals(), sample)
+}
+
+pub fn Cube.layers(self) -> List<Layer> {
+  var scan = Scan.new(@shape), sample = samples.Sample.new(@shape)
+  sample.add(@counts)
+  layers.arrange(
+    @shape,
+    census.run(edit scan, (first, edit counts) => @read(first, edit counts), sample),
+  )
 }
 
 pub fn Cube.directions(self) -> Directions {
