@@ -4,15 +4,17 @@
 pub module
 
 import ./src/bands as kept_bands { Bands }
+import ./src/census
 import ./src/contents { Contents }
 import ./src/fitting
 import ./src/format { Checked }
-import ./src/ground { Sample }
+import ./src/layers
 import ./src/maps
 import ./src/mixture { Model }
 import ./src/noise
 import ./src/passes { Scan }
 import ./src/power
+import ./src/sample as samples { Sample }
 import ./src/selection
 import ./src/shape as shapes { tile_pixels }
 import ./src/sharing
@@ -35,7 +37,7 @@ pub type BadBands = kept_bands.BadBands
 //
 // `read(first_pixel, edit counts)` has to fill `counts` with whole spectra, one pixel's after
 // another's. `counts` starts out with an earlier call's values, so the zeros have to be set too.
-// It's called for the whole scan, in order, nine times over or a few more. `write` is given the
+// It's called for the whole scan, in order, eight times over or a few more. `write` is given the
 // file a piece at a time, during the last pass. If this fails, what it wrote can't be opened.
 pub fn pack<E>(shape: Shape, read: fn(Size, edit [u16]) fails E, write: fn([u8]) fails E) -> Summary
     fails E | ScanChanged {
@@ -86,11 +88,12 @@ internal fn pack_scan<E>(
   var sample = Sample.new(scan.shape)
   totals = scan.sum_spectrum((first_pixel, edit counts) => {
     read(first_pixel, edit counts)
-    sample.add(first_pixel, counts)
+    sample.add(counts)
   })
 
-  ground_totals = ground.find(edit scan, read, totals, sample)
-  candidates = Model.new(power.find(edit scan, read, totals, ground_totals), bands)
+  counted = census.run(edit scan, read, sample)
+  known = layers.arrange(scan.shape, counted)
+  candidates = Model.new(power.find(edit scan, read, totals, known), bands)
   (shortlisted, likely_limit) = selection.shortlist(edit scan, read, totals, candidates)
   var model = shortlisted
   file_size = selection.prune(edit scan, read, totals, edit model, likely_limit)
@@ -134,9 +137,9 @@ pub type Packed {
   // Each channel's exact total over the whole scan.
   pub readonly sum_spectrum: List<Int>,
 
-  // The basis spectra. The ground's is first, if the scan has one, and otherwise they go from the
-  // strongest down. Those after the first are differences between materials, so they have negative
-  // parts.
+  // The basis spectra. The ground's is first, if the scan has one, and a part's materials come
+  // before its particles. Those after the first are differences between materials, so they have
+  // negative parts.
   pub readonly basis: List<List<F32>>,
 
   // The bands whose maps are exact, in the order that they were given.

@@ -10,16 +10,18 @@
 // - The diagonal that counting noise adds is taken off. That centers the noise's eigenvalues on 0,
 //   so they die away in a few passes.
 //
-// If the scan has a ground, that's the first axis, however faint it is, and only the others move.
+// The axes of any layers come first, however faint they are, and only the others move.
 
 import math
 import random
+import ./axes as layer_axes
+import ./layers { Layer }
 import ./passes { Scan }
 import ./products { Group, Row, group_pixels, lanes }
 import ./shape { Shape }
 import ./vectors { Vector }
 
-const iterations = 5
+const iterations = 4
 
 // This keeps a channel that's almost always empty from getting an enormous weight.
 const variance_floor = 0.01
@@ -30,7 +32,7 @@ const max_pull = 4.0
 // A capped pixel is a speck if it holds more than this share of the counts in its own channels.
 const speck_share = F32(1) / 16.0
 
-// No pixel can skew a ground, so there even a few particles may earn an axis. One alone can't.
+// No pixel can skew a layer, so there even a few particles may earn an axis. One alone can't.
 const lone_speck_share = F32(1) / 2.0
 
 // Leaving specks out can uncover fainter ones that they hid. Each round of that costs a pass.
@@ -46,8 +48,8 @@ pub data Directions {
   // 16 vectors at right angles, most important first. Each has a length of 1, or is zero.
   axes: List<Vector>,
 
-  // Whether the first axis is the ground's. That comes first even if others are stronger.
-  has_ground: Bool,
+  // How many of the axes are the layers'. Those come first even if others are stronger.
+  fixed: Size,
 }
 
 // Returns the vectors whose dot products with raw counts are a pixel's place along the axes.
@@ -55,16 +57,15 @@ pub fn Directions.probes(self) -> List<Vector> {
   @axes.map(axis => List.filled_by(axis.size, channel => axis[channel] / @noise[channel]))
 }
 
-// `ground` has each channel's total over the ground's pixels.
 pub fn find<E>(
   edit scan: Scan,
   read: fn(Size, edit [u16]) fails E,
   totals: [Int],
-  ground: List<Int>?,
+  known: [Layer],
 ) -> Directions {
   claim scan.follows(old scan)
 
-  var bulk = copy totals, directions = first_guess(scan.shape, totals, ground)
+  var bulk = copy totals, directions = first_guess(scan.shape, totals, known)
   var product = multiply(edit scan, read, totals, bulk, directions)
 
   // Specks skew the mean and the noise too, so a pass that finds some starts again without them.
@@ -72,7 +73,7 @@ pub fn find<E>(
     if product.bulk == bulk { break }
 
     bulk = product.bulk
-    directions = first_guess(scan.shape, bulk, ground)
+    directions = first_guess(scan.shape, bulk, known)
     product = multiply(edit scan, read, totals, bulk, directions)
   }
 
@@ -84,7 +85,7 @@ pub fn find<E>(
     directions.axes = directions.next_axes(product.images)
   }
 
-  if ground is none and is_nearly_empty(scan.shape, mean_strength) {
+  if directions.fixed == 0 and is_nearly_empty(scan.shape, mean_strength) {
     directions.axes.insert(0, mean_axis)
     directions.axes.truncate(lanes)
     vectors.orthonormalize(edit directions.axes)
@@ -113,7 +114,7 @@ fn multiply<E>(
     squared_length: F32(max_pull * (directions.mean_count + F64(channels))),
     channel_weights: directions.noise.map(noise => F32(1.0 / (noise * noise))),
     count_shares: bulk.map(total => 1.0 / F32(max(total, 1))),
-    speck_share: if directions.has_ground { lone_speck_share } else { speck_share },
+    speck_share: if directions.fixed > 0 { lone_speck_share } else { speck_share },
   }
 
   probes = products.to_rows(directions.probes(), channels)
@@ -141,17 +142,21 @@ fn is_nearly_empty(shape: Shape, mean_strength: F64) -> Bool {
   mean_strength < 8.0 * (F64(shape.pixels()) * F64(shape.channels)).sqrt()
 }
 
-// Starts from the ground's spectrum, or else the mean, and 15 random ones. The seed is fixed, so
-// that a scan always packs to the same bytes.
-fn first_guess(shape: Shape, totals: [Int], ground: List<Int>?) -> Directions {
+// Starts from the layers' axes, or else the mean, and adds random ones. The seed is fixed, so that
+// a scan always packs to the same bytes.
+fn first_guess(shape: Shape, totals: [Int], known: [Layer]) -> Directions {
   mean = totals.map(total => F64(total) / F64(shape.pixels()))
   noise = mean.map(count => (count + variance_floor).sqrt())
-  first = if ground is some(counts) { counts.map(count => F64(count)) } else { copy mean }
-  var axes: List<Vector> = [List.filled_by(mean.size, channel => first[channel] / noise[channel])]
+  var axes = layer_axes.for_layers(known, noise)
+  fixed = axes.size
+  if fixed == 0 {
+    axes.push(List.filled_by(mean.size, channel => mean[channel] / noise[channel]))
+  }
+
   var rng = random.new(1)
-  for _ in 1..lanes { axes.push(mean.map(_ => rng.float() - 0.5)) }
+  while axes.size < lanes { axes.push(mean.map(_ => rng.float() - 0.5)) }
   vectors.orthonormalize(edit axes)
-  Directions { mean_count: math.sum(mean), noise, axes, has_ground: ground is not none }
+  Directions { mean_count: math.sum(mean), noise, axes, fixed }
 }
 
 data Cap {
@@ -220,8 +225,7 @@ simd fn add_rows(edit sums: [[F64; lanes]], rows: [Row]) {
 // Takes the axes' images as the next axes, after mixing them so that each holds one eigenvector
 // (the Rayleigh-Ritz step). Without that, two of similar strength would take many passes to part.
 fn Directions.next_axes(self, all_images: [Vector]) -> List<Vector> {
-  fixed = if @has_ground { 1 } else { 0 }
-  (axes, images) = (@axes[fixed..], all_images[fixed..])
+  (axes, images) = (@axes[@fixed..], all_images[@fixed..])
   overlaps = List.filled_by(axes.size, i => {
     List.filled_by(
       axes.size,
@@ -229,7 +233,7 @@ fn Directions.next_axes(self, all_images: [Vector]) -> List<Vector> {
     )
   })
 
-  var next = @axes[..fixed] + vectors.eigenvectors(overlaps).map(shares => {
+  var next = @axes[..@fixed] + vectors.eigenvectors(overlaps).map(shares => {
     var mixed = List.filled(images[0].size, 0.0)
     for i, image in images { vectors.add_multiple(edit mixed, shares[i], image) }
     mixed

@@ -1,6 +1,5 @@
 #!/usr/bin/env python3
 # Runs the built demo at a real size, for what only it can show: threads, vector code and memory.
-import hashlib
 import os
 import subprocess
 import tempfile
@@ -19,10 +18,6 @@ def run(*args, cores=None):
 def read(name):
     with open(os.path.join(folder, name), "rb") as file:
         return file.read()
-
-
-def fingerprint(name):
-    return len(read(name)), hashlib.sha256(read(name)).hexdigest()[:16]
 
 
 def pack_blank(side, channels):
@@ -58,15 +53,15 @@ with tempfile.TemporaryDirectory() as folder:
     run("pack", "part.raw", "one-core.smap", cores="1")
     assert read("one-core.smap") == read("part.smap")
 
-    # With no kept band, the file is the one that was written before bands could be kept.
-    assert fingerprint("part.smap") == (239_653, "fb1576d576fbebd9")
+    # With no kept band, the file has version 1. It's at most 3% larger than before layers were used.
+    assert read("part.smap").startswith(b"SMAP\1") and len(read("part.smap")) <= 1.03 * 239_653
 
     # A dim scan is about as small as the best file with four spectra, three, two or one.
-    for dose, limit in [(200, 178_191), (100, 133_611), (20, 85_305), (10, 65_894)]:
+    sizes = [(200, 178_191, 182_083), (100, 133_611, 137_077), (20, 85_305, 85_307), (10, 65_894, 60_411)]
+    for dose, best, before in sizes:
         run("simulate", "part.raw", "--counts", dose)
         output = run("pack", "part.raw", "dim.smap")[0]
-        assert len(read("dim.smap")) <= 1.05 * limit, (dose, output)
-    assert fingerprint("dim.smap") == (60_411, "61af9bafb10e1142")
+        assert len(read("dim.smap")) <= min(1.05 * best, 1.03 * before), (dose, output)
 
     # A scan of 1 GiB takes no more memory than one of 64 MiB, and the most channels still fit.
     small, large, deep = pack_blank(128, 2048), pack_blank(512, 2048), pack_blank(32, 65536)

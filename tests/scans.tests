@@ -3,9 +3,9 @@
 import random
 import ../src/bands { Bands, KeptBand }
 import ../src/census
-import ../src/ground { Sample }
+import ../src/kinds
 import ../src/layers { Layer }
-import ../src/sample as samples
+import ../src/sample as samples { Sample }
 import ../src/mixture { Model }
 import ../src/passes { Scan }
 import ../src/power { Directions }
@@ -40,13 +40,11 @@ pub fn Cube.totals(self) -> List<Int> {
 }
 
 pub fn Cube.ground(self) -> List<Int>? {
-  var scan = Scan.new(@shape), sample = Sample.new(@shape)
-  sample.add(0, @counts)
-  ground.find(edit scan, (first, edit counts) => @read(first, edit counts), @totals(), sample)
+  kinds.pooled(@shape.channels, try @layers().first()).totals
 }
 
 pub fn Cube.layers(self) -> List<Layer> {
-  var scan = Scan.new(@shape), sample = samples.Sample.new(@shape)
+  var scan = Scan.new(@shape), sample = Sample.new(@shape)
   sample.add(@counts)
   layers.arrange(
     @shape,
@@ -56,7 +54,7 @@ pub fn Cube.layers(self) -> List<Layer> {
 
 pub fn Cube.directions(self) -> Directions {
   var scan = Scan.new(@shape)
-  power.find(edit scan, (first, edit counts) => @read(first, edit counts), @totals(), @ground())
+  power.find(edit scan, (first, edit counts) => @read(first, edit counts), @totals(), @layers())
 }
 
 // Returns all 16 basis spectra that power iteration finds.
