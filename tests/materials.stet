@@ -11,6 +11,12 @@ fn main() {
   for seed in 1..=3 {
     for dose in [2000.0, 20_000.0] { silicon_and_molybdenum(seed, dose) }
   }
+
+  for seed in 1..=2 {
+    stripes(seed, 16, 260_000)
+    stripes(seed, 17, 1_100_000)
+    stripes(seed, 18, 1_500_000)
+  }
 }
 
 fn check(holds: Bool, rule: Str) {
@@ -47,4 +53,17 @@ fn silicon_and_molybdenum(seed: Int, dose: F64) {
   check(scan.exceptions().has(Point { x: 30, y: 30 }), "the speck is listed")
   check(scan.exceptions().size <= 4, "at most three other pixels are listed")
   check(bytes < 60_000, "the file is small")
+}
+
+// Each material fills eight rows, and has ten channels of its own.
+fn stripes(seed: Int, materials: Int, most_bytes: Int) {
+  shape = Shape { width: 8 * materials, height: 8 * materials, channels: 1024 }
+  stripe = 8 * shape.width
+  (scan, bytes) = packed(seed, shape, (pixel, channel) => {
+    first = 100 + 30 * (pixel / stripe)
+    2000.0 * (0.3 / 1024.0 + if first <= channel < first + 10 { 0.07 } else { 0.0 })
+  })
+
+  check(scan.exceptions().size <= (materials - 16) * stripe + 3, "only those left over are listed")
+  check(bytes < most_bytes, "the file is small")
 }
