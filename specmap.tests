@@ -669,3 +669,19 @@ test "particles put their element on no material of a part that has several" (se
     if is_bright { expect_same_bands(shown, raw, slack: rounding) }
   }
 }
+
+// Each material has a channel of its own, and the last may be far commoner than the others.
+test "of too many materials, 16 get a basis spectrum, and only the others are listed" (seed: u32) {
+  var rng = random.new(seed)
+  materials = rng.between(17, 20)
+  sizes = List.filled_by(materials, _ => rng.between(8, 11))
+  var kinds = List.filled_by(materials, i => List.filled(sizes[i], i)).flatten()
+  if rng.chance(0.5) { kinds.grow_by(rng.below(40), materials - 1) }
+  cube = Cube.of(Shape { width: kinds.size, height: 1, channels: 20 }, (pixel, channel) => {
+    plain.noisy_count(edit rng, if channel == kinds[pixel] { 3000.0 } else { 0.0 })
+  })
+
+  scan = packed(cube)
+  left_over = Set.of(scan.exceptions().map(point => kinds[point.x]))
+  expect scan.basis.size == 16 and left_over.size == materials - 16
+}
