@@ -7,6 +7,7 @@
 
 import ./census as censuses { Census }
 import ./kinds { Kind }
+import ./products { lanes }
 import ./shape { Shape }
 
 // Kinds that may share their basis spectra, with the commonest first.
@@ -36,7 +37,10 @@ const max_shared_spread = F32(4)
 // Returns the layers that power iteration can't be trusted with. It finds all the other axes.
 pub fn arrange(shape: Shape, census: Census) -> List<Layer> {
   surround = kinds.pooled(shape.channels, census.kinds.filter(kind => kind.is_nearly_empty()))
-  var part = Part.new(shape.pixels() - surround.pixels, census.kinds)
+
+  // With more kinds than axes, power iteration would describe none of them.
+  is_crowded = census.kinds.size >= lanes
+  var part = Part.new(shape.pixels() - surround.pixels, census.kinds, is_crowded)
   (first, has_ground) = part.take_first_layer(surround, shape) else return []
 
   var layers: List<Layer> = [first]
@@ -44,7 +48,9 @@ pub fn arrange(shape: Shape, census: Census) -> List<Layer> {
 
   is_ground = has_ground and layers.size == 1
   last = layers[layers.size - 1]
-  if not (is_ground or needs_own_axes(last, part.kinds, census.specks)) { _ = layers.pop() }
+  if not (is_crowded or is_ground or needs_own_axes(last, part.kinds, census.specks)) {
+    _ = layers.pop()
+  }
 
   layers
 }
@@ -93,13 +99,16 @@ type Part {
   rare_pixels: Int,
 }
 
-// The rare kinds are the last few, as long as they could all be particles.
-fn Part.new(pixels: Int, all: [Kind]) -> Part {
+// The rare kinds are the last few, as long as they could all be particles. None is rare if there
+// are too many kinds to have a basis spectrum each.
+fn Part.new(pixels: Int, all: [Kind], is_crowded: Bool) -> Part {
   own = all.filter(kind => not kind.is_nearly_empty())
   var rare_pixels = 0, covered = 0
   for kind in reverse own {
     covered += kind.pixels
-    if covered > pixels / particles_one_in or kind.pixels > pixels / common_one_in { break }
+    if is_crowded or covered > pixels / particles_one_in or kind.pixels > pixels / common_one_in {
+      break
+    }
 
     rare_pixels = kind.pixels
   }
