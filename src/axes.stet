@@ -20,6 +20,16 @@ pub fn for_layers(all: [Layer], noise: Vector) -> List<Vector> {
   found
 }
 
+// Returns how many of these kinds are mixtures of the others, or 0 if 16 axes can't show that.
+pub fn count_mixtures(layer: [Kind]) -> Int {
+  if layer.is_empty() { return 0 }
+
+  all = kinds.pooled(layer[0].totals.size, layer)
+  var found = List<Vector>()
+  add_axes(edit found, layer, all.totals.map(total => (F64(total + 1) / F64(all.pixels)).sqrt()))
+  if found.size < lanes { layer.size - found.size } else { 0 }
+}
+
 // Adds axes until they describe all of these kinds, which takes fewer than one each if some are
 // mixtures of others. The very first is added even if it's zero.
 fn add_axes(edit found: List<Vector>, layer: [Kind], noise: Vector) {

@@ -2,8 +2,12 @@
 //
 // A pixel is left over if it fails the noise test against its likeliest kind. Those pixels are
 // sampled in turn, for kinds that were too rare to show in the first sample.
+//
+// Materials that shade into each other make many small kinds, which are only the steps of a
+// gradient. Power iteration finds its axis far more exactly, so such a scan keeps no small kind.
 
 import random
+import ./axes
 import ./kinds { Guess, Kind }
 import ./noise { NoiseTest }
 import ./passes { Scan }
@@ -17,11 +21,15 @@ const max_offered = 64
 // A pixel with no more than this share of a guess's counts would fail against a better one too.
 const negligible_share = F32(1) / 32.0
 
+// A gradient has at least this many mixtures, and a small kind at most this share of the part.
+const min_gradient_steps = 3
+const small_one_in = 20
+
 pub data Census {
   // The commonest is first.
   kinds: List<Kind> = [],
 
-  // How many of the pixels that were left over stand clear of the noise, up to two in each tile.
+  // How many pixels have no kind and could be particles. Beyond two, some aren't counted.
   specks: Int = 0,
 }
 
@@ -29,14 +37,20 @@ pub fn run<E>(edit scan: Scan, read: fn(Size, edit [u16]) fails E, take sample: 
   claim scan.follows(old scan)
 
   channels = scan.shape.channels
-  var left_over = sample, census = Census {}, is_in_doubt = false
+  var left_over = sample, census = Census {}, is_in_doubt = false, has_gradient = false
   for pass in 0..max_passes {
     more = replace(edit left_over, Sample.new(scan.shape)).kinds()
-    is_any_new = census.kinds.size < max_kinds
-      and more.any(kind => not census.kinds.any(known => kind.passes_for(known)))
+    var likely = kinds.merged(census.kinds + more)
+    likely.truncate(max_kinds)
+    has_gradient = has_gradient
+      or axes.count_mixtures(likely.filter(kind => not kind.is_nearly_empty()))
+        >= min_gradient_steps
+    if has_gradient { _ = drop_small(edit likely, likely.sum(kind => kind.pixels)) }
+
+    is_any_new = likely.any(kind => not census.kinds.any(known => kind.passes_for(known)))
     if not (is_any_new or (pass == 1 and is_in_doubt)) { break }
 
-    guesses = kinds.merged(census.kinds + more).first_items(max_kinds).map(Guess.of)
+    guesses = likely.map(Guess.of)
     census = Census { kinds: guesses.map(_ => Kind.empty(channels)) }
     scan.pass(
       read,
@@ -52,7 +66,19 @@ pub fn run<E>(edit scan: Scan, read: fn(Size, edit [u16]) fails E, take sample: 
     census.kinds = kinds.merged(census.kinds)
   }
 
+  if has_gradient {
+    census.specks += drop_small(edit census.kinds, scan.shape.pixels())
+  }
+
   census
+}
+
+// Drops the kinds that are small among this many pixels, and returns how many pixels they had.
+fn drop_small(edit found: List<Kind>, pixels: Int) -> Int {
+  part = pixels - found.sum(kind => if kind.is_nearly_empty() { kind.pixels } else { 0 })
+  before = found.sum(kind => kind.pixels)
+  found.retain(kind => kind.is_nearly_empty() or kind.pixels > part / small_one_in)
+  before - found.sum(kind => kind.pixels)
 }
 
 data SortedTile {

@@ -39,3 +39,13 @@ test "a scan in which no two pixels are alike takes no pass" {
   (census, passes_made) = census_of(cube)
   expect census.kinds.is_empty() and passes_made == 0
 }
+
+test "the steps of a gradient are no kinds, but the materials at its ends are" {
+  cube = Cube.of(Shape { width: 100, height: 10, channels: 2 }, (pixel, channel) => {
+    share = (pixel % 100 - 50).clamp(0, 10)
+    u16(1000 * if channel == 0 { share } else { 10 - share })
+  })
+
+  (census, _) = census_of(cube)
+  expect census.kinds.map(kind => kind.pixels) == [510, 400]
+}

@@ -63,6 +63,10 @@ with tempfile.TemporaryDirectory() as folder:
         output = run("pack", "part.raw", "dim.smap")[0]
         assert len(read("dim.smap")) <= min(1.05 * best, 1.03 * before), (dose, output)
 
+    # In a bright scan, the oxide's many thicknesses still need only one spectrum.
+    run("simulate", "part.raw", "--counts", 20_000)
+    assert "basis spectra: 4, exceptions: 1\n" in run("pack", "part.raw", "bright.smap")[0]
+
     # A scan of 1 GiB takes no more memory than one of 64 MiB, and the most channels still fit.
     small, large, deep = pack_blank(128, 2048), pack_blank(512, 2048), pack_blank(32, 65536)
     print(f"peak memory: {small:.0f}, {large:.0f} and {deep:.0f} MiB")
