@@ -1,11 +1,11 @@
 # specmap
 
-Compresses a scan that has an X-ray spectrum at every pixel. It finds a few basis spectra by power
-iteration, and stores each pixel as a rounded mixture of them. A pixel whose leftover error is too large
-for counting noise is an *exception*, and keeps its exact counts, so a lone contaminant survives. The
-spectrum summed over the scan is exact too, and any energy band's map is drawn from the packed form. That map
-is an estimate, and **an estimated map can mislead over an area**, so name the bands that you'll report as
-you pack. Their maps are then exact (see "Kept bands").
+Compresses a scan that has an X-ray spectrum at every pixel. It finds a few basis spectra, by grouping like
+pixels and by power iteration, and stores each pixel as a rounded mixture of them. A pixel whose leftover
+error is too large for counting noise is an *exception*, and keeps its exact counts, so a lone contaminant
+survives. The spectrum summed over the scan is exact too, and any energy band's map is drawn from the packed
+form. That map is an estimate, and **an estimated map can mislead over an area**, so name the bands that
+you'll report as you pack. Their maps are then exact (see "Kept bands").
 
 Add it with `stet add DIR lab/specmap`, where DIR is this folder.
 
@@ -28,7 +28,7 @@ fn main() {
 
 | Call | What it does |
 |-|-|
-| `pack(shape, read, write)` | Packs a scan of any size. It calls `read` for 256 pixels at a time, in nine passes or a few more, and gives `write` the file in pieces. It fails if the scan changes meanwhile. |
+| `pack(shape, read, write)` | Packs a scan of any size. It calls `read` for 256 pixels at a time, in eight passes or a few more, and gives `write` the file in pieces. It fails if the scan changes meanwhile. |
 | `pack_counts(shape, counts)` | Packs a scan that's in memory. |
 | `pack_with_bands(shape, bands, read, write)`, `pack_counts_with_bands(shape, bands, counts)` | The same two, with up to 32 kept bands. They fail with `BadBands`, before reading or writing anything, if the bands are refused. |
 | `open(file)` | Checks a packed file, and fails if it's damaged. |
@@ -84,8 +84,8 @@ rule counts them all.
 
 | | No band | Eight bands | Each band, for each pixel |
 |-|-|-|-|
-| 2,000 counts a pixel | 239,653 bytes | 665,378 bytes | 0.81 bytes |
-| 10 counts a pixel | 60,411 bytes | 236,318 bytes | 0.34 bytes |
+| 2,000 counts a pixel | 239,647 bytes | 665,372 bytes | 0.81 bytes |
+| 10 counts a pixel | 59,418 bytes | 235,325 bytes | 0.34 bytes |
 
 - The cost is really for each piece, so two bands that overlap cost about as much as three that don't.
 - Those bands add a fifth to a third to the packing time, and nothing to its memory. Bands that cover the
@@ -124,7 +124,7 @@ Console.print("{smooth.at(0, 8).to_fixed(2)}, exact: {smooth.is_exact}")  // 12.
 
 ## The demo
 demo/main.stet streams raw files through the package. These commands simulate a cracked steel part with
-one pixel of chlorine, pack its 268 MB into 238 KB, and draw the crack's oxide and the speck.
+one pixel of chlorine, pack its 268 MB into 240 KB, and draw the crack's oxide and the speck.
 
     stet build demo/main.stet -o tmp/demo
     tmp/demo simulate tmp/part.raw
@@ -141,8 +141,8 @@ Both ways of drawing average the map if they're given a radius.
 
     tmp/demo draw-kept tmp/kept.smap O tmp/oxygen.pgm --radius 3
 
-On four cores, the same part at 1,024 × 1,024 × 2,048 (4 GiB) packs into 3.5 MB in 25 s and 29 MiB of
-memory, and a map takes 0.05 s. Two ordinary pixels of its million were kept along with the speck.
+On four cores, the same part at 1,024 × 1,024 × 2,048 (4 GiB) packs into 3.5 MB in 25 s and 32 MiB of
+memory, and a map takes 0.05 s. At most two ordinary pixels of its million were kept along with the speck.
 
 ## Dim scans
 A basis spectrum after the first is kept only if it makes the file smaller. In a dim scan, a material can
@@ -162,21 +162,33 @@ So a dim scan's map can show an element where there's none. Keep that element's 
 pixels before you pack.
 
 ## Particles
-A *particle* is a pixel that clearly fails the noise test against the spectrum of the rest of the scan, which
-is the *ground*. Where particles cover at most a tenth of the scan, the first basis spectrum is the ground's,
-however many and bright they are, and however dim it is. They get later basis spectra if those make the file
-smaller, and are otherwise kept exactly. Finding the ground takes one or two more passes, and a sample of
-up to 8 MiB, or 256 pixels if that's larger.
+A *particle* is a pixel that clearly fails the noise test against each of the part's materials. The *part* is
+all of the scan but its empty or nearly empty areas, which average at most 2 counts a pixel. Where particles
+cover at most a tenth of the part, or a tenth of a scan of one material, the materials' basis spectra come first
+and owe nothing to them, however bright they are. Particles get later spectra if those make the file smaller,
+and are otherwise kept exactly.
 
-Take a ground of one material, with its particles kept exactly. On any band's map, its pixels add up to their
-raw count n, to within 6√n + 6, or 2% of n if that's more. These are the limits:
-- **Rounding.** Where particles have basis spectra of their own, rounding may also move a ground pixel's band
-  by up to half a count for each of those spectra. That adds up over an area: on an iron ground of 5 counts a
-  pixel, with chlorine particles on 9% of it, the ground shows 619 counts of chlorine where it has 310.
-- **Faint particles.** Those that are too faint to fail the noise test count as ground, so their element is
+To tell them apart, packing sorts the pixels into *kinds* that share a spectrum. That takes up to three passes,
+and a sample of up to 8 MiB, or 256 pixels if that's larger. Counts can't say whether a rare kind is a material
+or particles, so there's one rule: **a kind that covers over a ninth of the part is a material.**
+
+Take a part of one material, with its particles kept exactly. On any band's map that hasn't been averaged, its
+clean pixels add up to their raw count n, to within 6√n + 6, or 2% of n if that's more. That holds however much
+empty space is around it, and for each of several materials that have a basis spectrum each. These are the
+limits:
+- **Rounding.** Each basis spectrum but a material's own, unless it's blank, may move its pixels' bands by up to
+  half a count. That adds up over an area: on iron of 5 counts a pixel, with chlorine particles on 9% of it,
+  the clean metal shows 619 counts of chlorine where it has 310.
+- **Rare materials.** One that covers a ninth of the part or less may be taken for particles, and then show
+  the element of real ones. So may the steps by which two materials shade into each other. It's usually still
+  kept apart from particles that are under half as common.
+- **More than a tenth.** Nothing is promised if particles cover more. Dim materials can then show their element
+  and lose their own. Compare a map's total with `sum_spectrum` to spot that.
+- **Faint particles.** Those that are too faint to fail the noise test count as material, so their element is
   spread over it.
-- **More than a tenth.** Nothing is promised of the ground's maps if particles cover more. A dim ground can
-  then show their element and lose its own. Compare a map's total with `sum_spectrum` to spot that.
+- **Dim materials.** Those that don't get a spectrum each are blended, as in "Dim scans". Below about 10 counts
+  a pixel they may not be told apart at all, and particles that share a line with one can then put a count or
+  two of their other elements in its pixels. A part that dim may also be blended with stray counts around it.
 
 ## The noise test
 A pixel fails if either of these is true. Below, m is an estimate, taken as 0 for the noise if it's negative.
@@ -238,17 +250,18 @@ Checked on every call:
 Only tested:
 - Lone specks fail the noise test, from faint to blinding. Ordinary pixels don't, if each material has a
   basis spectrum. In a scan of only a few hundred pixels, specks can skew the basis so that some do.
-- All that "Particles" says, from a blank ground to a bright one (test/particles.py has real sizes). The
-  search starts from a sample of the pixels, which could mislead it in about one scan in a million.
-- Power iteration finds the materials, and those that clearly pay for a basis spectrum get one. That's
-  judged by an estimate, so a file can be a few percent larger than the best one.
+- All that "Particles" says, from a blank part to a bright one (test/particles.py and test/parts.py have real
+  sizes). The kinds are found in samples of the pixels, which could miss one.
+- The materials are found, and those that clearly pay for a basis spectrum get one. If there are more than 16,
+  only those left over are listed. That's judged by an estimate, so a file can be a few percent larger than
+  the best one, or by more where particles lie on several dim materials.
 - An estimated map agrees with the estimated pixels' spectra. Energies pick the right channels, for `band_map`
   and for a kept band.
 - An estimate adds up to the raw count in each kept band, and that's shared as "Kept bands" says.
 - An averaged map has the plain mean in every pixel but the exceptions, and averaging doesn't panic.
   test/averaged_scans.py has a dim film, and maps of a million pixels.
 - Bad bands are refused before anything is read or written, and good ones aren't.
-- With no kept band, the demo's files have the bytes that they had before bands could be kept.
+- Files that were written before edges were snapped to centers still open, with their kept bands' channels.
 - A scan that changes is refused, and what was written for it can't be opened.
 - The memory that packing really uses doesn't grow with the pixels, whether none, some or all of them are
   exceptions (test/demo.py, test/demo_bands.py and test/memory.py).
