@@ -39,12 +39,13 @@ pub fn run<E>(edit scan: Scan, read: fn(Size, edit [u16]) fails E, take sample: 
   channels = scan.shape.channels
   var left_over = sample, census = Census {}, is_in_doubt = false, has_gradient = false
   for pass in 0..max_passes {
-    more = replace(edit left_over, Sample.new(scan.shape)).kinds()
-    var likely = kinds.merged(census.kinds + more)
+    var seen = copy census.kinds[..]
+    seen.append(replace(edit left_over, Sample.new(scan.shape)).kinds())
+    var likely = kinds.merged(seen)
     likely.truncate(max_kinds)
-    has_gradient = has_gradient
-      or axes.count_mixtures(likely.filter(kind => not kind.is_nearly_empty()))
-        >= min_gradient_steps
+
+    mixtures = axes.count_mixtures(likely.filter(kind => not kind.is_nearly_empty()))
+    has_gradient = has_gradient or mixtures >= min_gradient_steps
     if has_gradient { _ = drop_small(edit likely, likely.sum(kind => kind.pixels)) }
 
     is_any_new = likely.any(kind => not census.kinds.any(known => kind.passes_for(known)))

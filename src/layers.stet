@@ -131,7 +131,7 @@ fn Part.has_material(self) -> Bool {
 // Whether all that fails against this kind could be particles on it. It's then the scan's ground.
 fn Part.lies_on(self, ground: Kind, shape: Shape) -> Bool {
   passing = @kinds.sum(kind => if kind.passes_for(ground) { kind.pixels } else { 0 })
-  clear = @kinds.sum(kind => if kind.is_clear_of([ground]) { kind.pixels } else { 0 })
+  clear = @kinds.sum(kind => if kind.misfit(ground) > kinds.clear_misfit { kind.pixels } else { 0 })
   @pixels - passing <= shape.pixels() / failing_one_in
     and clear <= shape.pixels() / particles_one_in
 }
