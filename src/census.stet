@@ -49,7 +49,7 @@ pub fn run<E>(edit scan: Scan, read: fn(Size, edit [u16]) fails E, take sample: 
     if has_gradient { _ = drop_small(edit likely, likely.sum(kind => kind.pixels)) }
 
     is_any_new = likely.any(kind => not census.kinds.any(known => kind.passes_for(known)))
-    if not (is_any_new or (pass == 1 and is_in_doubt)) { break }
+    if likely.is_empty() or not (is_any_new or (pass == 1 and is_in_doubt)) { break }
 
     guesses = likely.map(Guess.of)
     census = Census { kinds: guesses.map(_ => Kind.empty(channels)) }
