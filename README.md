@@ -141,8 +141,8 @@ Both ways of drawing average the map if they're given a radius.
 
     tmp/demo draw-kept tmp/kept.smap O tmp/oxygen.pgm --radius 3
 
-On four cores, the same part at 1,024 × 1,024 × 2,048 (4 GiB) packs into 3.5 MB in 25 s and 32 MiB of
-memory, and a map takes 0.05 s. At most two ordinary pixels of its million were kept along with the speck.
+On four cores, the same part at 1,024 × 1,024 × 2,048 (4 GiB) packs into 3.5 MB in 25 s and 34 MiB of
+memory, and a map takes 0.05 s. Only the speck was listed, of its million pixels.
 
 ## Dim scans
 A basis spectrum after the first is kept only if it makes the file smaller. In a dim scan, a material can
