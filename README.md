@@ -250,7 +250,7 @@ Checked on every call:
 Only tested:
 - Lone specks fail the noise test, from faint to blinding. Ordinary pixels don't, if each material has a
   basis spectrum. In a scan of only a few hundred pixels, specks can skew the basis so that some do.
-- All that "Particles" says, from a blank part to a bright one (test/particles.py and test/parts.py have real
+- All that "Particles" says, from a blank part to a bright one (tests/real_sizes/particles.stet and tests/real_sizes/parts.stet have real
   sizes). The kinds are found in samples of the pixels, which could miss one.
 - The materials are found, and those that clearly pay for a basis spectrum get one. If there are more than 16,
   only those left over are listed. That's judged by an estimate, so a file can be a few percent larger than
@@ -259,7 +259,7 @@ Only tested:
   and for a kept band.
 - An estimate adds up to the raw count in each kept band, and that's shared as "Kept bands" says.
 - An averaged map has the plain mean in every pixel but the exceptions, and averaging doesn't panic.
-  test/averaged_scans.py has a dim film, and maps of a million pixels.
+  tests/real_sizes/averaged_scans.stet has a dim film, and maps of a million pixels.
 - Bad bands are refused before anything is read or written, and good ones aren't.
 - Files that were written before edges were snapped to centers still open, with their kept bands' channels.
 - A scan that changes is refused, and what was written for it can't be opened.
@@ -267,6 +267,6 @@ Only tested:
   exceptions (test/demo.py, test/demo_bands.py and test/memory.py).
 - The bytes are the same on one core as on several.
 
-test/large_scans.py also compares every pixel with its raw counts, in scans of 2,048 to 65,536 channels and
-several batches, using a separate, plain version of the noise test. test/kept_scans.py does the same with
+tests/real_sizes/large_scans.stet also compares every pixel with its raw counts, in scans of 2,048 to 65,536 channels and
+several batches, using a separate, plain version of the noise test. tests/real_sizes/kept_scans.stet does the same with
 kept bands. All of the test scans are simulated. None came from a real detector.

@@ -90,7 +90,7 @@ test "that holds for a blank scan, a saturated one and one that's half of each" 
   expect_faithful(cube, [KeptBand { name: "low", low_ev: 0.0, high_ev: 100.0 }])
 }
 
-// test/large_scans.py has both at once.
+// test/real_sizes.py has both at once.
 test "that holds across batches, and for thousands of channels" {
   (width, channels) = each((4100, 5), (9, 2051))
   var rng = random.new(1)

@@ -1,21 +1,13 @@
 #!/usr/bin/env python3
 # Measures the memory that packing takes when a scan has many exceptions. demo.py has blank scans.
-import os
-import subprocess
-import tempfile
+from programs import Program
 
 
 def pack(rows, channels, materials):
     """Returns the number of basis spectra, the share of exceptions, and the peak memory in MiB."""
-    args = [program, "--rows", rows, "--channels", channels, "--materials", materials]
     # Each core has scratch space of its own, so the limits below are for a given number.
-    env = dict(os.environ, STET_CORES="4")
-    child = subprocess.Popen(list(map(str, args)), env=env, stdout=subprocess.PIPE, text=True)
-    output = child.stdout.read()
-    _, status, usage = os.wait4(child.pid, 0)
-    assert status == 0, args
+    output, peak = program.measure("--rows", rows, "--channels", channels, "--materials", materials, cores=4)
     spectra, exceptions, size = map(int, output.split())
-    peak = usage.ru_maxrss / 1024
     print(f"{rows} rows of {channels} channels: {exceptions} exceptions, {size} bytes, {peak:.0f} MiB")
     return spectra, exceptions / (256 * rows), peak
 
@@ -29,10 +21,7 @@ def expect_no_growth(few_rows, many_rows, channels, materials, least_share):
     assert peaks[1] < peaks[0] + 6 and peaks[1] < 64, peaks
 
 
-with tempfile.TemporaryDirectory() as folder:
-    program = os.path.join(folder, "streamed_scan")
-    subprocess.run(["stet", "build", "tests/streamed_scan.stet", "-o", program], check=True)
-
+with Program("tests/streamed_scan.stet") as program:
     # Every pixel is an exception of the largest size, and the file is over 500 MiB.
     expect_no_growth(32, 512, channels=2048, materials=0, least_share=1)
 

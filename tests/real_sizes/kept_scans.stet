@@ -1,11 +1,11 @@
 // Packs real-sized scans with kept bands, and compares their maps with the raw counts. That would
-// take too long unoptimized, so test/kept_scans.py builds and runs this.
+// take too long unoptimized, so test/real_sizes.py builds and runs this.
 
 import parallel
 import random
-import ../demo/specimen { Specimen }
-import ../specmap { KeptBand, Packed, Point, Shape }
-import ./plain
+import ../../demo/specimen { Specimen }
+import ../../specmap { KeptBand, Packed, Point, Shape }
+import ../plain
 
 const elements: List<KeptBand> = [
   KeptBand { name: "O", low_ev: 450.0, high_ev: 600.0 },

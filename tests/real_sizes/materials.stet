@@ -1,11 +1,11 @@
 // Packs real-sized scans of several bright materials, and counts the pixels that are listed. That
-// would take too long unoptimized, so test/materials.py builds and runs this.
+// would take too long unoptimized, so test/real_sizes.py builds and runs this.
 
 import parallel
 import random
-import ../demo/specimen { spectrum_of }
-import ../specmap { Packed, Point, Shape }
-import ./plain
+import ../../demo/specimen { spectrum_of }
+import ../../specmap { Packed, Point, Shape }
+import ../plain
 
 fn main() {
   for seed in 1..=3 {

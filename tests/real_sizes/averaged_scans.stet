@@ -1,10 +1,10 @@
 // Averages the maps of real-sized scans. That would take too long unoptimized, so
-// test/averaged_scans.py builds and runs this.
+// test/real_sizes.py builds and runs this.
 
 import parallel
 import random
-import ../specmap { KeptBand, Point, Shape }
-import ./plain
+import ../../specmap { KeptBand, Point, Shape }
+import ../plain
 
 fn main() {
   dim_film()

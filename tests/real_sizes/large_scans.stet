@@ -1,10 +1,10 @@
 // Packs scans of real sizes, and compares every pixel with its raw counts. That would take too long
-// unoptimized, so test/large_scans.py builds and runs this.
+// unoptimized, so test/real_sizes.py builds and runs this.
 
 import parallel
 import random
-import ../specmap { Packed, Point, Shape }
-import ./plain
+import ../../specmap { Packed, Point, Shape }
+import ../plain
 
 // None of these is a whole number of tiles, or of batches.
 const shapes: List<Shape> = [

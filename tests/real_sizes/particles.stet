@@ -1,11 +1,11 @@
 // Packs real-sized scans of bright particles on a dim ground, and compares the ground's maps with
-// its raw counts. That would take too long unoptimized, so test/particles.py builds and runs this.
+// its raw counts. That would take too long unoptimized, so test/real_sizes.py builds and runs this.
 
 import parallel
 import random
-import ../demo/specimen { Specimen }
-import ../specmap { Packed, Shape }
-import ./plain
+import ../../demo/specimen { Specimen }
+import ../../specmap { Packed, Shape }
+import ../plain
 
 // The channels from `first` up to, but not including, `end`.
 pub data Band { name: Text, first: Int, end: Int }

@@ -1,11 +1,12 @@
 // Packs real-sized scans of a part with particles on it, and compares its clean pixels' maps with
-// their raw counts. That would take too long unoptimized, so test/parts.py builds and runs this.
+// their raw counts. That would take too long unoptimized, so test/real_sizes.py builds and runs
+// this.
 
 import parallel
 import random
-import ../specmap { Shape }
+import ../../specmap { Shape }
 import ./particles { Band, Trial, aluminum, chlorine, iron }
-import ./plain
+import ../plain
 
 const shape = Shape { width: 128, height: 128, channels: 1024 }
 
