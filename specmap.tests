@@ -1,14 +1,12 @@
 import crc
 import random
 import ./tests/plain
-import ./tests/scans { Cube }
-
-fn packed(cube: Cube, bands: [KeptBand] = []) -> Packed {
-  open(pack_counts_with_bands(cube.shape, bands, cube.counts))
-}
+import ./tests/helpers/cubes { Cube }
+import ./tests/helpers/scans
+import ./tests/helpers/stages { expect_each_spectrum_pays, file_with, model_of }
 
 fn expect_faithful(cube: Cube, bands: [KeptBand] = []) {
-  scan = packed(cube, bands)
+  scan = cube.packed(bands)
   expect scan.shape == cube.shape
   expect scan.sum_spectrum == cube.totals()
 
@@ -99,14 +97,14 @@ test "that holds across batches, and for thousands of channels" {
   })
 
   for pixel in [0, width - 5, width - 4, 2 * width - 1] { cube.add_speck(pixel, channels - 2, 90) }
-  expect packed(cube).exceptions().size >= 4
+  expect cube.packed().exceptions().size >= 4
   expect_faithful(cube)
 }
 
 test "a lone speck is the only exception, whether it's faint or blinding" {
   var cube = scans.striped(20, 3, 25.0)
   cube.add_speck(13 * 20 + 7, 45, each(u16(8), 300, 60_000))
-  scan = packed(cube)
+  scan = cube.packed()
 
   expect scan.exceptions() == [Point { x: 7, y: 13 }]
   expect scan.spectrum(7, 13) == :exact(copy cube.spectrum(13 * 20 + 7))
@@ -117,7 +115,7 @@ test "a lone speck is still kept where ordinary exceptions cost less than a thir
   var cube = scans.striped(20, 3, 20.0)
   (height, exceptions) = each((u16(8), 19), (300, 18), (60_000, 18))
   cube.add_speck(13 * 20 + 7, 45, height)
-  scan = packed(cube)
+  scan = cube.packed()
 
   expect scan.exceptions().size == exceptions
   expect scan.spectrum(7, 13) == :exact(copy cube.spectrum(13 * 20 + 7))
@@ -127,7 +125,7 @@ test "a lone speck is still kept where ordinary exceptions cost less than a thir
 test "a lone pixel that lacks a peak is kept too" {
   var cube = scans.striped(20, 1, 100.0)
   cube.counts[5 * 48..][2..7].fill(0)
-  expect packed(cube).exceptions() == [Point { x: 5, y: 0 }]
+  expect cube.packed().exceptions() == [Point { x: 5, y: 0 }]
 }
 
 // Materials that only just fail the noise test without their own spectrum make for close decisions.
@@ -144,13 +142,13 @@ test "so it does with kept bands, and the exceptions that they add" (seed: u32) 
 }
 
 fn expect_smallest_file(cube: Cube, bands: [KeptBand]) {
-  file = pack_counts_with_bands(cube.shape, bands, cube.counts)
+  file = cube.file(bands)
 
-  found = cube.model(bands)
+  found = model_of(cube, bands)
   kept = open(file).basis.map(spectrum => found.basis.find(spectrum) else panic("it was found"))
   model = found.keeping(kept)
-  expect cube.file_with(model) == file
-  cube.expect_each_spectrum_pays(model, file.size)
+  expect file_with(cube, model) == file
+  expect_each_spectrum_pays(cube, model, file.size)
 }
 
 // A scan with no noise, whose left columns hold (0, count), and the rest (count, 0).
@@ -162,7 +160,7 @@ fn two_layers(left_columns: Int, count: u16) -> Cube {
 
 test "two dim layers share a basis spectrum, since their average passes the noise test" {
   cube = two_layers(32, 20)
-  file = pack_counts(cube.shape, cube.counts)
+  file = cube.file()
   scan = open(file)
 
   expect scan.basis.size == 1 and scan.exceptions() == []
@@ -170,12 +168,12 @@ test "two dim layers share a basis spectrum, since their average passes the nois
   expect scan.sum_spectrum == [40_960, 40_960]
 
   // The second spectrum loses on its merits, and not because its file has grown.
-  expect cube.file_with(cube.model().keeping([0, 1])).size <= 2415
+  expect file_with(cube, model_of(cube).keeping([0, 1])).size <= 2415
 }
 
 test "two bright layers get a basis spectrum each" {
   cube = two_layers(32, 200)
-  file = pack_counts(cube.shape, cube.counts)
+  file = cube.file()
   scan = open(file)
 
   expect scan.basis.size == 2 and scan.exceptions() == []
@@ -184,7 +182,7 @@ test "two bright layers get a basis spectrum each" {
 
 test "a layer that's one pixel wide is kept as exceptions" {
   cube = two_layers(1, 200)
-  file = pack_counts(cube.shape, cube.counts)
+  file = cube.file()
   scan = open(file)
 
   expect scan.basis.size == 1 and file.size <= 1860
@@ -199,8 +197,8 @@ test "three rare phases get no basis spectra, since together those cost more tha
     if channel == phase { 100 } else { 0 }
   })
 
-  expect pack_counts(cube.shape, cube.counts).size <= 3959
-  expect packed(cube).basis.size == 2
+  expect cube.file().size <= 3959
+  expect cube.packed().basis.size == 2
 }
 
 test "the scan is read in order, a tile at a time, and the summary describes the file" {
@@ -285,7 +283,7 @@ test "the caller's own failure is passed back" {
 test "a map shows what each pixel's spectrum holds in the band" (seed: u32) {
   var rng = random.new(seed), cube = scans.striped(17, 3, 100.0, seed)
   for _ in 0..3 { cube.add_speck(rng.below(17 * 17), 1 + rng.below(46), 500) }
-  scan = packed(cube)
+  scan = cube.packed()
   first = rng.below(48)
   end = rng.between(first + 1, 48)
   map = scan.channel_map(first, end)
@@ -293,7 +291,7 @@ test "a map shows what each pixel's spectrum holds in the band" (seed: u32) {
   for pixel in 0..17 * 17 {
     (x, y) = (pixel % 17, pixel / 17)
     match scan.spectrum(x, y) {
-      :exact(_) => expect map.at(x, y) == cube.spectrum(pixel)[first..end].sum(count => F64(count))
+      :exact(_) => expect map.at(x, y) == cube.count_in(pixel, first, end)
       :estimated(estimate) => {
         expect (map.at(x, y) - estimate[first..end].sum(count => F64(count))).abs() < 0.01
       }
@@ -305,7 +303,7 @@ test "a map shows what each pixel's spectrum holds in the band" (seed: u32) {
 test "so it does with kept bands, and one that says it's exact has the raw counts" (seed: u32) {
   var rng = random.new(Int(seed) + 1)
   cube = random_scan(seed)
-  scan = packed(cube, cube.random_bands(edit rng))
+  scan = cube.packed(cube.random_bands(edit rng))
   kept = plain.channels_of(cube.shape, scan.kept_bands)
   spectra = List.filled_by(cube.shape.pixels(), pixel => {
     match scan.spectrum(pixel % cube.shape.width, pixel / cube.shape.width) {
@@ -326,9 +324,7 @@ test "so it does with kept bands, and one that says it's exact has the raw count
       expect map.is_exact == plain.is_exact(kept, first, end)
       for pixel, shown in map.counts {
         expect (shown - spectra[pixel][first..end].sum()).abs() <= max(0.01, 1e-5 * shown)
-        if map.is_exact {
-          expect shown == cube.spectrum(pixel)[first..end].sum(count => F64(count))
-        }
+        if map.is_exact { expect shown == cube.count_in(pixel, first, end) }
       }
     }
   }
@@ -337,7 +333,7 @@ test "so it does with kept bands, and one that says it's exact has the raw count
 test "a map is closer to the truth than the raw counts are, and a speck leaves no ghost on it" {
   var cube = scans.striped(20, 2, 50.0)
   cube.add_speck(399, 45, 60_000)
-  scan = packed(cube)
+  scan = cube.packed()
   channel = each(4, 12, 45)
   map = scan.channel_map(channel, channel + 1)
 
@@ -364,7 +360,7 @@ test "a bright speck on a dim film doesn't take over the film's maps" {
   var rng = random.new(1)
   var cube = film(Shape { width: 24, height: 24, channels: 256 }, 2.0, edit rng)
   cube.add_speck(0, 200, 1500)
-  scan = packed(cube)
+  scan = cube.packed()
 
   expect scan.channel_map(0, 32).counts.sum() > 0.95 * F64(cube.totals()[..32].sum())
   expect scan.channel_map(199, 202).counts[1..].sum() < 10.0
@@ -387,13 +383,13 @@ test "specks are listed, and the other pixels' maps hold their own counts, at an
     cube.add_speck(pixel, [21, 28][rng.below(2)], u16(64) << rng.below(10))
   }
 
-  scan = packed(cube)
+  scan = cube.packed()
   expect scan.exceptions().map(point => point.y * shape.width + point.x) == specks
 
   others = pixels.filter(pixel => not specks.has(pixel))
   for (first, end) in bands {
     map = scan.channel_map(first, end)
-    held = others.sum(pixel => cube.spectrum(pixel)[first..end].sum(count => F64(count)))
+    held = others.sum(pixel => cube.count_in(pixel, first, end))
     shown = others.sum(pixel => map.counts[pixel])
     expect (shown - held).abs() <= 6.0 * held.sqrt() + 6.0
   }
@@ -403,7 +399,7 @@ test "many bright particles on a dim film don't turn it into their own element" 
   var rng = random.new(1)
   var cube = film(Shape { width: 32, height: 32, channels: 256 }, 2.0, edit rng)
   for pixel in 0..1024 by 32 { cube.add_speck(pixel, 200, 70) }
-  scan = packed(cube)
+  scan = cube.packed()
 
   expect scan.channel_map(0, 32).counts.sum() > 0.95 * F64(cube.totals()[..32].sum())
   expect scan.channel_map(199, 202).counts.sum() < 1.01 * F64(cube.totals()[199..202].sum())
@@ -442,7 +438,7 @@ fn expect_same_bands(shown: [F64], raw: [F64], slack: F64 = 0.0) {
 
 // Packs the scan, and holds the pixels that have no particle to their raw counts.
 fn expect_true_ground(cube: Cube, has_particle: [Bool], bands: [KeptBand] = []) {
-  scan = packed(cube, bands)
+  scan = cube.packed(bands)
   ground = List.filled_by(has_particle.size, pixel => pixel).filter(i => not has_particle[i])
   raw = List.filled_by(cube.shape.channels, c => ground.sum(i => F64(cube.spectrum(i)[c])))
   total = raw.sum()
@@ -491,7 +487,7 @@ test "even a few particles get a basis spectrum, if that's smaller than keeping 
     }
   }
 
-  scan = packed(cube)
+  scan = cube.packed()
   expect scan.basis.size == spectra and scan.exceptions().size == exceptions
 }
 
@@ -499,7 +495,7 @@ test "even a few particles get a basis spectrum, if that's smaller than keeping 
 test "a dim scan's map adds up to nearly what the scan holds" {
   cube = scans.striped(40, each(1, 3), each(0.5, 1.0, 3.0))
   total = F64(cube.totals().sum())
-  expect (packed(cube).channel_map(0, 48).counts.sum() - total).abs() < 0.03 * total
+  expect (cube.packed().channel_map(0, 48).counts.sum() - total).abs() < 0.03 * total
 }
 
 test "a scan with one count in each pixel keeps them on its maps" {
@@ -507,7 +503,7 @@ test "a scan with one count in each pixel keeps them on its maps" {
     if channel == pixel % 16 { 1 } else { 0 }
   })
 
-  expect packed(cube).channel_map(0, 16).counts.all(count => (count - 1.0).abs() < 0.01)
+  expect cube.packed().channel_map(0, 16).counts.all(count => (count - 1.0).abs() < 0.01)
 }
 
 // A detector that's busy with one photon misses the next, so its counts vary less than Poisson's.
@@ -523,7 +519,7 @@ test "a map holds the scan's counts, however few of them share a pixel" (seed: u
     }
   }
 
-  scan = packed(cube)
+  scan = cube.packed()
   for channel, total in cube.totals() {
     shown = scan.channel_map(channel, channel + 1).counts.sum()
     expect (shown - F64(total)).abs() <= 6.0 * F64(total).sqrt() + 6.0
@@ -532,13 +528,13 @@ test "a map holds the scan's counts, however few of them share a pixel" (seed: u
 
 test "a nearly empty scan's first basis spectrum is still a spectrum" {
   cube = scans.striped(each(3, 7, 12), 5, 0.1, each(1..=4))
-  expect packed(cube).basis[0].all(value => value >= 0.0)
+  expect cube.packed().basis[0].all(value => value >= 0.0)
   expect_faithful(cube)
 }
 
 test "a band has the channels that are centered in it, and is refused if there are none" {
   shape = Shape { width: 1, height: 1, channels: 4, first_ev: 100.0, ev_per_channel: 20.0 }
-  scan = packed(Cube { shape, counts: [1000, 2000, 4000, 8000] })
+  scan = Cube { shape, counts: [1000, 2000, 4000, 8000] }.packed()
 
   expect scan.band_map(120.0, 160.0).counts == scan.channel_map(1, 3).counts
   expect scan.band_map(121.0, 161.0).counts == scan.channel_map(2, 4).counts
@@ -553,7 +549,7 @@ test "a band has the channels that are centered in it, and is refused if there a
 fn speckled_file(bands: [KeptBand]) -> List<u8> {
   var cube = scans.striped(17, 2, 50.0)
   cube.add_speck(270, 45, 40)
-  pack_counts_with_bands(cube.shape, bands, cube.counts)
+  cube.file(bands)
 }
 
 // A forger would mend the checksum, so this does too.
@@ -598,7 +594,7 @@ test "no ordinary pixel is listed if each material has a basis spectrum, however
     plain.noisy_count(edit rng, height * (peak + background * (-fading * F64(channel)).exp()))
   })
 
-  scan = packed(cube)
+  scan = cube.packed()
   expect scan.basis.size == materials and scan.exceptions() == []
 }
 
@@ -632,7 +628,7 @@ test "a part keeps its own counts, however many nearly empty pixels lie around i
   var part = film(Shape { width: 16, height: 8, channels: 32 }, dose, edit rng)
   clean = clean_pixels(scatter_particles(edit part, edit rng))
   (cube, start) = surrounded(part, if rng.chance(0.5) { 0.0 } else { rng.float() }, edit rng)
-  scan = packed(cube)
+  scan = cube.packed()
   (shown, raw) = shown_and_raw(scan, cube, clean.map(pixel => start + pixel))
 
   // Rounding may move each pixel by half a count for each spectrum but the part's own.
@@ -655,7 +651,7 @@ test "particles put their element on no material of a part that has several" (se
   is_bright = dose >= 200.0
   stray = if is_bright { rng.float() } else { 0.0 }
   (cube, start) = if rng.chance(0.25) { surrounded(part, stray, edit rng) } else { (part, 0) }
-  scan = packed(cube)
+  scan = cube.packed()
   listed = scan.exceptions().map(point => point.y * 50 + point.x - start)
   are_all_listed = listed.count(pixel => has_particle[pixel]) == has_particle.count(has => has)
 
@@ -681,7 +677,7 @@ test "of too many materials, 16 get a basis spectrum, and only the others are li
     plain.noisy_count(edit rng, if channel == kinds[pixel] { 3000.0 } else { 0.0 })
   })
 
-  scan = packed(cube)
+  scan = cube.packed()
   left_over = Set.of(scan.exceptions().map(point => kinds[point.x]))
   expect scan.basis.size == 16 and left_over.size == materials - 16
 }

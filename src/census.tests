@@ -1,4 +1,5 @@
-import ../tests/scans { Cube }
+import ../tests/helpers/cubes { Cube }
+import ../tests/helpers/scans
 import ./shape { Shape }
 
 // Returns the census, and how many passes it took.

@@ -1,12 +1,14 @@
 import random
 import ../tests/plain
-import ../tests/scans { Cube }
+import ../tests/helpers/cubes { Cube }
+import ../tests/helpers/scans
+import ../tests/helpers/stages { model_of }
 import ./shape { Shape }
 
 test "three basis spectra describe three materials, but not a speck" {
   var cube = scans.striped(16, 3, each(20.0, 3000.0))
   cube.add_speck(50, 45, 80)
-  model = cube.model()
+  model = model_of(cube)
   fit = fit_tile(cube.counts, model.keeping([0, 1, 2]))
 
   expect fit.exceptions == [50]
@@ -15,7 +17,7 @@ test "three basis spectra describe three materials, but not a speck" {
 }
 
 fn exceptions_with_two_spectra(cube: Cube) -> Int {
-  model = cube.model().keeping([0, 1])
+  model = model_of(cube).keeping([0, 1])
   tiles = cube.counts.chunks(256 * cube.shape.channels).list()
   tiles.sum(tile => fit_tile(tile, model).exceptions.size)
 }
@@ -48,6 +50,6 @@ test "nor in the deep shadows of a bright scan" {
 
 test "basis spectra that are all zeros get no weight" {
   cube = Cube.of(Shape { width: 2, height: 1, channels: 1 }, (_, _) => 100)
-  fit = fit_tile(cube.counts, cube.model().keeping([0, 1, 2]))
+  fit = fit_tile(cube.counts, model_of(cube).keeping([0, 1, 2]))
   expect fit.exceptions == [] and fit.weights[1][..3] == [100.0, 0.0, 0.0]
 }

@@ -1,6 +1,8 @@
 import random
 import ../tests/plain
-import ../tests/scans { Cube }
+import ../tests/helpers/cubes { Cube }
+import ../tests/helpers/scans
+import ../tests/helpers/stages { layers_of }
 
 // Each pixel has one of the test materials, and a brightness. There are enough of them
 // that the sample has only some.
@@ -10,6 +12,11 @@ fn scan_of(seed: Int, pixel_at: fn(Int) -> (Int, F64)) -> Cube {
     (kind, brightness) = pixel_at(pixel)
     plain.noisy_count(edit rng, brightness * scans.material(kind, channel))
   })
+}
+
+// Each channel's total over the scan's first layer, or none if it has no layer.
+fn first_layer_totals(cube: Cube) -> List<Int>? {
+  kinds.pooled(cube.shape.channels, try layers_of(cube).first()).totals
 }
 
 // Each channel's total without the particles, which are in every tenth pixel.
@@ -32,7 +39,7 @@ test "particles are left out, whether they're brighter than the ground, dimmer o
     if pixel % 10 == 0 { (1, particles[pixel / 10 % particles.size]) } else { (0, ground) }
   })
 
-  expect cube.ground() == totals_of_ground(cube)
+  expect first_layer_totals(cube) == totals_of_ground(cube)
 }
 
 test "holes, shadows and thick spots are all part of the ground" {
@@ -45,7 +52,7 @@ test "holes, shadows and thick spots are all part of the ground" {
     }
   })
 
-  expect cube.ground() == totals_of_ground(cube)
+  expect first_layer_totals(cube) == totals_of_ground(cube)
 }
 
 // Against the scan's mean, these particles pass the noise test.
@@ -54,7 +61,7 @@ test "particles can't hide behind each other, even where they don't add to a pix
     if pixel % 10 == 0 { [u16(987), 13][channel] } else { [u16(1000), 0][channel] }
   })
 
-  expect cube.ground() == totals_of_ground(cube)
+  expect first_layer_totals(cube) == totals_of_ground(cube)
 }
 
 test "a particle of just the ground's main element is told from a dim ground" {
@@ -68,7 +75,7 @@ test "a particle of just the ground's main element is told from a dim ground" {
     plain.noisy_count(edit rng, dose * if channel == 0 { 0.4 } else { 0.02 })
   })
 
-  expect cube.ground() == totals_of_ground(cube)
+  expect first_layer_totals(cube) == totals_of_ground(cube)
 }
 
 test "two dim materials are one ground, if there are particles to keep out of it" {
@@ -82,15 +89,15 @@ test "two dim materials are one ground, if there are particles to keep out of it
     if channel == own { u16(count) } else { 0 }
   })
 
-  expect cube.ground() == totals_of_ground(cube)
+  expect first_layer_totals(cube) == totals_of_ground(cube)
 }
 
-test "without particles, they have no ground, and may get a basis spectrum each" {
+test "two dim materials with no particles have no layer, and may get a basis spectrum each" {
   cube = Cube.of(Shape { width: 50, height: 42, channels: 2 }, (pixel, channel) => {
     if (pixel < 1050) == (channel == 0) { 38 } else { 0 }
   })
 
-  expect cube.ground() is none
+  expect first_layer_totals(cube) is none
 }
 
 test "pixels that only just fail don't use up the particles' tenth of the scan" {
@@ -99,18 +106,18 @@ test "pixels that only just fail don't use up the particles' tenth of the scan" 
     if channel == own { u16(count) } else { 0 }
   })
 
-  expect cube.ground()?.last() == 0
+  expect first_layer_totals(cube)?.last() == 0
 }
 
-test "a scan has no ground if its other material is common" {
+test "two common materials with no particles are left to power iteration" {
   one_in = each(2, 4)
   cube = scan_of(1, pixel => if pixel % one_in == 0 { (1, 100.0) } else { (0, 100.0) })
-  expect cube.ground() is none
+  expect first_layer_totals(cube) is none
 }
 
 test "a part that's too large to be particles is the ground, and not the empty space around it" {
   cube = scan_of(1, pixel => if pixel % 7 == 0 { (1, 100.0) } else { (0, 0.0) })
-  expect cube.ground() == cube.totals()
+  expect first_layer_totals(cube) == cube.totals()
 }
 
 // Returns how many pixels each layer has, if runs of these lengths each have a channel of their
@@ -122,7 +129,7 @@ fn layer_sizes(runs: [Int], blank_pixels: Int = 0) -> List<Int> {
     if channel == own[pixel] { 200 } else { 0 }
   })
 
-  cube.layers().map(layer => layer.sum(kind => kind.pixels))
+  layers_of(cube).map(layer => layer.sum(kind => kind.pixels))
 }
 
 test "materials share a layer, and particles on a tenth of the part stay out of it" {
@@ -136,6 +143,6 @@ test "a rare material is kept apart from particles that are far rarer" {
   expect layer_sizes([950, 30, 20]) == [950]
 }
 
-test "so are materials that are each too rare to be sure of" {
+test "materials that are each too rare to be sure of are kept apart from rarer particles" {
   expect layer_sizes(List.filled(12, 80) + [30]) == [960]
 }

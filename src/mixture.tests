@@ -1,15 +1,16 @@
-import ../tests/scans
+import ../tests/helpers/scans
+import ../tests/helpers/stages { model_of }
 
 test "a rough weight doesn't depend on which other spectra are kept" {
   cube = scans.striped(9, 3, 50.0)
-  model = cube.model()
+  model = model_of(cube)
   narrowed = model.keeping([0, 2])
   expect column(narrowed.rough_weights(cube.counts), 1)
     == column(model.rough_weights(cube.counts), 2)
 }
 
 test "a basis spectrum's largest band is one count, and storing it loses nothing" {
-  for spectrum in scans.striped(9, 2, 50.0).model().basis {
+  for spectrum in model_of(scans.striped(9, 2, 50.0)).basis {
     expect (largest_band(spectrum.map(x => F64(x))) - 1.0).abs() < 1e-5
     expect spectrum.map(to_fixed_point).map(from_fixed_point) == spectrum
   }

@@ -1,4 +1,4 @@
-import ../tests/scans { Cube }
+import ../tests/helpers/cubes { Cube }
 
 fn numbered(pixels: Int, channels: Int) -> Cube {
   shape = Shape { width: pixels, height: 1, channels }

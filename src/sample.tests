@@ -1,4 +1,5 @@
-import ../tests/scans { Cube }
+import ../tests/helpers/cubes { Cube }
+import ../tests/helpers/scans
 
 fn kinds_in(cube: Cube) -> List<Kind> {
   var sample = Sample.new(cube.shape)

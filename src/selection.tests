@@ -1,6 +1,8 @@
 import random
 import ../tests/plain
-import ../tests/scans { Cube }
+import ../tests/helpers/cubes { Cube }
+import ../tests/helpers/scans
+import ../tests/helpers/stages { expect_each_spectrum_pays, file_with, model_of }
 import ./shape { Shape }
 
 fn shortlist_for(cube: Cube) -> Model {
@@ -10,7 +12,7 @@ fn shortlist_for(cube: Cube) -> Model {
     edit scan,
     (first, edit counts) => cube.read(first, edit counts),
     totals,
-    cube.model(),
+    model_of(cube),
   ).0
 }
 
@@ -25,21 +27,21 @@ fn pruned(cube: Cube, take model: Model, likely_limit: Int = Int.max_value()) ->
     likely_limit,
   )
 
-  expect cube.file_with(left).size == size
-  cube.expect_each_spectrum_pays(left, size)
+  expect file_with(cube, left).size == size
+  expect_each_spectrum_pays(cube, left, size)
   left
 }
 
 test "each material gets one basis spectrum, and noise gets none" {
   materials = each(1, 2, 3, 5)
   cube = scans.striped(20, materials, each(40.0, 2000.0))
-  expect pruned(cube, shortlist_for(cube)).basis == cube.model().basis[..materials]
+  expect pruned(cube, shortlist_for(cube)).basis == model_of(cube).basis[..materials]
 }
 
 test "the search goes on past a spectrum that doesn't help until the next is added" {
   cube = scans.striped(20, 5, 2000.0)
-  model = cube.model()
-  expect cube.file_with(model.keeping([0, 1])).size > cube.file_with(model.keeping([0])).size
+  model = model_of(cube)
+  expect file_with(cube, model.keeping([0, 1])).size > file_with(cube, model.keeping([0])).size
   expect pruned(cube, shortlist_for(cube)).basis.size == 5
 }
 
@@ -52,7 +54,7 @@ test "a contaminant gets a basis spectrum only once it's common enough to pay fo
 
 test "a useless spectrum is dropped, even from ahead of a useful one" {
   cube = scans.striped(20, 2, 200.0)
-  model = cube.model()
+  model = model_of(cube)
   expect pruned(cube, model.keeping([0, 5, 6, 1, 2, 3])).basis == model.basis[..2]
 }
 
@@ -93,9 +95,9 @@ test "a wrong guess at the file's size doesn't change which spectra are kept" {
     plain.noisy_count(edit rng, if pixel / 64 % 3 == channel { 3.0 * brightness } else { 0.5 })
   })
 
-  model = cube.model().keeping([0, 1, 2, 3])
+  model = model_of(cube).keeping([0, 1, 2, 3])
   best = pruned(cube, model)
-  size = cube.file_with(best).size
+  size = file_with(cube, best).size
   for limit in [0, size / 2, size - 1, size] {
     expect pruned(cube, model, limit).basis == best.basis
   }

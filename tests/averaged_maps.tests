@@ -1,14 +1,14 @@
 // Averaged maps, as a user of the package sees them. Channel c is centered on 10c eV.
 
 import ../specmap { BadRadius, BandMap, Point, Shape }
-import ./kept_bands { chlorine, film, flat_scan, packed }
 import ./plain
-import ./scans { Cube }
+import ./helpers/cubes { Cube }
+import ./helpers/scans { chlorine }
 
 fn is_near(shown: F64, expected: F64) -> Bool { (shown - expected).abs() <= 0.001 }
 
 test "averaging blurs a film's edge, and leaves the scan and the given map as they were" {
-  scan = packed(film(), [chlorine])
+  scan = scans.corner_film().packed([chlorine])
   map = scan.kept_map("Cl")
   points = [(0, 0), (7, 0), (8, 3), (7, 7), (8, 8), (9, 9), (31, 31)]
   results = [
@@ -26,7 +26,7 @@ test "averaging blurs a film's edge, and leaves the scan and the given map as th
 }
 
 test "the radius is from 1 to 32" {
-  map = packed(film(), [chlorine]).kept_map("Cl")
+  map = scans.corner_film().packed([chlorine]).kept_map("Cl")
   expect map.averaged(32).counts.all(count => is_near(count, 10.3125))
   for radius in [0, -1, 33, Int.min_value(), Int.max_value()] {
     expect map.averaged(radius) fails BadRadius { radius }
@@ -38,7 +38,7 @@ test "a square stops at the scan's edge, and doesn't reach around to the next ro
     if pixel % 40 == 39 and 260 <= channel <= 264 { 3 } else { 2 }
   })
 
-  averaged = packed(cube, [chlorine]).kept_map("Cl").averaged(1)
+  averaged = cube.packed([chlorine]).kept_map("Cl").averaged(1)
   expect averaged.width == 40 and averaged.height == 10
   for pixel, shown in averaged.counts {
     x = pixel % 40
@@ -47,19 +47,19 @@ test "a square stops at the scan's edge, and doesn't reach around to the next ro
 }
 
 test "an estimated map is averaged too" {
-  wide = packed(film(), [chlorine]).band_map(2500.0, 2750.0)
+  wide = scans.corner_film().packed([chlorine]).band_map(2500.0, 2750.0)
   mean = [6, 7, 8].sum(y => wide.at(6, y) + wide.at(7, y) + wide.at(8, y)) / 9.0
   expect is_near(wide.averaged(1).at(7, 7), mean) and (mean - 52.2).abs() <= 0.5
 
-  lost = packed(film(), []).band_map(2600.0, 2650.0)
+  lost = scans.corner_film().packed().band_map(2600.0, 2650.0)
   for map in [lost, lost.averaged(1)] {
     expect not map.is_exact and map.counts.all(count => (count - 10.3).abs() <= 0.1)
   }
 }
 
 test "a faint speck is never smoothed away, and its neighbors have their plain means" {
-  cube = flat_scan((x, y, channel) => if (x, y, channel) == (7, 20, 262) { 38 } else { 0 })
-  scan = packed(cube, [chlorine])
+  cube = scans.chlorine_speck()
+  scan = cube.packed([chlorine])
   expect scan.exceptions() == [Point { x: 7, y: 20 }]
 
   // The first map is exact, and the second is estimated.

@@ -3,9 +3,8 @@
 import codec
 import random
 import ../specmap { KeptBand, Packed, Shape }
-import ./kept_bands { packed }
 import ./plain
-import ./scans { Cube }
+import ./helpers/cubes { Cube }
 
 // Its edges are the centers of channels 258 and 263.
 const chlorine = KeptBand { name: "Cl", low_ev: 2605.8, high_ev: 2656.3 }
@@ -22,7 +21,7 @@ fn counts_on_edges() -> Cube {
 
 test "a band has the channel on its lower edge, and not the one on its upper edge" {
   (low_ev, counts) = each((2605.8, [5.0, 0.0]), (2605.81, [0.0, 0.0]))
-  scan = packed(counts_on_edges(), [KeptBand { ..chlorine, low_ev }])
+  scan = counts_on_edges().packed([KeptBand { ..chlorine, low_ev }])
   for map in [scan.kept_map("Cl"), scan.band_map(low_ev, chlorine.high_ev)] {
     expect map.is_exact and map.counts[..2] == counts
   }
@@ -47,7 +46,7 @@ test "an edge within a millionth of a channel of a center is on it, at any scale
   bands = [KeptBand { name: "band", low_ev, high_ev }]
   expect plain.channels_of(shape, bands) == [(first, end)]
 
-  (kept, unkept) = (packed(cube, bands), packed(cube, []))
+  (kept, unkept) = (cube.packed(bands), cube.packed())
   expect unkept.band_map(low_ev, high_ev).counts == unkept.channel_map(first, end).counts
   for map in [kept.kept_map("band"), kept.band_map(low_ev, high_ev)] {
     expect map.is_exact and map.counts == [cube.counts[first..end].sum(count => F64(count))]
@@ -59,7 +58,7 @@ test "a file only needs the newest version if snapping gave a kept band other ch
     each(([], 1), ([KeptBand { name: "Cl", low_ev: 2600.0, high_ev: 2650.0 }], 2), ([chlorine], 3))
 
   cube = counts_on_edges()
-  expect specmap.pack_counts_with_bands(cube.shape, bands, cube.counts)[4] == version
+  expect cube.file(bands)[4] == version
 }
 
 // These were packed from `counts_on_edges` before edges were snapped. The first keeps `chlorine`.

@@ -1,24 +1,8 @@
 // Kept bands, as a user of the package sees them. Channel c is centered on 10c eV.
 
 import ../specmap { KeptBand, Packed, Point, Shape }
-import ./scans { Cube }
-
-pub const chlorine = KeptBand { name: "Cl", low_ev: 2600.0, high_ev: 2650.0 }
-
-pub fn packed(cube: Cube, bands: [KeptBand]) -> Packed {
-  specmap.open(specmap.pack_counts_with_bands(cube.shape, bands, cube.counts))
-}
-
-// Every channel has 2 counts, and whatever `extra` gives for a pixel's x and y and that channel.
-pub fn flat_scan(extra: fn(Int, Int, Int) -> u16) -> Cube {
-  Cube.of(Shape { width: 32, height: 32, channels: 1024 }, (pixel, channel) => {
-    2 + extra(pixel % 32, pixel / 32, channel)
-  })
-}
-
-pub fn film() -> Cube {
-  flat_scan((x, y, channel) => if x < 8 and y < 8 and 260 <= channel <= 264 { 1 } else { 0 })
-}
+import ./helpers/cubes { Cube }
+import ./helpers/scans { chlorine }
 
 fn copies_of_chlorine(count: Int) -> List<KeptBand> {
   List.filled_by(count, i => KeptBand { ..chlorine, name: "Cl {count - i}" })
@@ -26,11 +10,11 @@ fn copies_of_chlorine(count: Int) -> List<KeptBand> {
 
 test "a file lists its kept bands as they were given" {
   bands = copies_of_chlorine(each(0, 32))
-  expect packed(film(), bands).kept_bands == bands
+  expect scans.corner_film().packed(bands).kept_bands == bands
 }
 
 test "bad bands are refused before anything is read or written" {
-  cube = film()
+  cube = scans.corner_film()
   long_name = "x".repeat(33)
   refusals: List<(List<KeptBand>, specmap.BadBands)> = [
     ([KeptBand { ..chlorine, low_ev: 20_000.0, high_ev: 21_000.0 }], :no_channel("Cl")),
@@ -56,8 +40,8 @@ test "bad bands are refused before anything is read or written" {
 }
 
 test "a file with a kept band is refused if it's cut short, or any one byte is changed" {
-  cube = film()
-  file = specmap.pack_counts_with_bands(cube.shape, [chlorine], cube.counts)
+  cube = scans.corner_film()
+  file = cube.file([chlorine])
   for at in 0..file.size {
     expect specmap.open(file[..at]) fails
     for flipped in [u8(1), 3, 0xff] {
@@ -92,7 +76,7 @@ fn estimate_at(scan: Packed, x: Int, y: Int) -> List<F64> {
 }
 
 test "a film that the mixture loses is kept" {
-  scan = packed(film(), [chlorine])
+  scan = scans.corner_film().packed([chlorine])
   expect scan.exceptions() == []
   expect (estimate_at(scan, 0, 0)[260..265].sum() - 15.0).abs() <= 0.01
 
@@ -113,15 +97,15 @@ test "a film that the mixture loses is kept" {
 }
 
 test "with no kept band, the film is lost, and the map says that it's estimated" {
-  scan = packed(film(), [])
+  scan = scans.corner_film().packed()
   map = scan.band_map(2600.0, 2650.0)
   expect not map.is_exact and map.counts.all(count => (count - 10.3).abs() < 0.05)
   expect scan.kept_map("Cl") fails
 }
 
 test "a speck in a kept band is still listed" {
-  cube = flat_scan((x, y, channel) => if (x, y, channel) == (7, 20, 262) { 38 } else { 0 })
-  scan = packed(cube, [KeptBand { ..chlorine, low_ev: 2620.0, high_ev: 2630.0 }])
+  cube = scans.chlorine_speck()
+  scan = cube.packed([KeptBand { ..chlorine, low_ev: 2620.0, high_ev: 2630.0 }])
 
   expect scan.exceptions() == [Point { x: 7, y: 20 }]
   expect scan.spectrum(7, 20) == :exact(copy cube.spectrum(20 * 32 + 7))
@@ -130,11 +114,11 @@ test "a speck in a kept band is still listed" {
 }
 
 test "overlapping lines have exact maps, and so do their overlap and their union" {
-  cube = flat_scan((x, y, channel) => {
+  cube = scans.flat(32, (x, y, channel) => {
     if y == 0 and (x, channel) is (3, 223..=225) | (4, 230..=233) | (5, 239..=242) { 1 } else { 0 }
   })
 
-  scan = packed(cube, [
+  scan = cube.packed([
     KeptBand { name: "S", low_ev: 2230.0, high_ev: 2390.0 },
     KeptBand { name: "Pb", low_ev: 2260.0, high_ev: 2430.0 },
   ])
@@ -166,8 +150,8 @@ test "a pixel that only passes against its mixture is listed" {
     if not is_odd { 100 } else if 304 <= channel < 336 { 91 } else { 109 }
   })
 
-  expect packed(cube, []).exceptions() == []
-  scan = packed(cube, [KeptBand { name: "dip", low_ev: 3040.0, high_ev: 3360.0 }])
+  expect cube.packed().exceptions() == []
+  scan = cube.packed([KeptBand { name: "dip", low_ev: 3040.0, high_ev: 3360.0 }])
   expect scan.exceptions() == [Point { x: 5, y: 5 }]
   expect scan.spectrum(5, 5) == :exact(copy cube.spectrum(5 * 32 + 5))
 }
