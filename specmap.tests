@@ -2,49 +2,12 @@ import crc
 import random
 import ./tests/plain
 import ./tests/helpers/cubes { Cube }
+import ./tests/helpers/read_back
 import ./tests/helpers/scans
 import ./tests/helpers/stages { expect_each_spectrum_pays, file_with, model_of }
 
 fn expect_faithful(cube: Cube, bands: [KeptBand] = []) {
-  scan = cube.packed(bands)
-  expect scan.shape == cube.shape
-  expect scan.sum_spectrum == cube.totals()
-
-  var exact = List<Point>()
-  for pixel in 0..cube.shape.pixels() {
-    (x, y) = (pixel % cube.shape.width, pixel / cube.shape.width)
-    match scan.spectrum(x, y) {
-      :exact(counts) => {
-        expect counts == cube.spectrum(pixel)
-        exact.push(Point { x, y })
-      }
-      :estimated(estimate) => {
-        expect not plain.fails_noise_test(cube.spectrum(pixel), estimate)
-        if not bands.is_empty() {
-          expect_kept_counts(scan, cube.spectrum(pixel), pixel, estimate)
-        }
-      }
-    }
-  }
-
-  expect scan.exceptions() == exact
-}
-
-// An estimate has the raw count in each kept band and the mixture elsewhere, and the pixel passes
-// the noise test against that mixture too.
-fn expect_kept_counts(scan: Packed, raw: [u16], pixel: Int, estimate: [F32]) {
-  mixed = scan.mixture_at(pixel)
-  expect not plain.fails_noise_test(raw, mixed)
-
-  spans = plain.channels_of(scan.shape, scan.kept_bands)
-  for (first, end) in spans {
-    held = raw[first..end].sum(count => F64(count))
-    expect (estimate[first..end].sum(count => F64(count)) - held).abs() <= max(0.01, 1e-4 * held)
-  }
-
-  for channel, value in estimate {
-    expect value == mixed[channel] or spans.any(((first, end)) => first <= channel < end)
-  }
+  expect read_back.faults(cube.packed(bands), cube) == []
 }
 
 fn random_scan(seed: Int) -> Cube {
@@ -305,12 +268,7 @@ test "so it does with kept bands, and one that says it's exact has the raw count
   cube = random_scan(seed)
   scan = cube.packed(cube.random_bands(edit rng))
   kept = plain.channels_of(cube.shape, scan.kept_bands)
-  spectra = List.filled_by(cube.shape.pixels(), pixel => {
-    match scan.spectrum(pixel % cube.shape.width, pixel / cube.shape.width) {
-      :exact(counts) => counts.map(count => F64(count))
-      :estimated(estimate) => estimate.map(value => F64(value))
-    }
-  })
+  spectra = List.filled_by(cube.shape.pixels(), pixel => read_back.values(scan, pixel))
 
   for i, (first, end) in kept {
     map = scan.kept_map(scan.kept_bands[i].name)

@@ -2,7 +2,8 @@
 
 import parallel
 import random
-import ../../specmap { KeptBand, Packed, Point, Shape }
+import ../../demo/specimen { Specimen }
+import ../../specmap { KeptBand, Packed, Shape }
 import ../plain
 
 pub data Cube { shape: Shape, counts: List<u16> }
@@ -22,6 +23,18 @@ pub fn Cube.noisy(shape: Shape, seed: Int, mean_at: pure fn(Int, Int) -> F64) ->
   spectra = parallel.filled_by(shape.pixels(), pixel => {
     var rng = random.stream(seed, pixel)
     List.filled_by(shape.channels, channel => plain.noisy_count(edit rng, mean_at(pixel, channel)))
+  })
+
+  Cube { shape, counts: spectra.flatten() }
+}
+
+// The scan that the demo simulates, with this many counts in an average pixel.
+pub fn demo_part(dose: F64) -> Cube {
+  shape = Shape { width: 256, height: 256, channels: 2048 }
+  part = Specimen.new(shape, dose)
+  spectra = parallel.filled_by(shape.pixels(), pixel => {
+    bytes = part.record(pixel)
+    List.filled_by(shape.channels, channel => bytes.load_le16(2 * channel))
   })
 
   Cube { shape, counts: spectra.flatten() }

@@ -1,9 +1,8 @@
-// Averages the maps of real-sized scans. That would take too long unoptimized, so
-// test/real_sizes.py builds and runs this.
+// Averages the maps of a dim film, and of a million pixels.
 
-import parallel
-import random
 import ../../specmap { KeptBand, Point, Shape }
+import ../helpers/checks { check }
+import ../helpers/cubes { Cube }
 import ../plain
 
 fn main() {
@@ -13,13 +12,6 @@ fn main() {
   million_pixels(1, 1 << 20)
 }
 
-fn check(holds: Bool, rule: Str) {
-  if holds { return }
-
-  Console.print("it isn't true that {rule}")
-  panic("a check failed")
-}
-
 // Whether a pixel of a scan that's 128 wide has both x and y from `low` to `high`.
 fn is_within(pixel: Int, low: Int, high: Int) -> Bool {
   low <= pixel % 128 <= high and low <= pixel / 128 <= high
@@ -27,22 +19,15 @@ fn is_within(pixel: Int, low: Int, high: Int) -> Bool {
 
 // The film has 0.73 counts of chlorine in a pixel, and the rest has 0.33.
 fn dim_film() {
-  shape = Shape { width: 128, height: 128, channels: 1024 }
-  spectra = parallel.filled_by(shape.pixels(), pixel => {
-    var rng = random.stream(1, pixel)
-    List.filled_by(shape.channels, channel => {
-      film = if is_within(pixel, 40, 87) and 254 <= channel <= 270 { 0.4 / 17.0 } else { 0.0 }
-      plain.noisy_count(edit rng, 20.0 / 1024.0 + film)
-    })
+  cube = Cube.noisy(Shape { width: 128, height: 128, channels: 1024 }, 1, (pixel, channel) => {
+    film = if is_within(pixel, 40, 87) and 254 <= channel <= 270 { 0.4 / 17.0 } else { 0.0 }
+    20.0 / 1024.0 + film
   })
 
-  bands = [KeptBand { name: "Cl", low_ev: 2540.0, high_ev: 2710.0 }]
-  scan = specmap.open(specmap.pack_counts_with_bands(shape, bands, spectra.flatten()))
+  scan = cube.packed([KeptBand { name: "Cl", low_ev: 2540.0, high_ev: 2710.0 }])
   map = scan.kept_map("Cl").averaged(7)
-
-  pixels = List.filled_by(shape.pixels(), pixel => pixel)
-  inside = pixels.filter(pixel => is_within(pixel, 47, 80)).map(pixel => map.counts[pixel])
-  outside = pixels.filter(pixel => not is_within(pixel, 33, 94)).map(pixel => map.counts[pixel])
+  inside = cube.pixels_where(pixel => is_within(pixel, 47, 80)).map(pixel => map.counts[pixel])
+  outside = cube.pixels_where(pixel => not is_within(pixel, 33, 94)).map(pixel => map.counts[pixel])
   check(100 * inside.count(count => count > 0.53) >= 95 * inside.size, "the film shows")
   check(100 * outside.count(count => count > 0.53) <= outside.size, "the rest doesn't")
 }
@@ -50,12 +35,10 @@ fn dim_film() {
 // Noise, with a speck in the last pixel.
 fn million_pixels(width: Int, height: Int) {
   shape = Shape { width, height, channels: 4 }
-  var rng = random.new(1)
-  var counts = List.filled_by(4 * shape.pixels(), _ => plain.noisy_count(edit rng, 2.0))
-  counts[counts.size - 1] = 40
+  var cube = Cube.noisy(shape, 1, (_, _) => 2.0)
+  cube.counts[4 * shape.pixels() - 1] = 40
 
-  bands = [KeptBand { name: "upper", low_ev: 20.0, high_ev: 40.0 }]
-  scan = specmap.open(specmap.pack_counts_with_bands(shape, bands, counts))
+  scan = cube.packed([KeptBand { name: "upper", low_ev: 20.0, high_ev: 40.0 }])
   map = scan.kept_map("upper")
   listed = scan.exceptions()
   check(listed.has(Point { x: width - 1, y: height - 1 }), "the speck is listed")

@@ -1,10 +1,11 @@
-// Packs scans of real sizes, and compares every pixel with its raw counts. That would take too long
-// unoptimized, so test/real_sizes.py builds and runs this.
+// Packs scans of up to the most channels, and compares every pixel with its raw counts.
 
 import parallel
 import random
-import ../../specmap { Packed, Point, Shape }
-import ../plain
+import ../../specmap { Packed, Shape }
+import ../helpers/checks { check }
+import ../helpers/cubes { Cube }
+import ../helpers/read_back
 
 // None of these is a whole number of tiles, or of batches.
 const shapes: List<Shape> = [
@@ -26,82 +27,65 @@ fn has_speck(shape: Shape, pixel: Int) -> Bool {
 
 // Three materials lie in stripes, and each has a peak of its own on a flat background. A speck
 // takes one channel, which may be the first or the last.
-fn raw_spectrum(shape: Shape, brightness: F64, pixel: Int) -> List<u16> {
-  var rng = random.stream(1, pixel)
-  peak = shape.channels * (1 + pixel % shape.width * 3 / shape.width) / 4
-  var counts = List.filled_by(shape.channels, channel => {
-    height = (-(F64(channel - peak) / 20.0).powi(2)).exp()
-    plain.noisy_count(edit rng, brightness * (0.01 + height))
+fn speckled_stripes(shape: Shape, brightness: F64) -> Cube {
+  var rng = random.new(1)
+  var cube = Cube.noisy(shape, 1, (pixel, channel) => {
+    peak = shape.channels * (1 + pixel % shape.width * 3 / shape.width) / 4
+    brightness * (0.01 + (-(F64(channel - peak) / 20.0).powi(2)).exp())
   })
 
-  if has_speck(shape, pixel) {
+  specks = cube.pixels_where(pixel => has_speck(shape, pixel))
+  for pixel in specks {
     channel = match pixel {
       0 => shape.channels - 1
       255 => 0
       else => rng.below(shape.channels)
     }
 
-    counts[channel] = if pixel % 5 == 0 { 65_535 } else { counts[channel] + 600 }
+    edit count = cube.counts[pixel * shape.channels + channel]
+    count = if pixel % 5 == 0 { 65_535 } else { count + 600 }
   }
 
-  counts
+  cube
 }
 
 fn compare(shape: Shape, brightness: F64) {
-  spectra = parallel.filled_by(shape.pixels(), pixel => raw_spectrum(shape, brightness, pixel))
-  scan = specmap.open(specmap.pack_counts(shape, spectra.flatten())) catch e { panic("{e}") }
-  if scan.shape != shape { panic("the shape differs") }
+  cube = speckled_stripes(shape, brightness)
+  scan = cube.packed()
+  listed = read_back.listed(scan)
+  Console.print("{shape.channels} channels at {brightness}: {listed.size} exceptions")
 
-  var totals = List.filled(shape.channels, 0)
-  for spectrum in spectra {
-    for channel, count in spectrum { totals[channel] += count }
-  }
-
-  if scan.sum_spectrum != totals { panic("the sum spectrum differs") }
-
-  end = shape.channels
-  bands = [(0, 1), (end - 1, end), (end / 2 - 15, end / 2 + 18), (0, end)]
-  maps = bands.map(band => scan.channel_map(band.0, band.1))
-  exact = parallel
-    .filled_by(shape.pixels(), pixel => {
-      point = Point { x: pixel % shape.width, y: pixel / shape.width }
-      (is_exact, values) = read_back(scan, point, spectra[pixel])
-      for i, (first, last) in bands {
-        expected = values[first..last].sum()
-        tolerance = if is_exact { 0.0 } else { 1e-6 * (values.sum(value => value.abs()) + 1.0) }
-        if not ((maps[i].at(point.x, point.y) - expected).abs() <= tolerance) {
-          panic("pixel {pixel} differs on the map from channel {first} to {last}")
-        }
-      }
-
-      if is_exact { some(point) } else { none }
-    })
-    .filter_map(point => point)
-
-  if scan.exceptions() != exact { panic("the exceptions aren't the exact pixels") }
-  if not (0 < exact.size < shape.pixels() / 8) { panic("too few pixels of one kind were compared") }
+  faults = read_back.faults(scan, cube)
+  check(faults.is_empty(), "the scan comes back: {faults.first_items(3)}")
+  check(0 < listed.size < shape.pixels() / 8, "both exact pixels and estimates were compared")
+  check_maps(scan, listed)
 
   // Among a few hundred pixels, a speck may get a basis spectrum, or skew one so that others fail.
   if shape.pixels() > shape.channels {
-    specks = List.filled_by(shape.pixels(), pixel => pixel).filter(pixel => has_speck(shape, pixel))
-    if exact.map(point => point.y * shape.width + point.x) != specks {
-      panic("the exceptions aren't the specks")
-    }
+    check(listed == cube.pixels_where(pixel => has_speck(shape, pixel)), "just specks are listed")
   }
-
-  Console.print("{shape.channels} channels at {brightness}: {exact.size} exceptions")
 }
 
-// Returns whether a pixel came back exactly, and its values. It panics if they aren't faithful.
-fn read_back(scan: Packed, point: Point, raw: [u16]) -> (Bool, List<F64>) {
-  match scan.spectrum(point.x, point.y) {
-    :exact(counts) => {
-      if counts != raw { panic("{point} has the wrong counts") }
-      (true, counts.map(count => F64(count)))
+fn check_maps(scan: Packed, listed: [Int]) {
+  last = scan.shape.channels
+  bands = [(0, 1), (last - 1, last), (last / 2 - 15, last / 2 + 18), (0, last)]
+  maps = bands.map(band => scan.channel_map(band.0, band.1))
+  agrees = parallel.filled_by(scan.shape.pixels(), pixel => {
+    values = read_back.values(scan, pixel)
+    tolerance = if listed.has(pixel) {
+      0.0
+    } else {
+      1e-6 * (values.sum(value => value.abs()) + 1.0)
     }
-    :estimated(estimate) => {
-      if plain.fails_noise_test(raw, estimate) { panic("{point} fails the noise test") }
-      (false, estimate.map(value => F64(value)))
+
+    for i, (first, end) in bands {
+      if not ((maps[i].counts[pixel] - values[first..end].sum()).abs() <= tolerance) {
+        return false
+      }
     }
-  }
+
+    true
+  })
+
+  if agrees.find(false) is some(pixel) { check(false, "the maps agree with pixel {pixel}") }
 }

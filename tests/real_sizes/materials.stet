@@ -1,11 +1,9 @@
-// Packs real-sized scans of several bright materials, and counts the pixels that are listed. That
-// would take too long unoptimized, so test/real_sizes.py builds and runs this.
+// Packs scans of several bright materials, and counts the pixels that are listed.
 
-import parallel
-import random
 import ../../demo/specimen { spectrum_of }
 import ../../specmap { Packed, Point, Shape }
-import ../plain
+import ../helpers/checks { check }
+import ../helpers/cubes { Cube }
 
 fn main() {
   for seed in 1..=3 {
@@ -19,22 +17,10 @@ fn main() {
   }
 }
 
-fn check(holds: Bool, rule: Str) {
-  if holds { return }
-
-  Console.print("it isn't true that {rule}")
-  panic("a check failed")
-}
-
-// Returns the opened scan and its file's size, given each pixel's mean count in each channel.
-fn packed(seed: Int, shape: Shape, mean_at: pure fn(Int, Int) -> F64) -> (Packed, Int) {
-  spectra = parallel.filled_by(shape.pixels(), pixel => {
-    var rng = random.stream(seed, pixel)
-    List.filled_by(shape.channels, channel => plain.noisy_count(edit rng, mean_at(pixel, channel)))
-  })
-
-  file = specmap.pack_counts(shape, spectra.flatten())
-  scan = specmap.open(file) catch e { panic("{e}") }
+// Returns the opened scan and its file's size.
+fn packed(cube: Cube) -> (Packed, Int) {
+  file = cube.file()
+  scan = specmap.open(file)
   Console.print("{scan.basis.size} spectra, {scan.exceptions().size} listed, {file.size} bytes")
   (scan, file.size)
 }
@@ -45,11 +31,12 @@ fn silicon_and_molybdenum(seed: Int, dose: F64) {
   silicon = spectrum_of(shape, [(1740.0, 0.7)], 0.3)
   molybdenum = spectrum_of(shape, [(2293.0, 0.35), (17_479.0, 0.35)], 0.3)
   chlorine = spectrum_of(shape, [(2622.0, 1.0)], 0.0)
-  (scan, bytes) = packed(seed, shape, (pixel, channel) => {
+  cube = Cube.noisy(shape, seed, (pixel, channel) => {
     speck = if pixel == 30 * 128 + 30 { 300.0 * chlorine[channel] } else { 0.0 }
     speck + dose * if pixel < 64 * 128 { silicon[channel] } else { molybdenum[channel] }
   })
 
+  (scan, bytes) = packed(cube)
   check(scan.exceptions().has(Point { x: 30, y: 30 }), "the speck is listed")
   check(scan.exceptions().size <= 4, "at most three other pixels are listed")
   check(bytes < 60_000, "the file is small")
@@ -59,11 +46,12 @@ fn silicon_and_molybdenum(seed: Int, dose: F64) {
 fn stripes(seed: Int, materials: Int, most_bytes: Int) {
   shape = Shape { width: 8 * materials, height: 8 * materials, channels: 1024 }
   stripe = 8 * shape.width
-  (scan, bytes) = packed(seed, shape, (pixel, channel) => {
+  cube = Cube.noisy(shape, seed, (pixel, channel) => {
     first = 100 + 30 * (pixel / stripe)
     2000.0 * (0.3 / 1024.0 + if first <= channel < first + 10 { 0.07 } else { 0.0 })
   })
 
+  (scan, bytes) = packed(cube)
   check(scan.exceptions().size <= (materials - 16) * stripe + 3, "only those left over are listed")
   check(bytes < most_bytes, "the file is small")
 }

@@ -1,12 +1,9 @@
-// Packs real-sized scans of a part with particles on it, and compares its clean pixels' maps with
-// their raw counts. That would take too long unoptimized, so test/real_sizes.py builds and runs
-// this.
+// Packs scans of a part with particles on it, and compares its clean pixels' maps with their raw
+// counts.
 
-import parallel
-import random
 import ../../specmap { Shape }
-import ./particles { Band, Trial, aluminum, chlorine, iron }
-import ../plain
+import ../helpers/cubes { Cube }
+import ../helpers/trials { Band, Trial, aluminum, chlorine, iron }
 
 const shape = Shape { width: 128, height: 128, channels: 1024 }
 
@@ -43,13 +40,13 @@ fn small_parts(seed: Int) {
 }
 
 fn Corner.trial(self, name: Str, seed: Int) -> Trial {
-  spectra = drawn(seed, (pixel, channel) => {
+  cube = Cube.noisy(shape, seed, (pixel, channel) => {
     place = @place_of(pixel) else return @stray_counts / 1024.0
     particle = if place % @step == 0 { @particle_counts } else { 0.0 }
     @dose * share_in(iron, @background, channel) + particle * chlorine.share_in(channel)
   })
 
-  Trial.new(name, shape, spectra, pixel => @place_of(pixel) is some(place) and place % @step != 0)
+  Trial.new(name, cube, pixel => @place_of(pixel) is some(place) and place % @step != 0)
 }
 
 // A pixel's number within the part.
@@ -62,21 +59,14 @@ fn share_in(band: Band, background: F64, channel: Int) -> F64 {
   background / 1024.0 + (1.0 - background) * band.share_in(channel)
 }
 
-fn drawn(seed: Int, mean_at: pure fn(Int, Int) -> F64) -> List<List<u16>> {
-  parallel.filled_by(shape.pixels(), pixel => {
-    var rng = random.stream(seed, pixel)
-    List.filled_by(shape.channels, channel => plain.noisy_count(edit rng, mean_at(pixel, channel)))
-  })
-}
-
 // The top 96 rows are iron, and the others aluminum.
 fn two_materials(seed: Int) {
-  spectra = drawn(seed, (pixel, channel) => {
+  cube = Cube.noisy(shape, seed, (pixel, channel) => {
     particle = if pixel % 211 == 0 { 1000.0 * chlorine.share_in(channel) } else { 0.0 }
     particle + 30.0 * share_in(if pixel < 96 * 128 { iron } else { aluminum }, 0.05, channel)
   })
 
-  trial = Trial.new("two materials", shape, spectra, pixel => pixel % 211 != 0)
+  trial = Trial.new("two materials", cube, pixel => pixel % 211 != 0)
   trial.check_map(chlorine, counts: 1000.0)
   trial.check(trial.listed_clean() <= 3, "at most three clean pixels are listed")
   for (band, is_on_top) in [(iron, true), (aluminum, false)] {
