@@ -27,7 +27,7 @@ test "noise doesn't leak from a pixel's peak into its background" {
   expect exceptions_with_two_spectra(scans.striped(30, 2, each(5.0, 50.0, 5000.0))) == 0
 }
 
-test "nor from a line that two materials share into channels that are empty in one" {
+test "noise doesn't leak from a line that two materials share into the empty channels of one" {
   var rng = random.new(1)
   cube = Cube.of(Shape { width: 20, height: 20, channels: 24 }, (pixel, channel) => {
     is_lit = if pixel < 200 { channel < 16 } else { channel >= 8 }
@@ -37,7 +37,7 @@ test "nor from a line that two materials share into channels that are empty in o
   expect exceptions_with_two_spectra(cube) == 0
 }
 
-test "nor in the deep shadows of a bright scan" {
+test "noise doesn't leak in the deep shadows of a bright scan" {
   var rng = random.new(1)
   cube = Cube.of(Shape { width: 30, height: 30, channels: 24 }, (pixel, channel) => {
     is_lit = if pixel < 450 { channel < 16 } else { channel >= 8 }

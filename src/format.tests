@@ -31,7 +31,7 @@ test "a small file, worked by hand" {
   expect body.ends_with(weights + exceptions)
 }
 
-test "the same file with kept bands, worked by hand" {
+test "a small file with kept bands, worked by hand" {
   (plain, body) = (small_body(), small_body(named: small_bands))
   tile = plain.size - 21
   expect body[4] == 2 and body[5..tile] == plain[5..tile]
@@ -105,7 +105,7 @@ test "a right checksum doesn't excuse impossible contents" {
   }
 }
 
-test "nor impossible bands" {
+test "a right checksum doesn't excuse impossible bands" {
   body = small_body(named: small_bands)
   for size in header_size..body.size { expect check(sealed(body[..size])) fails :malformed }
 

@@ -227,7 +227,7 @@ fn estimate_tile(
 }
 
 // Takes one pixel from each run of `one_in`, at a random place. Any regular step would line up with
-// the columns at some widths, and miss a layer. The seed is fixed, so the sample never changes.
+// the columns at some widths, and miss a stripe. The seed is fixed, so the sample never changes.
 fn is_sampled(pixel: Int, one_in: Int) -> Bool {
   var rng = random.stream(1, pixel / one_in)
   rng.below(one_in) == pixel % one_in

@@ -118,7 +118,7 @@ test "no column is missed or favored, at any width" {
   }
 }
 
-test "a layer in a scan that's only sampled gets its basis spectrum" {
+test "a stripe in a scan that's only sampled gets its basis spectrum" {
   cube = Cube.of(Shape { width: 256, height: 128, channels: 2 }, (pixel, channel) => {
     if (pixel % 256 < 64) == (channel == 0) { 50 } else { 0 }
   })
@@ -126,7 +126,7 @@ test "a layer in a scan that's only sampled gets its basis spectrum" {
   expect shortlist_for(cube).basis.size == 2
 }
 
-test "so does a thin layer, in a scan whose width is a Fibonacci number" {
+test "a thin stripe gets its basis spectrum, in a scan whose width is a Fibonacci number" {
   cube = Cube.of(Shape { width: 987, height: 34, channels: 48 }, (pixel, channel) => {
     if (pixel % 987 is 8 | 9) == (channel > 0) { 60_000 } else { 0 }
   })

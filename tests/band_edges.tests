@@ -1,8 +1,8 @@
-// Which channels a band has, where floats can't hold their centers exactly.
+// Which channels a band has, even where floats can't hold their centers exactly.
 
 import codec
 import random
-import ../specmap { KeptBand, Packed, Shape }
+import ../specmap { EmptyBand, KeptBand, Packed, Shape }
 import ./plain
 import ./helpers/cubes { Cube }
 
@@ -17,6 +17,20 @@ fn counts_on_edges() -> Cube {
       else => 0
     }
   })
+}
+
+test "a band has the channels that are centered in it, and is refused if there are none" {
+  shape = Shape { width: 1, height: 1, channels: 4, first_ev: 100.0, ev_per_channel: 20.0 }
+  scan = Cube { shape, counts: [1000, 2000, 4000, 8000] }.packed()
+
+  expect scan.band_map(120.0, 160.0).counts == scan.channel_map(1, 3).counts
+  expect scan.band_map(121.0, 161.0).counts == scan.channel_map(2, 4).counts
+  expect scan.band_map(-1e9, F64.infinity()).counts == scan.channel_map(0, 4).counts
+
+  nan = F64.nan()
+  (low, high) =
+    each((0.0, 100.0), (161.0, 900.0), (121.0, 139.0), (160.0, 120.0), (nan, 150.0), (0.0, nan))
+  expect scan.band_map(low, high) fails EmptyBand { .. }
 }
 
 test "a band has the channel on its lower edge, and not the one on its upper edge" {
@@ -93,7 +107,7 @@ test "an old file's kept band has the channels that it was packed with" {
   }
 }
 
-test "so has the union of two, and one that would have no channel now" {
+test "an old file's union of two bands is exact, and so is a band that snapping would empty" {
   scan = opened(old_file_with_neighbors)
   (union, sliver) = (scan.band_map(2605.8, 2700.0), scan.band_map(2600.0, 2605.8))
   expect union.is_exact and union.counts[..2] == [0.0, 3.0]

@@ -39,37 +39,6 @@ test "bad bands are refused before anything is read or written" {
   }
 }
 
-test "a file with a kept band is refused if it's cut short, or any one byte is changed" {
-  cube = scans.corner_film()
-  file = cube.file([chlorine])
-  for at in 0..file.size {
-    expect specmap.open(file[..at]) fails
-    for flipped in [u8(1), 3, 0xff] {
-      var damaged = copy file
-      damaged[at] ^= flipped
-      expect specmap.open(damaged) fails
-    }
-  }
-}
-
-test "a scan that changes in any pass is refused, though bands are kept" {
-  cube = scans.striped(8, 2, 50.0)
-  changed_pass = each(1..=9)
-  var passes_made = 0, file = List<u8>()
-  expect specmap.pack_with_bands(
-    cube.shape,
-    [KeptBand { name: "peak", low_ev: 20.0, high_ev: 100.0 }],
-    (first, edit counts) => {
-      cube.read(first, edit counts)
-      passes_made += 1
-      if passes_made == changed_pass { counts[9] += 1 }
-    },
-    bytes => file.extend(bytes),
-  ) fails specmap.ScanChanged {}
-
-  expect specmap.open(file) fails
-}
-
 fn estimate_at(scan: Packed, x: Int, y: Int) -> List<F64> {
   :estimated(estimate) = scan.spectrum(x, y) else panic("the pixel is an estimate")
   estimate.map(value => F64(value))

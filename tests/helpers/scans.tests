@@ -20,6 +20,26 @@ pub fn striped(side: Int, materials: Int, brightness: F64, seed: Int = 1) -> Cub
   })
 }
 
+// A striped scan of any brightness, from nearly empty to blinding, with up to three specks.
+pub fn random_striped(seed: Int) -> Cube {
+  var rng = random.new(seed)
+  var cube = striped(1 + rng.below(19), 1 + rng.below(5), 10.0.pow(rng.float() * 5.0 - 1.0), seed)
+  for _ in 0..rng.below(4) {
+    cube.add_speck(rng.below(cube.shape.pixels()), 1 + rng.below(46), u16(1 << rng.below(13)))
+  }
+
+  cube
+}
+
+// A scan of one material, which has `dose` counts a pixel, most of them in the first eighth of the
+// channels.
+pub fn one_material(shape: Shape, dose: F64, edit rng: random.Rng) -> Cube {
+  Cube.of(shape, (_, channel) => {
+    height = if channel < shape.channels / 8 { 6.6 } else { 0.2 }
+    plain.noisy_count(edit rng, dose * height / F64(shape.channels))
+  })
+}
+
 // Channels 260 to 264.
 pub const chlorine = KeptBand { name: "Cl", low_ev: 2600.0, high_ev: 2650.0 }
 
