@@ -1,5 +1,7 @@
 #!/usr/bin/env python3
 # Runs the built demo with kept bands. demo.py runs it without.
+import struct
+
 from programs import Demo
 
 BANDS = "O:450:600 Al:1410:1570 S:2230:2390 Cl:2520:2720 Cr:5280:5550 Mn:5760:6040 Fe:6250:6550 Ni:7340:7620"
@@ -48,6 +50,21 @@ with Demo() as demo:
     ]:
         demo.expect_refusal(args, status, message)
         assert not (demo.folder / "refused").exists()
+
+    # A band's name may have a colon, and the band may start below the scan.
+    counts = [1 + pixel + channel for pixel in range(4) for channel in range(8)]
+    (demo.folder / "tiny.raw").write_bytes(struct.pack("<32H", *counts))
+    pack_tiny = ["pack", "tiny.raw", "tiny.smap", "--width", 2, "--height", 2, "--keep", "Cl:Kα:-50:25"]
+    demo.run(*pack_tiny, "--channels", 8)
+    packed = demo.read("tiny.smap")
+    assert struct.pack("<BddB", 1, -50, 25, 6) + "Cl:Kα".encode() in packed
+    assert demo.run("draw-kept", "tiny.smap", "Cl:Kα", "tiny.pgm") == "this map is exact\n"
+    assert demo.read("tiny.pgm") == b"P5\n2 2\n255\n" + bytes([161, 198, 228, 255])
+
+    # A raw scan of the wrong size is refused, and the packed file is left as it was.
+    message = "the raw scan's size doesn't match its width, height and channels"
+    demo.expect_refusal([*pack_tiny, "--channels", 9], 1, message)
+    assert demo.read("tiny.smap") == packed
 
     # At 10 counts a pixel, the bands add at most half as much.
     demo.run("simulate", "part.raw", "--counts", 10)

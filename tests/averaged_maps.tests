@@ -1,6 +1,6 @@
 // Averaged maps, as a user of the package sees them. Channel c is centered on 10c eV.
 
-import ../specmap { BadRadius, BandMap, Point, Shape }
+import ../specmap { BadRadius, BandMap, Packed, Point, Shape }
 import ./plain
 import ./helpers/cubes { Cube }
 import ./helpers/scans { chlorine }
@@ -78,4 +78,34 @@ fn expect_averaged(map: BandMap, radius: Int, speck: F64) {
       expect is_near(shown, plain.square_mean(map.counts, 32, pixel, radius))
     }
   }
+}
+
+test "a speck is averaged like any other pixel once its element has a basis spectrum" {
+  (corner, spectra, listed, shown): (Int, Int, List<Point>, F64) =
+    each((0, 1, [Point { x: 40, y: 40 }], 48.0), (8, 2, [], 10.169))
+
+  cube = scans.flat(64, (x, y, channel) => {
+    if channel == 262 and ((x, y) == (40, 40) or (x < corner and y < corner)) { 38 } else { 0 }
+  })
+
+  scan = cube.packed([chlorine])
+  map = scan.kept_map("Cl")
+  expect scan.basis.size == spectra and scan.exceptions() == listed
+  expect map.at(40, 40) == 48.0 and is_near(map.averaged(7).at(40, 40), shown)
+}
+
+// Returns the shades of some pixels in the picture of the chlorine map, at a radius of 1.
+fn shades_at(scan: Packed, points: [(Int, Int)]) -> List<u8> {
+  picture = scan.kept_map("Cl").averaged(1).to_pgm()
+  points.map(((x, y)) => picture.last_items(32 * 32)[y * 32 + x])
+}
+
+test "a bright speck sets the picture's white, and darkens a film" {
+  var cube = scans.corner_film()
+  expect shades_at(cube.packed([chlorine]), [(0, 0), (31, 31)]) == [255, 208]
+
+  cube.counts[(20 * 32 + 20) * 1024 + 262] += 1990
+  scan = cube.packed([chlorine])
+  expect scan.exceptions() == [Point { x: 20, y: 20 }]
+  expect shades_at(scan, [(20, 20), (21, 20), (0, 0), (31, 31)]) == [255, 87, 22, 18]
 }

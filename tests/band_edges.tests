@@ -96,6 +96,16 @@ const old_file_with_neighbors = """
   000000000000049a0000000000000000000003700100000000000000000000000000d42ce770
   """
 
+// This keeps `chlorine` too, but was packed with its edges snapped, so it has version 3.
+const snapped_file = """
+  534d41500308000000080000000004000000000000000000003333333333332440010000000000000000000000000000
+  000003400160000000000000000000000000000000000000000000000000000000000000000000000000000000000000
+  00000000000000000000000000000000000000000000000019000000000000000000fdffff0900000000000000000000
+  0060ffffbf00000000000000000000000000000000000000000000000000000000000000000000000000000000000000
+  0000000000000000000000000000000000000000000000000000019a999999995ba4409a99999999c0a44002436c043a
+  05000000000000000000049a0000000000000000000000004e34bcf7
+  """
+
 fn opened(hex: Str) -> Packed {
   specmap.open(codec.from_hex(hex.replace("\n", "")) else panic("the file is in hexadecimal"))
 }
@@ -119,4 +129,15 @@ test "an old file's other maps have their edges snapped" {
   scan = opened(old_file)
   map = scan.band_map(2605.8, 2620.0)
   expect not map.is_exact and map.counts == scan.channel_map(258, 260).counts
+}
+
+test "a saved file of version 3 has its kept band's edges snapped" {
+  scan = opened(snapped_file)
+  for map in [
+    scan.kept_map("Cl"),
+    scan.band_map(2605.8, 2656.3),
+    scan.band_map(2605.800001, 2656.299999),
+  ] {
+    expect map.is_exact and map.counts[..2] == [5.0, 0.0]
+  }
 }

@@ -124,3 +124,24 @@ test "a pixel that only passes against its mixture is listed" {
   expect scan.exceptions() == [Point { x: 5, y: 5 }]
   expect scan.spectrum(5, 5) == :exact(copy cube.spectrum(5 * 32 + 5))
 }
+
+// Every pixel has 40 counts in the narrow band.
+test "a narrow map inside a wide kept band shows a share of its neighbor's element" {
+  cube = scans.flat(32, (_, y, channel) => if y < 4 and 226 <= channel <= 235 { 1 } else { 0 })
+  (bands, top, bottom): (List<KeptBand>, F64, F64) = each(
+    ([KeptBand { name: "wide", low_ev: 2200.0, high_ev: 2750.0 }], 43.1, 39.6),
+    ([], 40.2, 40.0),
+  )
+
+  scan = cube.packed(bands)
+  map = scan.band_map(2550.0, 2750.0)
+  expect scan.exceptions() == [] and not map.is_exact
+  expect (map.at(0, 0) - top).abs() <= 0.1 and (map.at(31, 31) - bottom).abs() <= 0.1
+}
+
+test "a band that starts below the scan is listed as it was given" {
+  cube = Cube.of(Shape { width: 2, height: 2, channels: 8 }, (pixel, c) => u16(1 + pixel + c))
+  bands = [KeptBand { name: "Cl:Kα", low_ev: -50.0, high_ev: 25.0 }]
+  scan = cube.packed(bands)
+  expect scan.kept_bands == bands and scan.kept_map("Cl:Kα").counts == [6.0, 9.0, 12.0, 15.0]
+}
