@@ -186,9 +186,9 @@ pub fn Packed.exceptions(self) -> List<Point> {
     }
   }
 
-  @file.layout.exceptions.map(kept => Point {
-    x: kept.pixel % @shape.width,
-    y: kept.pixel / @shape.width,
+  @file.layout.exceptions.map(exception => Point {
+    x: exception.pixel % @shape.width,
+    y: exception.pixel / @shape.width,
   })
 }
 
@@ -213,7 +213,7 @@ pub fn Packed.spectrum(self, x: Int, y: Int) -> Spectrum {
   }
 
   pixel = y * @shape.width + x
-  if @file.exception_at(pixel) is some(kept) { return :exact(@file.counts(kept)) }
+  if @file.exception_at(pixel) is some(exception) { return :exact(@file.counts(exception)) }
 
   pieces = @file.layout.bands.pieces
   columns = @file.kept_counts(pixel / tile_pixels, 0, pieces.size)
@@ -328,7 +328,7 @@ pub fn Packed.channel_map(self, first: Int, end: Int) -> BandMap {
     }
   }
 
-  claim every kept in @file.layout.exceptions { result.exception_pixels.has(kept.pixel) }
+  claim every exception in @file.layout.exceptions { result.exception_pixels.has(exception.pixel) }
 
   maps.draw(@file, @basis, first, end)
 }

@@ -3,7 +3,7 @@
 import math
 import ./kinds { Kind }
 import ./layers { Layer }
-import ./products { lanes }
+import ./shape { max_spectra }
 import ./vectors { Vector }
 
 // A kind needs no more axes once its squared error is this small, in units of one pixel's noise.
@@ -27,7 +27,7 @@ pub fn count_mixtures(layer: [Kind]) -> Int {
   all = kinds.pooled(layer[0].totals.size, layer)
   var found = List<Vector>()
   add_axes(edit found, layer, all.totals.map(total => (F64(total + 1) / F64(all.pixels)).sqrt()))
-  if found.size < lanes { layer.size - found.size } else { 0 }
+  if found.size < max_spectra { layer.size - found.size } else { 0 }
 }
 
 // Adds axes until they describe all of these kinds, which takes fewer than one each if some are
@@ -35,7 +35,7 @@ pub fn count_mixtures(layer: [Kind]) -> Int {
 fn add_axes(edit found: List<Vector>, layer: [Kind], noise: Vector) {
   // The file may keep only one spectrum for dim kinds. Their sum keeps each element's total right.
   could_blend = kinds.spread(layer) <= 1.0
-  for added in 0..min(layer.size, lanes - found.size) {
+  for added in 0..min(layer.size, max_spectra - found.size) {
     if not found.is_empty() and layer.all(kind => is_described(kind, found, noise)) { return }
 
     axis = if added == 0 and could_blend {

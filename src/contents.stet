@@ -6,9 +6,8 @@ import ./bands { Bands, KeptBand, total_in }
 import ./blocks { differences, series_bytes, widened }
 import ./fitting { TileFit }
 import ./mixture { BasisSpectrum }
-import ./products { lanes }
 import ./raw { Raw, run_in }
-import ./shape { Shape, Span }
+import ./shape { Shape, Span, max_spectra }
 
 // Of the scan's counts, the file has only each pixel's total in each piece of the kept bands, and
 // the spectra of the pixels that the fits list as exceptions.
@@ -26,7 +25,7 @@ pub spec fn Contents.is_valid(self) -> Bool {
   @scan.is_whole()
     and @totals.size == shape.channels
     and (every total in @totals { 0 <= total < 1 << 56 })
-    and 1 <= @basis.size <= lanes
+    and 1 <= @basis.size <= max_spectra
     and (every spectrum in @basis { spectrum.size == shape.channels })
     and @bands.is_for(shape)
     and @fits.size == shape.tiles()
@@ -67,17 +66,17 @@ pub proof fn later_fits_come_later(a: Contents, b: Contents, tile: Int) {
   if tile > 0 { later_fits_come_later(a, b, tile - 1) }
 }
 
-pub spec fn head_bytes(shape: Shape, totals: [Int], basis: [BasisSpectrum], kept: Bands) -> [u8] {
+pub spec fn head_bytes(shape: Shape, totals: [Int], basis: [BasisSpectrum], bands: Bands) -> [u8] {
   opaque
 
-  header_bytes(shape, basis.size, version_for(kept))
+  header_bytes(shape, basis.size, version_for(bands))
     + series_bytes(unsigned(totals))
     + columns_bytes(basis_columns(basis))
-    + table_bytes(kept.named)
+    + table_bytes(bands.named)
 }
 
-pub spec fn version_for(kept: Bands) -> u8 {
-  if kept.named.size == 0 { 1 } else if kept.rule is :literal { 2 } else { 3 }
+pub spec fn version_for(bands: Bands) -> u8 {
+  if bands.named.size == 0 { 1 } else if bands.rule is :literal { 2 } else { 3 }
 }
 
 pub spec fn table_bytes(named: [KeptBand]) -> [u8] {

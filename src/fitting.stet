@@ -102,10 +102,15 @@ pub spec fn explains(basis: [BasisSpectrum], pieces: [Span], weights: Row, count
 
   stored = stored_weights(weights, basis.size)
   mixed = mixture.mixed(basis, stored, counts.size)
-  ground = basis.first() else return false
+  first_spectrum = basis.first() else return false
   if not noise.is_noise(noise.as_floats(counts), mixed) { return false }
   if pieces.size == 0 { return true }
-  if sharing.share_out(mixed, ground, pieces, bands.totals_in(counts, pieces)) returns shared {
+  if sharing.share_out(
+    mixed,
+    first_spectrum,
+    pieces,
+    bands.totals_in(counts, pieces),
+  ) returns shared {
     return noise.is_noise(noise.as_floats(counts), shared)
   }
 

@@ -25,7 +25,7 @@
 part proofs/format
 
 import crc
-import ./bands { Bands, KeptBand }
+import ./bands as kept_bands { Bands, KeptBand }
 import ./blocks { both_appear, differences, has_series, series_bytes, widened }
 import ./contents {
   Contents, band_bytes, bands_bytes, basis_columns, columns_bytes, exceptions_bytes, head_bytes,
@@ -33,9 +33,9 @@ import ./contents {
 }
 import ./fitting { TileFit }
 import ./mixture { BasisSpectrum }
-import ./products { Row, lanes }
+import ./products { Row }
 import ./raw { run_in }
-import ./shape { Channels, EdgeRule, Shape, Side, Span, tile_pixels }
+import ./shape { Channels, EdgeRule, Shape, Side, Span, max_spectra, tile_pixels }
 
 const magic = "SMAP"
 const plain_version = 1
@@ -51,10 +51,10 @@ const basis_width = 27
 const weight_width = 46
 
 // Returns the room that's taken by all but the tiles.
-pub fn frame_size(shape: Shape, totals: [Int], basis: [BasisSpectrum], kept: Bands) -> Size {
-  claim result == head_bytes(shape, totals, basis, kept).size + 4
+pub fn frame_size(shape: Shape, totals: [Int], basis: [BasisSpectrum], bands: Bands) -> Size {
+  claim result == head_bytes(shape, totals, basis, bands).size + 4
 
-  encode_head(shape, totals, basis, kept).size + checksum_size
+  encode_head(shape, totals, basis, bands).size + checksum_size
 }
 
 // Returns the size of what `encode_tile` would, much faster.
@@ -115,17 +115,17 @@ fn kept_codes(counts: [u16], channels: Size, pixels: Size, piece: Span) -> List<
   claim result == differences(contents.kept_column(counts, channels, pixels, piece))
 
   blocks.to_differences(List.filled_by(pixels, place => {
-    bands.count_in(raw.spectrum_in(counts, channels, place), piece)
+    kept_bands.count_in(raw.spectrum_in(counts, channels, place), piece)
   }))
 }
 
 // Returns all that comes before the first tile.
-pub fn encode_head(shape: Shape, totals: [Int], basis: [BasisSpectrum], kept: Bands) -> List<u8> {
+pub fn encode_head(shape: Shape, totals: [Int], basis: [BasisSpectrum], bands: Bands) -> List<u8> {
   spec columns = basis_columns(basis)
 
-  claim result == head_bytes(shape, totals, basis, kept)
+  claim result == head_bytes(shape, totals, basis, bands)
 
-  var out = encode_header(shape, basis.size, version_of(kept))
+  var out = encode_header(shape, basis.size, version_of(bands))
   blocks.put(edit out, totals.map(total => u64(total)))
   spec before = out
   for i, spectrum in basis {
@@ -136,12 +136,12 @@ pub fn encode_head(shape: Shape, totals: [Int], basis: [BasisSpectrum], kept: Ba
     blocks.put(edit out, blocks.to_differences(values))
   }
 
-  out + encode_table(kept.named)
+  out + encode_table(bands.named)
 }
 
-fn version_of(kept: Bands) -> u8 {
-  if kept.named.is_empty() { return plain_version }
-  if kept.rule is :snapped { snapped_version } else { literal_version }
+fn version_of(bands: Bands) -> u8 {
+  if bands.named.is_empty() { return plain_version }
+  if bands.rule is :snapped { snapped_version } else { literal_version }
 }
 
 fn encode_table(named: [KeptBand]) -> List<u8> {
@@ -187,7 +187,7 @@ pub fn encode_tile(
   pieces: [Span],
 ) -> List<u8> {
   spec columns = weight_columns(fit, basis_count)
-  spec kept = kept_columns(counts, channels, fit.weights.size, pieces)
+  spec piece_columns = kept_columns(counts, channels, fit.weights.size, pieces)
 
   require fit.exceptions.all(place => place < fit.weights.size)
   claim result == tile_bytes(counts, channels, fit, basis_count, pieces)
@@ -200,7 +200,7 @@ pub fn encode_tile(
   }
 
   for i, piece in pieces {
-    invariant out == columns_bytes(columns) + columns_bytes(kept[..i])
+    invariant out == columns_bytes(columns) + columns_bytes(piece_columns[..i])
 
     blocks.put(edit out, kept_codes(counts, channels, fit.weights.size, piece))
   }
@@ -316,7 +316,7 @@ fn find_parts(body: [u8]) -> Layout? {
 
   shape = try read_shape(body)
   basis_count = Int(body[header_size - 1])
-  if not (1 <= basis_count <= lanes) { return none }
+  if not (1 <= basis_count <= max_spectra) { return none }
 
   totals_end = try blocks.end_of(body, header_size, shape.channels, blocks.max_width)
   basis = try find_columns(body, totals_end, basis_count, shape.channels, basis_width)
@@ -335,9 +335,9 @@ fn find_parts(body: [u8]) -> Layout? {
   }
 
   rule: EdgeRule = if body[magic.size] == snapped_version { :snapped } else { :literal }
-  kept = Bands.by_rule(shape, named, rule) catch _ { return none }
+  bands = Bands.by_rule(shape, named, rule) catch _ { return none }
   prove every held: Contents {
-    if is_body_of(body, held) { identical(kept, held.bands) }
+    if is_body_of(body, held) { identical(bands, held.bands) }
   }
 
   var tile_starts = List<Size>(), exceptions = List<Exception>()
@@ -350,11 +350,11 @@ fn find_parts(body: [u8]) -> Layout? {
     }
 
     tile_starts.push(at)
-    at = try find_tile(body, at, shape, basis_count, kept.pieces.size, tile, edit exceptions)
+    at = try find_tile(body, at, shape, basis_count, bands.pieces.size, tile, edit exceptions)
   }
 
   if at != body.size { return none }
-  Layout { shape, bands: kept, basis_starts: basis.starts, tile_starts, exceptions }
+  Layout { shape, bands, basis_starts: basis.starts, tile_starts, exceptions }
 }
 
 // Reads the kept bands, and moves `at` past them.
@@ -457,7 +457,7 @@ fn find_tile(
 ) -> Size? {
   require tile < shape.tiles(),
     start <= body.size,
-    basis_count <= lanes,
+    basis_count <= max_spectra,
     piece_count <= shape.channels
   proved require exceptions.size <= tile * tile_pixels
     and are_in_order(exceptions, tile * tile_pixels)
@@ -486,9 +486,10 @@ fn find_tile(
   proof written_tile_is_there(body, tile)
 
   weights = try find_columns(body, start, basis_count, shape.pixels_in(tile), weight_width)
-  kept = try find_columns(body, weights.end, piece_count, shape.pixels_in(tile), weight_width)
-  count = try body.le16(kept.end)
-  var at: Size = kept.end + 2, previous = -1
+  piece_columns =
+    try find_columns(body, weights.end, piece_count, shape.pixels_in(tile), weight_width)
+  count = try body.le16(piece_columns.end)
+  var at: Size = piece_columns.end + 2, previous = -1
   for i in 0..Int(count) {
     invariant at <= body.size and -1 <= previous < shape.pixels_in(tile)
     invariant exceptions.size <= tile * tile_pixels + previous + 1
@@ -516,7 +517,9 @@ fn find_tile(
 
 pub fn Checked.exception_at(self, pixel: Int) -> Exception? {
   claim (result is not none) == is_listed(@layout.exceptions, pixel)
-  claim if result is some(kept) { kept.pixel == pixel and @layout.exceptions.has(kept) }
+  claim if result is some(exception) {
+    exception.pixel == pixel and @layout.exceptions.has(exception)
+  }
 
   exceptions = @layout.exceptions
   next = try exceptions.get(exceptions.partition_point(exception => exception.pixel < pixel))

@@ -13,9 +13,9 @@ const small_bands: List<KeptBand> = [
 ]
 
 fn small_body(exceptions: [u8] = [1], named: [KeptBand] = []) -> List<u8> {
-  kept = Bands.new(small, named)
-  encode_head(small, [6, 12], small_basis, kept)
-    + encode_tile(small_counts, 2, small_fit(exceptions), 1, kept.pieces)
+  bands = Bands.new(small, named)
+  encode_head(small, [6, 12], small_basis, bands)
+    + encode_tile(small_counts, 2, small_fit(exceptions), 1, bands.pieces)
 }
 
 fn sealed(body: [u8]) -> List<u8> { concat([body, crc.crc32(0, body).le_bytes()]) }

@@ -7,8 +7,7 @@
 
 import ./census as censuses { Census }
 import ./kinds { Kind }
-import ./products { lanes }
-import ./shape { Shape }
+import ./shape { Shape, max_spectra }
 
 // Kinds that may share their basis spectra, with the commonest first.
 pub type Layer = List<Kind>
@@ -39,7 +38,7 @@ pub fn arrange(shape: Shape, census: Census) -> List<Layer> {
   surround = kinds.pooled(shape.channels, census.kinds.filter(kind => kind.is_nearly_empty()))
 
   // With more kinds than axes, power iteration would describe none of them.
-  is_crowded = census.kinds.size >= lanes
+  is_crowded = census.kinds.size >= max_spectra
   var part = Part.new(shape.pixels() - surround.pixels, census.kinds, is_crowded)
   (first, has_ground) = part.take_first_layer(surround, shape) else return []
 

@@ -37,9 +37,9 @@ pub spec fn shows_exceptions(
   first: Int,
   end: Int,
 ) -> Bool {
-  every kept in file.layout.exceptions {
-    0 <= kept.pixel < counts.size
-      and shows_band(counts[kept.pixel], held.scan.spectrum(kept.pixel), first, end)
+  every exception in file.layout.exceptions {
+    0 <= exception.pixel < counts.size
+      and shows_band(counts[exception.pixel], held.scan.spectrum(exception.pixel), first, end)
   }
 }
 
@@ -67,7 +67,7 @@ pub fn draw(file: Checked, basis: [BasisSpectrum], first: Size, end: Size) -> Ba
     if file.holds(held) { shows_exceptions(result.counts, file, held, first, end) }
   }
 
-  claim every kept in file.layout.exceptions { result.exception_pixels.has(kept.pixel) }
+  claim every exception in file.layout.exceptions { result.exception_pixels.has(exception.pixel) }
 
   span = Span { first, end }
   is_exact = file.layout.bands.is_exact(span)
@@ -77,7 +77,7 @@ pub fn draw(file: Checked, basis: [BasisSpectrum], first: Size, end: Size) -> Ba
     height: file.layout.shape.height,
     counts,
     is_exact,
-    exception_pixels: file.layout.exceptions.map(kept => kept.pixel),
+    exception_pixels: file.layout.exceptions.map(exception => exception.pixel),
   }
 }
 
@@ -167,11 +167,11 @@ fn estimated_counts(file: Checked, basis: [BasisSpectrum], span: Span) -> List<F
   })
 
   exceptions = file.layout.exceptions
-  exact = parallel.map(exceptions, kept => exact_band(file, kept, span.first, span.end))
-  for i, kept in exceptions {
+  exact = parallel.map(exceptions, exception => exact_band(file, exception, span.first, span.end))
+  for i, exception in exceptions {
     invariant every j in 0..i { identical(counts[exceptions[j].pixel], exact[j]) }
 
-    counts[kept.pixel] = exact[i]
+    counts[exception.pixel] = exact[i]
   }
 
   counts
@@ -216,14 +216,14 @@ fn Overlap.add_to(self, edit tile: [F64], weights: [List<Int>], kept: [Int]) {
   }
 }
 
-fn exact_band(file: Checked, kept: format.Exception, first: Size, end: Size) -> F64 {
+fn exact_band(file: Checked, exception: format.Exception, first: Size, end: Size) -> F64 {
   claim every held: Contents {
-    if file.holds(held) and file.layout.exceptions.has(kept) {
-      shows_band(result, held.scan.spectrum(kept.pixel), first, end)
+    if file.holds(held) and file.layout.exceptions.has(exception) {
+      shows_band(result, held.scan.spectrum(exception.pixel), first, end)
     }
   }
 
-  F64(file.counts(kept)[first..end].sum(count => Int(count)))
+  F64(file.counts(exception)[first..end].sum(count => Int(count)))
 }
 
 pub fn BandMap.at(self, x: Int, y: Int) -> F64 {

@@ -7,6 +7,7 @@ import math
 import ./bands { Bands }
 import ./power { Directions }
 import ./products { Group, Row, group_pixels, lanes }
+import ./shape { max_spectra }
 import ./vectors { Vector }
 
 // A basis spectrum's values are multiples of 1 / basis_scale, from -1 to 1. An F32 holds those
@@ -99,7 +100,7 @@ pub type Model {
   // A pixel's dot products with these are its rough weights. The basis spectra are at right angles,
   // so each one's is the same whichever others are kept.
   probes: List<Row>,
-} where 1 <= basis.size <= lanes
+} where 1 <= basis.size <= max_spectra
   claim every spectrum in @basis {
     spectrum.size == @probes.size and every value in spectrum { is_stored_exactly(value) }
   }
@@ -162,19 +163,19 @@ pub fn Model.rough_errors(self) -> List<F32> {
 }
 
 // Returns a model with only the basis spectra at these positions.
-pub fn Model.keeping(self, kept: [Int]) -> Model {
-  claim result.basis.size == kept.size and identical(result.bands, @bands)
-  claim every lane, i in kept {
+pub fn Model.keeping(self, chosen: [Int]) -> Model {
+  claim result.basis.size == chosen.size and identical(result.bands, @bands)
+  claim every lane, i in chosen {
     0 <= i < @basis.size and identical(result.basis[lane], @basis[i])
   }
 
   probes = @probes.map(row => {
     var narrowed = [F32(0); lanes]
-    for lane, i in kept { narrowed[lane] = row[i] }
+    for lane, i in chosen { narrowed[lane] = row[i] }
     narrowed
   })
 
-  (basis, spreads) = (kept.map(i => @basis[i]), kept.map(i => @spreads[i]))
+  (basis, spreads) = (chosen.map(i => @basis[i]), chosen.map(i => @spreads[i]))
   Model { basis, bands: copy @bands, mean_count: @mean_count, spreads, probes }
 }
 

@@ -5,8 +5,8 @@
 // - Each channel is measured in units of its own noise, so a small peak isn't lost beside a tall
 //   one.
 // - A pixel's pull is capped, so a few bright ones can't outrank a material that fills a region. A
-//   speck that holds much of what the whole scan has in its channels is left out altogether. In a
-//   dim scan even a capped pull would be too much, and would leave its ghost in every other pixel.
+//   *dominant* pixel, which holds much of what the whole scan has in its channels, is left out
+//   altogether. In a dim scan even a capped pull would leave its ghost in every other pixel.
 // - The diagonal that counting noise adds is taken off. That centers the noise's eigenvalues on 0,
 //   so they die away in a few passes.
 //
@@ -18,7 +18,7 @@ import ./axes as layer_axes
 import ./layers { Layer }
 import ./passes { Scan }
 import ./products { Group, Row, group_pixels, lanes }
-import ./shape { Shape }
+import ./shape { Shape, max_spectra }
 import ./vectors { Vector }
 
 const iterations = 4
@@ -29,17 +29,17 @@ const variance_floor = 0.01
 // No pixel pulls harder than this many average ones.
 const max_pull = 4.0
 
-// A capped pixel is a speck if it holds more than this share of the counts in its own channels.
-const speck_share = F32(1) / 16.0
+// A capped pixel is dominant if it holds more than this share of the counts in its own channels.
+const dominant_share = F32(1) / 16.0
 
 // No pixel can skew a layer, so there even a few particles may earn an axis. One alone can't.
-const lone_speck_share = F32(1) / 2.0
+const dominant_share_after_layers = F32(1) / 2.0
 
-// Leaving specks out can uncover fainter ones that they hid. Each round of that costs a pass.
+// Leaving dominant pixels out can uncover fainter ones that they hid. Each round costs a pass.
 const max_restarts = 4
 
 pub data Directions {
-  // An average pixel's total count, without the specks.
+  // An average pixel's total count, without the dominant pixels.
   mean_count: F64,
 
   // Each channel's standard deviation in an average pixel, which is the unit of the axes.
@@ -68,7 +68,7 @@ pub fn find<E>(
   var bulk = copy totals, directions = first_guess(scan.shape, totals, known)
   var product = multiply(edit scan, read, totals, bulk, directions)
 
-  // Specks skew the mean and the noise too, so a pass that finds some starts again without them.
+  // Dominant pixels skew the mean and the noise too, so a pass that finds some starts again.
   for _ in 0..max_restarts {
     if product.bulk == bulk { break }
 
@@ -85,19 +85,20 @@ pub fn find<E>(
     directions.axes = directions.next_axes(product.images)
   }
 
-  if directions.fixed == 0 and is_nearly_empty(scan.shape, mean_strength) {
+  if directions.fixed == 0 and is_drowned_in_noise(scan.shape, mean_strength) {
     directions.axes.insert(0, mean_axis)
-    directions.axes.truncate(lanes)
+    directions.axes.truncate(max_spectra)
     vectors.orthonormalize(edit directions.axes)
   }
 
   directions
 }
 
-// The matrix times each axis, and each channel's total without the specks.
+// The matrix times each axis, and each channel's total without the dominant pixels.
 data Product { images: List<Vector>, bulk: List<Int> }
 
-// Makes one pass. Specks are judged against `bulk`, which is the totals without those found so far.
+// Makes one pass. `bulk` is the totals without the dominant pixels that were found so far, and each
+// pixel is judged against it.
 fn multiply<E>(
   edit scan: Scan,
   read: fn(Size, edit [u16]) fails E,
@@ -114,7 +115,7 @@ fn multiply<E>(
     squared_length: F32(max_pull * (directions.mean_count + F64(channels))),
     channel_weights: directions.noise.map(noise => F32(1.0 / (noise * noise))),
     count_shares: bulk.map(total => 1.0 / F32(max(total, 1))),
-    speck_share: if directions.fixed > 0 { lone_speck_share } else { speck_share },
+    dominant_share: if directions.fixed > 0 { dominant_share_after_layers } else { dominant_share },
   }
 
   probes = products.to_rows(directions.probes(), channels)
@@ -124,11 +125,11 @@ fn multiply<E>(
     (_, counts) => multiply_tile(counts, probes, cap),
     (take tile) => {
       add_rows(edit sums, tile.rows)
-      for channel, count in tile.speck_totals { rest[channel] -= count }
+      for channel, count in tile.dominant_totals { rest[channel] -= count }
     },
   )
 
-  images = List.filled_by(lanes, lane => {
+  images = List.filled_by(max_spectra, lane => {
     List.filled_by(channels, channel => sums[channel][lane] / directions.noise[channel])
   })
 
@@ -138,7 +139,7 @@ fn multiply<E>(
 // `mean_strength` is how much the matrix stretches the mean spectrum, and noise's eigenvalues reach
 // about 2√(pixels × channels). Where they come close, the first axis may look like no spectrum at
 // all. The scan's total count is no guide, since a count that's alone in its pixel adds nothing.
-fn is_nearly_empty(shape: Shape, mean_strength: F64) -> Bool {
+fn is_drowned_in_noise(shape: Shape, mean_strength: F64) -> Bool {
   mean_strength < 8.0 * (F64(shape.pixels()) * F64(shape.channels)).sqrt()
 }
 
@@ -154,7 +155,7 @@ fn first_guess(shape: Shape, totals: [Int], known: [Layer]) -> Directions {
   }
 
   var rng = random.new(1)
-  while axes.size < lanes { axes.push(mean.map(_ => rng.float() - 0.5)) }
+  while axes.size < max_spectra { axes.push(mean.map(_ => rng.float() - 0.5)) }
   vectors.orthonormalize(edit axes)
   Directions { mean_count: math.sum(mean), noise, axes, fixed }
 }
@@ -165,28 +166,28 @@ data Cap {
 
   // What share of each channel's total one count is.
   count_shares: List<F32>,
-  speck_share: F32,
+  dominant_share: F32,
 }
 
-// Returns how much a pixel counts, which is 1 for all but the brightest and oddest, or none for a
-// speck.
+// Returns how much a pixel counts, which is 1 for all but the brightest and oddest, or none if it's
+// dominant.
 inline fn Cap.weight(self, spectrum: [F32]) -> F32? {
   squared_length = math.sum_of_pairs(spectrum, @channel_weights, (n, weight) => n * n * weight)
   if squared_length <= @squared_length { return 1.0 }
 
-  // A count is only weighed by the others in its channel, so that a stray one isn't a speck.
+  // A count is only weighed by the others in its channel, so a stray one isn't dominant.
   held = math.sum_of_pairs(spectrum, @count_shares, (n, share) => n * (n - 1.0) * share)
-  if held > @speck_share * math.sum(spectrum) { none } else { @squared_length / squared_length }
+  if held > @dominant_share * math.sum(spectrum) { none } else { @squared_length / squared_length }
 }
 
 // One tile's share of the matrix times the axes, before it's divided by the noise, and the counts
-// that its specks have in each channel.
-data TileProduct { rows: List<Row>, speck_totals: List<u32> }
+// that its dominant pixels have in each channel.
+data TileProduct { rows: List<Row>, dominant_totals: List<u32> }
 
 simd fn multiply_tile(counts: [u16], probes: [Row], cap: Cap) -> TileProduct {
   channels = probes.size
   var rows = List.filled(channels, [F32(0); lanes]), diagonal = List.filled(channels, F32(0))
-  var group = Group.new(channels), speck_totals = List.filled(channels, u32(0))
+  var group = Group.new(channels), dominant_totals = List.filled(channels, u32(0))
   for spectra in counts.chunks(group_pixels * channels) {
     group.load(spectra)
     var scores = group.scores(probes)
@@ -195,7 +196,7 @@ simd fn multiply_tile(counts: [u16], probes: [Row], cap: Cap) -> TileProduct {
       capped = cap.weight(spectrum)
       if capped is none {
         for channel, count in spectra[pixel * channels..][..channels] {
-          speck_totals[channel] += count
+          dominant_totals[channel] += count
         }
       }
 
@@ -211,7 +212,7 @@ simd fn multiply_tile(counts: [u16], probes: [Row], cap: Cap) -> TileProduct {
     for k in 0..lanes { rows[channel][k] -= diagonal[channel] * probes[channel][k] }
   }
 
-  TileProduct { rows, speck_totals }
+  TileProduct { rows, dominant_totals }
 }
 
 simd fn add_rows(edit sums: [[F64; lanes]], rows: [Row]) {

@@ -1,7 +1,11 @@
 // Multiplies spectra by 16 vectors at once, which is most of the arithmetic in packing a scan.
 
-// How many vectors are worked on side by side.
+import ./shape { max_spectra }
+
+// How many vectors are worked on side by side. Each basis spectrum needs a lane.
 pub const lanes = 16
+
+expect max_spectra <= lanes
 
 // One number for each of the vectors.
 pub type Row = [F32; lanes]

@@ -21,7 +21,7 @@ const sparsest_sample = 16
 
 // Some of a model's basis spectra, by position, and the size of the file that keeps them. For a
 // rival that was given up on, that's only the part that was measured.
-data Choice { kept: List<Int>, file_size: Int }
+data Choice { chosen: List<Int>, file_size: Int }
 
 // Returns the model with as many of its first spectra as seem to give the smallest file, and a size
 // that the file is unlikely to exceed.
@@ -48,8 +48,8 @@ pub fn shortlist<E>(
 }
 
 // The size of the file that keeps only some of a model's spectra.
-spec fn size_keeping(scan: Raw, totals: [Int], model: Model, kept: [Int]) -> Int {
-  if model.keeping(kept) returns rival { return file_size(scan, totals, rival) }
+spec fn size_keeping(scan: Raw, totals: [Int], model: Model, chosen: [Int]) -> Int {
+  if model.keeping(chosen) returns rival { return file_size(scan, totals, rival) }
   0
 }
 
@@ -90,7 +90,7 @@ pub fn prune<E>(
 
     (size, better) = judge(edit scan, read, totals, model, limit)
     rival = better else return size
-    model = model.keeping(rival.kept)
+    model = model.keeping(rival.chosen)
     limit = size
   }
 }
@@ -138,10 +138,10 @@ spec fn is_best_rival(
   sets: [List<Int>],
   best: Choice,
 ) -> Bool {
-  best.file_size == size_keeping(scan, totals, model, best.kept)
-    and (every kept in sets { best.file_size <= size_keeping(scan, totals, model, kept) })
+  best.file_size == size_keeping(scan, totals, model, best.chosen)
+    and (every chosen in sets { best.file_size <= size_keeping(scan, totals, model, chosen) })
     and any i in 0..sets.size {
-      sets[i] == best.kept
+      sets[i] == best.chosen
         and every j in 0..i { best.file_size < size_keeping(scan, totals, model, sets[j]) }
     }
 }
@@ -176,22 +176,24 @@ fn rivals_of(count: Size) -> List<List<Int>> {
   for dropped in 1..count {
     invariant every i in 0..sets.size { sets[i] == range_list(0, count).without(i + 1) }
 
-    var kept = first(count)
-    kept.remove(dropped)
-    sets.push(kept)
+    var chosen = first(count)
+    chosen.remove(dropped)
+    sets.push(chosen)
   }
 
-  for kept in 1..count - 1 { sets.push(first(kept)) }
+  for chosen in 1..count - 1 { sets.push(first(chosen)) }
   sets
 }
 
 spec fn rival_sets(count: Int) -> List<List<Int>> {
   range_list(1, count).map(dropped => range_list(0, count).without(dropped))
-    + range_list(1, count - 1).map(kept => range_list(0, count)[..kept])
+    + range_list(1, count - 1).map(chosen => range_list(0, count)[..chosen])
 }
 
 fn frame_sizes(scan: Scan, totals: [Int], model: Model, sets: [List<Int>]) -> List<Int> {
-  sets.map(kept => format.frame_size(scan.shape, totals, model.keeping(kept).basis, model.bands))
+  sets.map(
+    chosen => format.frame_size(scan.shape, totals, model.keeping(chosen).basis, model.bands)
+  )
 }
 
 // Estimates a tile's size with the first spectrum, the first two, and so on. It saves time by
@@ -214,10 +216,10 @@ fn estimate_tile(
 
   spectra = counts.chunks(model.channels()).list()
   var failing = first(weights.size).filter(place => is_sampled(start + place, one_in))
-  for i, kept in sets {
+  for i, chosen in sets {
     if failing.is_empty() { break }
 
-    narrowed = model.keeping(kept)
+    narrowed = model.keeping(chosen)
     var fitter = Fitter.new(narrowed)
     failing.retain(place => fitter.fit(spectra[place], weights[place]) is none)
     sizes[i] += failing.sum(place => format.exception_size(spectra[place])) * one_in
@@ -248,7 +250,7 @@ fn measure<E>(
   claim if succeeds { result.1.size == sets.size }
   claim if succeeds and scan.is_steady {
     every i, rival in result.1 {
-      rival.kept == sets[i]
+      rival.chosen == sets[i]
         and is_enough_of(rival.file_size, size_keeping(scan.raw(), totals, model, sets[i]), limit)
     }
   }
@@ -281,7 +283,7 @@ fn measure<E>(
     }
   }
 
-  (size, List.filled_by(sets.size, i => Choice { kept: sets[i], file_size: sizes[i] }))
+  (size, List.filled_by(sets.size, i => Choice { chosen: sets[i], file_size: sizes[i] }))
 }
 
 // Whether a measurement is the whole size, or a part of it that's already over the limit.
@@ -292,8 +294,8 @@ spec fn is_enough_of(measured: Int, whole: Int, limit: Int) -> Bool {
 fn measure_rivals(counts: [u16], model: Model, sets: [List<Int>], is_over: [Bool]) -> List<Int> {
   require is_over.size == sets.size
   claim result.size == sets.size
-  claim every i, kept in sets {
-    result[i] == if is_over[i] { 0 } else { tile_keeping(counts, model, kept) }
+  claim every i, chosen in sets {
+    result[i] == if is_over[i] { 0 } else { tile_keeping(counts, model, chosen) }
   }
 
   List.filled_by(sets.size, i => {

@@ -59,8 +59,8 @@ test "a useless spectrum is dropped, even from ahead of a useful one" {
 }
 
 test "a tie goes to the file with fewer basis spectra" {
-  expect better_rival(90, [Choice { kept: [0], file_size: 90 }])?.kept == [0]
-  expect better_rival(90, [Choice { kept: [0], file_size: 91 }]) is none
+  expect better_rival(90, [Choice { chosen: [0], file_size: 90 }])?.chosen == [0]
+  expect better_rival(90, [Choice { chosen: [0], file_size: 91 }]) is none
 }
 
 // Materials of uneven rarity and brightness make for close decisions.

@@ -4,6 +4,9 @@
 pub type Side = Int where 1 <= it <= 1 << 20
 pub type Channels = Int where 1 <= it <= 1 << 16
 
+// A file has room for this many basis spectra.
+pub const max_spectra = 16
+
 // Pixels are numbered row by row, from the top left. Channel 0 is centered on `first_ev`.
 pub data Shape {
   width: Side,

@@ -9,10 +9,10 @@ import math
 import ./shape { Span }
 
 // Returns the spectrum that comes back for a pixel, given its mixture and its count in each piece.
-// `ground` is the first basis spectrum. Packing and reading both call this, as they do `mix`.
+// Packing and reading both call this, as they do `mix`.
 pub simd fn share_out(
   take mixed: List<F32>,
-  ground: [F32],
+  first_spectrum: [F32],
   pieces: [Span],
   kept: [Int],
 ) -> List<F32> {
@@ -23,14 +23,18 @@ pub simd fn share_out(
 
   var estimate = mixed
   for i, piece in pieces {
-    share_piece(edit estimate[piece.first..piece.end], ground[piece.first..piece.end], kept[i])
+    share_piece(
+      edit estimate[piece.first..piece.end],
+      first_spectrum[piece.first..piece.end],
+      kept[i],
+    )
   }
 
   estimate
 }
 
-inline fn share_piece(edit values: [F32], ground: [F32], kept: Int) {
-  require ground.size == values.size
+inline fn share_piece(edit values: [F32], first_spectrum: [F32], kept: Int) {
+  require first_spectrum.size == values.size
 
   split = Split.of(kept, math.sum_of(values, value => F64(value)))
   if split.top_up_count == 0.0 {
@@ -38,9 +42,9 @@ inline fn share_piece(edit values: [F32], ground: [F32], kept: Int) {
     return
   }
 
-  top_up = TopUp.of(ground)
+  top_up = TopUp.of(first_spectrum)
   for c in 0..values.size {
-    values[c] = F32(split.count(F64(values[c]), top_up.share(positive(ground[c]), 1)))
+    values[c] = F32(split.count(F64(values[c]), top_up.share(positive(first_spectrum[c]), 1)))
   }
 }
 
@@ -61,25 +65,25 @@ pub inline fn Split.count(self, mixed: F64, share: F64) -> F64 {
 }
 
 // Returns the share of a piece's top-up that goes to a part of it.
-pub fn top_up_share(ground: [F32], piece: Span, part: Span) -> F64 {
-  top_up = TopUp.of(ground[piece.first..piece.end])
-  top_up.share(math.sum_of(ground[part.first..part.end], positive), part.end - part.first)
+pub fn top_up_share(first_spectrum: [F32], piece: Span, part: Span) -> F64 {
+  top_up = TopUp.of(first_spectrum[piece.first..piece.end])
+  top_up.share(math.sum_of(first_spectrum[part.first..part.end], positive), part.end - part.first)
 }
 
 // The top-up follows the positive values of the first basis spectrum, or is even if it has none.
 type TopUp { per_count: F64, per_channel: F64 }
 
-inline fn TopUp.of(ground: [F32]) -> TopUp {
-  total = math.sum_of(ground, positive)
+inline fn TopUp.of(first_spectrum: [F32]) -> TopUp {
+  total = math.sum_of(first_spectrum, positive)
   if total > 0.0 {
     TopUp { per_count: 1.0 / total, per_channel: 0.0 }
   } else {
-    TopUp { per_count: 0.0, per_channel: 1.0 / F64(ground.size) }
+    TopUp { per_count: 0.0, per_channel: 1.0 / F64(first_spectrum.size) }
   }
 }
 
-inline fn TopUp.share(self, ground_count: F64, channels: Int) -> F64 {
-  @per_count * ground_count + @per_channel * F64(channels)
+inline fn TopUp.share(self, positive_count: F64, channels: Int) -> F64 {
+  @per_count * positive_count + @per_channel * F64(channels)
 }
 
 inline fn positive(value: F32) -> F64 {

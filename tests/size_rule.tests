@@ -11,9 +11,9 @@ fn expect_smallest_file(cube: Cube, bands: [KeptBand]) {
   file = cube.file(bands)
 
   found = model_of(cube, bands)
-  kept =
+  chosen =
     specmap.open(file).basis.map(spectrum => found.basis.find(spectrum) else panic("it was found"))
-  model = found.keeping(kept)
+  model = found.keeping(chosen)
   expect file_with(cube, model) == file
   expect_each_spectrum_pays(cube, model, file.size)
 }

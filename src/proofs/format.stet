@@ -6,7 +6,7 @@ spec fn is_body_of(body: [u8], held: Contents) -> Bool { held.is_valid() and bod
 
 // Whether each exception comes after the one before, and all come before a given pixel.
 pub spec fn are_in_order(exceptions: [Exception], end: Int) -> Bool {
-  (every kept in exceptions { 0 <= kept.pixel < end }) and every j in 0..exceptions.size {
+  (every exception in exceptions { 0 <= exception.pixel < end }) and every j in 0..exceptions.size {
     every i in 0..j { exceptions[i].pixel < exceptions[j].pixel }
   }
 }
@@ -24,7 +24,7 @@ spec fn Layout.describes(self, body: [u8], held: Contents) -> Bool {
 spec fn has_tiles(body: [u8], held: Contents, starts: [Size], exceptions: [Exception]) -> Bool {
   starts.size <= held.fits.size
     and (every tile, start in starts { start == held.up_to(tile).size })
-    and (every kept in exceptions { has_counts(body, kept, held) })
+    and (every exception in exceptions { has_counts(body, exception, held) })
     and every tile in 0..starts.size {
       every place in held.fits[tile].exceptions {
         is_listed(exceptions, tile * tile_pixels + place)
@@ -33,12 +33,12 @@ spec fn has_tiles(body: [u8], held: Contents, starts: [Size], exceptions: [Excep
 }
 
 pub spec fn is_listed(exceptions: [Exception], pixel: Int) -> Bool {
-  any kept in exceptions { kept.pixel == pixel }
+  any exception in exceptions { exception.pixel == pixel }
 }
 
-spec fn has_counts(body: [u8], kept: Exception, held: Contents) -> Bool {
-  held.scan.spectrum(kept.pixel).size == held.scan.shape.channels
-    and has_series(body, kept.start, widened(held.scan.spectrum(kept.pixel)), count_width)
+spec fn has_counts(body: [u8], exception: Exception, held: Contents) -> Bool {
+  held.scan.spectrum(exception.pixel).size == held.scan.shape.channels
+    and has_series(body, exception.start, widened(held.scan.spectrum(exception.pixel)), count_width)
 }
 
 // ## The checksum and the head
@@ -72,7 +72,8 @@ spec fn has_version(header: [u8], version: u8) -> Bool {
 }
 
 proof fn header_reads_back(body: [u8], shape: Shape, basis_count: Int, version: u8) {
-  require appears_at(body, header_bytes(shape, basis_count, version), 0), 1 <= basis_count <= lanes
+  require appears_at(body, header_bytes(shape, basis_count, version), 0),
+    1 <= basis_count <= max_spectra
   claim has_shape(body, shape) and has_version(body, version) and body[33] == basis_count
 }
 
@@ -122,8 +123,8 @@ proof fn file_is_sealed(held: Contents) {
 // ## The kept bands
 
 spec fn has_table(body: [u8], start: Int, named: [KeptBand]) -> Bool {
-  named.size <= bands.max_bands
-    and (every band in named { band.name.size <= bands.max_name_size })
+  named.size <= kept_bands.max_bands
+    and (every band in named { band.name.size <= kept_bands.max_name_size })
     and appears_at(body, table_bytes(named), start)
 }
 
@@ -137,7 +138,7 @@ spec fn has_band(body: [u8], at: Int, band: KeptBand) -> Bool {
 }
 
 proof fn band_reads_back(body: [u8], at: Int, band: KeptBand) {
-  require appears_at(body, band_bytes(band), at), band.name.size <= bands.max_name_size
+  require appears_at(body, band_bytes(band), at), band.name.size <= kept_bands.max_name_size
   claim has_band(body, at, band)
 }
 
@@ -312,7 +313,7 @@ proof fn tile_is_there(body: [u8], held: Contents, tile: Int) {
   fit = held.fits[tile]
   start = held.up_to(tile).size
   weights = columns_bytes(weights_of(held, tile))
-  kept = columns_bytes(kept_of(held, tile))
+  piece_bytes = columns_bytes(kept_of(held, tile))
   count = contents.le16_bytes(u16(fit.exceptions.size))
   start_appears(body, held, tile + 1)
   unfold tile_bytes(
@@ -322,10 +323,15 @@ proof fn tile_is_there(body: [u8], held: Contents, tile: Int) {
     held.basis.size,
     held.bands.pieces,
   )
-  both_appear(body, weights + kept + count, exceptions_of(held, tile, fit.exceptions.size), start)
-  both_appear(body, weights + kept, count, start)
-  both_appear(body, weights, kept, start)
-  count_start = start + weights.size + kept.size
+  both_appear(
+    body,
+    weights + piece_bytes + count,
+    exceptions_of(held, tile, fit.exceptions.size),
+    start,
+  )
+  both_appear(body, weights + piece_bytes, count, start)
+  both_appear(body, weights, piece_bytes, start)
+  count_start = start + weights.size + piece_bytes.size
   prove body[count_start] == count[0] and body[count_start + 1] == count[1]
   prove every column in kept_of(held, tile) {
     column.size == fit.weights.size and is_narrow(column, weight_width)
@@ -378,7 +384,7 @@ spec fn adds_exceptions(
   fit = held.fits.get(tile) else return false
   0 <= count <= fit.exceptions.size
     and after.size == before.size + count
-    and (every i, kept in before { after[i] == kept })
+    and (every i, exception in before { after[i] == exception })
     and every i in before.size..after.size {
       after[i].pixel == tile * tile_pixels + fit.exceptions[i - before.size]
         and has_counts(body, after[i], held)
@@ -397,7 +403,7 @@ pub proof fn kept_counts_are_raw(file: Checked, held: Contents, tile: Size, plac
     and kept_of(held, tile).size == held.bands.pieces.size
   claim every i, piece in held.bands.pieces {
     kept_of(held, tile)[i].size == held.scan.shape.pixels_in(tile)
-      and kept_of(held, tile)[i][place] == bands.total_in(spectrum, piece.first, piece.end)
+      and kept_of(held, tile)[i][place] == kept_bands.total_in(spectrum, piece.first, piece.end)
   }
 
   raw.tile_has_spectrum(held.scan, tile, place)

@@ -7,16 +7,16 @@ proof fn rivals_decide(scan: Raw, totals: [Int], model: Model, sets: [List<Int>]
 
   require sets == rival_sets(count)
 
-  claim each_spectrum_pays(scan, totals, model) == every kept in sets {
-    file_size(scan, totals, model) < size_keeping(scan, totals, model, kept)
+  claim each_spectrum_pays(scan, totals, model) == every chosen in sets {
+    file_size(scan, totals, model) < size_keeping(scan, totals, model, chosen)
   }
 
   prove every dropped in 1..count { sets[dropped - 1] == range_list(0, count).without(dropped) }
 
   // The set that stops one short is also the one that lacks the last spectrum.
-  prove every kept in 1..count {
-    sets[if kept == count - 1 { count - 2 } else { count - 2 + kept }]
-      == range_list(0, count)[..kept]
+  prove every chosen in 1..count {
+    sets[if chosen == count - 1 { count - 2 } else { count - 2 + chosen }]
+      == range_list(0, count)[..chosen]
   }
 }
 
@@ -29,17 +29,17 @@ spec fn has_sizes(
   sizes: [Int],
   tiles: Int,
 ) -> Bool {
-  sizes.size == sets.size and every i, kept in sets {
-    is_enough_of(sizes[i], part_keeping(scan, totals, model, kept, tiles), limit)
+  sizes.size == sets.size and every i, chosen in sets {
+    is_enough_of(sizes[i], part_keeping(scan, totals, model, chosen, tiles), limit)
   }
 }
 
-spec fn part_keeping(scan: Raw, totals: [Int], model: Model, kept: [Int], tiles: Int) -> Int {
-  if model.keeping(kept) returns rival { return size_up_to(scan, totals, rival, tiles) }
+spec fn part_keeping(scan: Raw, totals: [Int], model: Model, chosen: [Int], tiles: Int) -> Int {
+  if model.keeping(chosen) returns rival { return size_up_to(scan, totals, rival, tiles) }
   0
 }
 
-spec fn tile_keeping(counts: [u16], model: Model, kept: [Int]) -> Int {
-  if model.keeping(kept) returns rival { return writing.tile_size(counts, rival) }
+spec fn tile_keeping(counts: [u16], model: Model, chosen: [Int]) -> Int {
+  if model.keeping(chosen) returns rival { return writing.tile_size(counts, rival) }
   0
 }
