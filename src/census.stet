@@ -11,6 +11,7 @@ import ./axes
 import ./kinds { Guess, Kind }
 import ./noise { NoiseTest }
 import ./passes { Scan }
+import ./raw { total_count }
 import ./sample as samples { Sample, max_kinds }
 
 const max_passes = 3
@@ -104,9 +105,7 @@ fn sort_tile(counts: [u16], channels: Size, guesses: [Guess]) -> SortedTile {
 
     failing.push(place)
     if tile.specks < 2 and guesses[i].misfit(spectrum) > kinds.clear_misfit { tile.specks += 1 }
-    if F32(kinds.total_count(spectrum)) > negligible_share * guesses[i].total {
-      tile.is_in_doubt = true
-    }
+    if F32(total_count(spectrum)) > negligible_share * guesses[i].total { tile.is_in_doubt = true }
   }
 
   var rng = random.new(1)

@@ -6,8 +6,10 @@
 // weights that are kept come from a least-squares fit that allows for that.
 //
 // That fit still distrusts a quiet channel by as much as the rough estimate could be wrong there.
-// In a bright scan that can be many counts, so some noise still leaks in. A pixel that fails by no
-// more than that is fitted again from its new weights, with more trust each time.
+// In a bright scan that can be many counts, so some noise still leaks in. A pixel gets up to four
+// fits, each from the last one's weights and with more trust in its quiet channels. It's fitted
+// again if it fails against its mixture by no more than could have leaked, or if it passes against
+// that and then fails, by any amount, against the spectrum that has its kept counts.
 //
 // Every spectrum in a model has a say in every weight. A fit with fewer spectra can't be had
 // from this one's equations: it needs a model of its own, from `Model.keeping`.
@@ -17,7 +19,7 @@ import ./bands
 import ./mixture { BasisSpectrum, Model }
 import ./noise { NoiseTest }
 import ./products { Row, lanes }
-import ./raw { run_in }
+import ./raw { run_in, total_count }
 import ./shape { Span }
 import ./sharing
 
@@ -55,8 +57,8 @@ pub fn Fitter.new(model: Model) -> Fitter {
   Fitter { model, noise, floors, precisions: zeros, residuals: zeros, scaled: zeros }
 }
 
-// Sets up a pixel's equations, and returns the factor that it scaled the floors by.
-simd fn Fitter.load(edit self, counts: [u16], rough: Row, floor_share: F32) -> F32 {
+// Sets up a pixel's equations, with the floors multiplied by `floor_scale`.
+simd fn Fitter.load(edit self, counts: [u16], rough: Row, floor_scale: F32) {
   claim identical(@model, old @model) and identical(@noise.pixel(), noise.as_floats(counts))
 
   @noise.set_counts(counts)
@@ -66,11 +68,6 @@ simd fn Fitter.load(edit self, counts: [u16], rough: Row, floor_share: F32) -> F
   edit precisions = @precisions[..channels]
   edit residuals = @residuals[..channels]
   edit scaled = @scaled[..channels]
-
-  // This can't wrap, since it adds at most 65,536 counts of 16 bits.
-  var total = u32(0)
-  for count in counts { total = total +% u32(count) }
-  floor_scale = floor_share * ((F32(total) + 1.0) / (@model.mean_count + 1.0)).sqrt()
 
   mixture.mix(@model.basis, rough, edit scaled)
   for c, count in counts {
@@ -90,8 +87,6 @@ simd fn Fitter.load(edit self, counts: [u16], rough: Row, floor_share: F32) -> F
       if j < i { @targets[j] += overlap * F64(rough[i]) }
     }
   }
-
-  floor_scale
 }
 
 // Whether a pixel passes the noise test with these weights, as a reader will get them. It has to
@@ -126,33 +121,53 @@ pub fn Fitter.fit(edit self, counts: [u16], rough: Row) -> Row? {
   claim identical(@model, old @model)
   claim if result is some(weights) { explains(@model.basis, @model.bands.pieces, weights, counts) }
 
-  basis = @model.basis
-  pieces = @model.bands.pieces
+  // The floors are for an average pixel, and noise grows with the square root of the count.
+  relative_noise = ((F32(total_count(counts)) + 1.0) / (@model.mean_count + 1.0)).sqrt()
   var weights = rough
   for floor_share in floor_shares {
-    floor_scale = @load(counts, weights, floor_share)
+    floor_scale = floor_share * relative_noise
+    @load(counts, weights, floor_scale)
     weights = @solve()
-    stored = mixture.as_stored(weights, basis.size)[..basis.size]
-    prove identical(stored, stored_weights(weights, basis.size))
-    var mixed = List<F32>()
-    passes_mixture = @noise.passes((edit estimate) => {
-      mixture.mix(basis, stored, edit estimate)
-      if not pieces.is_empty() { mixed.extend(estimate) }
-    })
-
-    if not passes_mixture {
-      if @could_be_leak(counts, stored, floor_scale) { continue }
-      return none
+    match @verdict(counts, weights, floor_scale) {
+      :passes => return weights
+      :fails_by_possible_leak | :fails_against_kept_counts => continue
+      :fails_clearly => break
     }
-
-    if pieces.is_empty() { return weights }
-
-    kept = pieces.map(piece => bands.count_in(counts, piece))
-    shared = sharing.share_out(mixed, basis[0], pieces, kept)
-    if @noise.passes((edit estimate) => estimate.copy_from(shared)) { return weights }
   }
 
   none
+}
+
+// How one fit of a pixel does in the noise test. The first two failures are against its mixture.
+type Verdict = passes | fails_clearly | fails_by_possible_leak | fails_against_kept_counts
+
+// Tests the pixel that was loaded against its mixture, and then against that with its kept counts.
+fn Fitter.verdict(edit self, counts: [u16], weights: Row, floor_scale: F32) -> Verdict {
+  proved require identical(@noise.pixel(), noise.as_floats(counts))
+  claim identical(@model, old @model)
+  claim if result is :passes { explains(@model.basis, @model.bands.pieces, weights, counts) }
+
+  basis = @model.basis
+  pieces = @model.bands.pieces
+  stored = mixture.as_stored(weights, basis.size)[..basis.size]
+  prove identical(stored, stored_weights(weights, basis.size))
+  var mixed = List<F32>()
+  passes_mixture = @noise.passes((edit estimate) => {
+    mixture.mix(basis, stored, edit estimate)
+    if not pieces.is_empty() { mixed.extend(estimate) }
+  })
+
+  if not passes_mixture {
+    if @could_be_leak(counts, stored, floor_scale) { return :fails_by_possible_leak }
+    return :fails_clearly
+  }
+
+  if pieces.is_empty() { return :passes }
+
+  kept = pieces.map(piece => bands.count_in(counts, piece))
+  shared = sharing.share_out(mixed, basis[0], pieces, kept)
+  passes_shared = @noise.passes((edit estimate) => estimate.copy_from(shared))
+  if passes_shared { :passes } else { :fails_against_kept_counts }
 }
 
 // Whether the pixel would pass if its quiet channels were put right by as much as can leak into

@@ -3,6 +3,7 @@
 
 import math
 import ./noise { NoiseTest }
+import ./raw { total_count }
 
 // A kind with no more counts than this in an average pixel may be only stray ones.
 const max_stray_count = 2
@@ -105,13 +106,6 @@ pub fn merged(kinds: [Kind]) -> List<Kind> {
 // explain a bright particle that happens to share their channels.
 inline fn scale_to(brightness: F32, total: F32) -> F32 {
   if brightness < total { brightness / total } else { 1.0 }
-}
-
-pub simd fn total_count(spectrum: [u16]) -> u32 {
-  // This can't wrap, since it adds at most 65,536 counts of 16 bits.
-  var total = u32(0)
-  for count in spectrum { total = total +% u32(count) }
-  total
 }
 
 // A kind's spectrum, ready to have pixels compared with it.

@@ -37,6 +37,13 @@ pub inline fn spectrum_in(counts: [u16], channels: Size, place: Size) -> [u16] {
   counts[place * channels..][..channels]
 }
 
+pub simd fn total_count(spectrum: [u16]) -> u32 {
+  // This can't wrap, since it adds at most 65,536 counts of 16 bits.
+  var total = u32(0)
+  for count in spectrum { total = total +% u32(count) }
+  total
+}
+
 // This is empty if the run isn't all there.
 pub spec fn run_in(counts: [u16], channels: Int, first_pixel: Int, pixels: Int) -> [u16] {
   start = first_pixel * channels

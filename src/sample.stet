@@ -7,8 +7,9 @@
 import math
 import parallel
 import random
-import ./kinds { Guess, Kind, total_count }
+import ./kinds { Guess, Kind }
 import ./noise { NoiseTest }
+import ./raw { total_count }
 import ./shape { Shape }
 
 const min_sample_pixels = 256
