@@ -6,6 +6,7 @@ pub module
 import ./src/bands as kept_bands { Bands }
 import ./src/census
 import ./src/contents { Contents }
+import ./src/edges
 import ./src/fitting
 import ./src/format { Checked }
 import ./src/layers
@@ -30,7 +31,7 @@ pub type ScanChanged = passes.ScanChanged
 pub type BandMap = maps.BandMap
 pub type BadRadius = maps.BadRadius
 pub type Damaged = format.Damaged
-pub type KeptBand = kept_bands.KeptBand
+pub type KeptBand = edges.KeptBand
 pub type BadBands = kept_bands.BadBands
 
 // Packs a scan of any size, in memory that depends only on its number of channels.
@@ -294,7 +295,7 @@ pub fn Packed.kept_map(self, name: Str) -> BandMap fails UnknownBand {
     if succeeds and @holds(held) {
       any band in @kept_bands {
         band.name == name
-          and shapes.span_of(@shape, band.low_ev, band.high_ev, held.bands.rule) is some(span)
+          and edges.span_of(@shape, band.low_ev, band.high_ev, held.bands.version) is some(span)
           and maps.shows_raw(result.counts, held, span.first, span.end)
       }
     }
@@ -308,8 +309,11 @@ pub fn Packed.kept_map(self, name: Str) -> BandMap fails UnknownBand {
 // Maps the channels that are centered from `low_ev` up to, but not including, `high_ev`. An edge
 // within a millionth of a channel's width of a center counts as on it.
 pub fn Packed.band_map(self, low_ev: F64, high_ev: F64) -> BandMap fails EmptyBand {
+  bands = @file.layout.bands
+  found = edges.span_of_map(@shape, low_ev, high_ev, bands.named, bands.version)
+
   // A blank map would say that the element is absent, when the scan never looked for it.
-  span = @file.layout.bands.span_of(@shape, low_ev, high_ev) else fail EmptyBand { low_ev, high_ev }
+  span = found else fail EmptyBand { low_ev, high_ev }
   @channel_map(span.first, span.end)
 }
 

@@ -1,21 +1,16 @@
 // The bands whose counts are kept exactly in every pixel.
 //
 // Bands may overlap, so they're cut at each other's edges into pieces that don't. The file has each
-// pixel's count in each piece, and any map that's made of whole pieces is exact.
+// pixel's count in each piece, and any map that's made of whole pieces is exact. edges.stet says
+// which channels a band has.
 
 part proofs/bands
 
-import ./shape as shapes { EdgeRule, Shape, Span }
+import ./edges { KeptBand, Version }
+import ./shape { Shape, Span }
 
 pub const max_bands = 32
 pub const max_name_size = 32
-
-// It has the channels that are centered from `low_ev` up to, but not including, `high_ev`.
-pub data KeptBand { name: Text, low_ev: F64, high_ev: F64 }
-
-fn KeptBand.span(self, shape: Shape, rule: EdgeRule) -> Span? {
-  shapes.span_of(shape, @low_ev, @high_ev, rule)
-}
 
 // Each case but the first has the band's name.
 pub type BadBands = too_many(Int) | bad_name(Text) | repeated_name(Text) | no_channel(Text)
@@ -32,10 +27,10 @@ pub BadBands is Shown {
 }
 
 pub type Bands {
-  // The bands as they were given, each one's channels, and the rule by which a reader finds those.
+  // The bands as they were given, each one's channels, and the version of the file that keeps them.
   pub readonly named: List<KeptBand>,
   pub readonly spans: List<Span>,
-  pub readonly rule: EdgeRule,
+  pub readonly version: Version,
 
   // From the lowest channel up.
   pub readonly pieces: List<Span>,
@@ -44,28 +39,29 @@ pub type Bands {
   claim every band in @named { 1 <= band.name.size <= max_name_size }
   claim are_cut_into(@spans, @pieces)
 
-// A new file's edges are snapped. Where that changes nothing, it keeps the literal rule, so that
-// older readers can still open it.
+// Returns the bands for a new file, whose edges are always snapped.
 pub fn Bands.new(shape: Shape, named: [KeptBand]) -> Bands fails BadBands {
   claim never panics
   claim if succeeds {
-    identical(result.named, named)
-      and result.is_for(shape)
-      and every i, band in named { band.span(shape, :snapped) == result.spans[i] }
+    identical(result.named, named) and result.is_for(shape) and every i, band in named {
+      edges.span_of(shape, band.low_ev, band.high_ev, :snapped_bands) == result.spans[i]
+    }
   }
 
-  rules_agree = named.all(band => band.span(shape, :snapped) == band.span(shape, :literal))
-  Bands.by_rule(shape, named, if rules_agree { :literal } else { :snapped })
+  Bands.in_version(shape, named, edges.version_for(shape, named))
 }
 
-pub fn Bands.by_rule(shape: Shape, named: [KeptBand], rule: EdgeRule) -> Bands fails BadBands {
+// Returns the bands as a file of this version has them.
+pub fn Bands.in_version(shape: Shape, named: [KeptBand], version: Version) -> Bands fails BadBands {
   claim never panics
   claim if succeeds {
     identical(result.named, named)
-      and result.rule == rule
+      and result.version == version
       and result.pieces.size <= shape.channels
       and (every piece in result.pieces { piece.end <= shape.channels })
-      and every i, band in named { band.span(shape, rule) == result.spans[i] }
+      and every i, band in named {
+        edges.span_of(shape, band.low_ev, band.high_ev, version) == result.spans[i]
+      }
   }
 
   if named.size > max_bands { fail :too_many(named.size) }
@@ -74,30 +70,20 @@ pub fn Bands.by_rule(shape: Shape, named: [KeptBand], rule: EdgeRule) -> Bands f
   for i, band in named {
     if not (1 <= band.name.size <= max_name_size) { fail :bad_name(band.name) }
     if named[..i].any(earlier => earlier.name == band.name) { fail :repeated_name(band.name) }
-    spans.push(band.span(shape, rule) else fail :no_channel(band.name))
+    span = edges.span_of(shape, band.low_ev, band.high_ev, version)
+    spans.push(span else fail :no_channel(band.name))
   }
 
-  Bands { named, spans, rule, pieces: cut(spans, shape.channels) }
+  Bands { named, spans, version, pieces: cut(spans, shape.channels) }
 }
 
 // Whether these were made for a scan of this shape, so that a reader can make them again.
 pub spec fn Bands.is_for(self, shape: Shape) -> Bool {
   opaque
 
-  (@named.size > 0 or @rule is :literal)
-    and Bands.by_rule(shape, @named, @rule) returns again
+  @named.is_empty() == (@version is :no_bands)
+    and Bands.in_version(shape, @named, @version) returns again
     and identical(again, self)
-}
-
-// Returns the channels of a map. One that runs between kept bands' edges has the channels that they
-// were packed with, so that it's still exact in an old file.
-pub fn Bands.span_of(self, shape: Shape, low_ev: F64, high_ev: F64) -> Span? {
-  are_kept = @has_energy(low_ev) and @has_energy(high_ev)
-  shapes.span_of(shape, low_ev, high_ev, if are_kept { @rule } else { :snapped })
-}
-
-fn Bands.has_energy(self, ev: F64) -> Bool {
-  @named.any(band => band.low_ev == ev or band.high_ev == ev)
 }
 
 // Returns each run of kept channels that goes from one edge to the next.

@@ -2,8 +2,9 @@
 // writers are proved to give these bytes, and its readers to get these contents back from them.
 
 import crc
-import ./bands { Bands, KeptBand, total_in }
+import ./bands { Bands, total_in }
 import ./blocks { differences, series_bytes, widened }
+import ./edges { KeptBand }
 import ./fitting { TileFit }
 import ./mixture { BasisSpectrum }
 import ./raw { Raw, run_in }
@@ -69,14 +70,14 @@ pub proof fn later_fits_come_later(a: Contents, b: Contents, tile: Int) {
 pub spec fn head_bytes(shape: Shape, totals: [Int], basis: [BasisSpectrum], bands: Bands) -> [u8] {
   opaque
 
-  header_bytes(shape, basis.size, version_for(bands))
+  header_bytes(shape, basis.size, version_byte(bands))
     + series_bytes(unsigned(totals))
     + columns_bytes(basis_columns(basis))
     + table_bytes(bands.named)
 }
 
-pub spec fn version_for(bands: Bands) -> u8 {
-  if bands.named.size == 0 { 1 } else if bands.rule is :literal { 2 } else { 3 }
+pub spec fn version_byte(bands: Bands) -> u8 {
+  if bands.version is :no_bands { 1 } else if bands.version is :unsnapped_bands { 2 } else { 3 }
 }
 
 pub spec fn table_bytes(named: [KeptBand]) -> [u8] {

@@ -19,28 +19,25 @@
 // An exception has weights too, which mean nothing. They keep the other pixels' in their places.
 // Its counts in the pieces are its real ones.
 //
-// Versions 2 and 3 differ only in how a band's energies pick its channels. Version 2 takes them
-// literally, and version 3 snaps them (see `EdgeRule` in shape.stet).
+// Versions 2 and 3 differ only in how a band's energies pick its channels, as edges.stet says.
 
 part proofs/format
 
 import crc
-import ./bands as kept_bands { Bands, KeptBand }
+import ./bands as kept_bands { Bands }
 import ./blocks { both_appear, differences, has_series, series_bytes, widened }
 import ./contents {
   Contents, band_bytes, bands_bytes, basis_columns, columns_bytes, exceptions_bytes, head_bytes,
   header_bytes, kept_columns, table_bytes, tile_bytes, unsigned, weight_columns,
 }
+import ./edges { KeptBand, Version }
 import ./fitting { TileFit }
 import ./mixture { BasisSpectrum }
 import ./products { Row }
 import ./raw { run_in }
-import ./shape { Channels, EdgeRule, Shape, Side, Span, max_spectra, tile_pixels }
+import ./shape { Channels, Shape, Side, Span, max_spectra, tile_pixels }
 
 const magic = "SMAP"
-const plain_version = 1
-const literal_version = 2
-const snapped_version = 3
 const header_size = 34
 const checksum_size = 4
 
@@ -125,7 +122,7 @@ pub fn encode_head(shape: Shape, totals: [Int], basis: [BasisSpectrum], bands: B
 
   claim result == head_bytes(shape, totals, basis, bands)
 
-  var out = encode_header(shape, basis.size, version_of(bands))
+  var out = encode_header(shape, basis.size, bands.version.number)
   blocks.put(edit out, totals.map(total => u64(total)))
   spec before = out
   for i, spectrum in basis {
@@ -137,11 +134,6 @@ pub fn encode_head(shape: Shape, totals: [Int], basis: [BasisSpectrum], bands: B
   }
 
   out + encode_table(bands.named)
-}
-
-fn version_of(bands: Bands) -> u8 {
-  if bands.named.is_empty() { return plain_version }
-  if bands.rule is :snapped { snapped_version } else { literal_version }
 }
 
 fn encode_table(named: [KeptBand]) -> List<u8> {
@@ -270,7 +262,7 @@ pub fn check(take file: List<u8>) -> Checked fails Damaged {
   proof written_file_is_sealed(file)
 
   if not file.starts_with(magic) { fail :not_a_packed_scan }
-  if file.get(magic.size) is some(found) and not (plain_version <= found <= snapped_version) {
+  if file.get(magic.size) is some(found) and Version.of(found) is none {
     fail :unknown_version(found)
   }
 
@@ -314,6 +306,7 @@ fn find_parts(body: [u8]) -> Layout? {
 
   proof written_head_is_there(body)
 
+  version = try Version.of(body[magic.size])
   shape = try read_shape(body)
   basis_count = Int(body[header_size - 1])
   if not (1 <= basis_count <= max_spectra) { return none }
@@ -327,15 +320,14 @@ fn find_parts(body: [u8]) -> Layout? {
   }
 
   var at = basis.end
-  named = if body[magic.size] == plain_version { [] } else { try read_table(body, edit at) }
+  named = if version is :no_bands { [] } else { try read_table(body, edit at) }
   prove every held: Contents {
     if is_body_of(body, held) {
       identical(named, held.bands.named) and at == held.up_to(0).size
     }
   }
 
-  rule: EdgeRule = if body[magic.size] == snapped_version { :snapped } else { :literal }
-  bands = Bands.by_rule(shape, named, rule) catch _ { return none }
+  bands = Bands.in_version(shape, named, version) catch _ { return none }
   prove every held: Contents {
     if is_body_of(body, held) { identical(bands, held.bands) }
   }

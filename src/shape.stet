@@ -34,25 +34,3 @@ internal fn Shape.pixels_in(self, tile: Size) -> Size {
 
 // The channels from `first` up to, but not including, `end`.
 pub data Span { first: Size, end: Size }
-
-// How a band's edges are compared with the channels' centers. Floats can put a center just under
-// the edge that was meant to be on it, so an edge is snapped to any center within a millionth of a
-// channel. Files of version 2 take their kept bands' edges literally.
-pub type EdgeRule = snapped | literal
-
-const snap_distance = 1e-6
-
-// Returns the channels that are centered from `low_ev` up to, but not including, `high_ev`, or none
-// if there aren't any.
-pub fn span_of(shape: Shape, low_ev: F64, high_ev: F64, rule: EdgeRule) -> Span? {
-  claim if result is some(span) { span.first < span.end <= shape.channels }
-  claim if low_ev.is_nan() or high_ev.is_nan() { result is none }
-
-  if low_ev.is_nan() or high_ev.is_nan() { return none }
-
-  slack = if rule is :snapped { snap_distance * shape.ev_per_channel } else { 0.0 }
-  energies = List.filled_by(shape.channels, channel => shape.energy_of(channel))
-  first = energies.count(energy => energy < low_ev - slack)
-  end = energies.count(energy => energy < high_ev - slack)
-  if first >= end { none } else { Span { first, end } }
-}

@@ -81,7 +81,7 @@ spec fn has_head(body: [u8], held: Contents) -> Bool {
   basis_start = header_size + series_bytes(unsigned(held.totals)).size
   table_start = basis_start + columns_bytes(basis_columns(held.basis)).size
   has_shape(body, held.scan.shape)
-    and has_version(body, contents.version_for(held.bands))
+    and has_version(body, contents.version_byte(held.bands))
     and body[header_size - 1] == held.basis.size
     and has_series(body, header_size, unsigned(held.totals), blocks.max_width)
     and has_columns(
@@ -100,14 +100,14 @@ proof fn head_is_there(body: [u8], held: Contents) {
   require is_body_of(body, held)
   claim has_head(body, held)
 
-  header = header_bytes(held.scan.shape, held.basis.size, contents.version_for(held.bands))
+  header = header_bytes(held.scan.shape, held.basis.size, contents.version_byte(held.bands))
   totals = series_bytes(unsigned(held.totals))
   start_appears(body, held, 0)
   basis = columns_bytes(basis_columns(held.basis))
   both_appear(body, header + totals + basis, table_bytes(held.bands.named), 0)
   both_appear(body, header + totals, basis, 0)
   both_appear(body, header, totals, 0)
-  header_reads_back(body, held.scan.shape, held.basis.size, contents.version_for(held.bands))
+  header_reads_back(body, held.scan.shape, held.basis.size, contents.version_byte(held.bands))
   prove every column in basis_columns(held.basis) {
     column.size == held.scan.shape.channels and is_narrow(column, basis_width)
   }

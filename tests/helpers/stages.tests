@@ -1,7 +1,8 @@
 // Runs packing up to one of its stages, or from one, for the tests that look inside it.
 
-import ../../src/bands { Bands, KeptBand }
+import ../../src/bands { Bands }
 import ../../src/census
+import ../../src/edges { KeptBand }
 import ../../src/layers { Layer }
 import ../../src/mixture { Model }
 import ../../src/passes { Scan }
