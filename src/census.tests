@@ -1,6 +1,5 @@
 import ../tests/helpers/cubes { Cube }
 import ../tests/helpers/scans
-import ./shape { Shape }
 
 // Returns the census, and how many passes it took.
 fn census_of(cube: Cube) -> (Census, Int) {
@@ -16,12 +15,12 @@ fn census_of(cube: Cube) -> (Census, Int) {
 
 test "one pass counts every pixel of the common kinds, and notices a speck" {
   var cube = scans.striped(60, 3, 20.0)
-  specks = each(0, 1)
+  (specks, outliers): (Int, Outliers) = each((0, :zero), (1, :one))
   for pixel in 0..specks { cube.add_speck(pixel, 45, 20) }
   (census, passes_made) = census_of(cube)
 
   expect census.kinds.map(kind => kind.pixels) == [1200, 1200, 1200 - specks]
-  expect census.specks == specks and passes_made == 1
+  expect census.outliers == outliers and passes_made == 1
 }
 
 test "a part that the first sample misses is found, and told from its particles" {
@@ -48,5 +47,5 @@ test "the steps of a gradient are no kinds, but the materials at its ends are" {
   })
 
   (census, _) = census_of(cube)
-  expect census.kinds.map(kind => kind.pixels) == [510, 400]
+  expect census.kinds.map(kind => kind.pixels) == [510, 400] and census.outliers == :several
 }

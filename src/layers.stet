@@ -5,7 +5,7 @@
 // nothing shows that it's wrong. A layer's spectra owe nothing to any later layer, and the commoner
 // kinds come first.
 
-import ./census as censuses { Census }
+import ./census as censuses { Census, Outliers }
 import ./kinds { Kind }
 import ./shape { Shape, max_spectra }
 
@@ -47,7 +47,7 @@ pub fn arrange(shape: Shape, census: Census) -> List<Layer> {
 
   is_ground = has_ground and layers.size == 1
   last = layers[layers.size - 1]
-  if not (is_crowded or is_ground or needs_own_axes(last, part.kinds, census.specks)) {
+  if not (is_crowded or is_ground or needs_own_axes(last, part.kinds, census.outliers)) {
     _ = layers.pop()
   }
 
@@ -57,11 +57,12 @@ pub fn arrange(shape: Shape, census: Census) -> List<Layer> {
 // Power iteration may describe several kinds with fewer spectra than one each, so the last layer is
 // left to it unless there are particles. It leaves out a lone speck well enough, but that's only
 // worth relying on if the kinds are too bright for one spectrum and dim enough to share some.
-fn needs_own_axes(layer: Layer, rarer: [Kind], specks: Int) -> Bool {
+fn needs_own_axes(layer: Layer, rarer: [Kind], outliers: Outliers) -> Bool {
   could_share = 1.0 < kinds.spread(layer) <= max_shared_spread
   layer.size == 1
     or rarer.any(kind => kind.is_clear_of(layer))
-    or specks > if could_share { 1 } else { 0 }
+    or outliers is :several
+    or (outliers is :one and not could_share)
 }
 
 // Also returns whether that layer is a ground.
