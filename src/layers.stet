@@ -4,6 +4,9 @@
 // element in the materials' spectra, and a dim pixel passes the noise test against any spectrum, so
 // nothing shows that it's wrong. A layer's spectra owe nothing to any later layer, and the commoner
 // kinds come first.
+//
+// The first layer is the scan's *ground*, if it has one. That's a kind on which all the rest could
+// be particles. The *surround* is the scan's nearly empty pixels, and the *part* is all the others.
 
 import ./census as censuses { Census, Outliers }
 import ./kinds { Kind }
@@ -35,48 +38,97 @@ const max_shared_spread = F32(4)
 
 // Returns the layers that power iteration can't be trusted with. It finds all the other axes.
 pub fn arrange(shape: Shape, census: Census) -> List<Layer> {
-  surround = kinds.pooled(shape.channels, census.kinds.filter(kind => kind.is_nearly_empty()))
-
-  // With more kinds than axes, power iteration would describe none of them.
-  is_crowded = census.kinds.size >= max_spectra
-  var part = Part.new(shape.pixels() - surround.pixels, census.kinds, is_crowded)
-  (first, has_ground) = part.take_first_layer(surround, shape) else return []
-
-  var layers: List<Layer> = [first]
-  while part.has_material() { layers.push(part.take_layer(part.pixels)) }
-
-  is_ground = has_ground and layers.size == 1
-  last = layers[layers.size - 1]
-  if not (is_crowded or is_ground or needs_own_axes(last, part.kinds, census.outliers)) {
-    _ = layers.pop()
+  var part = Part.new(shape, census), layers = List<Layer>()
+  if part.take_first_layer() is some(first) { layers.push(first) }
+  while part.has_material() {
+    layer = part.take_layer(part.pixels)
+    if part.needs_own_axes(layer) { layers.push(layer) }
   }
 
   layers
 }
 
-// Power iteration may describe several kinds with fewer spectra than one each, so the last layer is
-// left to it unless there are particles. It leaves out a lone speck well enough, but that's only
-// worth relying on if the kinds are too bright for one spectrum and dim enough to share some.
-fn needs_own_axes(layer: Layer, rarer: [Kind], outliers: Outliers) -> Bool {
-  could_share = 1.0 < kinds.spread(layer) <= max_shared_spread
-  layer.size == 1
-    or rarer.any(kind => kind.is_clear_of(layer))
-    or outliers is :several
-    or (outliers is :one and not could_share)
+type Part {
+  pixels: Int,
+
+  // The kinds that have no layer yet, with the commonest first.
+  kinds: List<Kind>,
+
+  // A kind with no more pixels than this is rare.
+  rare_pixels: Int,
+  outliers: Outliers,
+
+  // Whether the scan has too many kinds for power iteration, which would describe none of them.
+  is_crowded: Bool,
+
+  surround: Kind,
 }
 
-// Also returns whether that layer is a ground.
-fn Part.take_first_layer(edit self, take surround: Kind, shape: Shape) -> (Layer, Bool)? {
-  // A small part can't be told from particles on a dim ground, so each gets a layer.
-  if surround.pixels > 0 and @lies_on(surround, shape) {
-    layer = @take_faint([surround])
-    return (if is_stray(layer[0], layer[1..]) { copy layer[1..] } else { layer }, true)
+fn Part.new(shape: Shape, census: Census) -> Part {
+  surround = kinds.pooled(shape.channels, census.kinds.filter(kind => kind.is_nearly_empty()))
+  own = census.kinds.filter(kind => not kind.is_nearly_empty())
+  pixels = shape.pixels() - surround.pixels
+  is_crowded = census.kinds.size >= max_spectra
+
+  // None is rare if there are too many kinds to have a basis spectrum each.
+  rare_pixels = if is_crowded { 0 } else { largest_rare_kind(own, pixels) }
+  Part { pixels, kinds: own, rare_pixels, outliers: census.outliers, is_crowded, surround }
+}
+
+// The rare kinds are a part's last few, as long as they could all be particles. Returns how many
+// pixels the largest has, or 0 if there's none.
+fn largest_rare_kind(own: [Kind], part_pixels: Int) -> Int {
+  var largest = 0, covered = 0
+  for kind in reverse own {
+    covered += kind.pixels
+    if covered > part_pixels / particles_one_in or kind.pixels > part_pixels / common_one_in {
+      break
+    }
+
+    largest = kind.pixels
   }
 
-  has_ground = @lies_on(try @kinds.first(), shape)
-  var layer = @take_layer(if has_ground { shape.pixels() } else { @pixels })
-  if surround.pixels > 0 and not is_stray(surround, layer) { layer.push(surround) }
-  (layer, has_ground or kinds.spread(layer) <= max_ground_spread)
+  largest
+}
+
+fn Part.scan_pixels(self) -> Int { @pixels + @surround.pixels }
+
+// Returns none if there's no kind, or if the first layer is left to power iteration. A ground never
+// is.
+fn Part.take_first_layer(edit self) -> Layer? {
+  // A small part can't be told from particles on a dim ground, so its surround is the ground.
+  if @surround.pixels > 0 and @lies_on(@surround) {
+    layer = @take_faint([@surround])
+    return if is_stray(layer[0], layer[1..]) { copy layer[1..] } else { layer }
+  }
+
+  if @lies_on(try @kinds.first()) { return @take_layer_with_surround(@scan_pixels()) }
+
+  // No one kind is the ground, but several that are close together may be.
+  layer = @take_layer_with_surround(@pixels)
+  if kinds.spread(layer) <= max_ground_spread or @needs_own_axes(layer) { layer } else { none }
+}
+
+fn Part.take_layer_with_surround(edit self, area: Int) -> Layer {
+  var layer = @take_layer(area)
+  if @surround.pixels > 0 and not is_stray(@surround, layer) { layer.push(@surround) }
+  layer
+}
+
+// Power iteration may describe several kinds with fewer spectra than one each. So the layer that
+// was just taken is left to it, unless there's something to keep out of that layer's spectra. Only
+// the last layer can be left, since the next one is such a thing.
+fn Part.needs_own_axes(self, layer: Layer) -> Bool {
+  if layer.size == 1 or @is_crowded or @has_material() { return true }
+  if @kinds.any(kind => kind.is_clear_of(layer)) { return true }
+
+  match @outliers {
+    :zero => false
+    // Power iteration leaves out one odd pixel well enough. That's only worth relying on if the
+    // kinds are too bright for one spectrum, and dim enough to share some.
+    :one => not (1.0 < kinds.spread(layer) <= max_shared_spread)
+    :several => true
+  }
 }
 
 // Whether nearly empty pixels hold only stray counts, which would dilute a layer's spectrum. They
@@ -86,34 +138,6 @@ fn is_stray(surround: Kind, layer: [Kind]) -> Bool {
   all.strength > surround.strength
     and all.brightness() >= max(min_part_count, min_part_contrast * surround.brightness())
     and not Kind { ..surround, pixels: 1 }.passes_for(all)
-}
-
-// All of a scan but its nearly empty pixels.
-type Part {
-  pixels: Int,
-
-  // The kinds that have no layer yet, with the commonest first.
-  kinds: List<Kind>,
-
-  // A kind with no more pixels than this is rare.
-  rare_pixels: Int,
-}
-
-// The rare kinds are the last few, as long as they could all be particles. None is rare if there
-// are too many kinds to have a basis spectrum each.
-fn Part.new(pixels: Int, all: [Kind], is_crowded: Bool) -> Part {
-  own = all.filter(kind => not kind.is_nearly_empty())
-  var rare_pixels = 0, covered = 0
-  for kind in reverse own {
-    covered += kind.pixels
-    if is_crowded or covered > pixels / particles_one_in or kind.pixels > pixels / common_one_in {
-      break
-    }
-
-    rare_pixels = kind.pixels
-  }
-
-  Part { pixels, kinds: own, rare_pixels }
 }
 
 fn Part.is_common(self, kind: Kind) -> Bool { kind.pixels > @rare_pixels }
@@ -129,11 +153,11 @@ fn Part.has_material(self) -> Bool {
 }
 
 // Whether all that fails against this kind could be particles on it. It's then the scan's ground.
-fn Part.lies_on(self, ground: Kind, shape: Shape) -> Bool {
+fn Part.lies_on(self, ground: Kind) -> Bool {
   passing = @kinds.sum(kind => if kind.passes_for(ground) { kind.pixels } else { 0 })
   clear = @kinds.sum(kind => if kind.misfit(ground) > kinds.clear_misfit { kind.pixels } else { 0 })
-  @pixels - passing <= shape.pixels() / failing_one_in
-    and clear <= shape.pixels() / particles_one_in
+  @pixels - passing <= @scan_pixels() / failing_one_in
+    and clear <= @scan_pixels() / particles_one_in
 }
 
 // Takes the commonest kind, and those that can't be particles on it, which is because they're too
