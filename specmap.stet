@@ -4,17 +4,15 @@
 pub module
 
 import ./src/bands as kept_bands { Bands }
-import ./src/census
 import ./src/contents { Contents }
 import ./src/edges
 import ./src/fitting
 import ./src/format { Checked }
-import ./src/layers
 import ./src/maps
+import ./src/materials
 import ./src/mixture { Model }
 import ./src/noise
 import ./src/passes { Scan }
-import ./src/power
 import ./src/sample as samples { Sample }
 import ./src/selection
 import ./src/shape as shapes { tile_pixels }
@@ -92,9 +90,7 @@ internal fn pack_scan<E>(
     sample.add(counts)
   })
 
-  counted = census.run(edit scan, read, sample)
-  known = layers.arrange(scan.shape, counted)
-  candidates = Model.new(power.find(edit scan, read, totals, known), bands)
+  candidates = Model.new(materials.find(edit scan, read, totals, sample), bands)
   (shortlisted, likely_limit) = selection.shortlist(edit scan, read, totals, candidates)
   var model = shortlisted
   file_size = selection.prune(edit scan, read, totals, edit model, likely_limit)

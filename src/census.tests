@@ -1,14 +1,14 @@
 import ../tests/helpers/cubes { Cube }
 import ../tests/helpers/scans
+import ../tests/helpers/stages { sample_of }
 
 // Returns the census, and how many passes it took.
 fn census_of(cube: Cube) -> (Census, Int) {
-  var scan = Scan.new(cube.shape), sample = Sample.new(cube.shape), passes_made = 0
-  sample.add(cube.counts)
+  var scan = Scan.new(cube.shape), passes_made = 0
   census = run(edit scan, (first, edit counts) => {
     if first == 0 { passes_made += 1 }
     cube.read(first, edit counts)
-  }, sample)
+  }, sample_of(cube))
 
   (census, passes_made)
 }

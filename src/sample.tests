@@ -1,11 +1,8 @@
 import ../tests/helpers/cubes { Cube }
 import ../tests/helpers/scans
+import ../tests/helpers/stages { sample_of }
 
-fn kinds_in(cube: Cube) -> List<Kind> {
-  var sample = Sample.new(cube.shape)
-  sample.add(cube.counts)
-  sample.kinds()
-}
+fn kinds_in(cube: Cube) -> List<Kind> { sample_of(cube).kinds() }
 
 test "the sample is the same however the scan is cut up, and is spread over all of it" {
   shape = Shape { width: each(1, 1024, 1025, 30_000), height: 1, channels: 1 }

@@ -4,6 +4,7 @@ import ../../src/bands { Bands }
 import ../../src/census
 import ../../src/edges { KeptBand }
 import ../../src/layers { Layer }
+import ../../src/materials
 import ../../src/mixture { Model }
 import ../../src/passes { Scan }
 import ../../src/power { Directions }
@@ -11,17 +12,23 @@ import ../../src/sample as samples { Sample }
 import ../../src/writing
 import ./cubes { Cube }
 
-pub fn layers_of(cube: Cube) -> List<Layer> {
-  var scan = Scan.new(cube.shape), sample = Sample.new(cube.shape)
+pub fn sample_of(cube: Cube) -> Sample {
+  var sample = Sample.new(cube.shape)
   sample.add(cube.counts)
+  sample
+}
+
+pub fn layers_of(cube: Cube) -> List<Layer> {
+  var scan = Scan.new(cube.shape)
+  sample = sample_of(cube)
   counted = census.run(edit scan, (first, edit counts) => cube.read(first, edit counts), sample)
   layers.arrange(cube.shape, counted)
 }
 
 pub fn directions_of(cube: Cube) -> Directions {
   var scan = Scan.new(cube.shape)
-  (totals, known) = (cube.totals(), layers_of(cube))
-  power.find(edit scan, (first, edit counts) => cube.read(first, edit counts), totals, known)
+  (totals, sample) = (cube.totals(), sample_of(cube))
+  materials.find(edit scan, (first, edit counts) => cube.read(first, edit counts), totals, sample)
 }
 
 // Returns all 16 spectra that the size rule chooses from. The layers' come first, and power
