@@ -7,7 +7,7 @@
 part proofs/blocks
 
 import leb128
-import cursor/low_bits { bit_at, number_at, word_matches }
+import cursor/low_bits { bit_at, number_at }
 
 pub const block_size = 16
 

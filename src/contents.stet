@@ -161,11 +161,11 @@ pub spec fn unsigned(totals: [Int]) -> [u64] { totals.map(total => u64.of(total)
 
 pub spec fn le16_bytes(n: u16) -> [u8] { [u8.wrap(n), u8.wrap(n >> 8)] }
 
-pub spec fn le32_bytes(n: u32) -> [u8] {
+spec fn le32_bytes(n: u32) -> [u8] {
   [u8.wrap(n), u8.wrap(n >> 8), u8.wrap(n >> 16), u8.wrap(n >> 24)]
 }
 
-pub spec fn le64_bytes(n: u64) -> [u8] {
+spec fn le64_bytes(n: u64) -> [u8] {
   [u8.wrap(n), u8.wrap(n >> 8), u8.wrap(n >> 16), u8.wrap(n >> 24)]
     + [u8.wrap(n >> 32), u8.wrap(n >> 40), u8.wrap(n >> 48), u8.wrap(n >> 56)]
 }

@@ -34,7 +34,7 @@ import ./edges { KeptBand, Version }
 import ./fitting { TileFit }
 import ./mixture { BasisSpectrum }
 import ./products { Row }
-import ./raw { run_in }
+import ./raw
 import ./shape { Channels, Shape, Side, Span, max_spectra, tile_pixels }
 
 const magic = "SMAP"

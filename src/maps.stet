@@ -272,8 +272,8 @@ pub fn BandMap.averaged(self, radius: Int) -> BandMap fails BadRadius {
 }
 
 // Returns the map as a gray picture in the binary PGM format, with its highest count as white.
-// Brightness follows a count's square root, so a bright speck doesn't black out all that's around
-// it.
+// Brightness follows a count's square root, which keeps faint areas visible, though a bright enough
+// speck still blacks them out.
 pub fn BandMap.to_pgm(self) -> List<u8> {
   // A map with no whole count in it stays dark, or rounding errors would be stretched to white.
   var highest = 1.0

@@ -60,29 +60,6 @@ pub spec fn channel_total(counts: [u16], channels: Int, channel: Int, pixels: In
   channel_total(counts, channels, channel, pixels - 1) + last
 }
 
-// A run's total carries on from that of the pixels before it.
-pub proof fn run_adds_to_total(
-  counts: [u16],
-  channels: Int,
-  channel: Int,
-  first: Int,
-  pixels: Int,
-  done: Int,
-) {
-  spec run = run_in(counts, channels, first, pixels)
-
-  require 0 <= channel < channels, 0 <= first, 0 <= done <= pixels, run.size > 0
-
-  claim channel_total(counts, channels, channel, first + done)
-    == channel_total(counts, channels, channel, first) + channel_total(run, channels, channel, done)
-
-  decreases done
-
-  if done > 0 {
-    run_adds_to_total(counts, channels, channel, first, pixels, done - 1)
-  }
-}
-
 pub proof fn tile_has_spectrum(scan: Raw, tile: Size, place: Int) {
   spec spectrum = scan.spectrum(tile * tile_pixels + place)
 
