@@ -105,7 +105,6 @@ proof fn head_is_there(body: [u8], held: Contents) {
   start_appears(body, held, 0)
   basis = columns_bytes(basis_columns(held.basis))
   both_appear(body, header + totals + basis, table_bytes(held.bands.named), 0)
-  both_appear(body, header + totals, basis, 0)
   both_appear(body, header, totals, 0)
   header_reads_back(body, held.scan.shape, held.basis.size, contents.version_byte(held.bands))
   prove every column in basis_columns(held.basis) {
@@ -135,11 +134,6 @@ spec fn has_band(body: [u8], at: Int, band: KeptBand) -> Bool {
     and body.load_le64(at + 8) == band.high_ev.bits()
     and body[at + 16] == band.name.size
     and body[at + 17..at + 17 + band.name.size] == band.name.bytes
-}
-
-proof fn band_reads_back(body: [u8], at: Int, band: KeptBand) {
-  require appears_at(body, band_bytes(band), at), band.name.size <= kept_bands.max_name_size
-  claim has_band(body, at, band)
 }
 
 proof fn band_is_there(body: [u8], start: Int, named: [KeptBand], i: Int) {
@@ -461,7 +455,6 @@ proof fn written_band_is_there(body: [u8], start: Int, i: Size) {
     }
   } by {
     band_is_there(body, start + 1, named, i)
-    band_reads_back(body, start + 1 + bands_bytes(named[..i]).size, named[i])
   }
 }
 
